@@ -1,4 +1,4 @@
-// Gives each face a standard key, so that the tetrahedra that share it can be matched.
+// Shuffles the faces out of tetrahedra, and gives each a standard key by which it can be matched.
 import ./mesh { Corner, Owner, Triangle }
 
 // A face's corners in rising order.
@@ -34,6 +34,72 @@ pub inline fn sort_corners(a: Corner, b: Corner, c: Corner, tag: Tag) -> Face {
   (low, middle) = (min(smaller, other), max(smaller, other))
   flips = u32(a > b) ^ u32(larger > c) ^ u32(smaller > other)
   Face { key: FaceKey { low, middle, high }, tag: tag ^ flips }
+}
+
+// Shuffles that pick each face's corners out of a vector that holds two tetrahedra. Lane k gets the
+// face opposite corner k, pointing outward if its tetrahedron is right-handed.
+const first_corners: [u32; 8] = [1, 0, 0, 0, 5, 4, 4, 4]
+const second_corners: [u32; 8] = [2, 3, 1, 2, 6, 7, 5, 6]
+const third_corners: [u32; 8] = [3, 2, 3, 1, 7, 6, 7, 5]
+
+// Two tetrahedra, which fill a 32-byte vector. Each one's tag is repeated for its four corners.
+pub data Pair { corners: [Corner; 8] = [0; 8], tags: [Tag; 8] = [0; 8] }
+
+// The eight faces of a Pair, one in each lane.
+pub data PairFaces {
+  lows: [Corner; 8] = [0; 8],
+  middles: [Corner; 8] = [0; 8],
+  highs: [Corner; 8] = [0; 8],
+  tags: [Tag; 8] = [0; 8],
+}
+
+pub inline fn PairFaces.face(self, lane: Int) -> Face {
+  require 0 <= lane < 8
+
+  key = FaceKey { low: @lows[lane], middle: @middles[lane], high: @highs[lane] }
+  Face { key, tag: @tags[lane] }
+}
+
+// In a `simd fn`, this is three shuffles and one pass through the network.
+pub inline fn Pair.faces(self) -> PairFaces {
+  claim every lane in 0..8 { result.face(lane) == @face_opposite(lane) }
+
+  var row = [u32(0); 8], faces = PairFaces {}
+  for k in 0..8 { row[k] = @corners[k] }
+  for k in 0..8 {
+    (a, b, c) = (row[first_corners[k]], row[second_corners[k]], row[third_corners[k]])
+    face = sort_corners(a, b, c, @tags[k])
+    faces.lows[k] = face.key.low
+    faces.middles[k] = face.key.middle
+    faces.highs[k] = face.key.high
+    faces.tags[k] = face.tag
+  }
+
+  faces
+}
+
+pub simd fn shuffle_out(pairs: [Pair], edit faces: [PairFaces]) {
+  require faces.size == pairs.size
+  claim faces.size == pairs.size
+  claim every at in 0..pairs.size {
+    every lane in 0..8 { faces[at].face(lane) == pairs[at].face_opposite(lane) }
+  }
+
+  for at, pair in pairs { faces[at] = pair.faces() }
+}
+
+// The face opposite the corner in `lane`, worked out without the shuffles.
+pub spec fn Pair.face_opposite(self, lane: Int) -> Face {
+  require 0 <= lane < 8
+
+  at = if lane < 4 { 0 } else { 4 }
+  (a, b, c, d) = (@corners[at], @corners[at + 1], @corners[at + 2], @corners[at + 3])
+  match lane - at {
+    0 => sort_corners(b, c, d, @tags[lane])
+    1 => sort_corners(a, d, c, @tags[lane])
+    2 => sort_corners(a, b, d, @tags[lane])
+    else => sort_corners(a, c, b, @tags[lane])
+  }
 }
 
 // Whether `triangle` is a, b, c, starting from any of the three.

@@ -6,3 +6,19 @@ test "the two sides of a face have one key, and point opposite ways" {
   expect (front.owner(), front.triangle()) == (10, [2, 5, 7])
   expect (back.owner(), back.triangle()) == (11, [2, 7, 5])
 }
+
+test "a pair of tetrahedra gives eight faces, turned over where the tag says so" {
+  (plain, flipped) = (make_tag(0, false), make_tag(mesh.max_count, true))
+  pair = Pair {
+    corners: [0, 1, 2, 3, 10, 11, 12, 13],
+    tags: [plain, plain, plain, plain, flipped, flipped, flipped, flipped],
+  }
+
+  var shuffled = [PairFaces {}]
+  shuffle_out([pair], edit shuffled)
+  found = List.filled_by(8, lane => shuffled[0].face(lane))
+  expect found[..4].map(face => face.triangle()) == [[1, 2, 3], [0, 3, 2], [0, 1, 3], [0, 2, 1]]
+  expect found[4..].map(face => face.triangle())
+    == [[11, 13, 12], [10, 12, 13], [10, 13, 11], [10, 11, 12]]
+  expect (found[3].owner(), found[4].owner()) == (0, mesh.max_count)
+}
