@@ -1,0 +1,43 @@
+fn at(x: F64, y: F64, z: F64) -> Point { Point { x, y, z } }
+
+test "the corner of a cube is right-handed at any scale, and its mirror image isn't" {
+  side = each(5e-324, 1e-200, 1e-105, 1.0, 1e200, F64.max_value())
+  (origin, x, y) = (at(0.0, 0.0, 0.0), at(side, 0.0, 0.0), at(0.0, side, 0.0))
+  expect handedness(origin, x, y, at(0.0, 0.0, side)) == :right
+  expect handedness(origin, x, y, at(0.0, 0.0, -side)) == :left
+  expect handedness(origin, x, y, at(-side, side, 0.0)) == :flat
+}
+
+test "a sliver that's a few roundings thick is told from a flat one" {
+  // Three corners lie in the plane x = y, and the first is nudged around near it.
+  (b, c, d) = (at(12.0, 12.0, 0.3), at(24.0, 24.0, 0.3), at(17.3, 17.3, 9.1))
+  for i in 0..12 {
+    for j in 0..12 {
+      a = at(0.5 + F64(i) * F64.epsilon(), 0.5 + F64(j) * F64.epsilon(), 0.7)
+      expect handedness(a, b, c, d) == if i == j { :flat } else if i < j { :right } else { :left }
+    }
+  }
+}
+
+// Small coordinates often give flat tetrahedra.
+type Small = Int where -3 <= it <= 3
+type Exponent = Int where -1074 <= it <= 1022
+
+test "agrees with whole-number arithmetic, however each axis is scaled" (
+  rows: [[Small; 3]; 4],
+  scales: [Exponent; 3],
+) {
+  edges = rows[1..].map(row => List.filled_by(3, axis => row[axis] - rows[0][axis]))
+  var volume = 0
+  for i in 0..3 {
+    volume += edges[0][i] * edges[1][(i + 1) % 3] * edges[2][(i + 2) % 3]
+    volume -= edges[0][i] * edges[1][(i + 2) % 3] * edges[2][(i + 1) % 3]
+  }
+
+  points = rows.map(row => {
+    at(F64(row[0]).ldexp(scales[0]), F64(row[1]).ldexp(scales[1]), F64(row[2]).ldexp(scales[2]))
+  })
+
+  expect handedness(points[0], points[1], points[2], points[3])
+    == if volume == 0 { :flat } else if volume > 0 { :right } else { :left }
+}
