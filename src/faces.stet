@@ -45,6 +45,13 @@ const third_corners: [u32; 8] = [3, 2, 3, 1, 7, 6, 7, 5]
 // Two tetrahedra, which fill a 32-byte vector. Each one's tag is repeated for its four corners.
 pub data Pair { corners: [Corner; 8] = [0; 8], tags: [Tag; 8] = [0; 8] }
 
+pub inline fn Pair.put(edit self, half: Int, corners: [Corner; 4], tag: Tag) {
+  require 0 <= half < 2
+
+  for k in 0..4 { @corners[4 * half + k] = corners[k] }
+  for k in 0..4 { @tags[4 * half + k] = tag }
+}
+
 // The eight faces of a Pair, one in each lane.
 pub data PairFaces {
   lows: [Corner; 8] = [0; 8],

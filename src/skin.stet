@@ -1,0 +1,82 @@
+// Finds a whole mesh's surfaces and defects, on all cores.
+import parallel
+import ./faces { Pair }
+import ./geometry { Handedness }
+import ./matching { Batch, Buckets }
+import ./mesh { Mesh, Owner, Point, Tetrahedron }
+import ./surfaces { Surfaces }
+
+pub data Skin {
+  surfaces: Surfaces,
+  repeated: List<Owner>,  // tetrahedra with a repeated corner, which own no faces
+  flat: List<Owner>,      // others that have no volume
+}
+
+// How many tetrahedra's faces go in a batch, and in an average bucket. They only affect speed.
+pub data WorkSizes { batch: Size = 1 << 14, bucket: Size = 1 << 12 } where batch > 0 and bucket > 0
+
+pub fn find(solid: Mesh, sizes: WorkSizes = WorkSizes {}) -> Skin {
+  tetrahedra = solid.tetrahedra
+  shapes = parallel.map(tetrahedra, tetrahedron => shape_of(tetrahedron, solid.points))
+  is_mostly_left = shapes.count(shape => shape == :left) > shapes.count(shape => shape == :right)
+
+  buckets = Buckets.new(u32(solid.points.size), tetrahedra.size / sizes.bucket)
+  batches = parallel.filled_by(tetrahedra.size.ceil_div(sizes.batch), index => {
+    start = index * sizes.batch
+    end = min(start + sizes.batch, tetrahedra.size)
+    var pairs = List.filled((end - start).ceil_div(2), Pair {}), count = 0
+    for owner in start..end {
+      shape = shapes[owner] else continue
+      tag = faces.make_tag(u32(owner), is_inside_out(shape, is_mostly_left))
+      pairs[count / 2].put(count % 2, tetrahedra[owner].corners, tag)
+      count += 1
+    }
+
+    Batch.new(pairs, 4 * count, buckets)
+  })
+
+  Skin {
+    surfaces: match_faces(batches, buckets, tetrahedra),
+    repeated: owners_with(shapes, none),
+    flat: owners_with(shapes, :flat),
+  }
+}
+
+// Returns none if a corner is repeated.
+fn shape_of(tetrahedron: Tetrahedron, points: [Point]) -> Handedness? {
+  claim (result is none) == any i in 0..4 {
+    any j in 0..i { tetrahedron.corners[i] == tetrahedron.corners[j] }
+  }
+
+  [a, b, c, d] = tetrahedron.corners
+  if (a == b) | (a == c) | (a == d) | (b == c) | (b == d) | (c == d) { return none }
+  geometry.handedness(points[a], points[b], points[c], points[d])
+}
+
+// A flat tetrahedron has no inside, so it follows the convention of the rest of the mesh.
+fn is_inside_out(shape: Handedness, is_mostly_left: Bool) -> Bool {
+  (shape == :left) | ((shape == :flat) & is_mostly_left)
+}
+
+fn match_faces(batches: [Batch], buckets: Buckets, tetrahedra: [Tetrahedron]) -> Surfaces {
+  parts = parallel.filled_by(buckets.count, bucket => {
+    var part = Surfaces {}
+    matching.each_group(batches, bucket, sides => part.add(sides, tetrahedra))
+    part.sort()
+    part
+  })
+
+  // The buckets are in the order of their keys, so the whole is sorted too.
+  var whole = Surfaces {}
+  for part in take parts { whole.append(part) }
+  whole
+}
+
+fn owners_with(shapes: [Handedness?], wanted: Handedness?) -> List<Owner> {
+  var owners = List<Owner>()
+  for owner, shape in shapes {
+    if shape == wanted { owners.push(u32(owner)) }
+  }
+
+  owners
+}
