@@ -1,0 +1,76 @@
+import ./mesh { Point, Tetrahedron }
+
+const sample = """
+  # One tetrahedron.
+  MeshVersionFormatted 2
+   Dimension
+   3
+  Vertices 4
+  0 0 0 1
+  1 0 0 1
+  0 1 0 1
+  0 0 1E-3 1
+  Triangles
+  1
+  1 2 3 9
+  Hexahedra 0
+  Tetrahedra
+  1
+  1 2 3 4 17
+  End
+  """
+
+fn parse(text: [u8]) -> Mesh {
+  var reader = Reader.new()
+  reader.feed(text)
+  reader.finish()
+}
+
+test "a file reads the same with either line ending, wherever its blocks are cut" {
+  lines =
+    sample.replace("\n", each("\n", "\r\n")).bytes.split_inclusive('\n').map(line => copy line)
+  cut = each(0..lines.size)
+  var reader = Reader.new()
+  reader.feed(lines[..cut].join([]))
+  reader.feed(lines[cut..].join([]))
+  solid = reader.finish()
+  expect solid.points.size == 4 and solid.points[3] == Point { x: 0.0, y: 0.0, z: 0.001 }
+  expect solid.tetrahedra == [Tetrahedron { corners: [0, 1, 2, 3], material: 17 }]
+}
+
+fn complaint(part: Str, replacement: Str) -> Text {
+  _ = parse(sample.replace(part, replacement)) catch e { return "{e.line}: {e.message}" }
+  "none"
+}
+
+test "each mistake is reported with its line" {
+  expect complaint(sample, "") == "1: {not_medit}"
+  expect complaint("MeshVersionFormatted 2", "$MeshFormat") == "2: {not_medit}"
+  expect complaint(" 3\nV", " 2\nV") == "4: the dimension has to be 3"
+  expect complaint("Vertices 4", "Vertices -4") == "5: expected a whole number from 0 to 2147483647"
+  expect complaint("Vertices 4", "Vertices 3") == "10: the section above has 4 records, but says 3"
+  expect complaint("Vertices 4", "Vertices 2147483647")
+    == "10: expected a vertex: three finite coordinates and a label (number 5 of 2147483647)"
+  expect complaint("1 0 0 1", "NaN 0 0 1")
+    == "7: expected a vertex: three finite coordinates and a label (number 2 of 4)"
+  expect complaint("Triangles", "Vertices") == "10: the vertices are listed twice"
+  expect complaint("Triangles", "7") == "10: expected a keyword"
+  expect complaint("Hexahedra 0", "Hexahedra 1")
+    == "13: the mesh has solids other than four-cornered tetrahedra"
+  expect complaint("Vertices", "Normals") == "14: Vertices has to come before Tetrahedra"
+  expect complaint("4 17", "5 17")
+    == "16: expected a tetrahedron: four corners from 1 to 4 and a material (number 1 of 1)"
+  expect complaint("Tetrahedra", "Edges") == "17: there is no Tetrahedra section"
+  expect complaint("End", "End\nTetrahedra") == "18: there is more after End"
+}
+
+test "a file that's cut short anywhere is refused" {
+  for size in 0..sample.size { expect parse(sample.bytes[..size]) fails BadFile { .. } }
+}
+
+test "a damaged file is refused, or has only corners that exist" (changes: List<(u8, u8)>) {
+  var text = copy sample.bytes
+  for (position, byte) in changes.first_items(3) { text[Int(position) % text.size] = byte }
+  solid = parse(text) catch _ { return }
+  expect solid.tetrahedra.all(found => found.corners.all(corner => corner < solid.points.size))
+}
