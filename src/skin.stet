@@ -12,6 +12,8 @@ pub data Skin {
   flat: List<Owner>,      // others that have no volume
 }
 
+pub fn Skin.defect_count(self) -> Int { @repeated.size + @flat.size + @surfaces.bad_faces.size }
+
 // How many tetrahedra's faces go in a batch, and in an average bucket. They only affect speed.
 pub data WorkSizes { batch: Size = 1 << 14, bucket: Size = 1 << 12 } where batch > 0 and bucket > 0
 

@@ -1,0 +1,116 @@
+// Turns a skin into the output files. They count corners and tetrahedra from 1, as the input does.
+import ./mesh { Mesh, Owner, Point, Triangle }
+import ./skin { Skin }
+
+// They're saved in this order, so a folder that has the last one is complete.
+pub table Output | file_name: Str {
+  outer_obj      | "outer.obj"
+  outer_csv      | "outer.csv"
+  boundaries_obj | "boundaries.obj"
+  boundaries_csv | "boundaries.csv"
+  defects        | "defects.txt"
+}
+
+pub fn render(output: Output, solid: Mesh, found: Skin) -> Text {
+  match output {
+    :outer_obj => outer_obj(solid, found)
+    :outer_csv => outer_csv(solid, found)
+    :boundaries_obj => boundaries_obj(solid, found)
+    :boundaries_csv => boundaries_csv(solid, found)
+    :defects => defects(solid, found)
+  }
+}
+
+pub fn summary(solid: Mesh, found: Skin) -> Text {
+  [
+    solid.tetrahedra.size.with_noun("tetrahedron", "tetrahedra"),
+    found.surfaces.outer.size.with_noun("outer face", "outer faces"),
+    found.surfaces.boundaries.size.with_noun("boundary face", "boundary faces"),
+    found.defect_count().with_noun("defect", "defects"),
+  ].join(", ")
+}
+
+fn outer_obj(solid: Mesh, found: Skin) -> Text {
+  var groups = Map<Text, List<Triangle>>()
+  for face in found.surfaces.outer {
+    groups.get_or_insert("material_{solid.material(face.owner())}", []).push(face.triangle())
+  }
+
+  obj(solid.points, groups)
+}
+
+fn boundaries_obj(solid: Mesh, found: Skin) -> Text {
+  var groups = Map<Text, List<Triangle>>()
+  for boundary in found.surfaces.boundaries {
+    name = "between_{solid.material(boundary.face.owner())}_{solid.material(boundary.neighbor)}"
+    groups.get_or_insert(name, []).push(boundary.face.triangle())
+  }
+
+  obj(solid.points, groups)
+}
+
+// Only the points that are used are written, so they're numbered afresh.
+fn obj(points: [Point], groups: Map<Text, List<Triangle>>) -> Text {
+  var numbers = List.filled(points.size, u32(0)), count: u32 = 0
+  var vertex_lines = "", face_lines = ""
+  for name, triangles in groups {
+    face_lines.add("g {name}\n")
+    for triangle in triangles {
+      for corner in triangle {
+        if numbers[corner] != 0 { continue }
+        count += 1
+        numbers[corner] = count
+        point = points[corner]
+        vertex_lines.add("v {point.x} {point.y} {point.z}\n")
+      }
+
+      [a, b, c] = triangle
+      face_lines.add("f {numbers[a]} {numbers[b]} {numbers[c]}\n")
+    }
+  }
+
+  vertex_lines.add(face_lines)
+  vertex_lines
+}
+
+fn number(position: u32) -> Int { Int(position) + 1 }
+
+fn outer_csv(solid: Mesh, found: Skin) -> Text {
+  var text = "a,b,c,tetrahedron,material\n"
+  for face in found.surfaces.outer { add_row(edit text, solid, face.triangle(), [face.owner()]) }
+  text
+}
+
+fn boundaries_csv(solid: Mesh, found: Skin) -> Text {
+  var text = "a,b,c,tetrahedron,material,neighbor,neighbor_material\n"
+  for boundary in found.surfaces.boundaries {
+    add_row(edit text, solid, boundary.face.triangle(), [boundary.face.owner(), boundary.neighbor])
+  }
+
+  text
+}
+
+fn add_row(edit text: Text, solid: Mesh, triangle: Triangle, owners: [Owner]) {
+  [a, b, c] = triangle
+  text.add("{number(a)},{number(b)},{number(c)}")
+  for owner in owners { text.add(",{number(owner)},{solid.material(owner)}") }
+  text.push('\n')
+}
+
+fn defects(solid: Mesh, found: Skin) -> Text {
+  var text = ""
+  for owner in found.repeated { text.add("repeated-corner: {describe(solid, owner)}\n") }
+  for owner in found.flat { text.add("flat: {describe(solid, owner)}\n") }
+  for bad in found.surfaces.bad_faces {
+    corners = number_list([bad.key.low, bad.key.middle, bad.key.high])
+    text.add("{bad.fault.name}: face {corners} has owners {number_list(bad.owners)}\n")
+  }
+
+  text
+}
+
+fn describe(solid: Mesh, owner: Owner) -> Text {
+  "tetrahedron {number(owner)} has corners {number_list(solid.tetrahedra[owner].corners)}"
+}
+
+fn number_list(positions: [u32]) -> Text { positions.map(at => "{number(at)}").join(" ") }
