@@ -1,0 +1,95 @@
+#!/usr/bin/env python3
+"""Runs $PROGRAM on a hollow block of two million tetrahedra, in order and then shuffled.
+
+It writes its meshes in the working folder. An argument sets how many cubes are on a side.
+"""
+import csv
+import filecmp
+import itertools
+import os
+import random
+import subprocess
+import sys
+
+SIDE = int(sys.argv[1]) if len(sys.argv) > 1 else 72
+HOLLOW = range(SIDE // 3, 2 * SIDE // 3)
+SEAM = SIDE // 2  # Material 1 is below this height, and material 2 is above it.
+ROW = SIDE + 1
+
+
+def place(corner):
+    return (corner - 1) % ROW, (corner - 1) // ROW % ROW, (corner - 1) // ROW**2
+
+
+def tetrahedra():
+    """Cuts each cube into six, half of which are left-handed."""
+    paths = list(itertools.permutations([1, ROW, ROW**2]))
+    for z, y, x in itertools.product(range(SIDE), repeat=3):
+        if x in HOLLOW and y in HOLLOW and z in HOLLOW:
+            continue
+        a = 1 + x + ROW * y + ROW**2 * z
+        for i, j, k in paths:
+            yield f"{a} {a + i} {a + i + j} {a + i + j + k} {1 + (z >= SEAM)}\n"
+
+
+def run(name, points, lines):
+    with open(f"{name}.mesh", "w") as mesh:
+        mesh.write(f"MeshVersionFormatted 2\nDimension 3\nVertices\n{len(points)}\n")
+        mesh.writelines(points)
+        mesh.write(f"Tetrahedra\n{len(lines)}\n")
+        mesh.writelines(lines)
+        mesh.write("End\n")
+    subprocess.run([os.environ["PROGRAM"], f"{name}.mesh", name], check=True)
+
+
+def csv_triangles(path):
+    return [tuple(place(int(row[k])) for k in "abc") for row in csv.DictReader(open(path))]
+
+
+def obj_triangles(path):
+    rows = [line.split() for line in open(path)]
+    points = [tuple(map(float, row[1:])) for row in rows if row[0] == "v"]
+    return [tuple(points[int(n) - 1] for n in row[1:]) for row in rows if row[0] == "f"]
+
+
+def normal(a, b, c):
+    u, v = [[q[k] - a[k] for k in range(3)] for q in (b, c)]
+    return [u[k - 2] * v[k - 1] - u[k - 1] * v[k - 2] for k in range(3)]
+
+
+def is_solid(point):
+    return all(0 < x < SIDE for x in point) and not all(int(x) in HOLLOW for x in point)
+
+
+def beside(triangle, distance):
+    """Returns a point in front of the triangle's middle, or behind it if distance is negative."""
+    return [sum(xs) / 3 + distance * n for xs, n in zip(zip(*triangle), normal(*triangle))]
+
+
+def scaled(point):
+    """Gives coordinates as many digits as real ones have."""
+    return tuple(x / 7 for x in point)
+
+
+points = ["%r %r %r 0\n" % scaled(place(corner)) for corner in range(1, ROW**3 + 1)]
+lines = list(tetrahedra())
+run("ordered", points, lines)
+random.Random(1).shuffle(lines)
+run("shuffled", points, lines)
+
+outer = csv_triangles("ordered/outer.csv")
+assert len(outer) == len(set(outer)) == 12 * (SIDE**2 + len(HOLLOW) ** 2)
+assert all(is_solid(beside(face, -0.1)) and not is_solid(beside(face, 0.1)) for face in outer)
+
+seam = csv_triangles("ordered/boundaries.csv")
+assert len(seam) == len(set(seam)) == 2 * (SIDE**2 - len(HOLLOW) ** 2)
+assert all(face[0][2] == SEAM and normal(*face) == [0, 0, 1] for face in seam)
+
+for name, faces in ("outer", outer), ("boundaries", seam):
+    drawn = obj_triangles(f"ordered/{name}.obj")
+    assert sorted(drawn) == sorted(tuple(map(scaled, face)) for face in faces)
+    assert filecmp.cmp(f"ordered/{name}.obj", f"shuffled/{name}.obj", shallow=False)
+    assert csv_triangles(f"shuffled/{name}.csv") == faces
+    for row in csv.DictReader(open(f"shuffled/{name}.csv")):
+        *corners, material = lines[int(row["tetrahedron"]) - 1].split()
+        assert {row[k] for k in "abc"} < set(corners) and row["material"] == material
