@@ -9,7 +9,7 @@ pub const usual_piece_bytes = 1 << 16
 
 // Each of these reads up to the first line that isn't a record, a comment or blank.
 pub fn read_points(text: [u8], piece_bytes: Size, edit points: List<Point>) -> Progress {
-  read_run(text, piece_bytes, edit points, line => parse_point(line))
+  read_run(text, piece_bytes, edit points, (piece, edit at) => scan_point(piece, edit at))
 }
 
 pub fn read_tetrahedra(
@@ -18,7 +18,9 @@ pub fn read_tetrahedra(
   point_count: Size,
   edit tetrahedra: List<Tetrahedron>,
 ) -> Progress {
-  read_run(text, piece_bytes, edit tetrahedra, line => parse_tetrahedron(line, point_count))
+  read_run(text, piece_bytes, edit tetrahedra, (piece, edit at) => {
+    scan_tetrahedron(piece, edit at, point_count)
+  })
 }
 
 // Returns a line without its comment, or the space around it.
@@ -33,11 +35,11 @@ fn read_run<T: Plain>(
   text: [u8],
   piece_bytes: Size,
   edit records: List<T>,
-  parse: pure fn([u8]) -> T?,
+  scan: pure fn([u8], edit Size) -> T?,
 ) -> Progress {
   pieces = cut_between_lines(text, piece_bytes)
   var total = Progress {}
-  for index, (found, progress) in parallel.map(pieces, piece => read_piece(piece, parse)) {
+  for index, (found, progress) in parallel.map(pieces, piece => read_piece(piece, scan)) {
     records.extend(found)
     total.bytes += progress.bytes
     total.lines += progress.lines
@@ -60,41 +62,94 @@ fn cut_between_lines(text: [u8], piece_bytes: Size) -> List<[u8]> {
   pieces
 }
 
-fn read_piece<T: Plain>(piece: [u8], parse: pure fn([u8]) -> T?) -> (List<T>, Progress) {
-  var found = List<T>(), progress = Progress {}
-  while progress.bytes < piece.size {
-    end = line_end(piece, progress.bytes)
-    line = content(piece[progress.bytes..end])
-    if not line.is_empty() {
-      record = parse(line) else break
+fn read_piece<T: Plain>(piece: [u8], scan: pure fn([u8], edit Size) -> T?) -> (List<T>, Progress) {
+  var found = List<T>(), progress = Progress {}, at: Size = 0
+  while at < piece.size {
+    if not finish_line(piece, edit at) {
+      record = scan(piece, edit at) else break
+      if not finish_line(piece, edit at) { break }
       found.push(record)
     }
 
-    progress = Progress { bytes: end, lines: progress.lines + 1 }
+    progress = Progress { bytes: at, lines: progress.lines + 1 }
   }
 
   (found, progress)
 }
 
-fn parse_point(line: [u8]) -> Point? {
-  [x, y, z, label] = line.words().list() else return none
-  _ = try label.to_int()
-  Point { x: try x.to_float(), y: try y.to_float(), z: try z.to_float() }
+const word_ends = ascii_set(" \t\r\n#")
+
+inline fn skip_blanks(text: [u8], edit at: Size) {
+  while at < text.size and text[at] is ' ' | '\t' | '\r' { at += 1 }
 }
 
-fn parse_tetrahedron(line: [u8], point_count: Size) -> Tetrahedron? {
+// Moves to the next line, or returns false if this one has another word.
+inline fn finish_line(text: [u8], edit at: Size) -> Bool {
+  skip_blanks(text, edit at)
+  match text.get(at) {
+    none => {}
+    some('\n') => at += 1
+    some('#') => at = line_end(text, at)
+    else => return false
+  }
+
+  true
+}
+
+inline fn scan_word(text: [u8], edit at: Size) -> [u8] {
+  skip_blanks(text, edit at)
+  start = at
+  at += text[start..].find_in_or_end(word_ends)
+  text[start..at]
+}
+
+// Reads a number of up to eight digits from one load, with no branch on its length.
+inline fn scan_int(text: [u8], edit at: Size) -> Int? {
+  tested claim same as plain_scan_int
+
+  skip_blanks(text, edit at)
+  if at + 8 < text.size {
+    // A digit becomes 0 to 9. Any other byte has its top bit set, now or once 0x76 is added.
+    digits = text.load_le64(at) ^ 0x3030_3030_3030_3030
+    others = (digits | (digits +% 0x7676_7676_7676_7676)) & 0x8080_8080_8080_8080
+    size = others.trailing_zeros() / 8
+    if size > 0 and text[at + size] is ' ' | '\t' | '\r' | '\n' {
+      at += size
+      return value_of(digits <<% (64 - 8 * size))
+    }
+  }
+
+  plain_scan_int(text, edit at)
+}
+
+fn plain_scan_int(text: [u8], edit at: Size) -> Int? { scan_word(text, edit at).to_int() }
+
+// Each byte holds a decimal digit, and the lowest byte has the most significant one.
+inline fn value_of(digits: u64) -> Int {
+  twos = (digits *% 10 +% (digits >> 8)) & 0x00ff_00ff_00ff_00ff
+  fours = (twos *% 100 +% (twos >> 16)) & 0x0000_ffff_0000_ffff
+  Int((fours *% 10_000 +% (fours >> 32)) & 0xffff_ffff)
+}
+
+inline fn scan_point(text: [u8], edit at: Size) -> Point? {
+  x = try scan_word(text, edit at).to_float()
+  y = try scan_word(text, edit at).to_float()
+  z = try scan_word(text, edit at).to_float()
+  _label = try scan_int(text, edit at)
+  Point { x, y, z }
+}
+
+inline fn scan_tetrahedron(text: [u8], edit at: Size, point_count: Size) -> Tetrahedron? {
   claim if result is some(found) {
     every corner in found.corners { corner < point_count }
   }
 
-  words = line.words().list()
-  if words.size != 5 { return none }
   var corners = [u32(0); 4]
   for k in 0..4 {
-    corners[k] = try to_corner(try words[k].to_int(), point_count)
+    corners[k] = try to_corner(try scan_int(text, edit at), point_count)
   }
 
-  Tetrahedron { corners, material: try Material.of(try words[4].to_int()) }
+  Tetrahedron { corners, material: try Material.of(try scan_int(text, edit at)) }
 }
 
 fn to_corner(number: Int, point_count: Size) -> Corner? {

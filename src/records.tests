@@ -31,3 +31,14 @@ test "a vertex has three finite coordinates and a label" {
   expect read_points("-1.5 2E3 .25 0\n{bad}\n", 9, edit points).lines == 1
   expect points == [Point { x: -1.5, y: 2000.0, z: 0.25 }]
 }
+
+test "a number of any length is read whole, and only if a word's end follows it" {
+  for size in 0..12 {
+    digits = "90817263549".bytes[..size]
+    for next in 0..256 {
+      word = if word_ends.has(u8(next)) { copy digits } else { digits + [u8(next)] }
+      var at: Size = 0
+      expect scan_int(concat([digits, [u8(next)], "\n        "]), edit at) == word.to_int()
+    }
+  }
+}
