@@ -1,5 +1,6 @@
 // skin MESH FOLDER
 import cli
+import cores
 import io
 import parallel
 import system
@@ -54,6 +55,7 @@ fn report_error(exit_code: u8, message: Str) -> u8 {
 }
 
 fn main() -> u8 {
+  cores.use_huge_pages()
   options = cli.read<Options>("skin") catch e { return cli.report(e) }
   (input, folder) = (options.input.path(), options.folder.path())
   solid = read_mesh(io.reader_or_stdin(input)) catch e {

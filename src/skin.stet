@@ -19,7 +19,7 @@ pub data WorkSizes { batch: Size = 1 << 14, bucket: Size = 1 << 12 } where batch
 
 pub fn find(solid: Mesh, sizes: WorkSizes = WorkSizes {}) -> Skin {
   tetrahedra = solid.tetrahedra
-  shapes = parallel.map(tetrahedra, tetrahedron => shape_of(tetrahedron, solid.points))
+  shapes = shapes_of(solid)
   is_mostly_left = shapes.count(shape => shape == :left) > shapes.count(shape => shape == :right)
 
   buckets = Buckets.new(u32(solid.points.size), tetrahedra.size / sizes.bucket)
@@ -44,6 +44,18 @@ pub fn find(solid: Mesh, sizes: WorkSizes = WorkSizes {}) -> Skin {
   }
 }
 
+const prefetch_distance = 16
+
+fn shapes_of(solid: Mesh) -> List<Handedness?> {
+  parallel.filled_by(solid.tetrahedra.size, owner => {
+    if solid.tetrahedra.get(owner + prefetch_distance) is some(later) {
+      for corner in later.corners { solid.points.prefetch(corner) }
+    }
+
+    shape_of(solid.tetrahedra[owner], solid.points)
+  })
+}
+
 // Returns none if a corner is repeated.
 fn shape_of(tetrahedron: Tetrahedron, points: [Point]) -> Handedness? {
   claim (result is none) == any i in 0..4 {
@@ -61,9 +73,11 @@ fn is_inside_out(shape: Handedness, is_mostly_left: Bool) -> Bool {
 }
 
 fn match_faces(batches: [Batch], buckets: Buckets, tetrahedra: [Tetrahedron]) -> Surfaces {
+  // These are read at random for every inner face, so they're packed to miss the cache less.
+  materials = parallel.map(tetrahedra, tetrahedron => tetrahedron.material)
   parts = parallel.filled_by(buckets.count, bucket => {
     var part = Surfaces {}
-    matching.each_group(batches, bucket, sides => part.add(sides, tetrahedra))
+    matching.each_group(batches, bucket, sides => part.add(sides, materials))
     part.sort()
     part
   })

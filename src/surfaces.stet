@@ -1,6 +1,6 @@
 // Decides what each face is, from the tetrahedra that own it.
 import ./faces { Face, FaceKey }
-import ./mesh { Owner, Tetrahedron }
+import ./mesh { Material, Owner }
 
 // A face between two materials. `face` is the lower material's side, and `neighbor` has the higher.
 pub data Boundary { face: Face, neighbor: Owner }
@@ -17,11 +17,12 @@ pub data Surfaces {
   bad_faces: List<BadFace> = [],
 }
 
-// Files one face. `sides` has an item for each of its owners.
-pub fn Surfaces.add(edit self, sides: [Face], tetrahedra: [Tetrahedron]) {
+// Files one face. `sides` has an item for each of its owners, and `materials` has one for each
+// tetrahedron in the mesh.
+pub fn Surfaces.add(edit self, sides: [Face], materials: [Material]) {
   require sides.size > 0
   claim @outer == if sides.size == 1 { old @outer + sides } else { old @outer }
-  claim @boundaries == match boundary_between(sides, tetrahedra) {
+  claim @boundaries == match boundary_between(sides, materials) {
     some(boundary) => old @boundaries + [boundary]
     none => old @boundaries
   }
@@ -36,26 +37,25 @@ pub fn Surfaces.add(edit self, sides: [Face], tetrahedra: [Tetrahedron]) {
   }
 
   if sides is [only] { @outer.push(only) }
-  if boundary_between(sides, tetrahedra) is some(boundary) { @boundaries.push(boundary) }
+  if boundary_between(sides, materials) is some(boundary) { @boundaries.push(boundary) }
   if fault_of(sides) is some(fault) {
     owners = sides.map(side => side.owner()).sorted()
     @bad_faces.push(BadFace { key: sides[0].key, fault, owners })
   }
 }
 
-fn boundary_between(sides: [Face], tetrahedra: [Tetrahedron]) -> Boundary? {
+fn boundary_between(sides: [Face], materials: [Material]) -> Boundary? {
   claim (result is not none)
-    == (sides is [one, other]
-      and tetrahedra[one.owner()].material != tetrahedra[other.owner()].material)
+    == (sides is [one, other] and materials[one.owner()] != materials[other.owner()])
   claim if result is some(boundary) {
     sides.has(boundary.face)
       and sides.any(side => side.owner() == boundary.neighbor)
-      and tetrahedra[boundary.face.owner()].material < tetrahedra[boundary.neighbor].material
+      and materials[boundary.face.owner()] < materials[boundary.neighbor]
   }
 
   [first, second] = sides else return none
-  first_material = tetrahedra[first.owner()].material
-  second_material = tetrahedra[second.owner()].material
+  first_material = materials[first.owner()]
+  second_material = materials[second.owner()]
   if first_material == second_material { return none }
   if first_material < second_material {
     Boundary { face: first, neighbor: second.owner() }

@@ -1,12 +1,12 @@
 // Files the face 0, 1, 2, which has an owner for each item: its material, and whether it's flipped.
 fn file_face(owners: [(mesh.Material, Bool)]) -> Surfaces {
-  tetrahedra = owners.map(((material, _)) => Tetrahedron { corners: [0, 1, 2, 3], material })
+  materials = owners.map(((material, _)) => material)
   sides = List.filled_by(owners.size, at => {
     faces.sort_corners(0, 1, 2, faces.make_tag(u32(at), owners[at].1))
   })
 
   var surfaces = Surfaces {}
-  surfaces.add(sides, tetrahedra)
+  surfaces.add(sides, materials)
   surfaces
 }
 
