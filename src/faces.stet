@@ -142,3 +142,65 @@ pub proof fn sorting_remembers_owner_and_direction(
     runs_through(face.triangle(), a, b, c)
   }
 }
+
+// Six times the signed volume of a, b, c, d. It's positive if the triangle a, b, c points toward d.
+pub spec fn volume(a: [Int; 3], b: [Int; 3], c: [Int; 3], d: [Int; 3]) -> Int {
+  (ux, uy, uz) = (b[0] - a[0], b[1] - a[1], b[2] - a[2])
+  (vx, vy, vz) = (c[0] - a[0], c[1] - a[1], c[2] - a[2])
+  (wx, wy, wz) = (d[0] - a[0], d[1] - a[1], d[2] - a[2])
+  (uy * vz - uz * vy) * wx + (uz * vx - ux * vz) * wy + (ux * vy - uy * vx) * wz
+}
+
+// If a tetrahedron's tag says truly whether it's left-handed, no face points at its fourth corner.
+pub proof fn faces_point_away_from_their_owner(pair: Pair, lane: Int, places: [[Int; 3]]) {
+  require 0 <= lane < 8
+  require every k in 0..8 { pair.corners[k] < places.size }
+
+  spec at = if lane < 4 { 0 } else { 4 }
+  spec corners = pair.corners
+  spec listed = volume(
+    places[corners[at]],
+    places[corners[at + 1]],
+    places[corners[at + 2]],
+    places[corners[at + 3]],
+  )
+
+  require listed != 0 and (listed < 0) == (pair.tags[lane] % 2 == 1)
+
+  spec face = pair.face_opposite(lane).triangle()
+  claim volume(places[face[0]], places[face[1]], places[face[2]], places[corners[lane]]) < 0
+
+  spec (a, b, c, d) = (corners[at], corners[at + 1], corners[at + 2], corners[at + 3])
+  reordering_corners(places[a], places[b], places[c], places[d])
+  match lane - at {
+    0 => sorted_face_side(b, c, d, a, pair.tags[lane], places)
+    1 => sorted_face_side(a, d, c, b, pair.tags[lane], places)
+    2 => sorted_face_side(a, b, d, c, pair.tags[lane], places)
+    else => sorted_face_side(a, c, b, d, pair.tags[lane], places)
+  }
+}
+
+proof fn sorted_face_side(
+  a: Corner,
+  b: Corner,
+  c: Corner,
+  apex: Corner,
+  tag: Tag,
+  places: [[Int; 3]],
+) {
+  require a < places.size, b < places.size, c < places.size, apex < places.size
+
+  spec face = sort_corners(a, b, c, tag).triangle()
+  spec listed = volume(places[a], places[b], places[c], places[apex])
+  claim volume(places[face[0]], places[face[1]], places[face[2]], places[apex])
+    == if tag % 2 == 1 { -listed } else { listed }
+
+  reordering_corners(places[a], places[b], places[c], places[apex])
+}
+
+proof fn reordering_corners(a: [Int; 3], b: [Int; 3], c: [Int; 3], d: [Int; 3]) {
+  spec listed = volume(a, b, c, d)
+  claim volume(b, c, a, d) == listed, volume(c, a, b, d) == listed
+  claim volume(a, c, b, d) == -listed, volume(b, a, c, d) == -listed, volume(c, b, a, d) == -listed
+  claim volume(b, c, d, a) == -listed, volume(a, d, c, b) == -listed, volume(a, b, d, c) == -listed
+}

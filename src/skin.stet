@@ -18,6 +18,10 @@ pub fn Skin.defect_count(self) -> Int { @repeated.size + @flat.size + @surfaces.
 pub data WorkSizes { batch: Size = 1 << 14, bucket: Size = 1 << 12 } where batch > 0 and bucket > 0
 
 pub fn find(solid: Mesh, sizes: WorkSizes = WorkSizes {}) -> Skin {
+  claim every at in 0..solid.tetrahedra.size {
+    result.repeated.any(owner => owner == at) == repeats_a_corner(solid.tetrahedra[at])
+  }
+
   tetrahedra = solid.tetrahedra
   shapes = shapes_of(solid)
   is_mostly_left = shapes.count(shape => shape == :left) > shapes.count(shape => shape == :right)
@@ -47,6 +51,11 @@ pub fn find(solid: Mesh, sizes: WorkSizes = WorkSizes {}) -> Skin {
 const prefetch_distance = 16
 
 fn shapes_of(solid: Mesh) -> List<Handedness?> {
+  claim result.size == solid.tetrahedra.size
+  claim every at in 0..result.size {
+    (result[at] is none) == repeats_a_corner(solid.tetrahedra[at])
+  }
+
   parallel.filled_by(solid.tetrahedra.size, owner => {
     if solid.tetrahedra.get(owner + prefetch_distance) is some(later) {
       for corner in later.corners { solid.points.prefetch(corner) }
@@ -56,11 +65,14 @@ fn shapes_of(solid: Mesh) -> List<Handedness?> {
   })
 }
 
+pub spec fn repeats_a_corner(tetrahedron: Tetrahedron) -> Bool {
+  [a, b, c, d] = tetrahedron.corners
+  [b, c, d].has(a) or [c, d].has(b) or c == d
+}
+
 // Returns none if a corner is repeated.
 fn shape_of(tetrahedron: Tetrahedron, points: [Point]) -> Handedness? {
-  claim (result is none) == any i in 0..4 {
-    any j in 0..i { tetrahedron.corners[i] == tetrahedron.corners[j] }
-  }
+  claim (result is none) == repeats_a_corner(tetrahedron)
 
   [a, b, c, d] = tetrahedron.corners
   if (a == b) | (a == c) | (a == d) | (b == c) | (b == d) | (c == d) { return none }
@@ -89,6 +101,8 @@ fn match_faces(batches: [Batch], buckets: Buckets, tetrahedra: [Tetrahedron]) ->
 }
 
 fn owners_with(shapes: [Handedness?], wanted: Handedness?) -> List<Owner> {
+  claim every at in 0..shapes.size { result.any(owner => owner == at) == (shapes[at] == wanted) }
+
   var owners = List<Owner>()
   for owner, shape in shapes {
     if shape == wanted { owners.push(u32(owner)) }
