@@ -171,7 +171,6 @@ pub proof fn faces_point_away_from_their_owner(pair: Pair, lane: Int, places: [[
   claim volume(places[face[0]], places[face[1]], places[face[2]], places[corners[lane]]) < 0
 
   spec (a, b, c, d) = (corners[at], corners[at + 1], corners[at + 2], corners[at + 3])
-  reordering_corners(places[a], places[b], places[c], places[d])
   match lane - at {
     0 => sorted_face_side(b, c, d, a, pair.tags[lane], places)
     1 => sorted_face_side(a, d, c, b, pair.tags[lane], places)
