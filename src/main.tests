@@ -73,12 +73,16 @@ test "blocks of any size give the same mesh" with Fs, Disk, FileInfo, FileContro
 test "a power cut leaves one run's files, and all of them if defects.txt is there"
     with Fs, Disk, FileInfo, FileControl = FakeDisk.new() {
   save_results("out", List.filled(5, "old"))
-  Disk.power_loss_after = each(0..45)
-  save_results("out", List.filled(5, "new")) catch _ {}
+  changes = each(0..45)
+  Disk.power_loss_after = changes
+  var is_saved = true
+  save_results("out", List.filled(5, "new")) catch _ { is_saved = false }
+  expect is_saved or changes < 44  // The cuts reach past the end of the save.
   Disk.restart(each(0..5))
 
   left = Output.all.filter(output => io.exists(path_of("out", output)))
   texts = left.map(output => io.read_text(path_of("out", output)))
   expect texts.all(text => text == "old") or texts.all(text => text == "new")
   expect left.size == 5 or not left.has(:defects)
+  if is_saved { expect texts == List.filled(5, "new") }
 }
