@@ -15,3 +15,19 @@
 4. Every face with more than two owners, and every tetrahedron with a repeated corner, is reported.
 5. Reordering the tetrahedra never changes the surface found.
 6. A damaged file or a failed run never leaves results that look complete and aren't.
+
+## Other rules
+- A mesh file begins with MeshVersionFormatted, has Vertices before Tetrahedra, and finishes with End.
+  Without End it may have been cut short, so it's refused.
+- Each record has its own line, `#` begins a comment, and keywords can be in either case.
+- A corner that names no vertex, a coordinate that isn't finite or a wrong count is bad input, and
+  not a defect. Bad input leaves the output folder as it was.
+- A mesh that also has hexahedra, prisms, pyramids or higher-order tetrahedra is refused, since its
+  surface would be wrong. Other sections, such as Triangles and Edges, are skipped.
+- Counts and materials are signed 32-bit numbers. Coordinates are rounded to 64-bit floats, and
+  "flat" means exactly flat after that, with no tolerance.
+- Faces match by their corners' numbers. Two vertices at the same place aren't merged.
+- An overlap between two materials is both a defect and a boundary.
+- The CSV rows are in the order of their sorted corners, and each face starts at its lowest corner.
+- A run removes the folder's old results before it saves its own, and saves defects.txt last. So a
+  folder without defects.txt is incomplete. Other files there are left alone.
