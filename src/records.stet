@@ -1,15 +1,22 @@
 // Reads the long runs of vertices and tetrahedra in a Medit file, one to a line, on all cores.
 import parallel
+import ./digits { LineStarts, block_bytes, margin }
+import ./quick_points
 import ./mesh { Corner, Material, Point, Tetrahedron }
 
 // How much of a text was read.
 pub data Progress { bytes: Size = 0, lines: Size = 0 }
 
+pub fn Progress.add(edit self, more: Progress) {
+  @bytes += more.bytes
+  @lines += more.lines
+}
+
 pub const usual_piece_bytes = 1 << 16
 
 // Each of these reads up to the first line that isn't a record, a comment or blank.
 pub fn read_points(text: [u8], piece_bytes: Size, edit points: List<Point>) -> Progress {
-  read_run(text, piece_bytes, edit points, (piece, edit at) => scan_point(piece, edit at))
+  read_run(text, piece_bytes, edit points, (piece, edit found) => scan_points(piece, edit found))
 }
 
 pub fn read_tetrahedra(
@@ -18,9 +25,52 @@ pub fn read_tetrahedra(
   point_count: Size,
   edit tetrahedra: List<Tetrahedron>,
 ) -> Progress {
-  read_run(text, piece_bytes, edit tetrahedra, (piece, edit at) => {
-    scan_tetrahedron(piece, edit at, point_count)
+  read_run(text, piece_bytes, edit tetrahedra, (piece, edit found) => {
+    scan_lines(
+      piece,
+      (line, edit at) => scan_tetrahedron(line, edit at, point_count),
+      one => found.push(one),
+    )
   })
+}
+
+simd fn scan_points(text: [u8], edit points: List<Point>) -> Progress {
+  var scanner = quick_points.Scanner.new()
+  scan_blocks(
+    text,
+    edit points,
+    (block, starts, count, edit found) => scanner.read(block, starts, count, edit found),
+    (lines, edit found) => plain_scan_points(lines, edit found),
+  )
+}
+
+fn plain_scan_points(text: [u8], edit points: List<Point>) -> Progress {
+  scan_lines(text, (line, edit at) => scan_point(line, edit at), point => points.push(point))
+}
+
+// Offers each block of lines to `quick`, which may decline it. Those blocks go to `plain`, and so
+// do the lines at each end of the text, where there's no margin.
+inline fn scan_blocks<Records>(
+  text: [u8],
+  edit records: Records,
+  quick: fn([u8], LineStarts, Size, edit Records) -> Bool,
+  plain: fn([u8], edit Records) -> Progress,
+) -> Progress {
+  var total = Progress {}, starts: LineStarts = [0; block_bytes + 8]
+  while total.bytes < text.size {
+    at = total.bytes
+    room = if at < margin { 0 } else { (text.size - margin - at).clamp(0, block_bytes) }
+    count = digits.find_lines(text[at..at + room], edit starts)
+    end = if count > 0 { at + starts[count] } else { line_end(text, at) }
+    if count > 0 and quick(text[at - margin..end + margin], starts, count, edit records) {
+      total.add(Progress { bytes: end - at, lines: count })
+    } else {
+      total.add(plain(text[at..end], edit records))
+      if total.bytes < end { break }
+    }
+  }
+
+  total
 }
 
 // Returns a line without its comment, or the space around it.
@@ -35,14 +85,19 @@ fn read_run<T: Plain>(
   text: [u8],
   piece_bytes: Size,
   edit records: List<T>,
-  scan: pure fn([u8], edit Size) -> T?,
+  scan: pure fn([u8], edit List<T>) -> Progress,
 ) -> Progress {
   pieces = cut_between_lines(text, piece_bytes)
   var total = Progress {}
-  for index, (found, progress) in parallel.map(pieces, piece => read_piece(piece, scan)) {
+  scanned = parallel.map(pieces, piece => {
+    var found = List<T>()
+    progress = scan(piece, edit found)
+    (found, progress)
+  })
+
+  for index, (found, progress) in scanned {
     records.extend(found)
-    total.bytes += progress.bytes
-    total.lines += progress.lines
+    total.add(progress)
 
     // The run ends here, so whatever the later pieces found belongs to other sections.
     if progress.bytes < pieces[index].size { break }
@@ -62,19 +117,19 @@ fn cut_between_lines(text: [u8], piece_bytes: Size) -> List<[u8]> {
   pieces
 }
 
-fn read_piece<T: Plain>(piece: [u8], scan: pure fn([u8], edit Size) -> T?) -> (List<T>, Progress) {
-  var found = List<T>(), progress = Progress {}, at: Size = 0
-  while at < piece.size {
-    if not finish_line(piece, edit at) {
-      record = scan(piece, edit at) else break
-      if not finish_line(piece, edit at) { break }
-      found.push(record)
+fn scan_lines<T: Plain>(text: [u8], scan: fn([u8], edit Size) -> T?, keep: fn(T)) -> Progress {
+  var progress = Progress {}, at: Size = 0
+  while at < text.size {
+    if not finish_line(text, edit at) {
+      record = scan(text, edit at) else break
+      if not finish_line(text, edit at) { break }
+      keep(record)
     }
 
     progress = Progress { bytes: at, lines: progress.lines + 1 }
   }
 
-  (found, progress)
+  progress
 }
 
 const word_ends = ascii_set(" \t\r\n#")

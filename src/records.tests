@@ -1,3 +1,5 @@
+import random
+
 test "a run ends at the first line that isn't a record, wherever the pieces are cut" {
   run = "1 2 3 4 7\r\n\n # note\n\t4  3 2 1 -2 # last\n"
   var tetrahedra = List<Tetrahedron>()
@@ -41,4 +43,84 @@ test "a number of any length is read whole, and only if a word's end follows it"
       expect scan_int(concat([digits, [u8(next)], "\n        "]), edit at) == word.to_int()
     }
   }
+}
+
+fn some_digits(edit rng: random.Rng, count: Int) -> Text {
+  List.filled_by(count, _ => "{rng.below(10)}").join("")
+}
+
+fn pick(edit rng: random.Rng, choices: [Str]) -> Text { choices[rng.below(choices.size)] }
+
+fn some_coordinate(edit rng: random.Rng) -> Text {
+  whole = some_digits(edit rng, 1 + rng.below(4))
+  fraction = match rng.below(8) {
+    0 => ""
+    1 => "."
+    else => ".{"0".repeat(rng.below(3))}{some_digits(edit rng, rng.below(13))}"
+  }
+
+  exponent = pick(edit rng, ["", "", "", "e0", "e-05", "E+12", "e290", "e-330"])
+  "{pick(edit rng, ["", "-"])}{whole}{fraction}{exponent}"
+}
+
+// Makes some kilobytes of lines, each with the words that `words` gives it.
+fn some_lines(edit rng: random.Rng, words: fn(edit random.Rng) -> List<Text>) -> List<u8> {
+  var text = ""
+  for _ in 0..100 {
+    line = words(edit rng).join(pick(edit rng, [" ", " ", "  ", "\t"]))
+    text.add("{pick(edit rng, ["", "", " "])}{line}{pick(edit rng, ["\n", "\r\n", " \n"])}")
+  }
+
+  text.into_bytes()
+}
+
+fn some_vertices(edit rng: random.Rng) -> List<u8> {
+  some_lines(edit rng, (edit own) => {
+    List.filled_by(3, _ => some_coordinate(edit own)) + [pick(edit own, ["0", "-3", "1024"])]
+  })
+}
+
+fn damage(edit text: List<u8>, edit rng: random.Rng) {
+  likely = "0123456789 \n\r\t#+-.eEx/:\0"
+  text[rng.below(text.size)] = likely[rng.below(likely.size)]
+}
+
+fn expect_same_points(text: [u8]) {
+  var quick = List<Point>(), plain = List<Point>()
+  expect scan_points(text, edit quick) == plain_scan_points(text, edit plain)
+  expect quick == plain
+}
+
+test "vertices read as they do in the plain scanner, even after damage" (seed: u32) {
+  var rng = random.new(seed), text = some_vertices(edit rng)
+  for _ in 0..4 {
+    expect_same_points(text)
+    damage(edit text, edit rng)
+  }
+}
+
+test "an unusual coordinate among usual ones reads as it does in the plain scanner" {
+  usual = "1.5 2.5 3.5 0\n".repeat(20)
+  for word in [
+    "9007199254740993", "8999999999999999999", "9000000000000000000", "18446744073709551617",
+    "1.7976931348623157e308", "1.7976931348623159e308", "2.4703282292062328e-324", "1e-999",
+    "1e0001", "1e", "1e+", "+1", "--1", "-", ".5", ".", "1..5", "1.5.", "1-1", "1 1", "",
+  ] {
+    expect_same_points("{usual}0 {word} 0 0\n{usual}")
+    expect_same_points("{usual}0 0 0 {word}\n{usual}")
+  }
+
+  for size in 0..40 {
+    zeros = "0".repeat(size)
+    expect_same_points("{usual}1{zeros} 0.{zeros}1 {zeros}1.5 1{zeros}\n{usual}")
+    expect_same_points("{usual}{zeros}7. 0.{zeros}1 {zeros}1 0\n{usual}")
+  }
+}
+
+test "the quick scanner takes usual vertices" (seed: u32) {
+  var rng = random.new(seed), starts: LineStarts = [0; block_bytes + 8], points = List<Point>()
+  text = concat([" ".repeat(margin), some_vertices(edit rng), " ".repeat(block_bytes)])
+  count = digits.find_lines(text[margin..][..block_bytes], edit starts)
+  var scanner = quick_points.Scanner.new()
+  expect scanner.read(text, starts, count, edit points) and points.size == count > 0
 }

@@ -1,0 +1,57 @@
+// Vector code that the quick scanners share: finding lines, and turning digits into numbers.
+import masks
+
+// The scanners take this much text at a time, so that their work stays in the nearest cache.
+pub const block_bytes = 2048
+
+// They may load this many bytes before and after a block.
+pub const margin = 64
+
+// Where each line of a block starts, and after those, where the last one ends.
+pub type LineStarts = [u16; block_bytes + 8]
+
+// Returns how many whole lines there are. Finding them first lets the processor scan several at
+// once, since no line has to wait to be told where it starts.
+pub inline fn find_lines(block: [u8], edit starts: LineStarts) -> Size {
+  require block.size <= block_bytes
+
+  var count: Size = 0
+  starts[0] = 0
+  for at in 0..block.size - 63 by 64 {
+    var feeds = masks.bitmask_x64(k => block[at + k] == '\n')
+    end = count + feeds.count_ones()
+
+    // Three are noted whether or not they're there, which saves a branch that's hard to predict.
+    loop {
+      edit next = starts[count + 1..count + 4]
+      for k in 0..3 {
+        next[k] = u16(at + masks.first_set_bit(feeds) + 1)
+        feeds = masks.clear_first_set_bit(feeds)
+      }
+
+      if feeds == 0 { break }
+      count += 3
+    }
+
+    count = end
+  }
+
+  count
+}
+
+// Takes 128 digits from 0 to 9, and returns the number that each eight of them spell.
+pub inline fn join_eights(digits: [u8]) -> [u32; 16] {
+  require digits.size == 128
+
+  var twos = [i16(0); 64], fours = [i16(0); 32], eights = [u32(0); 16]
+  for k in 0..64 { twos[k] = i16.wrap((digits.load_le16(2 * k) *% 0x0a01) >> 8) }
+  for k in 0..32 {
+    fours[k] = i16.wrap(i32(twos[2 * k]) * 100 + i32(twos[2 * k + 1]))
+  }
+
+  for k in 0..16 {
+    eights[k] = u32.wrap(i32(fours[2 * k]) * 10_000 + i32(fours[2 * k + 1]))
+  }
+
+  eights
+}
