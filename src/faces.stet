@@ -1,5 +1,5 @@
 // Shuffles the faces out of tetrahedra, and gives each a standard key by which it can be matched.
-import ./mesh { Corner, Owner, Triangle }
+import ./mesh { Corner, Material, Owner, Triangle }
 
 // A face's corners in rising order.
 pub data FaceKey { low: Corner, middle: Corner, high: Corner }
@@ -24,6 +24,12 @@ pub fn Face.triangle(self) -> Triangle {
   FaceKey { low, middle, high } = @key
   if @is_flipped() { [low, high, middle] } else { [low, middle, high] }
 }
+
+// A face, with its owner's material.
+pub data Side { face: Face, material: Material }
+
+// A tetrahedron that's ready to give its faces.
+pub data Cell { corners: [Corner; 4], tag: Tag, material: Material }
 
 // The three-value sorting network. Each exchange turns the triangle over, so it flips the tag.
 pub inline fn sort_corners(a: Corner, b: Corner, c: Corner, tag: Tag) -> Face {
@@ -83,16 +89,6 @@ pub inline fn Pair.faces(self) -> PairFaces {
   }
 
   faces
-}
-
-pub simd fn shuffle_out(pairs: [Pair], edit faces: [PairFaces]) {
-  require faces.size == pairs.size
-  claim faces.size == pairs.size
-  claim every at in 0..pairs.size {
-    every lane in 0..8 { faces[at].face(lane) == pairs[at].face_opposite(lane) }
-  }
-
-  for at, pair in pairs { faces[at] = pair.faces() }
 }
 
 // The face opposite the corner in `lane`, worked out without the shuffles.

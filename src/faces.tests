@@ -14,9 +14,7 @@ test "a pair of tetrahedra gives eight faces, turned over where the tag says so"
     tags: [plain, plain, plain, plain, flipped, flipped, flipped, flipped],
   }
 
-  var shuffled = [PairFaces {}]
-  shuffle_out([pair], edit shuffled)
-  found = List.filled_by(8, lane => shuffled[0].face(lane))
+  found = List.filled_by(8, lane => pair.faces().face(lane))
   expect found[..4].map(face => face.triangle()) == [[1, 2, 3], [0, 3, 2], [0, 1, 3], [0, 2, 1]]
   expect found[4..].map(face => face.triangle())
     == [[11, 13, 12], [10, 12, 13], [10, 13, 11], [10, 11, 12]]

@@ -8,6 +8,8 @@ import ./medit
 import ./mesh { Mesh }
 import ./report { Output }
 import ./skin
+import ./store
+import ./tetrahedra
 
 // Finds the outer surface of a tetrahedral mesh, the boundaries between its materials, and its
 // defects. Exits with 1 if there are defects, 2 for bad input, and 3 if the results can't be saved.
@@ -65,7 +67,8 @@ fn main() -> u8 {
     }
   }
 
-  found = skin.find(solid)
+  buckets = store.Buckets.new(solid.points.size)
+  found = skin.find(solid.points, tetrahedra.Tetrahedra.of(solid.tetrahedra, buckets))
   texts = parallel.map(Output.all, output => report.render(output, solid, found))
   {
     if would_replace(input, folder) { return report_error(2, "the results would replace the mesh") }

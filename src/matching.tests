@@ -1,47 +1,97 @@
-const point_count = 9
+import random
+import ./mesh { Corner }
 
-// With so few corners, keys often repeat.
-type FewCorners = u32 where it < point_count
+// Makes tetrahedra with their lowest corners first. With few corners, keys often repeat.
+fn some_cells(edit rng: random.Rng, count: Size, corners: [Corner]) -> List<Cell> {
+  var deck = copy corners
+  List.filled_by(count, owner => {
+    rng.shuffle(edit deck)
+    deck.swap(0, deck[..4].find_min_by(corner => corner) else panic("there are four"))
+    tag = faces.make_tag(u32(owner), rng.below(2) == 0)
+    material = [i32(0), 0, 0, -1, i32.min_value()][rng.below(5)]
+    Cell { corners: [deck[0], deck[1], deck[2], deck[3]], tag, material }
+  })
+}
 
-test "each key is visited once, with all its faces, and buckets rise" (
-  batch_corners: List<List<[FewCorners; 8]>>,
-  wanted: u8,
-) {
-  buckets = Buckets.new(point_count, wanted)
-  var batches = List<Batch>(), expected = Map<FaceKey, List<u32>>(), next_tag: u32 = 0
-  for rows in batch_corners {
-    var pairs = List.filled(rows.size, Pair {})
-    for at, row in rows {
-      for lane in 0..8 {
-        pairs[at].corners[lane] = row[lane]
-        pairs[at].tags[lane] = next_tag
-        next_tag += 2
-      }
+fn is_inside_one_material(sides: [Side]) -> Bool {
+  sides is [one, other]
+    and one.material == other.material
+    and one.face.is_flipped() != other.face.is_flipped()
+}
 
-      for lane in 0..8 {
-        face = pairs[at].faces().face(lane)
-        expected.get_or_insert(face.key, []).push(face.tag)
-      }
+fn by_tag(sides: [Side]) -> List<Side> { sides.sorted_by(side => side.face.tag) }
+
+// The plain version, which puts every face in one map.
+fn plain_groups(cells: [Cell]) -> List<List<Side>> {
+  var groups = Map<FaceKey, List<Side>>()
+  for cell in cells {
+    [a, b, c, d] = cell.corners
+    for (x, y, z) in [(b, c, d), (a, d, c), (a, b, d), (a, c, b)] {
+      face = faces.sort_corners(x, y, z, cell.tag)
+      groups.get_or_insert(face.key, []).push(Side { face, material: cell.material })
     }
-
-    batches.push(Batch.new(pairs, 8 * pairs.size, buckets))
   }
 
-  var found = Map<FaceKey, List<u32>>(), highest_low = -1
+  groups.values().map(sides => by_tag(sides)).sorted_by(sides => sides[0].face.key)
+}
+
+fn groups_of(cells: [Cell], buckets: Buckets) -> List<List<Side>> {
+  var far = Store.new(buckets), groups = List<List<Side>>()
+  if not cells.is_empty() { far.add(far_faces(cells, buckets)) }
   for bucket in 0..buckets.count {
-    highest_before = highest_low
-    each_group(batches, bucket, group => {
-      key = group[0].key
-      expect not found.has(key) and key.low > highest_before
-      found[key] = group.map(face => face.tag).sorted()
-      highest_low = max(highest_low, Int(key.low))
+    items = cells
+      .filter(cell => Int(cell.corners[0]) >> buckets.shift == bucket)
+      .sorted_by(cell => cell.corners[0])
+    starts = List.filled_by(buckets.width() + 1, k => {
+      u32(items.partition_point(cell => cell.corners[0] < bucket * buckets.width() + k))
+    })
+
+    each_group(Gathered { items, starts }, gather_far_faces(far, bucket), sides => {
+      groups.push(by_tag(sides))
     })
   }
 
-  expect found == expected
+  groups
 }
 
-test "the unused half of a pair gives no faces" {
-  batch = Batch.new([Pair { corners: [0, 1, 2, 3, 4, 5, 6, 7] }], 4, Buckets.new(8, 1))
-  expect batch.faces.map(face => face.key.high).sorted() == [2, 3, 3, 3]
+fn expect_plain_groups(cells: [Cell], buckets: Buckets) {
+  (found, expected) = (groups_of(cells, buckets), plain_groups(cells))
+  expect found.filter(sides => not is_inside_one_material(sides))
+    == expected.filter(sides => not is_inside_one_material(sides))
+}
+
+type SmallShift = Int where 0 <= it <= 4
+
+test "each key of interest is visited once, in rising order, with all its faces" (
+  seed: u32,
+  count: u8,
+  shift: SmallShift,
+) {
+  var rng = random.new(seed)
+  corners = List.filled_by(5 + rng.below(15), at => u32(at))
+  expect_plain_groups(some_cells(edit rng, count, corners), Buckets.new(corners.size, shift))
+}
+
+test "a corner with too many faces for the sieve is matched all the same" {
+  var rng = random.new(1)
+  cells = some_cells(edit rng, max_faces, [0, 1, 2, 3, 4, 5, 6])
+  expect_plain_groups(cells, Buckets.new(7))
+}
+
+test "two faces that share a slot, and differ only in their lowest corners, are both kept" {
+  cells = [
+    Cell { corners: [0, 9000, 9001, 9002], tag: 0, material: 1 },
+    Cell { corners: [slot_count, 9000, 9001, 9002], tag: 3, material: 1 },
+  ]
+
+  expect_plain_groups(cells, Buckets.new(9003, 14))
+}
+
+test "the sieve takes out a face that's inside one material" {
+  cells = [
+    Cell { corners: [0, 1, 2, 3], tag: 0, material: 1 },
+    Cell { corners: [0, 2, 1, 4], tag: 2, material: 1 },
+  ]
+
+  expect groups_of(cells, Buckets.new(5)).map(sides => sides.size) == List.filled(6, 1)
 }

@@ -19,5 +19,3 @@ pub data Tetrahedron { corners: [Corner; 4], material: Material }
 pub type Triangle = [Corner; 3]
 
 pub data Mesh { points: List<Point> = [], tetrahedra: List<Tetrahedron> = [] }
-
-pub fn Mesh.material(self, owner: Owner) -> Material { @tetrahedra[owner].material }

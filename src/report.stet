@@ -1,6 +1,8 @@
 // Turns a skin into the output files. They count corners and tetrahedra from 1, as the input does.
-import ./mesh { Mesh, Owner, Point, Triangle }
+import ./faces { Side }
+import ./mesh { Mesh, Point, Triangle }
 import ./skin { Skin }
+import ./tetrahedra { Listed }
 
 // They're saved in this order, so a folder that has the last one is complete.
 pub table Output | file_name: Str {
@@ -14,10 +16,10 @@ pub table Output | file_name: Str {
 pub fn render(output: Output, solid: Mesh, found: Skin) -> Text {
   match output {
     :outer_obj => outer_obj(solid, found)
-    :outer_csv => outer_csv(solid, found)
+    :outer_csv => outer_csv(found)
     :boundaries_obj => boundaries_obj(solid, found)
-    :boundaries_csv => boundaries_csv(solid, found)
-    :defects => defects(solid, found)
+    :boundaries_csv => boundaries_csv(found)
+    :defects => defects(found)
   }
 }
 
@@ -32,8 +34,8 @@ pub fn summary(solid: Mesh, found: Skin) -> Text {
 
 fn outer_obj(solid: Mesh, found: Skin) -> Text {
   var groups = Map<Text, List<Triangle>>()
-  for face in found.surfaces.outer {
-    groups.get_or_insert("material_{solid.material(face.owner())}", []).push(face.triangle())
+  for side in found.surfaces.outer {
+    groups.get_or_insert("material_{side.material}", []).push(side.face.triangle())
   }
 
   obj(solid.points, groups)
@@ -42,8 +44,8 @@ fn outer_obj(solid: Mesh, found: Skin) -> Text {
 fn boundaries_obj(solid: Mesh, found: Skin) -> Text {
   var groups = Map<Text, List<Triangle>>()
   for boundary in found.surfaces.boundaries {
-    name = "between_{solid.material(boundary.face.owner())}_{solid.material(boundary.neighbor)}"
-    groups.get_or_insert(name, []).push(boundary.face.triangle())
+    name = "between_{boundary.lower.material}_{boundary.higher.material}"
+    groups.get_or_insert(name, []).push(boundary.lower.face.triangle())
   }
 
   obj(solid.points, groups)
@@ -75,32 +77,32 @@ fn obj(points: [Point], groups: Map<Text, List<Triangle>>) -> Text {
 
 fn number(position: u32) -> Int { Int(position) + 1 }
 
-fn outer_csv(solid: Mesh, found: Skin) -> Text {
+fn outer_csv(found: Skin) -> Text {
   var text = "a,b,c,tetrahedron,material\n"
-  for face in found.surfaces.outer { add_row(edit text, solid, face.triangle(), [face.owner()]) }
+  for side in found.surfaces.outer { add_row(edit text, [side]) }
   text
 }
 
-fn boundaries_csv(solid: Mesh, found: Skin) -> Text {
+fn boundaries_csv(found: Skin) -> Text {
   var text = "a,b,c,tetrahedron,material,neighbor,neighbor_material\n"
   for boundary in found.surfaces.boundaries {
-    add_row(edit text, solid, boundary.face.triangle(), [boundary.face.owner(), boundary.neighbor])
+    add_row(edit text, [boundary.lower, boundary.higher])
   }
 
   text
 }
 
-fn add_row(edit text: Text, solid: Mesh, triangle: Triangle, owners: [Owner]) {
-  [a, b, c] = triangle
+fn add_row(edit text: Text, sides: [Side]) {
+  [a, b, c] = sides[0].face.triangle()
   text.add("{number(a)},{number(b)},{number(c)}")
-  for owner in owners { text.add(",{number(owner)},{solid.material(owner)}") }
+  for side in sides { text.add(",{number(side.face.owner())},{side.material}") }
   text.push('\n')
 }
 
-fn defects(solid: Mesh, found: Skin) -> Text {
+fn defects(found: Skin) -> Text {
   var text = ""
-  for owner in found.repeated { text.add("repeated-corner: {describe(solid, owner)}\n") }
-  for owner in found.flat { text.add("flat: {describe(solid, owner)}\n") }
+  for listed in found.repeated { text.add("repeated-corner: {describe(listed)}\n") }
+  for listed in found.flat { text.add("flat: {describe(listed)}\n") }
   for bad in found.surfaces.bad_faces {
     corners = number_list([bad.key.low, bad.key.middle, bad.key.high])
     text.add("{bad.fault.name}: face {corners} has owners {number_list(bad.owners)}\n")
@@ -109,8 +111,8 @@ fn defects(solid: Mesh, found: Skin) -> Text {
   text
 }
 
-fn describe(solid: Mesh, owner: Owner) -> Text {
-  "tetrahedron {number(owner)} has corners {number_list(solid.tetrahedra[owner].corners)}"
+fn describe(listed: Listed) -> Text {
+  "tetrahedron {number(listed.owner)} has corners {number_list(listed.corners)}"
 }
 
 fn number_list(positions: [u32]) -> Text { positions.map(at => "{number(at)}").join(" ") }

@@ -1,112 +1,131 @@
 // Finds a whole mesh's surfaces and defects, on all cores.
+//
+// It goes through the corners in rising order, a shelf of buckets at a time. A face's lowest corner
+// is never below its owner's, so a shelf has all its faces once its own tetrahedra are unpacked.
 import parallel
-import ./faces { Pair }
-import ./geometry { Handedness }
-import ./matching { Batch, Buckets }
-import ./mesh { Mesh, Owner, Point, Tetrahedron }
+import ./faces { Cell }
+import ./geometry { Ruler }
+import ./matching
+import ./mesh { Point }
+import ./store { Batch, Gathered, Store, shelf_buckets }
 import ./surfaces { Surfaces }
+import ./tetrahedra { Listed, Tetrahedra }
 
 pub data Skin {
   surfaces: Surfaces,
-  repeated: List<Owner>,  // tetrahedra with a repeated corner, which own no faces
-  flat: List<Owner>,      // others that have no volume
+  repeated: List<Listed>,  // tetrahedra with a repeated corner, which own no faces
+  flat: List<Listed>,      // others that have no volume
 }
 
 pub fn Skin.defect_count(self) -> Int { @repeated.size + @flat.size + @surfaces.bad_faces.size }
 
-// How many tetrahedra's faces go in a batch, and in an average bucket. They only affect speed.
-pub data WorkSizes { batch: Size = 1 << 14, bucket: Size = 1 << 12 } where batch > 0 and bucket > 0
-
-pub fn find(solid: Mesh, sizes: WorkSizes = WorkSizes {}) -> Skin {
-  claim every at in 0..solid.tetrahedra.size {
-    result.repeated.any(owner => owner == at) == repeats_a_corner(solid.tetrahedra[at])
+pub fn find(points: [Point], take tetrahedra: Tetrahedra) -> Skin {
+  var search = Search.new(points, tetrahedra), surfaces = Surfaces {}
+  while search.next_shelf() is some(parts) {
+    for part in take parts { surfaces.append(part) }
   }
-
-  tetrahedra = solid.tetrahedra
-  shapes = shapes_of(solid)
-  is_mostly_left = shapes.count(shape => shape == :left) > shapes.count(shape => shape == :right)
-
-  buckets = Buckets.new(u32(solid.points.size), tetrahedra.size / sizes.bucket)
-  batches = parallel.filled_by(tetrahedra.size.ceil_div(sizes.batch), index => {
-    start = index * sizes.batch
-    end = min(start + sizes.batch, tetrahedra.size)
-    var pairs = List.filled((end - start).ceil_div(2), Pair {}), count = 0
-    for owner in start..end {
-      shape = shapes[owner] else continue
-      tag = faces.make_tag(u32(owner), is_inside_out(shape, is_mostly_left))
-      pairs[count / 2].put(count % 2, tetrahedra[owner].corners, tag)
-      count += 1
-    }
-
-    Batch.new(pairs, 4 * count, buckets)
-  })
 
   Skin {
-    surfaces: match_faces(batches, buckets, tetrahedra),
-    repeated: owners_with(shapes, none),
-    flat: owners_with(shapes, :flat),
+    surfaces,
+    repeated: search.tetrahedra.repeated,
+    flat: search.flat.sorted_by(listed => listed.owner),
   }
 }
 
-const prefetch_distance = 16
+type Search {
+  ruler: Ruler,
+  tetrahedra: Tetrahedra,
+  far_faces: Store,
+  shelf: Size = 0,
+  flat: List<Listed> = [],
+  lean: Int = 0,  // how many more were right-handed than left-handed, on the earlier shelves
+  is_mostly_left: Bool? = none,  // not worked out unless there's a flat tetrahedron
+}
 
-fn shapes_of(solid: Mesh) -> List<Handedness?> {
-  claim result.size == solid.tetrahedra.size
-  claim every at in 0..result.size {
-    (result[at] is none) == repeats_a_corner(solid.tetrahedra[at])
+fn Search.new(points: [Point], take tetrahedra: Tetrahedra) -> Search {
+  Search { ruler: Ruler.new(points), far_faces: Store.new(tetrahedra.buckets()), tetrahedra }
+}
+
+// Returns what's in each of the next shelf's buckets, in the order of their keys.
+fn Search.next_shelf(edit self) -> List<Surfaces>? {
+  first = @shelf * shelf_buckets
+  count = min(shelf_buckets, @tetrahedra.buckets().count - first)
+  if count <= 0 { return none }
+
+  var unpacked = parallel.filled_by(count, at => @unpack(first + at))
+  if @is_mostly_left is none and unpacked.any(bucket => not bucket.flat.is_empty()) {
+    @is_mostly_left = @lean + unpacked.sum(bucket => bucket.lean) + @lean_from(first + count) < 0
+    if @is_mostly_left == true {
+      unpacked = parallel.filled_by(count, at => @unpack(first + at))
+    }
   }
 
-  parallel.filled_by(solid.tetrahedra.size, owner => {
-    if solid.tetrahedra.get(owner + prefetch_distance) is some(later) {
-      for corner in later.corners { solid.points.prefetch(corner) }
+  @tetrahedra.free_shelf(@shelf)
+  for edit bucket in unpacked {
+    @lean += bucket.lean
+    @flat.extend(bucket.flat)
+    if bucket.far_faces.take() is some(batch) { @far_faces.add(batch) }
+  }
+
+  found = parallel.filled_by(count, at => {
+    var surfaces = Surfaces {}
+    far = matching.gather_far_faces(@far_faces, first + at)
+    matching.each_group(unpacked[at].cells, far, sides => surfaces.add(sides))
+    surfaces
+  })
+
+  @far_faces.free_shelf(@shelf)
+  @shelf += 1
+  found
+}
+
+data Unpacked { cells: Gathered<Cell>, far_faces: Batch?, lean: Int, flat: List<Listed> }
+
+fn Search.unpack(self, bucket: Size) -> Unpacked {
+  var cells = @tetrahedra.cells(bucket)
+  (lean, flat_at) = flip_left_handed(edit cells.items, @ruler)
+  var flat = List<Listed>()
+  if not flat_at.is_empty() {
+    listed = @tetrahedra.as_listed(bucket)
+    flat = flat_at.map(at => listed[at])
+
+    // A flat tetrahedron has no inside, so it follows the convention of the rest of the mesh.
+    for at in flat_at { cells.items[at].tag ^= u32(@is_mostly_left == true) }
+  }
+
+  far_faces = if cells.items.is_empty() {
+    none
+  } else {
+    matching.far_faces(cells.items, @tetrahedra.buckets())
+  }
+
+  Unpacked { cells, far_faces, lean, flat }
+}
+
+fn Search.lean_from(self, first_bucket: Size) -> Int {
+  parallel
+    .filled_by(@tetrahedra.buckets().count - first_bucket, at => {
+      var cells = @tetrahedra.cells(first_bucket + at)
+      flip_left_handed(edit cells.items, @ruler).0
+    })
+    .sum()
+}
+
+const prefetch_distance = 24
+
+// Returns how many more are right-handed than left-handed, and the positions of the flat ones.
+simd fn flip_left_handed(edit cells: [Cell], ruler: Ruler) -> (Int, List<Size>) {
+  var left_count = 0, flat_at = List<Size>()
+  for at in 0..cells.size {
+    if cells.get(at + prefetch_distance) is some(later) {
+      for k in 1..4 { ruler.points.prefetch(later.corners[k]) }
     }
 
-    shape_of(solid.tetrahedra[owner], solid.points)
-  })
-}
-
-pub spec fn repeats_a_corner(tetrahedron: Tetrahedron) -> Bool {
-  [a, b, c, d] = tetrahedron.corners
-  [b, c, d].has(a) or [c, d].has(b) or c == d
-}
-
-// Returns none if a corner is repeated.
-fn shape_of(tetrahedron: Tetrahedron, points: [Point]) -> Handedness? {
-  claim (result is none) == repeats_a_corner(tetrahedron)
-
-  [a, b, c, d] = tetrahedron.corners
-  if (a == b) | (a == c) | (a == d) | (b == c) | (b == d) | (c == d) { return none }
-  geometry.handedness(points[a], points[b], points[c], points[d])
-}
-
-// A flat tetrahedron has no inside, so it follows the convention of the rest of the mesh.
-fn is_inside_out(shape: Handedness, is_mostly_left: Bool) -> Bool {
-  (shape == :left) | ((shape == :flat) & is_mostly_left)
-}
-
-fn match_faces(batches: [Batch], buckets: Buckets, tetrahedra: [Tetrahedron]) -> Surfaces {
-  // These are read at random for every inner face, so they're packed to miss the cache less.
-  materials = parallel.map(tetrahedra, tetrahedron => tetrahedron.material)
-  parts = parallel.filled_by(buckets.count, bucket => {
-    var part = Surfaces {}
-    matching.each_group(batches, bucket, sides => part.add(sides, materials))
-    part.sort()
-    part
-  })
-
-  // The buckets are in the order of their keys, so the whole is sorted too.
-  var whole = Surfaces {}
-  for part in take parts { whole.append(part) }
-  whole
-}
-
-fn owners_with(shapes: [Handedness?], wanted: Handedness?) -> List<Owner> {
-  claim every at in 0..shapes.size { result.any(owner => owner == at) == (shapes[at] == wanted) }
-
-  var owners = List<Owner>()
-  for owner, shape in shapes {
-    if shape == wanted { owners.push(u32(owner)) }
+    shape = ruler.handedness(cells[at].corners)
+    if shape == :flat { flat_at.push(at) }
+    cells[at].tag ^= u32(shape == :left)
+    left_count += Int(shape == :left)
   }
 
-  owners
+  (cells.size - flat_at.size - 2 * left_count, flat_at)
 }

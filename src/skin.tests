@@ -1,5 +1,7 @@
+import arrays
 import random
-import ./mesh { Triangle }
+import ./mesh { Mesh, Tetrahedron, Triangle }
+import ./store { Buckets }
 
 // Some fours of these are in one plane, and the last two are at the same place.
 const places: [[Int; 3]; 8] = [
@@ -16,6 +18,7 @@ const places: [[Int; 3]; 8] = [
 type Place = u32 where it < 8
 type FewMaterials = i32 where -1 <= it <= 1
 type SmallSize = Int where 1 <= it <= 5
+type SmallShift = Int where 0 <= it <= 3
 data Sample { corners: [Place; 4], material: FewMaterials }
 
 fn mesh_of(take tetrahedra: List<Tetrahedron>) -> Mesh {
@@ -37,13 +40,27 @@ fn sample_mesh(samples: [Sample], seed: u32) -> Mesh {
   mesh_of(tetrahedra)
 }
 
+// Spreads the points out among unused ones, so that they're in many buckets and shelves.
+const spread = 7
+
+fn skin_of(solid: Mesh, part_size: Size = 100, shift: store.Shift = 12) -> Skin {
+  points = List.filled_by(spread * solid.points.size, at => solid.points[at / spread])
+  listed = solid.tetrahedra.map(tetrahedron => {
+    Tetrahedron { ..tetrahedron, corners: arrays.map(tetrahedron.corners, at => at * spread) }
+  })
+
+  find(points, Tetrahedra.of(listed, Buckets.new(points.size, shift), part_size))
+}
+
+fn unspread<n>(corners: [u32; n]) -> [u32; n] { arrays.map(corners, at => at / spread) }
+
 data Findings {
   outer: List<(Triangle, Int)> = [],
   boundaries: List<(Triangle, Int, Int)> = [],
   crowded: List<(Triangle, List<Int>)> = [],
   overlaps: List<(Triangle, List<Int>)> = [],
-  repeated: List<Int> = [],
-  flat: List<Int> = [],
+  repeated: List<(Int, [u32; 4])> = [],
+  flat: List<(Int, [u32; 4])> = [],
 }
 
 // Positive if the triangle a, b, c points toward d.
@@ -76,13 +93,13 @@ fn model(tetrahedra: [Tetrahedron]) -> Findings {
   for at, tetrahedron in tetrahedra {
     [a, b, c, d] = tetrahedron.corners
     if Set.of([a, b, c, d]).size < 4 {
-      found.repeated.push(at)
+      found.repeated.push((at, [a, b, c, d]))
       continue
     }
 
     sound.push(at)
     lean += side_of(a, b, c, d).sign()
-    if side_of(a, b, c, d) == 0 { found.flat.push(at) }
+    if side_of(a, b, c, d) == 0 { found.flat.push((at, [a, b, c, d])) }
   }
 
   for number in 0..512 {
@@ -107,35 +124,44 @@ fn model(tetrahedra: [Tetrahedron]) -> Findings {
 fn with_fault(skin: Skin, fault: surfaces.Fault) -> List<(Triangle, List<Int>)> {
   skin.surfaces.bad_faces
     .filter(bad => bad.fault == fault)
-    .map(bad => ([bad.key.low, bad.key.middle, bad.key.high], bad.owners.map(at => Int(at))))
+    .map(
+      bad => (unspread([bad.key.low, bad.key.middle, bad.key.high]), bad.owners.map(at => Int(at)))
+    )
 }
 
 fn findings(skin: Skin) -> Findings {
   Findings {
-    outer: skin.surfaces.outer.map(face => (face.triangle(), Int(face.owner()))),
+    outer: skin.surfaces.outer.map(
+      side => (unspread(side.face.triangle()), Int(side.face.owner()))
+    ),
     boundaries: skin.surfaces.boundaries.map(boundary => {
-      (boundary.face.triangle(), Int(boundary.face.owner()), Int(boundary.neighbor))
+      (lower, higher) = (boundary.lower.face, boundary.higher.face)
+      (unspread(lower.triangle()), Int(lower.owner()), Int(higher.owner()))
     }),
     crowded: with_fault(skin, :crowded),
     overlaps: with_fault(skin, :overlap),
-    repeated: skin.repeated.map(at => Int(at)),
-    flat: skin.flat.map(at => Int(at)),
+    repeated: skin.repeated.map(listed => (Int(listed.owner), unspread(listed.corners))),
+    flat: skin.flat.map(listed => (Int(listed.owner), unspread(listed.corners))),
   }
 }
 
 test "finds what the plain version does, however the work is divided" (
   samples: List<Sample>,
   seed: u32,
-  batch: SmallSize,
-  bucket: SmallSize,
+  part_size: SmallSize,
+  shift: SmallShift,
 ) {
   solid = sample_mesh(samples, seed)
-  expect findings(find(solid, WorkSizes { batch, bucket })) == model(solid.tetrahedra)
+  expect findings(skin_of(solid, part_size, shift)) == model(solid.tetrahedra)
 }
 
 // Lists the outer faces and then the boundaries, with their owners in place of the owners' numbers.
-fn surface_of(solid: Mesh, sizes: WorkSizes) -> List<(Triangle, List<Tetrahedron>)> {
-  found = findings(find(solid, sizes))
+fn surface_of(
+  solid: Mesh,
+  part_size: Size,
+  shift: store.Shift,
+) -> List<(Triangle, List<Tetrahedron>)> {
+  found = findings(skin_of(solid, part_size, shift))
   var surface = List<(Triangle, List<Tetrahedron>)>()
   for (triangle, owner) in found.outer { surface.push((triangle, [solid.tetrahedra[owner]])) }
   for (triangle, owner, neighbor) in found.boundaries {
@@ -148,28 +174,37 @@ fn surface_of(solid: Mesh, sizes: WorkSizes) -> List<(Triangle, List<Tetrahedron
 test "reordering the tetrahedra never changes the surface" (
   samples: List<Sample>,
   seed: u32,
-  size: SmallSize,
+  part_size: SmallSize,
+  shift: SmallShift,
 ) {
   var solid = sample_mesh(samples, seed), rng = random.new(seed)
-  sizes = WorkSizes { batch: size, bucket: size }
-  before = surface_of(solid, sizes)
+  before = surface_of(solid, part_size, shift)
   rng.shuffle(edit solid.tetrahedra)
-  expect surface_of(solid, sizes) == before
+  expect surface_of(solid, part_size, shift) == before
 }
 
 test "a lone tetrahedron's faces point outward, in whatever order it lists its corners" {
   var corners: [u32; 4] = [0, 1, 2, 3]
   for at in 1..4 { corners.swap(at, each(0..at + 1)) }
-  expect findings(find(mesh_of([Tetrahedron { corners, material: 1 }])))
+  expect findings(skin_of(mesh_of([Tetrahedron { corners, material: 1 }])))
     == Findings { outer: [([0, 2, 1], 0), ([0, 1, 3], 0), ([0, 3, 2], 0), ([1, 2, 3], 0)] }
 }
 
 test "a tetrahedron with a repeated corner cuts no hole in its neighbor" {
-  found = findings(find(mesh_of([
+  found = findings(skin_of(mesh_of([
     Tetrahedron { corners: [0, 1, 2, 1], material: 1 },
     Tetrahedron { corners: [0, 1, 2, 3], material: 1 },
   ])))
-  expect found.outer.size == 4 and found.repeated == [0] and found.crowded.is_empty()
+  expect found.outer.size == 4
+    and found.repeated == [(0, [0, 1, 2, 1])]
+    and found.crowded.is_empty()
 }
 
-test "an empty mesh has no skin" { expect findings(find(Mesh {})) == Findings {} }
+test "an empty mesh has no skin" { expect findings(skin_of(Mesh {})) == Findings {} }
+
+test "a flat tetrahedron follows the majority, even if that's on a later shelf" {
+  flat = Tetrahedron { corners: [0, 1, 2, 4], material: 1 }
+  later = Tetrahedron { corners: each([3, 4, 5, 6], [4, 3, 5, 6]), material: 1 }
+  solid = mesh_of([flat, later])
+  expect findings(skin_of(solid, shift: 0)) == model(solid.tetrahedra)
+}

@@ -33,6 +33,23 @@ pub data Columns {
   notes: List<u32> = [],
 }
 
+// `positions` has to rise.
+pub fn Columns.remove(edit self, positions: [Int]) {
+  remove_from(edit @lows, positions)
+  for edit column in @numbers { remove_from(edit column, positions) }
+  remove_from(edit @materials, positions)
+  remove_from(edit @notes, positions)
+}
+
+fn remove_from<T: Plain>(edit column: List<T>, positions: [Int]) {
+  for removed, at in positions {
+    next = positions.get(removed + 1) else column.size
+    column.copy_items(at + 1, at - removed, next - at - 1)
+  }
+
+  column.truncate(column.size - positions.size)
+}
+
 // A column is stored as its values' distances from `least`, which fit in `bits`.
 data Range { least: Int, bits: Bits }
 

@@ -1,0 +1,193 @@
+// A mesh's tetrahedra, packed and filed by their lowest corners.
+import parallel
+import ./faces { Cell }
+import ./mesh { Corner, Material, Owner, Tetrahedron }
+import ./store { Batch, Buckets, Columns, Gathered, Item, Store }
+
+// Tetrahedra as the file lists them, with a list for each column.
+pub data Listing { corners: [List<Corner>; 4] = [[], [], [], []], materials: List<Material> = [] }
+
+pub fn Listing.size(self) -> Size { @materials.size }
+
+pub fn Listing.at(self, index: Size) -> Tetrahedron {
+  corners = [@corners[0][index], @corners[1][index], @corners[2][index], @corners[3][index]]
+  Tetrahedron { corners, material: @materials[index] }
+}
+
+pub fn Listing.push(edit self, tetrahedron: Tetrahedron) {
+  for k in 0..4 { @corners[k].push(tetrahedron.corners[k]) }
+  @materials.push(tetrahedron.material)
+}
+
+fn Listing.split_off(edit self, at: Size) -> Listing {
+  var rest = Listing { materials: @materials.split_off(at) }
+  for k in 0..4 { rest.corners[k] = @corners[k].split_off(at) }
+  rest
+}
+
+// A tetrahedron that's a defect, with its corners as they were listed.
+pub data Listed { owner: Owner, corners: [Corner; 4] }
+
+// A note has a tetrahedron's position in its part, and two bits for how it was turned.
+const max_part_size = 1 << (store.note_bits - 2)
+
+// Some tetrahedra that follow each other in the file. They're numbered from 0 until they're added.
+pub type Part { size: Size, batch: Batch?, repeated: List<Listed> }
+
+pub fn parts_of(take listing: Listing, buckets: Buckets) -> List<Part> {
+  var parts = List<Part>()
+  while listing.size() > max_part_size {
+    parts.push(Part.new(listing.split_off(listing.size() - max_part_size), buckets))
+  }
+
+  parts.push(Part.new(listing, buckets))
+  parts.reverse()
+  parts
+}
+
+fn Part.new(take listing: Listing, buckets: Buckets) -> Part {
+  require listing.size() <= max_part_size
+
+  size = listing.size()
+  repeated = repeated_in(listing)
+  var columns = turn_lowest_first(listing)
+  if not repeated.is_empty() { columns.remove(repeated.map(listed => Int(listed.owner))) }
+  batch = if size > repeated.size { Batch.new(columns, buckets) } else { none }
+  Part { size, batch, repeated }
+}
+
+pub spec fn repeats_a_corner(tetrahedron: Tetrahedron) -> Bool {
+  [a, b, c, d] = tetrahedron.corners
+  [b, c, d].has(a) or [c, d].has(b) or c == d
+}
+
+inline fn has_repeat(a: Corner, b: Corner, c: Corner, d: Corner) -> Bool {
+  (a == b) | (a == c) | (a == d) | (b == c) | (b == d) | (c == d)
+}
+
+simd fn repeated_in(listing: Listing) -> List<Listed> {
+  tested claim every at in 0..listing.size() {
+    result.any(listed => listed.owner == at) == repeats_a_corner(listing.at(at))
+  }
+
+  size = listing.size()
+  (a, b) = (listing.corners[0][..size], listing.corners[1][..size])
+  (c, d) = (listing.corners[2][..size], listing.corners[3][..size])
+
+  // There are usually none, which vectors can tell quickly.
+  var has_any: u32 = 0
+  for at in 0..size { has_any |= u32(has_repeat(a[at], b[at], c[at], d[at])) }
+  if has_any == 0 { return [] }
+
+  var repeated = List<Listed>()
+  for at in 0..size {
+    if has_repeat(a[at], b[at], c[at], d[at]) {
+      repeated.push(Listed { owner: u32(at), corners: [a[at], b[at], c[at], d[at]] })
+    }
+  }
+
+  repeated
+}
+
+// Moves each corner from position k to `k ^ turn`, where `turn` is the lowest one's position. That
+// exchanges two pairs or none, so it keeps the handedness.
+simd fn turn_lowest_first(take listing: Listing) -> Columns {
+  size = listing.size()
+  var notes = List.filled(size, u32(0))
+  var first = listing.corners[0].take(), second = listing.corners[1].take()
+  var third = listing.corners[2].take(), fourth = listing.corners[3].take()
+  turn_columns(edit first, edit second, edit third, edit fourth, edit notes)
+  Columns {
+    lows: first,
+    numbers: [second, third, fourth],
+    materials: take listing.materials,
+    notes,
+  }
+}
+
+inline fn turn_columns(
+  edit first: [Corner],
+  edit second: [Corner],
+  edit third: [Corner],
+  edit fourth: [Corner],
+  edit notes: [u32],
+) {
+  require notes.size <= max_part_size
+  require first.size == notes.size, second.size == notes.size
+  require third.size == notes.size, fourth.size == notes.size
+
+  for at in 0..notes.size {
+    (a, b, c, d) = (first[at], second[at], third[at], fourth[at])
+    swaps_halves = min(c, d) < min(a, b)
+    (e, f) = (if swaps_halves { c } else { a }, if swaps_halves { d } else { b })
+    (g, h) = (if swaps_halves { a } else { c }, if swaps_halves { b } else { d })
+    swaps_pairs = f < e
+    (first[at], second[at]) = (min(e, f), max(e, f))
+    (third[at], fourth[at]) = (if swaps_pairs { h } else { g }, if swaps_pairs { g } else { h })
+    notes[at] = 4 * u32(at) + 2 * u32(swaps_halves) + u32(swaps_pairs)
+  }
+}
+
+pub type Tetrahedra {
+  pub readonly count: Size = 0,
+  pub readonly repeated: List<Listed> = [],  // those with a repeated corner, which own no faces
+  others: Store,
+}
+
+pub fn Tetrahedra.new(buckets: Buckets) -> Tetrahedra { Tetrahedra { others: Store.new(buckets) } }
+
+pub fn Tetrahedra.of(
+  all: [Tetrahedron],
+  buckets: Buckets,
+  part_size: Size = max_part_size,
+) -> Tetrahedra {
+  var filed = Tetrahedra.new(buckets)
+  var pieces = parallel.map(all.chunks(part_size).list(), chunk => {
+    var listing = Listing {}
+    for tetrahedron in chunk { listing.push(tetrahedron) }
+    parts_of(listing, buckets)
+  })
+
+  for parts in take pieces {
+    for part in take parts { filed.add(part) }
+  }
+
+  filed
+}
+
+pub fn Tetrahedra.buckets(self) -> Buckets { @others.buckets }
+
+pub fn Tetrahedra.add(edit self, take part: Part) {
+  for listed in part.repeated {
+    @repeated.push(Listed { ..listed, owner: u32(@count + listed.owner) })
+  }
+
+  if take part.batch is some(batch) { @others.add(batch, note_base: 4 * @count) }
+  @count += part.size
+}
+
+pub fn Tetrahedra.free_shelf(edit self, shelf: Size) { @others.free_shelf(shelf) }
+
+inline fn owner_of(item: Item) -> Owner { u32(item.note >> 2) }
+
+inline fn corners_of(item: Item) -> [Corner; 4] {
+  [item.low, item.numbers[0], item.numbers[1], item.numbers[2]]
+}
+
+// Each one has its lowest corner first, and isn't yet flipped.
+pub simd fn Tetrahedra.cells(self, bucket: Size) -> Gathered<Cell> {
+  @others.gather(bucket, Cell { corners: [0; 4], tag: 0, material: 0 }, item => Cell {
+    corners: corners_of(item),
+    tag: faces.make_tag(owner_of(item), false),
+    material: item.material,
+  })
+}
+
+// Returns the same tetrahedra as `cells`, in the same order.
+pub fn Tetrahedra.as_listed(self, bucket: Size) -> List<Listed> {
+  @others.gather(bucket, Listed { owner: 0, corners: [0; 4] }, item => {
+    (turned, turn) = (corners_of(item), item.note & 3)
+    corners = [turned[turn], turned[1 ^ turn], turned[2 ^ turn], turned[3 ^ turn]]
+    Listed { owner: owner_of(item), corners }
+  }).items
+}
