@@ -65,11 +65,6 @@ test "two runs into one folder act as if one ran after the other" with scenarios
   with_tool(() => check_concurrent("bracket out", "defective out"))
 }
 
-test "blocks of any size give the same mesh" with Fs, Disk, FileInfo, FileControl = FakeDisk.new() {
-  io.save("bracket", bracket)
-  expect read_mesh(io.reader("bracket"), each(1..40)) == read_mesh(io.reader("bracket"))
-}
-
 test "a power cut leaves one run's files, and all of them if defects.txt is there"
     with Fs, Disk, FileInfo, FileControl = FakeDisk.new() {
   save_results("out", List.filled(5, "old"))

@@ -1,7 +1,9 @@
 // Reads Medit's text format, a block of lines at a time. A file is a series of sections, each with
 // a keyword, a number on the same line or the next, and then its records.
-import ./mesh { Mesh }
+import ./mesh { Mesh, Point }
 import ./records { Progress }
+import ./store { Buckets }
+import ./tetrahedra { Listing, Part, Tetrahedra }
 
 pub data BadFile { line: Int, message: Text }
 
@@ -22,23 +24,27 @@ fn section_named(keyword: [u8]) -> Section {
 }
 
 pub type Reader {
-  solid: Mesh = Mesh {},
+  points: List<Point> = [],
+  filed: Tetrahedra = Tetrahedra.new(Buckets.new(0)),
+  unfiled: Listing = Listing {},  // these follow the filed ones, and wait until there are enough
   section: Section? = none,
   count: Int? = none,  // the number after this section's keyword, once it has been read
   seen: List<Section> = [],
   lines_read: Size = 0,
+  text_bytes: Size,
 }
 
-pub fn Reader.new() -> Reader { Reader {} }
+// `text_bytes` is the size of the file, if that's known. It only affects speed.
+pub fn Reader.new(text_bytes: Size = 0) -> Reader { Reader { text_bytes } }
 
-// Every block but the last has to end with a line feed.
-pub fn Reader.feed(edit self, block: [u8]) {
+// Every block but the last has to end with a line feed. Returns whether it was all in one run.
+pub fn Reader.feed(edit self, block: [u8]) -> ignorable Bool {
   var at: Size = 0
   loop {
     progress = @read_records(block[at..])
     at += progress.bytes
     @lines_read += progress.lines
-    if at == block.size { return }
+    if at == block.size { return progress.bytes == block.size }
 
     end = records.line_end(block, at)
     @lines_read += 1
@@ -54,30 +60,68 @@ pub fn Reader.finish(take self) -> Mesh {
   }
 
   if not @seen.has(:tetrahedra) { fail @error("there is no Tetrahedra section") }
-  take @solid
+  Mesh { points: take @points, tetrahedra: take @filed }
 }
 
 const not_medit = "expected MeshVersionFormatted, which begins a Medit text file"
 
 fn Reader.error(self, message: Str) -> BadFile { BadFile { line: max(@lines_read, 1), message } }
 
-fn Reader.read_records(edit self, text: [u8]) -> Progress {
-  size = records.usual_piece_bytes
+// A kind of record, of which there can be very many in a row.
+pub type Run = points | tetrahedra(point_count: u32) | ignored
+
+// Returns what the next lines hold, unless a section starts among them.
+pub fn Reader.run(self) -> Run? {
   match (@section, @count) {
-    (some(:vertices), some(_)) => records.read_points(text, size, edit @solid.points)
-    (some(:tetrahedra), some(_)) =>
-      records.read_tetrahedra(text, size, @solid.points.size, edit @solid.tetrahedra)
-    else => Progress {}
+    (some(:vertices), some(_)) => :points
+    (some(:tetrahedra), some(_)) => :tetrahedra(u32(@points.size))
+    (some(:ignored), _) => :ignored
+    else => none
+  }
+}
+
+// Reads up to the first line that isn't part of the run.
+pub fn Run.scan(self, text: [u8], edit points: List<Point>, edit listing: Listing) -> Progress {
+  match self {
+    :points => records.scan_points(text, edit points)
+    :tetrahedra(point_count) => records.scan_tetrahedra(text, point_count, edit listing)
+    :ignored => records.skip_records(text)
+  }
+}
+
+pub fn Reader.buckets(self) -> Buckets { @filed.buckets() }
+
+// Some lines of a run, which were scanned apart from the reader.
+pub data Piece { points: List<Point>, parts: List<Part>, progress: Progress }
+
+// Has the effect of feeding those lines.
+pub fn Reader.add(edit self, take piece: Piece) {
+  @file_tetrahedra()
+  @points.extend(piece.points)
+  for part in take piece.parts { @filed.add(part) }
+  @lines_read += piece.progress.lines
+}
+
+fn Reader.read_records(edit self, text: [u8]) -> Progress {
+  run = @run() else return Progress {}
+  progress = run.scan(text, edit @points, edit @unfiled)
+  if @unfiled.size() >= tetrahedra.max_part_size / 2 { @file_tetrahedra() }
+  progress
+}
+
+fn Reader.file_tetrahedra(edit self) {
+  for part in tetrahedra.parts_of(replace(edit @unfiled, Listing {}), @filed.buckets()) {
+    @filed.add(part)
   }
 }
 
 // Handles a line that `read_records` didn't.
 fn Reader.read_line(edit self, line: [u8]) {
-  first = line.first() else return
+  if line.is_empty() { return }
   if @section == :end { fail @error("there is more after End") }
-  if @section == :ignored and not first.is_letter() { return }
   if @needs_count() { return @read_count(line) }
 
+  @file_tetrahedra()
   @close_section()
   keyword = line.words().first() else panic("a trimmed line begins with a word")
   @open_section(keyword)
@@ -101,6 +145,7 @@ fn Reader.open_section(edit self, keyword: [u8]) {
     fail @error("Vertices has to come before Tetrahedra")
   }
 
+  if section == :tetrahedra { @filed = Tetrahedra.new(Buckets.new(@points.size)) }
   @seen.push_unique(section)
   @section = section
   @count = none
@@ -114,6 +159,8 @@ fn Reader.read_count(edit self, text: [u8]) {
     fail @error("the mesh has solids other than four-cornered tetrahedra")
   }
 
+  // The count may be wrong, but a vertex takes at least 8 bytes.
+  if @section == :vertices { @points.reserve_exact(min(count, @text_bytes / 8)) }
   @count = count
 }
 
@@ -121,11 +168,9 @@ fn Reader.read_count(edit self, text: [u8]) {
 fn Reader.close_section(self) {
   count = @count else return
   (found, record) = match @section {
-    some(:vertices) => (@solid.points.size, "a vertex: three finite coordinates and a label")
-    some(:tetrahedra) => (
-      @solid.tetrahedra.size,
-      "a tetrahedron: four corners from 1 to {@solid.points.size} and a material",
-    )
+    some(:vertices) => (@points.size, "a vertex: three finite coordinates and a label")
+    some(:tetrahedra) =>
+      (@filed.count, "a tetrahedron: four corners from 1 to {@points.size} and a material")
     else => return
   }
 

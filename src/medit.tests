@@ -1,4 +1,5 @@
-import ./mesh { Point, Tetrahedron }
+import ./mesh { Tetrahedron }
+import ./plain { PlainMesh }
 
 const sample = """
   # One tetrahedron.
@@ -20,10 +21,10 @@ const sample = """
   End
   """
 
-fn parse(text: [u8]) -> Mesh {
+fn parse(text: [u8]) -> PlainMesh {
   var reader = Reader.new()
   reader.feed(text)
-  reader.finish()
+  plain.unfiled(reader.finish())
 }
 
 test "a file reads the same with either line ending, wherever its blocks are cut" {
@@ -33,7 +34,7 @@ test "a file reads the same with either line ending, wherever its blocks are cut
   var reader = Reader.new()
   reader.feed(lines[..cut].join([]))
   reader.feed(lines[cut..].join([]))
-  solid = reader.finish()
+  solid = plain.unfiled(reader.finish())
   expect solid.points.size == 4 and solid.points[3] == Point { x: 0.0, y: 0.0, z: 0.001 }
   expect solid.tetrahedra == [Tetrahedron { corners: [0, 1, 2, 3], material: 17 }]
 }

@@ -1,4 +1,5 @@
 // A solid, as numbered points and the tetrahedra between them.
+import ./tetrahedra { Tetrahedra }
 
 // The most points, and the most tetrahedra, that Medit's signed 32-bit numbers can name.
 pub const max_count = (1 << 31) - 1
@@ -18,4 +19,4 @@ pub data Tetrahedron { corners: [Corner; 4], material: Material }
 // A triangle points to the side from which its corners run counterclockwise.
 pub type Triangle = [Corner; 3]
 
-pub data Mesh { points: List<Point> = [], tetrahedra: List<Tetrahedron> = [] }
+pub data Mesh { points: List<Point>, tetrahedra: Tetrahedra }

@@ -1,8 +1,9 @@
-// Reads the long runs of vertices and tetrahedra in a Medit file, one to a line, on all cores.
-import parallel
+// Scans the long runs of records in a Medit file, which are one to a line.
 import ./digits { LineStarts, block_bytes, margin }
-import ./quick_points
 import ./mesh { Corner, Material, Point, Tetrahedron }
+import ./quick_points
+import ./quick_tetrahedra
+import ./tetrahedra { Listing }
 
 // How much of a text was read.
 pub data Progress { bytes: Size = 0, lines: Size = 0 }
@@ -12,35 +13,68 @@ pub fn Progress.add(edit self, more: Progress) {
   @lines += more.lines
 }
 
-pub const usual_piece_bytes = 1 << 16
-
-// Each of these reads up to the first line that isn't a record, a comment or blank.
-pub fn read_points(text: [u8], piece_bytes: Size, edit points: List<Point>) -> Progress {
-  read_run(text, piece_bytes, edit points, (piece, edit found) => scan_points(piece, edit found))
-}
-
-pub fn read_tetrahedra(
-  text: [u8],
-  piece_bytes: Size,
-  point_count: Size,
-  edit tetrahedra: List<Tetrahedron>,
-) -> Progress {
-  read_run(text, piece_bytes, edit tetrahedra, (piece, edit found) => {
-    scan_lines(
-      piece,
-      (line, edit at) => scan_tetrahedron(line, edit at, point_count),
-      one => found.push(one),
-    )
-  })
-}
-
-simd fn scan_points(text: [u8], edit points: List<Point>) -> Progress {
+// Each of these three reads up to the first line that isn't a record, a comment or blank.
+pub simd fn scan_points(text: [u8], edit points: List<Point>) -> Progress {
   var scanner = quick_points.Scanner.new()
   scan_blocks(
     text,
     edit points,
     (block, starts, count, edit found) => scanner.read(block, starts, count, edit found),
     (lines, edit found) => plain_scan_points(lines, edit found),
+  )
+}
+
+pub simd fn scan_tetrahedra(text: [u8], point_count: u32, edit listing: Listing) -> Progress {
+  var scanner = quick_tetrahedra.Scanner.new()
+  scan_blocks(
+    text,
+    edit listing,
+    (block, starts, count, edit found) => scanner.read(
+      block,
+      starts,
+      count,
+      point_count,
+      edit found,
+    ),
+    (lines, edit found) => plain_scan_tetrahedra(lines, point_count, edit found),
+  )
+}
+
+// In a section that's ignored, any line that doesn't begin with a letter is a record.
+pub simd fn skip_records(text: [u8]) -> Progress {
+  var nothing = 0
+  scan_blocks(
+    text,
+    edit nothing,
+    (block, starts, count, edit _) => starts[..count].all(
+      start => begins_with_number(block, margin + Int(start))
+    ),
+    (lines, edit _) => plain_skip_records(lines),
+  )
+}
+
+inline fn begins_with_number(text: [u8], line_start: Size) -> Bool {
+  var at = line_start
+  skip_blanks(text, edit at)
+  text[at] is '0'..='9' | '-'
+}
+
+fn plain_skip_records(text: [u8]) -> Progress {
+  var progress = Progress {}
+  while progress.bytes < text.size {
+    end = line_end(text, progress.bytes)
+    if content(text[progress.bytes..end]).first() is some(first) and first.is_letter() { break }
+    progress = Progress { bytes: end, lines: progress.lines + 1 }
+  }
+
+  progress
+}
+
+fn plain_scan_tetrahedra(text: [u8], point_count: Size, edit listing: Listing) -> Progress {
+  scan_lines(
+    text,
+    (line, edit at) => scan_tetrahedron(line, edit at, point_count),
+    found => listing.push(found),
   )
 }
 
@@ -79,42 +113,6 @@ pub fn content(line: [u8]) -> [u8] { line[..line.find_or_end('#')].trim() }
 // Returns where the line that contains `at` ends, after its line feed.
 pub fn line_end(text: [u8], at: Size) -> Size {
   min(at + text[at..].find_or_end('\n') + 1, text.size)
-}
-
-fn read_run<T: Plain>(
-  text: [u8],
-  piece_bytes: Size,
-  edit records: List<T>,
-  scan: pure fn([u8], edit List<T>) -> Progress,
-) -> Progress {
-  pieces = cut_between_lines(text, piece_bytes)
-  var total = Progress {}
-  scanned = parallel.map(pieces, piece => {
-    var found = List<T>()
-    progress = scan(piece, edit found)
-    (found, progress)
-  })
-
-  for index, (found, progress) in scanned {
-    records.extend(found)
-    total.add(progress)
-
-    // The run ends here, so whatever the later pieces found belongs to other sections.
-    if progress.bytes < pieces[index].size { break }
-  }
-
-  total
-}
-
-fn cut_between_lines(text: [u8], piece_bytes: Size) -> List<[u8]> {
-  var pieces = List<[u8]>(), start: Size = 0
-  while start < text.size {
-    end = line_end(text, min(start + piece_bytes, text.size))
-    pieces.push(text[start..end])
-    start = end
-  }
-
-  pieces
 }
 
 fn scan_lines<T: Plain>(text: [u8], scan: fn([u8], edit Size) -> T?, keep: fn(T)) -> Progress {

@@ -1,11 +1,15 @@
 import random
 
-test "a run ends at the first line that isn't a record, wherever the pieces are cut" {
+fn rows_of(listing: Listing) -> List<Tetrahedron> {
+  List.filled_by(listing.size(), at => listing.at(at))
+}
+
+test "a run ends at the first line that isn't a record" {
   run = "1 2 3 4 7\r\n\n # note\n\t4  3 2 1 -2 # last\n"
-  var tetrahedra = List<Tetrahedron>()
-  expect read_tetrahedra("{run}Quadrilaterals\n1 2 3 4 9\n", each(0..70), 4, edit tetrahedra)
+  var listing = Listing {}
+  expect scan_tetrahedra("{run}Quadrilaterals\n1 2 3 4 9\n", 4, edit listing)
     == Progress { bytes: run.size, lines: 4 }
-  expect tetrahedra == [
+  expect rows_of(listing) == [
     Tetrahedron { corners: [0, 1, 2, 3], material: 7 },
     Tetrahedron { corners: [3, 2, 1, 0], material: -2 },
   ]
@@ -20,17 +24,20 @@ test "a bad tetrahedron isn't read" {
     "1 2 3 4 1 1",
     "1 2 3 4 1.5",
     "1 2 3 4 2147483648",
+    "1 2 3 100000001 1",
     "1 2 3 4294967297 1",
     "1 2 3 18446744073709551617 1",
   )
-  var tetrahedra = List<Tetrahedron>()
-  expect read_tetrahedra(line, 9, 4, edit tetrahedra) == Progress {}
+  var listing = Listing {}
+  expect scan_tetrahedra(line, 4, edit listing) == Progress {}
+  usual = "1 2 3 4 5\n".repeat(20)
+  expect scan_tetrahedra("{usual}{line}\n{usual}", 4, edit listing).lines == 20
 }
 
 test "a vertex has three finite coordinates and a label" {
   bad = each("nan 0 0 1", "0 inf 0 1", "0 0 1e999 1", "0 0 0", "0 0 0 1 1", "0,5 0 0 1", "0 0 0 x")
   var points = List<Point>()
-  expect read_points("-1.5 2E3 .25 0\n{bad}\n", 9, edit points).lines == 1
+  expect scan_points("-1.5 2E3 .25 0\n{bad}\n", edit points).lines == 1
   expect points == [Point { x: -1.5, y: 2000.0, z: 0.25 }]
 }
 
@@ -123,4 +130,52 @@ test "the quick scanner takes usual vertices" (seed: u32) {
   count = digits.find_lines(text[margin..][..block_bytes], edit starts)
   var scanner = quick_points.Scanner.new()
   expect scanner.read(text, starts, count, edit points) and points.size == count > 0
+}
+
+const many_points = 100_000_000
+
+fn some_tetrahedra(edit rng: random.Rng) -> List<u8> {
+  some_lines(
+    edit rng,
+    (edit own) => List.filled_by(5, _ => "{1 + own.below(Int(10).pow(1 + own.below(8)) - 1)}"),
+  )
+}
+
+fn expect_same_tetrahedra(text: [u8]) {
+  var quick = Listing {}, plain = Listing {}
+  expect scan_tetrahedra(text, many_points, edit quick)
+    == plain_scan_tetrahedra(text, many_points, edit plain)
+  expect quick == plain
+  expect skip_records(text) == plain_skip_records(text)
+}
+
+test "tetrahedra and skipped records read as in the plain scanners, even after damage" (seed: u32) {
+  var rng = random.new(seed), text = some_tetrahedra(edit rng)
+  for _ in 0..4 {
+    expect_same_tetrahedra(text)
+    damage(edit text, edit rng)
+  }
+}
+
+test "any byte, and a line of any length, reads as it does in the plain scanners" {
+  usual = "1 2 3 4 5\n".repeat(14)
+  for byte in 0..256 {
+    expect_same_tetrahedra(concat([usual, "1 2 3", [u8(byte)], "4 5\n", usual]))
+    expect_same_tetrahedra(concat([usual, [u8(byte)], "1 2 3 4 5\n", usual]))
+  }
+
+  for size in 0..70 {
+    expect_same_tetrahedra("{usual}1 2 3 4{" ".repeat(size)}5\n{usual}")
+    expect_same_tetrahedra("{usual}1 2 3 4 1{"0".repeat(size)}\n{usual}")
+    expect_same_tetrahedra("{usual}{"\n".repeat(40 * size)}{usual}")
+  }
+}
+
+test "the quick scanner takes usual tetrahedra" (seed: u32) {
+  var rng = random.new(seed), starts: LineStarts = [0; block_bytes + 8], listing = Listing {}
+  text = concat([" ".repeat(margin), some_tetrahedra(edit rng), " ".repeat(block_bytes)])
+  count = digits.find_lines(text[margin..][..block_bytes], edit starts)
+  var scanner = quick_tetrahedra.Scanner.new()
+  expect scanner.read(text, starts, count, many_points, edit listing)
+    and listing.size() == count > 0
 }

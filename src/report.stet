@@ -1,6 +1,6 @@
 // Turns a skin into the output files. They count corners and tetrahedra from 1, as the input does.
 import ./faces { Side }
-import ./mesh { Mesh, Point, Triangle }
+import ./mesh { Point, Triangle }
 import ./skin { Skin }
 import ./tetrahedra { Listed }
 
@@ -13,42 +13,42 @@ pub table Output | file_name: Str {
   defects        | "defects.txt"
 }
 
-pub fn render(output: Output, solid: Mesh, found: Skin) -> Text {
+pub fn render(output: Output, points: [Point], found: Skin) -> Text {
   match output {
-    :outer_obj => outer_obj(solid, found)
+    :outer_obj => outer_obj(points, found)
     :outer_csv => outer_csv(found)
-    :boundaries_obj => boundaries_obj(solid, found)
+    :boundaries_obj => boundaries_obj(points, found)
     :boundaries_csv => boundaries_csv(found)
     :defects => defects(found)
   }
 }
 
-pub fn summary(solid: Mesh, found: Skin) -> Text {
+pub fn summary(found: Skin) -> Text {
   [
-    solid.tetrahedra.size.with_noun("tetrahedron", "tetrahedra"),
+    found.tetrahedron_count.with_noun("tetrahedron", "tetrahedra"),
     found.surfaces.outer.size.with_noun("outer face", "outer faces"),
     found.surfaces.boundaries.size.with_noun("boundary face", "boundary faces"),
     found.defect_count().with_noun("defect", "defects"),
   ].join(", ")
 }
 
-fn outer_obj(solid: Mesh, found: Skin) -> Text {
+fn outer_obj(points: [Point], found: Skin) -> Text {
   var groups = Map<Text, List<Triangle>>()
   for side in found.surfaces.outer {
     groups.get_or_insert("material_{side.material}", []).push(side.face.triangle())
   }
 
-  obj(solid.points, groups)
+  obj(points, groups)
 }
 
-fn boundaries_obj(solid: Mesh, found: Skin) -> Text {
+fn boundaries_obj(points: [Point], found: Skin) -> Text {
   var groups = Map<Text, List<Triangle>>()
   for boundary in found.surfaces.boundaries {
     name = "between_{boundary.lower.material}_{boundary.higher.material}"
     groups.get_or_insert(name, []).push(boundary.lower.face.triangle())
   }
 
-  obj(solid.points, groups)
+  obj(points, groups)
 }
 
 // Only the points that are used are written, so they're numbered afresh.

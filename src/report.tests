@@ -1,21 +1,20 @@
 import ./mesh { Tetrahedron }
-import ./store
+import ./plain { PlainMesh }
 
 // The first point is never used, and the last is in the plane of the three after the first.
-fn mesh_of(listed: [([u32; 4], mesh.Material)]) -> Mesh {
+fn mesh_of(listed: [([u32; 4], mesh.Material)]) -> PlainMesh {
   places = [[9, 9, 9], [0, 0, 0], [2, 0, 0], [0, 2, 0], [0, 0, 1], [0, 0, -2], [2, 2, 0]]
-  Mesh {
+  PlainMesh {
     points: places.map(p => Point { x: F64(p[0]) / 2.0, y: F64(p[1]) / 2.0, z: F64(p[2]) / 2.0 }),
     tetrahedra: listed.map(((corners, material)) => Tetrahedron { corners, material }),
   }
 }
 
-fn skin_of(solid: Mesh) -> Skin {
-  buckets = store.Buckets.new(solid.points.size)
-  skin.find(solid.points, tetrahedra.Tetrahedra.of(solid.tetrahedra, buckets))
-}
+fn skin_of(solid: PlainMesh) -> Skin { skin.find(solid.points, solid.filed().tetrahedra) }
 
-fn rendered(output: Output, solid: Mesh) -> Text { render(output, solid, skin_of(solid)) }
+fn rendered(output: Output, solid: PlainMesh) -> Text {
+  render(output, solid.points, skin_of(solid))
+}
 
 test "two tetrahedra of different materials" {
   solid = mesh_of([([1, 2, 3, 4], 8), ([1, 2, 3, 5], 7)])
@@ -30,7 +29,7 @@ test "two tetrahedra of different materials" {
     == "a,b,c,tetrahedron,material,neighbor,neighbor_material\n2,3,4,2,7,1,8\n"
   expect rendered(:boundaries_obj, solid) == "v 0 0 0\nv 1 0 0\nv 0 1 0\ng between_7_8\nf 1 2 3\n"
   expect rendered(:defects, solid) == ""
-  expect summary(solid, skin_of(solid)) == "2 tetrahedra, 6 outer faces, 1 boundary face, 0 defects"
+  expect summary(skin_of(solid)) == "2 tetrahedra, 6 outer faces, 1 boundary face, 0 defects"
 }
 
 test "every kind of defect has a line" {

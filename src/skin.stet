@@ -12,6 +12,7 @@ import ./surfaces { Surfaces }
 import ./tetrahedra { Listed, Tetrahedra }
 
 pub data Skin {
+  tetrahedron_count: Size,
   surfaces: Surfaces,
   repeated: List<Listed>,  // tetrahedra with a repeated corner, which own no faces
   flat: List<Listed>,      // others that have no volume
@@ -26,6 +27,7 @@ pub fn find(points: [Point], take tetrahedra: Tetrahedra) -> Skin {
   }
 
   Skin {
+    tetrahedron_count: search.tetrahedra.count,
     surfaces,
     repeated: search.tetrahedra.repeated,
     flat: search.flat.sorted_by(listed => listed.owner),

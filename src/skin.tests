@@ -1,7 +1,7 @@
 import arrays
 import random
-import ./mesh { Mesh, Tetrahedron, Triangle }
-import ./store { Buckets }
+import ./mesh { Tetrahedron, Triangle }
+import ./plain { PlainMesh }
 
 // Some fours of these are in one plane, and the last two are at the same place.
 const places: [[Int; 3]; 8] = [
@@ -21,12 +21,15 @@ type SmallSize = Int where 1 <= it <= 5
 type SmallShift = Int where 0 <= it <= 3
 data Sample { corners: [Place; 4], material: FewMaterials }
 
-fn mesh_of(take tetrahedra: List<Tetrahedron>) -> Mesh {
-  Mesh { points: places.map(p => Point { x: F64(p[0]), y: F64(p[1]), z: F64(p[2]) }), tetrahedra }
+fn mesh_of(take tetrahedra: List<Tetrahedron>) -> PlainMesh {
+  PlainMesh {
+    points: places.map(p => Point { x: F64(p[0]), y: F64(p[1]), z: F64(p[2]) }),
+    tetrahedra,
+  }
 }
 
 // Most samples repeat a corner, so each is followed by a tetrahedron that doesn't.
-fn sample_mesh(samples: [Sample], seed: u32) -> Mesh {
+fn sample_mesh(samples: [Sample], seed: u32) -> PlainMesh {
   var rng = random.new(seed), deck: [u32; 8] = [0, 1, 2, 3, 4, 5, 6, 7]
   var tetrahedra = List<Tetrahedron>()
   for sample in samples {
@@ -43,13 +46,13 @@ fn sample_mesh(samples: [Sample], seed: u32) -> Mesh {
 // Spreads the points out among unused ones, so that they're in many buckets and shelves.
 const spread = 7
 
-fn skin_of(solid: Mesh, part_size: Size = 100, shift: store.Shift = 12) -> Skin {
+fn skin_of(solid: PlainMesh, part_size: Size = 100, shift: store.Shift = 12) -> Skin {
   points = List.filled_by(spread * solid.points.size, at => solid.points[at / spread])
   listed = solid.tetrahedra.map(tetrahedron => {
     Tetrahedron { ..tetrahedron, corners: arrays.map(tetrahedron.corners, at => at * spread) }
   })
 
-  find(points, Tetrahedra.of(listed, Buckets.new(points.size, shift), part_size))
+  find(points, PlainMesh { points, tetrahedra: listed }.filed(part_size, shift).tetrahedra)
 }
 
 fn unspread<n>(corners: [u32; n]) -> [u32; n] { arrays.map(corners, at => at / spread) }
@@ -157,7 +160,7 @@ test "finds what the plain version does, however the work is divided" (
 
 // Lists the outer faces and then the boundaries, with their owners in place of the owners' numbers.
 fn surface_of(
-  solid: Mesh,
+  solid: PlainMesh,
   part_size: Size,
   shift: store.Shift,
 ) -> List<(Triangle, List<Tetrahedron>)> {
@@ -200,7 +203,7 @@ test "a tetrahedron with a repeated corner cuts no hole in its neighbor" {
     and found.crowded.is_empty()
 }
 
-test "an empty mesh has no skin" { expect findings(skin_of(Mesh {})) == Findings {} }
+test "an empty mesh has no skin" { expect findings(skin_of(PlainMesh {})) == Findings {} }
 
 test "a flat tetrahedron follows the majority, even if that's on a later shelf" {
   flat = Tetrahedron { corners: [0, 1, 2, 4], material: 1 }

@@ -1,5 +1,4 @@
 // A mesh's tetrahedra, packed and filed by their lowest corners.
-import parallel
 import ./faces { Cell }
 import ./mesh { Corner, Material, Owner, Tetrahedron }
 import ./store { Batch, Buckets, Columns, Gathered, Item, Store }
@@ -8,6 +7,11 @@ import ./store { Batch, Buckets, Columns, Gathered, Item, Store }
 pub data Listing { corners: [List<Corner>; 4] = [[], [], [], []], materials: List<Material> = [] }
 
 pub fn Listing.size(self) -> Size { @materials.size }
+
+pub fn Listing.reserve(edit self, more: Size) {
+  for edit column in @corners { column.reserve(more) }
+  @materials.reserve(more)
+}
 
 pub fn Listing.at(self, index: Size) -> Tetrahedron {
   corners = [@corners[0][index], @corners[1][index], @corners[2][index], @corners[3][index]]
@@ -29,7 +33,7 @@ fn Listing.split_off(edit self, at: Size) -> Listing {
 pub data Listed { owner: Owner, corners: [Corner; 4] }
 
 // A note has a tetrahedron's position in its part, and two bits for how it was turned.
-const max_part_size = 1 << (store.note_bits - 2)
+pub const max_part_size = 1 << (store.note_bits - 2)
 
 // Some tetrahedra that follow each other in the file. They're numbered from 0 until they're added.
 pub type Part { size: Size, batch: Batch?, repeated: List<Listed> }
@@ -40,7 +44,7 @@ pub fn parts_of(take listing: Listing, buckets: Buckets) -> List<Part> {
     parts.push(Part.new(listing.split_off(listing.size() - max_part_size), buckets))
   }
 
-  parts.push(Part.new(listing, buckets))
+  if listing.size() > 0 { parts.push(Part.new(listing, buckets)) }
   parts.reverse()
   parts
 }
@@ -136,34 +140,19 @@ pub type Tetrahedra {
 
 pub fn Tetrahedra.new(buckets: Buckets) -> Tetrahedra { Tetrahedra { others: Store.new(buckets) } }
 
-pub fn Tetrahedra.of(
-  all: [Tetrahedron],
-  buckets: Buckets,
-  part_size: Size = max_part_size,
-) -> Tetrahedra {
-  var filed = Tetrahedra.new(buckets)
-  var pieces = parallel.map(all.chunks(part_size).list(), chunk => {
-    var listing = Listing {}
-    for tetrahedron in chunk { listing.push(tetrahedron) }
-    parts_of(listing, buckets)
-  })
-
-  for parts in take pieces {
-    for part in take parts { filed.add(part) }
-  }
-
-  filed
-}
-
 pub fn Tetrahedra.buckets(self) -> Buckets { @others.buckets }
 
 pub fn Tetrahedra.add(edit self, take part: Part) {
+  first = @count
+  @count += part.size
+
+  // A file with more than this is refused, and only its count matters.
+  if @count > mesh.max_count { return }
   for listed in part.repeated {
-    @repeated.push(Listed { ..listed, owner: u32(@count + listed.owner) })
+    @repeated.push(Listed { ..listed, owner: u32(first + listed.owner) })
   }
 
-  if take part.batch is some(batch) { @others.add(batch, note_base: 4 * @count) }
-  @count += part.size
+  if take part.batch is some(batch) { @others.add(batch, note_base: 4 * first) }
 }
 
 pub fn Tetrahedra.free_shelf(edit self, shelf: Size) { @others.free_shelf(shelf) }

@@ -1,16 +1,15 @@
-test "a listing that's too long for one part keeps its numbers and its corners' order" {
-  count = max_part_size + 3
-  all = List.filled_by(count, at => {
-    corners = [u32(at % 5), u32(at / 5 % 5), u32(at / 25 % 5), u32(at / 125 % 5)]
-    Tetrahedron { corners, material: 1 }
-  })
+import ./mesh { Point }
+import ./plain { PlainMesh }
 
-  filed = Tetrahedra.of(all, Buckets.new(5), count)
-  var seen = List.filled(count, 0)
-  for listed in filed.repeated + filed.as_listed(0) {
-    expect listed.corners == all[listed.owner].corners
-    seen[listed.owner] += 1
+test "a listing that's too long for one part keeps its order, and each one's corners in theirs" {
+  count = max_part_size + 3
+  solid = PlainMesh {
+    points: List.filled(5, Point { x: 0.0, y: 0.0, z: 0.0 }),
+    tetrahedra: List.filled_by(count, at => {
+      corners = [u32(at % 5), u32(at / 5 % 5), u32(at / 25 % 5), u32(at / 125 % 5)]
+      Tetrahedron { corners, material: 0 }
+    }),
   }
 
-  expect filed.count == count and seen.all(times => times == 1)
+  expect plain.unfiled(solid.filed(count)) == solid
 }

@@ -1,0 +1,60 @@
+import random
+import system { FakeDisk }
+import ./mesh { Tetrahedron }
+import ./plain { PlainMesh }
+
+with Fs, Disk, FileInfo, FileControl = FakeDisk.new()
+
+// Has sections whose records look like the ones before them, and lines that are longer than a
+// piece.
+fn some_file(edit rng: random.Rng) -> (Text, PlainMesh) {
+  points = List.filled_by(4 + rng.below(30), at => Point { x: F64(at), y: rng.float(), z: -1.5 })
+  listed = List.filled_by(rng.below(30), at => {
+    first = u32(rng.below(points.size - 3))
+    Tetrahedron { corners: [first + 2, first, first + 3, first + 1], material: i32(at) }
+  })
+
+  var lines: List<Text> = ["MeshVersionFormatted 2", "Vertices", "{points.size}"]
+  lines += points.map(point => "{point.x} {point.y} {point.z} 0")
+  lines += ["Triangles 9"] + List.filled(9, "1 2 3 4")
+  lines.push("Tetrahedra {listed.size}")
+  lines += listed.map(one => "{one.corners.map(at => "{at + 1}").join(" ")} {one.material}")
+  lines += ["Quadrilaterals 9"] + List.filled(9, "1 2 3 4 5") + ["End"]
+  for filler in ["", "\u{c}", "# {"long ".repeat(rng.below(130))}"] {
+    lines.insert(rng.below(lines.size + 1), filler)
+  }
+
+  (lines.join("\n"), PlainMesh { points, tetrahedra: listed })
+}
+
+fn some_sizes(edit rng: random.Rng) -> Sizes {
+  Sizes { window: 1 + rng.below(50), piece: 1 + rng.below(150), block: 1 + rng.below(500) }
+}
+
+test "a file or a stream gives the same mesh, however it's divided" (seed: u32) {
+  var rng = random.new(seed)
+  (text, expected) = some_file(edit rng)
+  io.save("mesh", text)
+  expect plain.unfiled(read_mesh("mesh", some_sizes(edit rng))) == expected
+  expect plain.unfiled(read_stream(io.reader("mesh"), some_sizes(edit rng))) == expected
+}
+
+fn outcome(read: fn() -> Mesh fails medit.BadFile | io.Error) -> Text {
+  "{plain.unfiled(read() catch medit.BadFile(bad) { return "{bad.line}: {bad.message}" })}"
+}
+
+test "a damaged file has the same complaint, however it's divided" (seed: u32, is_cut: Bool) {
+  var rng = random.new(seed), text = some_file(edit rng).0.into_bytes()
+  at = rng.below(text.size)
+  if is_cut { text.truncate(at) } else { text[at] = "x 0\n#"[rng.below(5)] }
+  io.save("mesh", text)
+  whole = outcome(() => {
+    var reader = medit.Reader.new()
+    reader.feed(text)
+    reader.finish()
+  })
+
+  (one, other) = (some_sizes(edit rng), some_sizes(edit rng))
+  expect outcome(() => read_mesh("mesh", one)) == whole
+  expect outcome(() => read_stream(io.reader("mesh"), other)) == whole
+}

@@ -1,0 +1,40 @@
+// Tests write meshes as plain lists. These convert them to and from the form that the program
+// keeps.
+import ./mesh { Mesh, Point, Tetrahedron }
+import ./store { Buckets }
+import ./tetrahedra { Listing, Tetrahedra }
+
+pub data PlainMesh { points: List<Point> = [], tetrahedra: List<Tetrahedron> = [] }
+
+pub fn PlainMesh.filed(self, part_size: Size = 100, shift: store.Shift? = none) -> Mesh {
+  var filed = Tetrahedra.new(Buckets.new(@points.size, shift))
+  for chunk in @tetrahedra.chunks(part_size) {
+    var listing = Listing {}
+    for tetrahedron in chunk { listing.push(tetrahedron) }
+    for part in tetrahedra.parts_of(listing, filed.buckets()) { filed.add(part) }
+  }
+
+  Mesh { points: @points, tetrahedra: filed }
+}
+
+// A tetrahedron with a repeated corner comes back with material 0, since that isn't kept.
+pub fn unfiled(solid: Mesh) -> PlainMesh {
+  var found = solid.tetrahedra.repeated.map(listed => (listed, i32(0)))
+  for bucket in 0..solid.tetrahedra.buckets().count {
+    cells = solid.tetrahedra.cells(bucket).items
+    for at, listed in solid.tetrahedra.as_listed(bucket) {
+      found.push((listed, cells[at].material))
+    }
+  }
+
+  found.sort_by_int(((listed, _)) => listed.owner)
+  expect found.size == solid.tetrahedra.count
+  for at, (listed, _) in found { expect listed.owner == at }
+  PlainMesh {
+    points: solid.points,
+    tetrahedra: found.map(((listed, material)) => Tetrahedron {
+      corners: listed.corners,
+      material,
+    }),
+  }
+}
