@@ -2,13 +2,12 @@
 import cli
 import cores
 import io
-import parallel
 import system
 import ./input
 import ./medit
 import ./mesh { Mesh }
-import ./report { Output }
-import ./skin
+import ./report
+import ./results
 
 // Finds the outer surface of a tetrahedral mesh, the boundaries between its materials, and its
 // defects. Exits with 1 if there are defects, 2 for bad input, and 3 if the results can't be saved.
@@ -18,21 +17,6 @@ data Options {
 }
 
 Options is cli.Cli { input as "MESH", folder as "FOLDER" }
-
-fn path_of(folder: Path, output: Output) -> Path { "{folder}/{output.file_name}" }
-
-fn would_replace(mesh_path: Path?, folder: Path) -> Bool {
-  path = mesh_path else return false
-  Output.all.any(output => io.is_same_file(path, path_of(folder, output)))
-}
-
-// The old results go first, so that a run that's cut short can't leave a mix of two meshes' files.
-fn save_results(folder: Path, texts: [Text]) {
-  io.make_folders(folder)
-  _lock = io.lock("{folder}/")
-  for output in reverse Output.all { io.remove(path_of(folder, output)) }
-  for at, output in Output.all { io.save(path_of(folder, output), texts[at]) }
-}
 
 fn report_error(exit_code: u8, message: Str) -> u8 {
   io.report(exit_code, "skin: {system.unquoted_line(message)}")
@@ -49,19 +33,20 @@ fn main() -> u8 {
     }
   }
 
-  Mesh { points, tetrahedra } = take solid
-  found = skin.find(points, tetrahedra)
-  texts = parallel.map(Output.all, output => report.render(output, points, found))
-  {
-    if would_replace(mesh_path, folder) {
+  counts = {
+    if mesh_path is some(path) and results.would_replace(folder, path) {
       return report_error(2, "the results would replace the mesh")
     }
 
-    save_results(folder, texts)
+    var unwritten: Mesh? = solid
+    results.save(
+      folder,
+      files => report.write(unwritten.take() else panic("it's called once"), files),
+    )
   } catch e {
     return report_error(3, "the results weren't saved: {e}")
   }
 
-  Console.print(report.summary(found))
-  if found.defect_count() > 0 { 1 } else { 0 }
+  Console.print(counts.summary())
+  if counts.defects > 0 { 1 } else { 0 }
 }

@@ -1,6 +1,6 @@
 // These tests run the real main on a simulated machine.
-import system { FakeDisk }
 import server/scenarios { CommandResult, check_concurrent, read_file, run_command, write_file }
+import ./report { Output }
 
 const bracket: [u8] = embed "../examples/bracket.mesh"
 
@@ -63,21 +63,4 @@ test "the mesh is never replaced by a result" with scenarios {
 test "two runs into one folder act as if one ran after the other" with scenarios {
   set_time_limit(120s)
   with_tool(() => check_concurrent("bracket out", "defective out"))
-}
-
-test "a power cut leaves one run's files, and all of them if defects.txt is there"
-    with Fs, Disk, FileInfo, FileControl = FakeDisk.new() {
-  save_results("out", List.filled(5, "old"))
-  changes = each(0..45)
-  Disk.power_loss_after = changes
-  var is_saved = true
-  save_results("out", List.filled(5, "new")) catch _ { is_saved = false }
-  expect is_saved or changes < 44  // The cuts reach past the end of the save.
-  Disk.restart(each(0..5))
-
-  left = Output.all.filter(output => io.exists(path_of("out", output)))
-  texts = left.map(output => io.read_text(path_of("out", output)))
-  expect texts.all(text => text == "old") or texts.all(text => text == "new")
-  expect left.size == 5 or not left.has(:defects)
-  if is_saved { expect texts == List.filled(5, "new") }
 }

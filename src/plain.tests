@@ -1,6 +1,8 @@
 // Tests write meshes as plain lists. These convert them to and from the form that the program
 // keeps.
 import ./mesh { Mesh, Point, Tetrahedron }
+import ./skin { Search, Survey }
+import ./surfaces { Surfaces }
 import ./store { Buckets }
 import ./tetrahedra { Listing, Tetrahedra }
 
@@ -37,4 +39,21 @@ pub fn unfiled(solid: Mesh) -> PlainMesh {
       material,
     }),
   }
+}
+
+pub data Skin { surfaces: Surfaces, survey: Survey }
+
+// Runs a whole search, and joins its parts.
+pub fn search(take solid: Mesh) -> Skin {
+  Mesh { points, tetrahedra } = take solid
+  var searching = Search.new(points, tetrahedra), surfaces = Surfaces {}
+  while searching.next_shelf(found => found) is some(parts) {
+    for part in parts {
+      surfaces.outer.extend(part.outer)
+      surfaces.boundaries.extend(part.boundaries)
+      surfaces.bad_faces.extend(part.bad_faces)
+    }
+  }
+
+  Skin { surfaces, survey: searching.finish() }
 }

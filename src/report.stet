@@ -1,7 +1,14 @@
-// Turns a skin into the output files. They count corners and tetrahedra from 1, as the input does.
+// Writes a mesh's results, while they're being found. They count corners and tetrahedra from 1, as
+// the input does.
+import io
+import parallel
+import tasks
+import ./drawing { Drawing, Group, Marked }
 import ./faces { Side }
-import ./mesh { Point, Triangle }
-import ./skin { Skin }
+import ./mesh { Mesh }
+import ./numerals { Form }
+import ./skin { Search }
+import ./surfaces { BadFace, Surfaces }
 import ./tetrahedra { Listed }
 
 // They're saved in this order, so a folder that has the last one is complete.
@@ -13,97 +20,105 @@ pub table Output | file_name: Str {
   defects        | "defects.txt"
 }
 
-pub fn render(output: Output, points: [Point], found: Skin) -> Text {
-  match output {
-    :outer_obj => outer_obj(points, found)
-    :outer_csv => outer_csv(found)
-    :boundaries_obj => boundaries_obj(points, found)
-    :boundaries_csv => boundaries_csv(found)
-    :defects => defects(found)
-  }
-}
+pub data Counts { tetrahedra: Size, outer: Size, boundaries: Size, defects: Size }
 
-pub fn summary(found: Skin) -> Text {
+pub fn Counts.summary(self) -> Text {
   [
-    found.tetrahedron_count.with_noun("tetrahedron", "tetrahedra"),
-    found.surfaces.outer.size.with_noun("outer face", "outer faces"),
-    found.surfaces.boundaries.size.with_noun("boundary face", "boundary faces"),
-    found.defect_count().with_noun("defect", "defects"),
+    @tetrahedra.with_noun("tetrahedron", "tetrahedra"),
+    @outer.with_noun("outer face", "outer faces"),
+    @boundaries.with_noun("boundary face", "boundary faces"),
+    @defects.with_noun("defect", "defects"),
   ].join(", ")
 }
 
-fn outer_obj(points: [Point], found: Skin) -> Text {
-  var groups = Map<Text, List<Triangle>>()
-  for side in found.surfaces.outer {
-    groups.get_or_insert("material_{side.material}", []).push(side.face.triangle())
+// `files` has an empty file for each Output.
+pub fn write(take solid: Mesh, files: [io.File]) -> Counts {
+  Mesh { points, tetrahedra } = take solid
+  (outer_csv, boundaries_csv) = (files[Int(Output.outer_csv)], files[Int(Output.boundaries_csv)])
+  outer_csv.add("a,b,c,tetrahedron,material\n")
+  boundaries_csv.add("a,b,c,tetrahedron,material,neighbor,neighbor_material\n")
+
+  var search = Search.new(points, tetrahedra), waiting = List<Rendered>()
+  var outer = Surface {}, boundaries = Surface {}, bad_faces = List<BadFace>()
+  loop {
+    // One shelf's results are written while the next one is searched.
+    (_, next) = parallel.both_complete(
+      () => for part in waiting {
+        outer.add(part.outer, outer_csv)
+        boundaries.add(part.boundaries, boundaries_csv)
+        bad_faces.extend(part.bad_faces)
+      },
+      () => search.next_shelf(found => render(found)),
+    )
+
+    waiting = next else break
+    _ = tasks.sleep(0s)
   }
 
-  obj(points, groups)
-}
-
-fn boundaries_obj(points: [Point], found: Skin) -> Text {
-  var groups = Map<Text, List<Triangle>>()
-  for boundary in found.surfaces.boundaries {
-    name = "between_{boundary.lower.material}_{boundary.higher.material}"
-    groups.get_or_insert(name, []).push(boundary.lower.face.triangle())
+  found = search.finish()
+  counts = Counts {
+    tetrahedra: found.count,
+    outer: outer.count,
+    boundaries: boundaries.count,
+    defects: found.repeated.size + found.flat.size + bad_faces.size,
   }
 
-  obj(points, groups)
+  (take outer.drawing).write(points, files[Int(Output.outer_obj)])
+  (take boundaries.drawing).write(points, files[Int(Output.boundaries_obj)])
+  files[Int(Output.defects)].add(defects(found.repeated, found.flat, bad_faces))
+  counts
 }
 
-// Only the points that are used are written, so they're numbered afresh.
-fn obj(points: [Point], groups: Map<Text, List<Triangle>>) -> Text {
-  var numbers = List.filled(points.size, u32(0)), count: u32 = 0
-  var vertex_lines = "", face_lines = ""
-  for name, triangles in groups {
-    face_lines.add("g {name}\n")
-    for triangle in triangles {
-      for corner in triangle {
-        if numbers[corner] != 0 { continue }
-        count += 1
-        numbers[corner] = count
-        point = points[corner]
-        vertex_lines.add("v {point.x} {point.y} {point.z}\n")
-      }
+// Some faces of one surface, as lines of its CSV file and as triangles to draw.
+data Patch { lines: List<u8>, triangles: List<Marked> }
 
-      [a, b, c] = triangle
-      face_lines.add("f {numbers[a]} {numbers[b]} {numbers[c]}\n")
+data Rendered { outer: Patch, boundaries: Patch, bad_faces: List<BadFace> }
+
+data Surface { count: Size = 0, drawing: Drawing = Drawing.new() }
+
+fn Surface.add(edit self, patch: Patch, csv: io.File) {
+  if patch.triangles.is_empty() { return }
+  csv.add(patch.lines)
+  @drawing.add(patch.triangles)
+  @count += patch.triangles.size
+}
+
+fn render(take found: Surfaces) -> Rendered {
+  Rendered {
+    outer: patch_of(found.outer, side => [side]),
+    boundaries: patch_of(found.boundaries, boundary => [boundary.lower, boundary.higher]),
+    bad_faces: take found.bad_faces,
+  }
+}
+
+inline fn number(position: u32) -> i32 { i32(position + 1) }
+
+// Each face points the way that its first side does.
+fn patch_of<T: Plain, n>(faces: [T], sides_of: fn(T) -> [Side; n]) -> Patch {
+  columns = 3 + 2 * n
+  var numbers = List.filled(columns * faces.size, i32(0)), lines = List<u8>()
+  triangles = List.filled_by(faces.size, at => {
+    sides = sides_of(faces[at])
+    triangle = sides[0].face.triangle()
+    edit row = numbers.chunk(at, columns)
+    for k in 0..3 { row[k] = number(triangle[k]) }
+    for k in 0..n {
+      (row[3 + 2 * k], row[4 + 2 * k]) = (number(sides[k].face.owner()), sides[k].material)
     }
-  }
 
-  vertex_lines.add(face_lines)
-  vertex_lines
+    Marked { triangle, group: Group { lower: sides[0].material, higher: sides[n - 1].material } }
+  })
+
+  lines.reserve(8 * numbers.size)
+  numerals.add_lines(edit lines, Form { prefix: "", columns, separator: ',' }, numbers)
+  Patch { lines, triangles }
 }
 
-fn number(position: u32) -> Int { Int(position) + 1 }
-
-fn outer_csv(found: Skin) -> Text {
-  var text = "a,b,c,tetrahedron,material\n"
-  for side in found.surfaces.outer { add_row(edit text, [side]) }
-  text
-}
-
-fn boundaries_csv(found: Skin) -> Text {
-  var text = "a,b,c,tetrahedron,material,neighbor,neighbor_material\n"
-  for boundary in found.surfaces.boundaries {
-    add_row(edit text, [boundary.lower, boundary.higher])
-  }
-
-  text
-}
-
-fn add_row(edit text: Text, sides: [Side]) {
-  [a, b, c] = sides[0].face.triangle()
-  text.add("{number(a)},{number(b)},{number(c)}")
-  for side in sides { text.add(",{number(side.face.owner())},{side.material}") }
-  text.push('\n')
-}
-
-fn defects(found: Skin) -> Text {
+fn defects(repeated: [Listed], flat: [Listed], bad_faces: [BadFace]) -> Text {
   var text = ""
-  for listed in found.repeated { text.add("repeated-corner: {describe(listed)}\n") }
-  for listed in found.flat { text.add("flat: {describe(listed)}\n") }
-  for bad in found.surfaces.bad_faces {
+  for listed in repeated { text.add("repeated-corner: {describe(listed)}\n") }
+  for listed in flat { text.add("flat: {describe(listed)}\n") }
+  for bad in bad_faces {
     corners = number_list([bad.key.low, bad.key.middle, bad.key.high])
     text.add("{bad.fault.name}: face {corners} has owners {number_list(bad.owners)}\n")
   }

@@ -1,5 +1,11 @@
-import ./mesh { Tetrahedron }
+import file_changes
+import random
+import system { FakeDisk }
+import ./mesh { Point, Tetrahedron }
 import ./plain { PlainMesh }
+import ./store
+
+with Fs, Disk, FileInfo, FileControl = FakeDisk.new()
 
 // The first point is never used, and the last is in the plane of the three after the first.
 fn mesh_of(listed: [([u32; 4], mesh.Material)]) -> PlainMesh {
@@ -10,10 +16,14 @@ fn mesh_of(listed: [([u32; 4], mesh.Material)]) -> PlainMesh {
   }
 }
 
-fn skin_of(solid: PlainMesh) -> Skin { skin.find(solid.points, solid.filed().tetrahedra) }
+fn written(solid: PlainMesh, shift: store.Shift? = none) -> Counts {
+  files = Output.all.map(output => file_changes.create("./{output.file_name}"))
+  write(solid.filed(shift: shift), files)
+}
 
 fn rendered(output: Output, solid: PlainMesh) -> Text {
-  render(output, solid.points, skin_of(solid))
+  _ = written(solid)
+  io.read_text("./{output.file_name}")
 }
 
 test "two tetrahedra of different materials" {
@@ -29,7 +39,7 @@ test "two tetrahedra of different materials" {
     == "a,b,c,tetrahedron,material,neighbor,neighbor_material\n2,3,4,2,7,1,8\n"
   expect rendered(:boundaries_obj, solid) == "v 0 0 0\nv 1 0 0\nv 0 1 0\ng between_7_8\nf 1 2 3\n"
   expect rendered(:defects, solid) == ""
-  expect summary(skin_of(solid)) == "2 tetrahedra, 6 outer faces, 1 boundary face, 0 defects"
+  expect written(solid).summary() == "2 tetrahedra, 6 outer faces, 1 boundary face, 0 defects"
 }
 
 test "every kind of defect has a line" {
@@ -43,5 +53,40 @@ test "every kind of defect has a line" {
     overlap: face 3 4 5 has owners 1 4
 
     """
-  expect skin_of(solid).defect_count() == 6
+  expect written(solid).defects == 6
+}
+
+// The plain version, which writes one face at a time.
+fn plain_row(sides: [Side]) -> Text {
+  var numbers = sides[0].face.triangle().map(corner => Int(corner) + 1)
+  for side in sides {
+    numbers.extend([Int(side.face.owner()) + 1, Int(side.material)])
+  }
+
+  "{numbers.map(n => "{n}").join(",")}\n"
+}
+
+test "the rows are the plain version's, over many shelves" (seed: u32, count: u8, odd: i32) {
+  var rng = random.new(seed), deck = List.filled_by(40, at => u32(at))
+  solid = PlainMesh {
+    points: deck.map(_ => Point { x: rng.float(), y: rng.float(), z: rng.float() }),
+    tetrahedra: List.filled_by(count, _ => {
+      rng.shuffle(edit deck[rng.below(2) * 3..])
+      material = [1, 2, odd][rng.below(3)]
+      Tetrahedron { corners: [deck[0], deck[1], deck[2], deck[3]], material }
+    }),
+  }
+
+  found = plain.search(solid.filed()).surfaces
+  expect written(solid, 0) == Counts {
+    tetrahedra: count,
+    outer: found.outer.size,
+    boundaries: found.boundaries.size,
+    defects: found.bad_faces.size,
+  }
+
+  expect io.read_text("outer.csv").cut('\n').1
+    == found.outer.map(side => plain_row([side])).join("")
+  expect io.read_text("boundaries.csv").cut('\n').1
+    == found.boundaries.map(boundary => plain_row([boundary.lower, boundary.higher])).join("")
 }

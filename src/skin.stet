@@ -11,30 +11,7 @@ import ./store { Batch, Gathered, Store, shelf_buckets }
 import ./surfaces { Surfaces }
 import ./tetrahedra { Listed, Tetrahedra }
 
-pub data Skin {
-  tetrahedron_count: Size,
-  surfaces: Surfaces,
-  repeated: List<Listed>,  // tetrahedra with a repeated corner, which own no faces
-  flat: List<Listed>,      // others that have no volume
-}
-
-pub fn Skin.defect_count(self) -> Int { @repeated.size + @flat.size + @surfaces.bad_faces.size }
-
-pub fn find(points: [Point], take tetrahedra: Tetrahedra) -> Skin {
-  var search = Search.new(points, tetrahedra), surfaces = Surfaces {}
-  while search.next_shelf() is some(parts) {
-    for part in take parts { surfaces.append(part) }
-  }
-
-  Skin {
-    tetrahedron_count: search.tetrahedra.count,
-    surfaces,
-    repeated: search.tetrahedra.repeated,
-    flat: search.flat.sorted_by(listed => listed.owner),
-  }
-}
-
-type Search {
+pub type Search {
   ruler: Ruler,
   tetrahedra: Tetrahedra,
   far_faces: Store,
@@ -44,12 +21,25 @@ type Search {
   is_mostly_left: Bool? = none,  // not worked out unless there's a flat tetrahedron
 }
 
-fn Search.new(points: [Point], take tetrahedra: Tetrahedra) -> Search {
+pub fn Search.new(points: [Point], take tetrahedra: Tetrahedra) -> Search {
   Search { ruler: Ruler.new(points), far_faces: Store.new(tetrahedra.buckets()), tetrahedra }
 }
 
-// Returns what's in each of the next shelf's buckets, in the order of their keys.
-fn Search.next_shelf(edit self) -> List<Surfaces>? {
+// What a search has found out about the tetrahedra themselves.
+pub data Survey {
+  count: Size,
+  repeated: List<Listed>,  // those with a repeated corner, which own no faces
+  flat: List<Listed>,      // others that have no volume
+}
+
+// Call this once `next_shelf` has returned none.
+pub fn Search.finish(take self) -> Survey {
+  @flat.sort_by_int(listed => listed.owner)
+  Survey { count: @tetrahedra.count, repeated: @tetrahedra.repeated, flat: take @flat }
+}
+
+// Returns what `use` makes of each of the next shelf's buckets, in the order of their keys.
+pub fn Search.next_shelf<T: Owned>(edit self, use: pure fn(take Surfaces) -> T) -> List<T>? {
   first = @shelf * shelf_buckets
   count = min(shelf_buckets, @tetrahedra.buckets().count - first)
   if count <= 0 { return none }
@@ -73,7 +63,7 @@ fn Search.next_shelf(edit self) -> List<Surfaces>? {
     var surfaces = Surfaces {}
     far = matching.gather_far_faces(@far_faces, first + at)
     matching.each_group(unpacked[at].cells, far, sides => surfaces.add(sides))
-    surfaces
+    use(surfaces)
   })
 
   @far_faces.free_shelf(@shelf)

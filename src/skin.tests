@@ -1,7 +1,7 @@
 import arrays
 import random
 import ./mesh { Tetrahedron, Triangle }
-import ./plain { PlainMesh }
+import ./plain { PlainMesh, Skin }
 
 // Some fours of these are in one plane, and the last two are at the same place.
 const places: [[Int; 3]; 8] = [
@@ -52,7 +52,7 @@ fn skin_of(solid: PlainMesh, part_size: Size = 100, shift: store.Shift = 12) -> 
     Tetrahedron { ..tetrahedron, corners: arrays.map(tetrahedron.corners, at => at * spread) }
   })
 
-  find(points, PlainMesh { points, tetrahedra: listed }.filed(part_size, shift).tetrahedra)
+  plain.search(PlainMesh { points, tetrahedra: listed }.filed(part_size, shift))
 }
 
 fn unspread<n>(corners: [u32; n]) -> [u32; n] { arrays.map(corners, at => at / spread) }
@@ -143,8 +143,8 @@ fn findings(skin: Skin) -> Findings {
     }),
     crowded: with_fault(skin, :crowded),
     overlaps: with_fault(skin, :overlap),
-    repeated: skin.repeated.map(listed => (Int(listed.owner), unspread(listed.corners))),
-    flat: skin.flat.map(listed => (Int(listed.owner), unspread(listed.corners))),
+    repeated: skin.survey.repeated.map(listed => (Int(listed.owner), unspread(listed.corners))),
+    flat: skin.survey.flat.map(listed => (Int(listed.owner), unspread(listed.corners))),
   }
 }
 

@@ -68,9 +68,3 @@ fn fault_of(sides: [Side]) -> Fault? {
 
   none
 }
-
-pub fn Surfaces.append(edit self, take later: Surfaces) {
-  @outer.append(take later.outer)
-  @boundaries.append(take later.boundaries)
-  @bad_faces.append(take later.bad_faces)
-}

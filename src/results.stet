@@ -1,0 +1,71 @@
+// Replaces the results in a folder, so that a run that's cut short never leaves a mix of two runs'
+// files, or part of a file.
+import io
+import tasks
+import ./report { Output }
+
+pub fn path_of(folder: Path, output: Output) -> Path { "{folder}/{output.file_name}" }
+
+// The folder's lock keeps two runs from using a draft at once.
+fn draft_of(folder: Path, output: Output) -> Path { "{folder}/.{output.file_name}.unfinished" }
+
+pub fn would_replace(folder: Path, path: Path) -> Bool {
+  Output.all.any(output => {
+    io.is_same_file(path, path_of(folder, output))
+      or io.is_same_file(path, draft_of(folder, output))
+  })
+}
+
+// Gives `write` an empty file for each Output, and then saves what it wrote.
+pub fn save<R: Owned>(folder: Path, write: fn([io.File]) -> R fails io.Error) -> R {
+  io.make_folders(folder)
+  _lock = io.lock("{folder}/")
+  for output in reverse Output.all { io.remove(path_of(folder, output)) }
+  remove_drafts(folder)
+  {
+    outcome = write_drafts(folder, write)
+    for output in Output.all { io.rename(draft_of(folder, output), path_of(folder, output)) }
+    outcome
+  } catch e {
+    remove_drafts(folder) catch _ {}  // The first failure is the one to report.
+    fail e
+  }
+}
+
+// A draft that comes back after a power cut does no harm, so this needn't be durable.
+fn remove_drafts(folder: Path) {
+  for output in Output.all { io.remove(draft_of(folder, output), durable: false) }
+}
+
+fn write_drafts<R: Owned>(folder: Path, write: fn([io.File]) -> R fails io.Error) -> R {
+  drafts = Output.all.map(output => io.create_new(draft_of(folder, output), replacing: none))
+  outcome = tasks.cancel_when(
+    () => write(drafts),
+    () => tasks.each_index(drafts.size, at => keep_syncing(drafts[at])),
+  )
+
+  for draft in take drafts {
+    draft.sync()
+    draft.close()
+  }
+
+  outcome
+}
+
+const min_sync_bytes = 1 << 22
+
+// The disk does nothing until it's asked, so this keeps it busy while the rest is being worked out.
+// A sync that fails makes the file's later writes and syncs fail too, which is how it's reported.
+fn keep_syncing(draft: io.File) {
+  var synced = 0
+  while not tasks.is_canceled() {
+    size = draft.size() catch _ { synced }
+    if size - synced < min_sync_bytes {
+      _ = tasks.sleep(1ms)
+      continue
+    }
+
+    tasks.uncanceled(forever, () => draft.sync()) catch _ {}
+    synced = size
+  }
+}

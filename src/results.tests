@@ -1,0 +1,40 @@
+import system { FakeDisk }
+
+with Fs, Disk, FileInfo, FileControl = FakeDisk.new()
+
+fn save_text(text: Str) {
+  _ = save("out", files => {
+    for file in files { file.add(text) }
+    true
+  })
+}
+
+fn expect_only_results() {
+  expect io.list_names("out") == Output.all.map(output => "{output.file_name}").sorted()
+}
+
+test "a power cut leaves one run's files, and all of them if defects.txt is there" {
+  save_text("old")
+  changes = each(0..70)
+  Disk.power_loss_after = changes
+  var is_saved = true
+  save_text("new") catch _ { is_saved = false }
+  expect is_saved or changes < 69  // The cuts reach past the end of the save.
+  Disk.restart(each(0..5))
+
+  left = Output.all.filter(output => io.exists(path_of("out", output)))
+  texts = left.map(output => io.read_text(path_of("out", output)))
+  expect texts.all(text => text == "old") or texts.all(text => text == "new")
+  expect left.size == 5 or not left.has(:defects)
+  if is_saved { expect texts == List.filled(5, "new") }
+
+  // The next run clears away any drafts.
+  save_text("next")
+  expect_only_results()
+}
+
+test "a run that fails as it writes leaves nothing behind" {
+  save_text("old")
+  expect save<Bool>("out", files => fail files[0].error(:full)) fails io.Error { reason: :full, .. }
+  expect io.list_names("out").is_empty()
+}
