@@ -25,11 +25,15 @@ pub fn Face.triangle(self) -> Triangle {
   if @is_flipped() { [low, high, middle] } else { [low, middle, high] }
 }
 
+// These two hold a material as its bits, since vectors can only load fields of one type.
+
 // A face, with its owner's material.
-pub data Side { face: Face, material: Material }
+pub data Side { face: Face, material_bits: u32 }
+
+pub fn Side.material(self) -> Material { i32.wrap(@material_bits) }
 
 // A tetrahedron that's ready to give its faces.
-pub data Cell { corners: [Corner; 4], tag: Tag, material: Material }
+pub data Cell { corners: [Corner; 4], material_bits: u32, tag: Tag }
 
 // The three-value sorting network. Each exchange turns the triangle over, so it flips the tag.
 pub inline fn sort_corners(a: Corner, b: Corner, c: Corner, tag: Tag) -> Face {
@@ -42,44 +46,75 @@ pub inline fn sort_corners(a: Corner, b: Corner, c: Corner, tag: Tag) -> Face {
   Face { key: FaceKey { low, middle, high }, tag: tag ^ flips }
 }
 
-// Shuffles that pick each face's corners out of a vector that holds two tetrahedra. Lane k gets the
-// face opposite corner k, pointing outward if its tetrahedron is right-handed.
-const first_corners: [u32; 8] = [1, 0, 0, 0, 5, 4, 4, 4]
-const second_corners: [u32; 8] = [2, 3, 1, 2, 6, 7, 5, 6]
-const third_corners: [u32; 8] = [3, 2, 3, 1, 7, 6, 7, 5]
+// Shuffles that pick each face's corners out of a vector that holds four tetrahedra. Lane k gets
+// the face opposite corner k, pointing outward if its tetrahedron is right-handed.
+const first_corners: [u32; 16] = [1, 0, 0, 0, 5, 4, 4, 4, 9, 8, 8, 8, 13, 12, 12, 12]
+const second_corners: [u32; 16] = [2, 3, 1, 2, 6, 7, 5, 6, 10, 11, 9, 10, 14, 15, 13, 14]
+const third_corners: [u32; 16] = [3, 2, 3, 1, 7, 6, 7, 5, 11, 10, 11, 9, 15, 14, 15, 13]
 
-// Two tetrahedra, which fill a 32-byte vector. Each one's tag is repeated for its four corners.
-pub data Pair { corners: [Corner; 8] = [0; 8], tags: [Tag; 8] = [0; 8] }
+// Makes one face by itself.
+pub inline fn Cell.face_opposite(self, corner: Int) -> Face {
+  require 0 <= corner < 4
 
-pub inline fn Pair.put(edit self, half: Int, corners: [Corner; 4], tag: Tag) {
-  require 0 <= half < 2
-
-  for k in 0..4 { @corners[4 * half + k] = corners[k] }
-  for k in 0..4 { @tags[4 * half + k] = tag }
+  (a, b, c) = (first_corners[corner], second_corners[corner], third_corners[corner])
+  sort_corners(@corners[a], @corners[b], @corners[c], @tag)
 }
 
-// The eight faces of a Pair, one in each lane.
-pub data PairFaces {
-  lows: [Corner; 8] = [0; 8],
-  middles: [Corner; 8] = [0; 8],
-  highs: [Corner; 8] = [0; 8],
-  tags: [Tag; 8] = [0; 8],
+// Four tetrahedra, which fill a 64-byte vector. Each one's tag is repeated for its four corners.
+pub data Quartet { corners: [Corner; 16] = [0; 16], tags: [Tag; 16] = [0; 16] }
+
+pub inline fn Quartet.of(cells: [Cell]) -> Quartet {
+  require cells.size == 4
+
+  var quartet = Quartet {}
+  for at in 0..4 {
+    for k in 0..4 { quartet.corners[4 * at + k] = cells[at].corners[k] }
+    for k in 0..4 { quartet.tags[4 * at + k] = cells[at].tag }
+  }
+
+  quartet
 }
 
-pub inline fn PairFaces.face(self, lane: Int) -> Face {
-  require 0 <= lane < 8
+// Calls `visit` on each `n` items in turn, until it has covered the first `count`. To fill the last
+// row it takes later items, or else repeats one.
+pub inline fn in_rows<T: Plain, n>(items: [T], count: Size, visit: fn(Size, [T])) {
+  require count <= items.size, n > 0
+
+  var start: Size = 0
+  while start < min(count, items.size - n + 1) {
+    visit(start, items[start..start + n])
+    start += n
+  }
+
+  if start < count {
+    var last = [items[start]; n]
+    last[..count - start].copy_from(items[start..count])
+    visit(start, last)
+  }
+}
+
+// Sixteen faces, one in each lane.
+pub data FaceRow {
+  lows: [Corner; 16] = [0; 16],
+  middles: [Corner; 16] = [0; 16],
+  highs: [Corner; 16] = [0; 16],
+  tags: [Tag; 16] = [0; 16],
+}
+
+pub inline fn FaceRow.face(self, lane: Int) -> Face {
+  require 0 <= lane < 16
 
   key = FaceKey { low: @lows[lane], middle: @middles[lane], high: @highs[lane] }
   Face { key, tag: @tags[lane] }
 }
 
 // In a `simd fn`, this is three shuffles and one pass through the network.
-pub inline fn Pair.faces(self) -> PairFaces {
-  claim every lane in 0..8 { result.face(lane) == @face_opposite(lane) }
+pub inline fn Quartet.faces(self) -> FaceRow {
+  tested claim every lane in 0..16 { result.face(lane) == @face_opposite(lane) }
 
-  var row = [u32(0); 8], faces = PairFaces {}
-  for k in 0..8 { row[k] = @corners[k] }
-  for k in 0..8 {
+  var row = [u32(0); 16], faces = FaceRow {}
+  for k in 0..16 { row[k] = @corners[k] }
+  for k in 0..16 {
     (a, b, c) = (row[first_corners[k]], row[second_corners[k]], row[third_corners[k]])
     face = sort_corners(a, b, c, @tags[k])
     faces.lows[k] = face.key.low
@@ -92,10 +127,10 @@ pub inline fn Pair.faces(self) -> PairFaces {
 }
 
 // The face opposite the corner in `lane`, worked out without the shuffles.
-pub spec fn Pair.face_opposite(self, lane: Int) -> Face {
-  require 0 <= lane < 8
+pub spec fn Quartet.face_opposite(self, lane: Int) -> Face {
+  require 0 <= lane < 16
 
-  at = if lane < 4 { 0 } else { 4 }
+  at = lane / 4 * 4
   (a, b, c, d) = (@corners[at], @corners[at + 1], @corners[at + 2], @corners[at + 3])
   match lane - at {
     0 => sort_corners(b, c, d, @tags[lane])
@@ -148,12 +183,12 @@ pub spec fn volume(a: [Int; 3], b: [Int; 3], c: [Int; 3], d: [Int; 3]) -> Int {
 }
 
 // If a tetrahedron's tag says truly whether it's left-handed, no face points at its fourth corner.
-pub proof fn faces_point_away_from_their_owner(pair: Pair, lane: Int, places: [[Int; 3]]) {
-  require 0 <= lane < 8
-  require every k in 0..8 { pair.corners[k] < places.size }
+pub proof fn faces_point_away_from_their_owner(quartet: Quartet, lane: Int, places: [[Int; 3]]) {
+  require 0 <= lane < 16
+  require every k in 0..16 { quartet.corners[k] < places.size }
 
-  spec at = if lane < 4 { 0 } else { 4 }
-  spec corners = pair.corners
+  spec at = lane / 4 * 4
+  spec corners = quartet.corners
   spec listed = volume(
     places[corners[at]],
     places[corners[at + 1]],
@@ -161,17 +196,17 @@ pub proof fn faces_point_away_from_their_owner(pair: Pair, lane: Int, places: [[
     places[corners[at + 3]],
   )
 
-  require listed != 0 and (listed < 0) == (pair.tags[lane] % 2 == 1)
+  require listed != 0 and (listed < 0) == (quartet.tags[lane] % 2 == 1)
 
-  spec face = pair.face_opposite(lane).triangle()
+  spec face = quartet.face_opposite(lane).triangle()
   claim volume(places[face[0]], places[face[1]], places[face[2]], places[corners[lane]]) < 0
 
   spec (a, b, c, d) = (corners[at], corners[at + 1], corners[at + 2], corners[at + 3])
   match lane - at {
-    0 => sorted_face_side(b, c, d, a, pair.tags[lane], places)
-    1 => sorted_face_side(a, d, c, b, pair.tags[lane], places)
-    2 => sorted_face_side(a, b, d, c, pair.tags[lane], places)
-    else => sorted_face_side(a, c, b, d, pair.tags[lane], places)
+    0 => sorted_face_side(b, c, d, a, quartet.tags[lane], places)
+    1 => sorted_face_side(a, d, c, b, quartet.tags[lane], places)
+    2 => sorted_face_side(a, b, d, c, quartet.tags[lane], places)
+    else => sorted_face_side(a, c, b, d, quartet.tags[lane], places)
   }
 }
 

@@ -1,5 +1,3 @@
-import arrays
-
 fn at(x: F64, y: F64, z: F64) -> Point { Point { x, y, z } }
 
 test "the corner of a cube is right-handed at any scale, and its mirror image isn't" {
@@ -17,7 +15,6 @@ test "a sliver that's a few roundings thick is told from a flat one" {
     for j in 0..12 {
       a = at(0.5 + F64(i) * F64.epsilon(), 0.5 + F64(j) * F64.epsilon(), 0.7)
       expect handedness(a, b, c, d) == if i == j { :flat } else if i < j { :right } else { :left }
-      expect Ruler.new([a, b, c, d]).handedness([0, 1, 2, 3]) == handedness(a, b, c, d)
     }
   }
 }
@@ -43,17 +40,4 @@ test "agrees with whole-number arithmetic, however each axis is scaled" (
 
   expect handedness(points[0], points[1], points[2], points[3])
     == if volume == 0 { :flat } else if volume > 0 { :right } else { :left }
-}
-
-test "a ruler gives the same answers, whatever other points it has" (
-  rows: [[Small; 3]; 5],
-  scales: [Exponent; 2],
-) {
-  points = List.filled_by(5, k => {
-    [x, y, z] = arrays.map(rows[k], n => (F64(n) / 3.0).ldexp(scales[k / 4]))
-    at(x, y, z)
-  })
-
-  expect Ruler.new(points).handedness([0, 1, 2, 3])
-    == handedness(points[0], points[1], points[2], points[3])
 }

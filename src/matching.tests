@@ -8,14 +8,14 @@ fn some_cells(edit rng: random.Rng, count: Size, corners: [Corner]) -> List<Cell
     rng.shuffle(edit deck)
     deck.swap(0, deck[..4].find_min_by(corner => corner) else panic("there are four"))
     tag = faces.make_tag(u32(owner), rng.below(2) == 0)
-    material = [i32(0), 0, 0, -1, i32.min_value()][rng.below(5)]
-    Cell { corners: [deck[0], deck[1], deck[2], deck[3]], tag, material }
+    material_bits = [u32(0), 0, 0, 0xffff_ffff, 0x8000_0000][rng.below(5)]
+    Cell { corners: [deck[0], deck[1], deck[2], deck[3]], tag, material_bits }
   })
 }
 
 fn is_inside_one_material(sides: [Side]) -> Bool {
   sides is [one, other]
-    and one.material == other.material
+    and one.material() == other.material()
     and one.face.is_flipped() != other.face.is_flipped()
 }
 
@@ -28,7 +28,7 @@ fn plain_groups(cells: [Cell]) -> List<List<Side>> {
     [a, b, c, d] = cell.corners
     for (x, y, z) in [(b, c, d), (a, d, c), (a, b, d), (a, c, b)] {
       face = faces.sort_corners(x, y, z, cell.tag)
-      groups.get_or_insert(face.key, []).push(Side { face, material: cell.material })
+      groups.get_or_insert(face.key, []).push(Side { face, material_bits: cell.material_bits })
     }
   }
 
@@ -74,23 +74,23 @@ test "each key of interest is visited once, in rising order, with all its faces"
 
 test "a corner with too many faces for the sieve is matched all the same" {
   var rng = random.new(1)
-  cells = some_cells(edit rng, max_faces, [0, 1, 2, 3, 4, 5, 6])
+  cells = some_cells(edit rng, 4096, [0, 1, 2, 3, 4, 5, 6])
   expect_plain_groups(cells, Buckets.new(7))
 }
 
 test "two faces that share a slot, and differ only in their lowest corners, are both kept" {
   cells = [
-    Cell { corners: [0, 9000, 9001, 9002], tag: 0, material: 1 },
-    Cell { corners: [slot_count, 9000, 9001, 9002], tag: 3, material: 1 },
+    Cell { corners: [0, 5000, 5001, 5002], tag: 0, material_bits: 1 },
+    Cell { corners: [sieve.slot_count, 5000, 5001, 5002], tag: 3, material_bits: 1 },
   ]
 
-  expect_plain_groups(cells, Buckets.new(9003, 14))
+  expect_plain_groups(cells, Buckets.new(5003, 13))
 }
 
 test "the sieve takes out a face that's inside one material" {
   cells = [
-    Cell { corners: [0, 1, 2, 3], tag: 0, material: 1 },
-    Cell { corners: [0, 2, 1, 4], tag: 2, material: 1 },
+    Cell { corners: [0, 1, 2, 3], tag: 0, material_bits: 1 },
+    Cell { corners: [0, 2, 1, 4], tag: 2, material_bits: 1 },
   ]
 
   expect groups_of(cells, Buckets.new(5)).map(sides => sides.size) == List.filled(6, 1)

@@ -25,7 +25,7 @@ pub fn unfiled(solid: Mesh) -> PlainMesh {
   for bucket in 0..solid.tetrahedra.buckets().count {
     cells = solid.tetrahedra.cells(bucket).items
     for at, listed in solid.tetrahedra.as_listed(bucket) {
-      found.push((listed, cells[at].material))
+      found.push((listed, i32.wrap(cells[at].material_bits)))
     }
   }
 

@@ -103,10 +103,13 @@ fn patch_of<T: Plain, n>(faces: [T], sides_of: fn(T) -> [Side; n]) -> Patch {
     edit row = numbers.chunk(at, columns)
     for k in 0..3 { row[k] = number(triangle[k]) }
     for k in 0..n {
-      (row[3 + 2 * k], row[4 + 2 * k]) = (number(sides[k].face.owner()), sides[k].material)
+      (row[3 + 2 * k], row[4 + 2 * k]) = (number(sides[k].face.owner()), sides[k].material())
     }
 
-    Marked { triangle, group: Group { lower: sides[0].material, higher: sides[n - 1].material } }
+    Marked {
+      triangle,
+      group: Group { lower: sides[0].material(), higher: sides[n - 1].material() },
+    }
   })
 
   lines.reserve(8 * numbers.size)

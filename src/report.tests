@@ -60,7 +60,7 @@ test "every kind of defect has a line" {
 fn plain_row(sides: [Side]) -> Text {
   var numbers = sides[0].face.triangle().map(corner => Int(corner) + 1)
   for side in sides {
-    numbers.extend([Int(side.face.owner()) + 1, Int(side.material)])
+    numbers.extend([Int(side.face.owner()) + 1, Int(side.material())])
   }
 
   "{numbers.map(n => "{n}").join(",")}\n"

@@ -4,7 +4,7 @@
 // is never below its owner's, so a shelf has all its faces once its own tetrahedra are unpacked.
 import parallel
 import ./faces { Cell }
-import ./geometry { Ruler }
+import ./grid { Grid }
 import ./matching
 import ./mesh { Point }
 import ./store { Batch, Gathered, Store, shelf_buckets }
@@ -12,7 +12,7 @@ import ./surfaces { Surfaces }
 import ./tetrahedra { Listed, Tetrahedra }
 
 pub type Search {
-  ruler: Ruler,
+  grid: Grid,
   tetrahedra: Tetrahedra,
   far_faces: Store,
   shelf: Size = 0,
@@ -22,7 +22,7 @@ pub type Search {
 }
 
 pub fn Search.new(points: [Point], take tetrahedra: Tetrahedra) -> Search {
-  Search { ruler: Ruler.new(points), far_faces: Store.new(tetrahedra.buckets()), tetrahedra }
+  Search { grid: Grid.new(points), far_faces: Store.new(tetrahedra.buckets()), tetrahedra }
 }
 
 // What a search has found out about the tetrahedra themselves.
@@ -75,7 +75,7 @@ data Unpacked { cells: Gathered<Cell>, far_faces: Batch?, lean: Int, flat: List<
 
 fn Search.unpack(self, bucket: Size) -> Unpacked {
   var cells = @tetrahedra.cells(bucket)
-  (lean, flat_at) = flip_left_handed(edit cells.items, @ruler)
+  (lean, flat_at) = @grid.flip_left_handed(edit cells.items)
   var flat = List<Listed>()
   if not flat_at.is_empty() {
     listed = @tetrahedra.as_listed(bucket)
@@ -98,26 +98,7 @@ fn Search.lean_from(self, first_bucket: Size) -> Int {
   parallel
     .filled_by(@tetrahedra.buckets().count - first_bucket, at => {
       var cells = @tetrahedra.cells(first_bucket + at)
-      flip_left_handed(edit cells.items, @ruler).0
+      @grid.flip_left_handed(edit cells.items).0
     })
     .sum()
-}
-
-const prefetch_distance = 24
-
-// Returns how many more are right-handed than left-handed, and the positions of the flat ones.
-simd fn flip_left_handed(edit cells: [Cell], ruler: Ruler) -> (Int, List<Size>) {
-  var left_count = 0, flat_at = List<Size>()
-  for at in 0..cells.size {
-    if cells.get(at + prefetch_distance) is some(later) {
-      for k in 1..4 { ruler.points.prefetch(later.corners[k]) }
-    }
-
-    shape = ruler.handedness(cells[at].corners)
-    if shape == :flat { flat_at.push(at) }
-    cells[at].tag ^= u32(shape == :left)
-    left_count += Int(shape == :left)
-  }
-
-  (cells.size - flat_at.size - 2 * left_count, flat_at)
 }

@@ -2,9 +2,10 @@
 //
 // Each batch of items is dealt into buckets by itself, so any core can make one. A bucket's items
 // are later gathered from all the batches, and memory is freed a shelf of buckets at a time.
+import arrays
 import ./mesh { Corner, Material }
 
-pub type Shift = Int where 0 <= it <= 14
+pub type Shift = Int where 0 <= it <= 13
 
 // Divides the corners into `count` rising ranges, of `1 << shift` each.
 pub data Buckets { count: Size, shift: Shift }
@@ -12,18 +13,28 @@ pub data Buckets { count: Size, shift: Shift }
 // A bucket's items should fit in a core's cache. But with too many buckets, a batch has only a few
 // items for each, and gathering them is slow.
 pub fn Buckets.new(point_count: Size, shift: Shift? = none) -> Buckets {
-  chosen = shift else (u64(point_count).bit_width() - 11).clamp(12, 14)
+  chosen = shift else (u64(point_count).bit_width() - 11).clamp(12, 13)
   Buckets { count: (point_count >> chosen) + 1, shift: chosen }
 }
 
 pub fn Buckets.width(self) -> Size { 1 << @shift }
 
+const max_width = 1 << 13
+
 pub const shelf_buckets = 16
 
-// A note shares 32 bits with its item's place in the bucket.
-pub const note_bits = 18
+// A note is a small tag and a turn from 0 to 3. It shares 32 bits with its item's place in the
+// bucket.
+pub const tag_bits = 17
+const note_bits = tag_bits + 2
 
-pub data Item { low: Corner, numbers: [u32; 3], material: Material, note: Int }
+pub inline fn make_note(tag: u32, turn: u32) -> u32 {
+  require tag < 1 << tag_bits, turn < 4
+
+  (turn << tag_bits) | tag
+}
+
+pub data Item { low: Corner, numbers: [u32; 3], material_bits: u32, tag: u32, turn: u32 }
 
 // Items, with a list for each field.
 pub data Columns {
@@ -59,8 +70,6 @@ fn Range.of(least: Int, most: Int) -> Range { Range { least, bits: u32(most - le
 
 inline fn Range.pack(self, value: Int) -> u64 { u64.wrap(value -% @least) }
 
-inline fn Range.unpack(self, word: u64) -> Int { @least +% Int(word & ((u64(1) << @bits) - 1)) }
-
 // An item is two words, which hold two fields each and are cut short, and then 32 bits for the
 // rest.
 data Layout { ranges: [Range; 4], second_at: WordEnd, rest_at: WordEnd }
@@ -77,12 +86,49 @@ fn Layout.new(ranges: [Range; 4]) -> Layout {
 
 inline fn Layout.size(self) -> Size { @rest_at + 4 }
 
+// Items are loaded as whole vectors, so this much has to follow the last one's start.
+const vector_bytes = 32
+
+// Where each of an Item's fields is among its bits, and what to add to it.
+data Unpacker { first_bits: [u32; 8], masks: [u32; 8], bases: [u32; 8] }
+
+const low_lane = 0
+const tag_lane = 5
+
+fn Layout.unpacker(self) -> Unpacker {
+  [a, b, c, d] = @ranges
+  (second, rest) = (8 * @second_at, 8 * @rest_at)
+  first_bits = [rest + note_bits, 0, a.bits, second, second + c.bits, rest, rest + tag_bits, 0]
+  widths = [32 - note_bits, a.bits, b.bits, c.bits, d.bits, tag_bits, 2, 0]
+  Unpacker {
+    first_bits: arrays.map(first_bits, bit => u32(bit)),
+    masks: arrays.map(widths, width => u32((1 << width) - 1)),
+    bases: arrays.map([0, a.least, b.least, c.least, d.least, 0, 0, 0], base => u32.wrap(base)),
+  }
+}
+
+// A field may lie across two of the vector's words.
+inline fn Unpacker.item(self, bytes: [u8]) -> Item {
+  require bytes.size == vector_bytes
+
+  var words = [u32(0); 8], fields = [u32(0); 8]
+  for k in 0..8 { words[k] = bytes.load_le32(4 * k) }
+  for k in 0..8 {
+    (word, bit) = (@first_bits[k] / 32, Int(@first_bits[k] % 32))
+    joined = (words[word % 8] >> bit) | ((words[(word +% 1) % 8] <<% 1) <<% (31 - bit))
+    fields[k] = (joined & @masks[k]) +% @bases[k]
+  }
+
+  [low, a, b, c, material_bits, tag, turn, _] = fields
+  Item { low, numbers: [a, b, c], material_bits, tag, turn }
+}
+
 pub type Batch {
-  layout: Layout,
+  item_bytes: Size,
+  unpacker: Unpacker,
   first_shelf: Size,
   shelves: List<List<u8>>,
   ends: List<u32>,  // for each bucket from the first shelf on, where its items end in their shelf
-  note_base: Int = 0,  // what to add to each note
 }
 
 inline fn extremes<T: Ordered + Plain>(values: [T]) -> (T, T) {
@@ -118,14 +164,14 @@ pub simd fn Batch.new(columns: Columns, buckets: Buckets) -> Batch {
       bytes += Int(replace(edit entry, u32(bytes))) * layout.size()
     }
 
-    List.filled(bytes, u8(0))
+    List.filled(if bytes > 0 { bytes + vector_bytes } else { 0 }, u8(0))
   })
 
   deal(columns, layout, first_low, buckets.shift, edit ends, edit shelves)
-  Batch { layout, first_shelf, shelves, ends }
+  Batch { item_bytes: layout.size(), unpacker: layout.unpacker(), first_shelf, shelves, ends }
 }
 
-const chunk_size = 256
+const chunk_size = 128
 
 // Packs a chunk of items with vectors, and then sends each on its way.
 simd fn deal(
@@ -138,7 +184,7 @@ simd fn deal(
 ) {
   [a, b, c, d] = layout.ranges
   var firsts = [u64(0); chunk_size], seconds = [u64(0); chunk_size]
-  var rests = [u32(0); chunk_size], buckets = [u32(0); chunk_size]
+  var rests = [u32(0); chunk_size], buckets = [u32(0); chunk_size], places = [u32(0); chunk_size]
   for start in 0..columns.lows.size by chunk_size {
     count = min(chunk_size, columns.lows.size - start)
     (lows, notes) = (columns.lows[start..][..count], columns.notes[start..][..count])
@@ -151,10 +197,16 @@ simd fn deal(
       buckets[k] = (lows[k] -% first_low) >> shift
     }
 
+    // A store that misses the cache holds up the ones after it, so each place is asked for first.
     for k in 0..count {
-      at = Int(ends[buckets[k]])
+      places[k] = ends[buckets[k]]
+      ends[buckets[k]] +%= u32(layout.size())
+      shelves[buckets[k] / shelf_buckets].prefetch(Int(places[k]) + layout.rest_at)
+    }
+
+    for k in 0..count {
+      at = Int(places[k])
       edit item = shelves[buckets[k] / shelf_buckets][at..at + layout.size()]
-      ends[buckets[k]] = u32.wrap(at + layout.size())
       item.store_le64(0, firsts[k])
       item.store_le64(layout.second_at, seconds[k])
       item.store_le32(layout.rest_at, rests[k])
@@ -162,20 +214,27 @@ simd fn deal(
   }
 }
 
-// Returns the bytes of this batch's items in a bucket.
-inline fn Batch.run(self, bucket: Size) -> [u8] {
+// One batch's items in one bucket, and then `vector_bytes` more.
+data Run { batch: Size, bytes: [u8] }
+
+inline fn Batch.run(self, bucket: Size) -> [u8]? {
   index = bucket - @first_shelf * shelf_buckets
-  if not (0 <= index < @ends.size) { return [] }
+  end = try @ends.get(index)
   start = if index % shelf_buckets == 0 { 0 } else { @ends[index - 1] }
-  @shelves[index / shelf_buckets][start..@ends[index]]
+  if start == end {
+    none
+  } else {
+    @shelves[index / shelf_buckets][start..Int(end) + vector_bytes]
+  }
 }
 
 pub type Store { pub readonly buckets: Buckets, batches: List<Batch> = [] }
 
 pub fn Store.new(buckets: Buckets) -> Store { Store { buckets } }
 
-pub fn Store.add(edit self, take batch: Batch, note_base: Int = 0) {
-  batch.note_base = note_base
+// Adds `first_tag` to the tag of each of the batch's items.
+pub fn Store.add(edit self, take batch: Batch, first_tag: u32 = 0) {
+  batch.unpacker.bases[tag_lane] = first_tag
   @batches.push(batch)
 }
 
@@ -203,53 +262,57 @@ pub inline fn Store.gather<T: Plain>(
   blank: T,
   make: fn(Item) -> T,
 ) -> Gathered<T> {
-  runs = @batches.map(batch => batch.run(bucket))
+  var runs = List<Run>()
+  for index, batch in @batches {
+    if batch.run(bucket) is some(bytes) { runs.push(Run { batch: index, bytes }) }
+  }
+
+  var items = List.filled(
+    runs.sum(run => (run.bytes.size - vector_bytes) / @batches[run.batch].item_bytes),
+    blank,
+  )
 
   // A counting sort. Entry k + 1 begins at corner k's start, and moves on to its end.
-  var starts = List.filled(@buckets.width() + 1, u32(0))
-  edit next = starts[1..]
+  var starts = List.filled(max_width + 1, u32(0))
+  edit next = starts[1..max_width + 1]
   for index, run in runs {
     if runs.get(index + prefetch_runs) is some(later) {
-      for at in 0..min(later.size, max_prefetch_bytes) by 64 { later.prefetch(at) }
+      for at in 0..min(later.bytes.size - vector_bytes, max_prefetch_bytes) by 64 {
+        later.bytes.prefetch(at)
+      }
     }
 
-    size = @batches[index].layout.size()
-    var at = size - 4
-    while at + 4 <= run.size {
-      next[run.load_le32(at) >> note_bits] += 1
-      at += size
+    size = @batches[run.batch].item_bytes
+    for at in size - 4..run.bytes.size - vector_bytes by size {
+      next[run.bytes.load_le32(at) >> note_bits] +%= 1
     }
   }
 
   var total: u32 = 0
-  for edit entry in next { total += replace(edit entry, total) }
+  for edit entry in next[..@buckets.width()] { total += replace(edit entry, total) }
 
-  first_low = u32(bucket << @buckets.shift)
-  var items = List.filled(total, blank)
-  for index, run in runs {
-    (layout, note_base) = (@batches[index].layout, @batches[index].note_base)
-    [a, b, c, d] = layout.ranges
-    var at = 0
-    while at + layout.size() <= run.size {
-      bytes = run[at..at + layout.size()]
-      (first, second) = (bytes.load_le64(0), bytes.load_le64(layout.second_at))
-      rest = bytes.load_le32(layout.rest_at)
-      edit place = next[rest >> note_bits]
-      items[place] = make(Item {
-        low: first_low +% (rest >> note_bits),
-        numbers: [
-          u32.wrap(a.unpack(first)),
-          u32.wrap(b.unpack(first >> a.bits)),
-          u32.wrap(c.unpack(second)),
-        ],
-        material: i32.wrap(d.unpack(second >> c.bits)),
-        note: note_base +% Int(rest & ((1 << note_bits) - 1)),
-      })
+  var places = [u32(0); chunk_size]
+  for run in runs {
+    size = @batches[run.batch].item_bytes
+    var unpacker = @batches[run.batch].unpacker, bytes = run.bytes
+    unpacker.bases[low_lane] = u32(bucket << @buckets.shift)
+    while bytes.size > vector_bytes {
+      count = min(chunk_size, (bytes.size - vector_bytes) / size)
+      for k in 0..count {
+        edit place = next[bytes.load_le32((k + 1) * size - 4) >> note_bits]
+        places[k] = place
+        items.prefetch(place)
+        place +%= 1
+      }
 
-      place +%= 1
-      at += layout.size()
+      for k in 0..count {
+        items[places[k]] = make(unpacker.item(bytes[k * size..][..vector_bytes]))
+      }
+
+      bytes = bytes[count * size..]
     }
   }
 
+  starts.truncate(@buckets.width() + 1)
   Gathered { items, starts }
 }

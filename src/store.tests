@@ -1,8 +1,9 @@
 // Small corners share buckets and shelves, and the other fields take any value.
 type FewCorners = u32 where it < 100
-type Note = u32 where it < 1 << note_bits
+type SmallTag = u32 where it < 1 << tag_bits
+type Turn = u32 where it < 4
 type SmallShift = Int where 0 <= it <= 3
-data Sample { low: FewCorners, numbers: [u32; 3], material: Material, note: Note }
+data Sample { low: FewCorners, numbers: [u32; 3], material: Material, tag: SmallTag, turn: Turn }
 
 fn columns_of(samples: [Sample]) -> Columns {
   var columns = Columns {}
@@ -10,7 +11,7 @@ fn columns_of(samples: [Sample]) -> Columns {
     columns.lows.push(sample.low)
     for k in 0..3 { columns.numbers[k].push(sample.numbers[k]) }
     columns.materials.push(sample.material)
-    columns.notes.push(sample.note)
+    columns.notes.push(make_note(sample.tag, sample.turn))
   }
 
   columns
@@ -20,14 +21,15 @@ fn expect_round_trip(batches: [List<Sample>], buckets: Buckets) {
   var stored = Store.new(buckets), expected = List<Item>(), found = List<Item>()
   for index, samples in batches {
     if samples.is_empty() { continue }
-    stored.add(Batch.new(columns_of(samples), buckets), index << 30)
+    stored.add(Batch.new(columns_of(samples), buckets), u32(index << 20))
     for sample in samples {
-      Sample { low, numbers, material, note } = sample
-      expected.push(Item { low, numbers, material, note: (index << 30) + note })
+      Sample { low, numbers, material, tag, turn } = sample
+      material_bits = u32.wrap(material)
+      expected.push(Item { low, numbers, material_bits, tag: u32(index << 20) + tag, turn })
     }
   }
 
-  blank = Item { low: 0, numbers: [0; 3], material: 0, note: 0 }
+  blank = Item { low: 0, numbers: [0; 3], material_bits: 0, tag: 0, turn: 0 }
   for bucket in 0..buckets.count {
     Gathered { items, starts } = stored.gather(bucket, blank, item => item)
     for k in 0..buckets.width() {
@@ -54,12 +56,12 @@ test "fields of every width come back, from the widest bucket" {
   (one, other) = (u32((1 << each(0, 1, 13, 31, 32)) - 1), u32((1 << each(0, 7, 32)) - 1))
   samples = List.filled_by(chunk_size + 1, at => {
     if at % 2 == 0 {
-      return Sample { low: 0, numbers: [0; 3], material: i32.min_value(), note: 0 }
+      return Sample { low: 0, numbers: [0; 3], material: i32.min_value(), tag: 0, turn: 0 }
     }
 
     material = i32(Int(i32.min_value()) + other)
-    Sample { low: 99, numbers: [one, other, one], material, note: (1 << note_bits) - 1 }
+    Sample { low: 99, numbers: [one, other, one], material, tag: (1 << tag_bits) - 1, turn: 3 }
   })
 
-  expect_round_trip([samples], Buckets.new(100, 14))
+  expect_round_trip([samples], Buckets.new(100, 13))
 }

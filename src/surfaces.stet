@@ -44,16 +44,16 @@ pub fn Surfaces.add(edit self, sides: [Side]) {
 }
 
 fn boundary_between(sides: [Side]) -> Boundary? {
-  claim (result is not none) == (sides is [one, other] and one.material != other.material)
+  claim (result is not none) == (sides is [one, other] and one.material() != other.material())
   claim if result is some(boundary) {
     sides.has(boundary.lower)
       and sides.has(boundary.higher)
-      and boundary.lower.material < boundary.higher.material
+      and boundary.lower.material() < boundary.higher.material()
   }
 
   [first, second] = sides else return none
-  if first.material == second.material { return none }
-  if first.material < second.material {
+  if first.material() == second.material() { return none }
+  if first.material() < second.material() {
     Boundary { lower: first, higher: second }
   } else {
     Boundary { lower: second, higher: first }

@@ -2,7 +2,10 @@
 fn file_face(owners: [(mesh.Material, Bool)]) -> Surfaces {
   sides = List.filled_by(owners.size, at => {
     (material, is_flipped) = owners[at]
-    Side { face: faces.sort_corners(0, 1, 2, faces.make_tag(u32(at), is_flipped)), material }
+    Side {
+      face: faces.sort_corners(0, 1, 2, faces.make_tag(u32(at), is_flipped)),
+      material_bits: u32.wrap(material),
+    }
   })
 
   var surfaces = Surfaces {}
@@ -13,7 +16,7 @@ fn file_face(owners: [(mesh.Material, Bool)]) -> Surfaces {
 const key = FaceKey { low: 0, middle: 1, high: 2 }
 
 fn side(tag: faces.Tag, material: mesh.Material) -> Side {
-  Side { face: faces.Face { key, tag }, material }
+  Side { face: faces.Face { key, tag }, material_bits: u32.wrap(material) }
 }
 
 test "a face is filed by its owners" {

@@ -32,8 +32,8 @@ fn Listing.split_off(edit self, at: Size) -> Listing {
 // A tetrahedron that's a defect, with its corners as they were listed.
 pub data Listed { owner: Owner, corners: [Corner; 4] }
 
-// A note has a tetrahedron's position in its part, and two bits for how it was turned.
-pub const max_part_size = 1 << (store.note_bits - 2)
+// A tetrahedron's tag is stored as if its part were the whole mesh.
+pub const max_part_size = 1 << (store.tag_bits - 1)
 
 // Some tetrahedra that follow each other in the file. They're numbered from 0 until they're added.
 pub type Part { size: Size, batch: Batch?, repeated: List<Listed> }
@@ -128,7 +128,8 @@ inline fn turn_columns(
     swaps_pairs = f < e
     (first[at], second[at]) = (min(e, f), max(e, f))
     (third[at], fourth[at]) = (if swaps_pairs { h } else { g }, if swaps_pairs { g } else { h })
-    notes[at] = 4 * u32(at) + 2 * u32(swaps_halves) + u32(swaps_pairs)
+    notes[at] =
+      store.make_note(faces.make_tag(u32(at), false), 2 * u32(swaps_halves) + u32(swaps_pairs))
   }
 }
 
@@ -152,12 +153,12 @@ pub fn Tetrahedra.add(edit self, take part: Part) {
     @repeated.push(Listed { ..listed, owner: u32(first + listed.owner) })
   }
 
-  if take part.batch is some(batch) { @others.add(batch, note_base: 4 * first) }
+  if take part.batch is some(batch) {
+    @others.add(batch, first_tag: faces.make_tag(u32(first), false))
+  }
 }
 
 pub fn Tetrahedra.free_shelf(edit self, shelf: Size) { @others.free_shelf(shelf) }
-
-inline fn owner_of(item: Item) -> Owner { u32(item.note >> 2) }
 
 inline fn corners_of(item: Item) -> [Corner; 4] {
   [item.low, item.numbers[0], item.numbers[1], item.numbers[2]]
@@ -165,18 +166,18 @@ inline fn corners_of(item: Item) -> [Corner; 4] {
 
 // Each one has its lowest corner first, and isn't yet flipped.
 pub simd fn Tetrahedra.cells(self, bucket: Size) -> Gathered<Cell> {
-  @others.gather(bucket, Cell { corners: [0; 4], tag: 0, material: 0 }, item => Cell {
+  @others.gather(bucket, Cell { corners: [0; 4], material_bits: 0, tag: 0 }, item => Cell {
     corners: corners_of(item),
-    tag: faces.make_tag(owner_of(item), false),
-    material: item.material,
+    material_bits: item.material_bits,
+    tag: item.tag,
   })
 }
 
 // Returns the same tetrahedra as `cells`, in the same order.
 pub fn Tetrahedra.as_listed(self, bucket: Size) -> List<Listed> {
   @others.gather(bucket, Listed { owner: 0, corners: [0; 4] }, item => {
-    (turned, turn) = (corners_of(item), item.note & 3)
+    (turned, turn) = (corners_of(item), item.turn)
     corners = [turned[turn], turned[1 ^ turn], turned[2 ^ turn], turned[3 ^ turn]]
-    Listed { owner: owner_of(item), corners }
+    Listed { owner: item.tag / 2, corners }
   }).items
 }

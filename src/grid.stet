@@ -1,0 +1,164 @@
+// Tells the handedness of most tetrahedra from a rough copy of their points.
+//
+// Reading points at random is what takes the time, and a point on a grid is a third of the size.
+// Where the grid is too coarse to be sure, src/geometry.stet decides.
+import arrays
+import parallel
+import cpu/simd512
+import ./faces { Cell }
+import ./geometry
+import ./mesh { Point }
+
+const axis_bits = 21
+const last_line = (1 << axis_bits) - 1
+
+// `nodes` has three whole coordinates for each point. They're the point's own, after each axis has
+// been shifted and stretched, which changes no handedness, and then rounded down.
+pub type Grid { points: [Point], nodes: List<u64> }
+
+data Extent { least: F64, most: F64 }
+
+inline fn Extent.join(self, other: Extent) -> Extent {
+  Extent {
+    least: if other.least < @least { other.least } else { @least },
+    most: if other.most > @most { other.most } else { @most },
+  }
+}
+
+// An axis that's too long or too short to scale is squashed flat, which leaves everything in doubt.
+fn Extent.scale(self) -> F64 {
+  scale = F64(last_line) / (@most - @least)
+  if scale.is_finite() { scale } else { 0.0 }
+}
+
+inline fn extents_of(point: Point) -> [Extent; 3] {
+  arrays.map([point.x, point.y, point.z], at => Extent { least: at, most: at })
+}
+
+inline fn join_all(one: [Extent; 3], other: [Extent; 3]) -> [Extent; 3] {
+  [one[0].join(other[0]), one[1].join(other[1]), one[2].join(other[2])]
+}
+
+pub fn Grid.new(points: [Point]) -> Grid {
+  first = points.first() else return Grid { points, nodes: [] }
+  extents = parallel.reduce(
+    points,
+    extents_of(first),
+    (so_far, point) => join_all(so_far, extents_of(point)),
+    (one, other) => join_all(one, other),
+  )
+
+  scales = arrays.map(extents, extent => extent.scale())
+  nodes = parallel.map(points, point => {
+    var node: u64 = 0
+    for axis, at in [point.x, point.y, point.z] {
+      line = ((at - extents[axis].least) * scales[axis]).to_int_clamped(0, last_line)
+      node |= u64(line) << (axis * axis_bits)
+    }
+
+    node
+  })
+
+  Grid { points, nodes }
+}
+
+data Edge { x: F32, y: F32, z: F32 }
+
+inline fn line_of(node: u64, axis: Int) -> i32 {
+  require 0 <= axis < 3
+
+  i32(u32.wrap(node >> (axis * axis_bits)) & last_line)
+}
+
+// Each coordinate is within about 1 of the true edge's.
+inline fn edge(from: u64, to: u64) -> Edge {
+  Edge {
+    x: F32(line_of(to, 0) - line_of(from, 0)),
+    y: F32(line_of(to, 1) - line_of(from, 1)),
+    z: F32(line_of(to, 2) - line_of(from, 2)),
+  }
+}
+
+inline fn reach_of(a: F32, b: F32, c: F32) -> F32 {
+  larger(larger(a.abs(), b.abs()), c.abs()) + 1.0
+}
+
+inline fn larger(a: F32, b: F32) -> F32 {
+  if a > b { a } else { b }
+}
+
+// Returns 1 for right-handed, -1 for left-handed, or 0 if it can't be sure.
+inline fn rough_sign(a: u64, b: u64, c: u64, d: u64) -> i32 {
+  (u, v, w) = (edge(a, b), edge(a, c), edge(a, d))
+  determinant =
+    u.x * (v.y * w.z - v.z * w.y) + u.y * (v.z * w.x - v.x * w.z) + u.z * (v.x * w.y - v.y * w.x)
+
+  // Moving to the grid changes each of the six terms by at most `area`. Five roundings change each
+  // by 5 / 2^24 of its size, and that's at most 2^21 / 3 times `area`. In all, 7.25 times `area`.
+  (long, wide, tall) = (reach_of(u.x, v.x, w.x), reach_of(u.y, v.y, w.y), reach_of(u.z, v.z, w.z))
+  area = long * wide + wide * tall + tall * long
+  doubt = 8.0 * area
+  i32(determinant > doubt) - i32(determinant < -doubt)
+}
+
+const chunk_size = 64
+const prefetch_distance = 32
+
+// Flips the tags of the left-handed cells. Returns how many more are right-handed than left-handed,
+// and the positions of the flat ones.
+pub fn Grid.flip_left_handed(self, edit cells: [Cell]) -> (Int, List<Size>) {
+  var doubtful = List<Size>(), flat = List<Size>()
+  var lean = flip_roughly(@nodes, edit cells, edit doubtful)
+  for index, at in doubtful {
+    if doubtful.get(index + prefetch_distance) is some(later) {
+      for corner in cells[later].corners { @points.prefetch(corner) }
+    }
+
+    [a, b, c, d] = cells[at].corners
+    shape = geometry.handedness(@points[a], @points[b], @points[c], @points[d])
+    if shape == :flat { flat.push(at) }
+    cells[at].tag ^= u32(shape == :left)
+    lean += Int(shape == :right) - Int(shape == :left)
+  }
+
+  (lean, flat)
+}
+
+// Does the same for the cells that it's sure of, and lists the others.
+simd fn flip_roughly(nodes: [u64], edit cells: [Cell], edit doubtful: List<Size>) -> Int {
+  simd512.enable()
+  var lean = 0, signs = [i32(0); chunk_size]
+  var firsts = [u64(0); chunk_size], seconds = [u64(0); chunk_size]
+  var thirds = [u64(0); chunk_size], fourths = [u64(0); chunk_size]
+  for start in 0..cells.size by chunk_size {
+    size = min(chunk_size, cells.size - start)
+    for at in 0..size {
+      if cells.get(start + at + prefetch_distance) is some(later) {
+        for k in 1..4 { nodes.prefetch(later.corners[k]) }
+      }
+
+      [a, b, c, d] = cells[start + at].corners
+      (firsts[at], seconds[at], thirds[at], fourths[at]) = (nodes[a], nodes[b], nodes[c], nodes[d])
+    }
+
+    for at in 0..chunk_size {
+      signs[at] = rough_sign(firsts[at], seconds[at], thirds[at], fourths[at])
+    }
+
+    var sum: i32 = 0, sure: i32 = 0
+    for at in 0..size {
+      sum +%= signs[at]
+      sure +%= signs[at] & 1
+    }
+
+    edit chunk = cells[start..start + size]
+    for at, edit cell in chunk { cell.tag ^= u32(signs[at] < 0) }
+    lean += sum
+    if sure == chunk.size { continue }
+    for at in 0..chunk.size {
+      if signs[at] == 0 { doubtful.push(start + at) }
+    }
+  }
+
+  lean
+}
