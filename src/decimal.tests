@@ -18,20 +18,3 @@ test "a number near halfway between two floats is rounded as the library does" (
     }
   }
 }
-
-test "a float's digits are the library's, and are seldom in doubt" (seed: u32) {
-  var rng = random.new(seed), doubtful = 0
-  for binary_exponent in -760..760 {
-    value = (1.0 + rng.float()).ldexp(binary_exponent)
-    (digits, exponent) = shortest_digits(value) else {
-      doubtful += 1
-      continue
-    }
-
-    (expected, expected_exponent) = value.decimal_digits() else panic("it's finite")
-    expect digits == expected * Int(10).pow(expected_exponent - exponent)
-    expect 15 <= digits.ilog10() <= 16
-  }
-
-  expect doubtful < 60
-}

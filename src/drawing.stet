@@ -14,23 +14,37 @@ fn Group.name(self) -> Text {
 pub data Marked { triangle: Triangle, group: Group }
 
 // The groups are in the order that they were first seen, and have three corners for each triangle.
-pub type Drawing { groups: Map<Group, List<i32>> = Map() }
+pub type Drawing { positions: Map<Group, Size> = Map(), groups: List<List<i32>> = [] }
 
 pub fn Drawing.new() -> Drawing { Drawing {} }
 
+// With many groups, each step misses the cache. So each has its own loop, whose misses overlap.
 pub fn Drawing.add(edit self, triangles: [Marked]) {
-  var at = 0
-  while at < triangles.size {
-    group = triangles[at].group
-    edit corners = @groups.get_or_insert(group, [])
-    while at < triangles.size and triangles[at].group == group {
-      for corner in triangles[at].triangle { corners.push(i32(corner)) }
-      at += 1
+  var runs = List<Span>()
+  var start: Size = 0
+  for end in 1..=triangles.size {
+    group = triangles[start].group
+    if end < triangles.size and triangles[end].group == group { continue }
+    next_position = @positions.size
+    runs.push(Span { group: @positions.get_or_insert(group, next_position), start, end })
+    start = end
+  }
+
+  @groups.grow_to(@positions.size, [])
+  for run in runs { @groups.prefetch(run.group) }
+  for index, run in runs {
+    if runs.get(index + 8) is some(later) {
+      @groups[later.group].prefetch(@groups[later.group].size)
+    }
+
+    edit corners = @groups[run.group]
+    for marked in triangles[run.start..run.end] {
+      for corner in marked.triangle { corners.push(i32(corner)) }
     }
   }
 }
 
-// Some of one group's corners.
+// A range of items that belong to one group.
 data Span { group: Size, start: Size, end: Size }
 
 const usual_job_triangles = 1 << 14
@@ -41,12 +55,7 @@ pub fn Drawing.write(
   file: io.File,
   job_triangles: Size = usual_job_triangles,
 ) {
-  var names = List<Group>(), groups = List<List<i32>>()
-  for group, edit corners in @groups {
-    names.push(group)
-    groups.push(corners.take())
-  }
-
+  (names, groups) = (@positions.keys(), take @groups)
   jobs = jobs_for(groups, 3 * job_triangles)
   if jobs.is_empty() { return }
 
@@ -129,7 +138,11 @@ fn renumber(edit corners: [i32], edit numbers: [i32], count: Size, edit fresh: [
 fn vertex_lines(corners: [i32], points: [Point]) -> List<u8> {
   var text = List<u8>()
   text.reserve(64 * corners.size)
-  numerals.add_vertex_lines(edit text, corners.map(corner => points[corner]))
+  numerals.add_vertex_lines(edit text, List.filled_by(corners.size, at => {
+    if corners.get(at + prefetch_distance) is some(later) { points.prefetch(later) }
+    points[corners[at]]
+  }))
+
   text
 }
 

@@ -22,7 +22,7 @@ pub fn Face.is_flipped(self) -> Bool { (@tag & 1) == 1 }
 // Returns the corners the right way round, with the lowest first.
 pub fn Face.triangle(self) -> Triangle {
   FaceKey { low, middle, high } = @key
-  if @is_flipped() { [low, high, middle] } else { [low, middle, high] }
+  [low, if @is_flipped() { high } else { middle }, if @is_flipped() { middle } else { high }]
 }
 
 // These two hold a material as its bits, since vectors can only load fields of one type.

@@ -5,6 +5,8 @@
 //
 // Most faces are inside one material, and are of no interest. A sieve takes out nearly all of those
 // with no branches, and only the few faces that are left get sorted.
+import masks
+import cpu/simd512
 import ./faces { Cell, Face, FaceKey, Quartet, Side }
 import ./sieve { Sieve }
 import ./store { Batch, Buckets, Columns, Gathered, Store }
@@ -94,43 +96,49 @@ fn sift_and_sort(cells: Gathered<Cell>, far: Gathered<Side>) -> List<Side> {
   sorted_by_key(left, width)
 }
 
-const max_insertion_sort = 24
+// Ranking takes time in the square of how many faces a corner has.
+const max_ranked = 256
 
 inline fn later_corners(side: Side) -> u64 {
   (u64(side.face.key.middle) << 32) | u64(side.face.key.high)
 }
 
-// All of the lowest corners are in one bucket, which has `width` corners.
-fn sorted_by_key(sides: [Side], width: Size) -> List<Side> {
+// All of the lowest corners are in one bucket, which has `width` corners. A counting sort finds
+// each corner's range. A face's place in that is how many lower keys there are, which vectors
+// count.
+simd fn sorted_by_key(sides: [Side], width: Size) -> List<Side> {
+  simd512.enable()
   mask = u32(width - 1)
-  var ends = List.filled(width, 0), total = 0
-  for side in sides { ends[side.face.key.low & mask] += 1 }
-  for edit end in ends { total += replace(edit end, total) }
+  var starts = List.filled(width + 1, 0), total = 0
+  edit next = starts[1..]
+  for side in sides { next[side.face.key.low & mask] += 1 }
+  var most = 0
+  for edit entry in next {
+    most = max(most, entry)
+    total += replace(edit entry, total)
+  }
 
-  var sorted = List.filled(sides.size, blank_side)
+  if most > max_ranked { return sides.sorted_by(side => side.face.key) }
+  var keys = List.filled(sides.size + 16, u64(0))
   for side in sides {
-    edit end = ends[side.face.key.low & mask]
-    sorted[end] = side
-    end += 1
+    edit place = next[side.face.key.low & mask]
+    keys[place] = later_corners(side)
+    place += 1
   }
 
-  var start = 0
-  for end in ends {
-    if end - start > max_insertion_sort { sorted[start..end].sort_by(side => later_corners(side)) }
-    start = end
-  }
-
-  for at in 1..sorted.size {
-    side = sorted[at]
-    var to = at
-    while to > 0
-        and (sorted[to - 1].face.key.low == side.face.key.low)
-          & (later_corners(sorted[to - 1]) > later_corners(side)) {
-      sorted[to] = sorted[to - 1]
-      to -= 1
+  var sorted = List.filled(sides.size, blank_side), ties = List.filled(sides.size, u16(0))
+  for side in sides {
+    (corner, key) = (Int(side.face.key.low & mask), later_corners(side))
+    var place = starts[corner], at = starts[corner]
+    while at < starts[corner + 1] {
+      row = keys[at..at + 16]
+      lower = u32(masks.bitmask_x16(k => row[k] < key))
+      place += (lower & ((u32(1) << min(starts[corner + 1] - at, 16)) - 1)).count_ones()
+      at += 16
     }
 
-    sorted[to] = side
+    sorted[place + ties[place]] = side
+    ties[place] += 1
   }
 
   sorted

@@ -24,7 +24,7 @@ test "whole numbers are written as interpolation writes them" (seed: u32, lines:
 
 test "both ends of every ten thousand numbers are spelled right" {
   numbers = List.filled_by(20_000, at => i32(at / 2 * 10_000 + at % 2 * 9999))
-  expect_plain_lines(Form { prefix: "8 bytes:", columns: 1, separator: ' ' }, numbers)
+  expect_plain_lines(Form { prefix: "abc", columns: 1, separator: ' ' }, numbers)
 }
 
 fn expect_plain_vertices(values: [F64]) {
