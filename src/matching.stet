@@ -48,8 +48,8 @@ const blank_side = Side {
   material_bits: 0,
 }
 
-pub simd fn gather_far_faces(far: Store, bucket: Size) -> Gathered<Side> {
-  far.gather(bucket, blank_side, item => {
+pub simd fn gather_far_faces(far: Store, bucket: Size, edit sides: Gathered<Side>) {
+  far.gather(bucket, blank_side, edit sides, item => {
     [middle, high, tag] = item.numbers
     Side {
       face: Face { key: FaceKey { low: item.low, middle, high }, tag },
@@ -58,10 +58,17 @@ pub simd fn gather_far_faces(far: Store, bucket: Size) -> Gathered<Side> {
   })
 }
 
-// Calls `visit` once for each key, in rising order, with all of that key's faces. It may leave out
-// a key that has just two faces, which point opposite ways and have the same material.
-pub inline fn each_group(cells: Gathered<Cell>, far: Gathered<Side>, visit: fn([Side])) {
-  left = sift_and_sort(cells, far)
+// Takes `width` of the bucket's corners, which is a power of two, from its `first` on. Calls
+// `visit` once for each of their keys, in rising order, with all of that key's faces. It may leave
+// out a key that has just two faces, which point opposite ways and have the same material.
+pub inline fn each_group(
+  cells: Gathered<Cell>,
+  far: Gathered<Side>,
+  first: Size,
+  width: Size,
+  visit: fn([Side]),
+) {
+  left = sift_and_sort(cells, far, first, width)
   var start: Size = 0
   for end in 1..=left.size {
     if end < left.size and left[end].face.key == left[start].face.key { continue }
@@ -70,23 +77,29 @@ pub inline fn each_group(cells: Gathered<Cell>, far: Gathered<Side>, visit: fn([
   }
 }
 
-fn sift_and_sort(cells: Gathered<Cell>, far: Gathered<Side>) -> List<Side> {
+fn sift_and_sort(
+  cells: Gathered<Cell>,
+  far: Gathered<Side>,
+  first: Size,
+  width: Size,
+) -> List<Side> {
+  require width <= sieve.slot_count
+
   var sifter = Sieve.new(), left = List<Side>(), start: Size = 0
-  width = cells.starts.size - 1
-  faces_before = List.filled_by(width + 1, k => 3 * Int(cells.starts[k]) + Int(far.starts[k]))
+  (cell_starts, far_starts) = (cells.starts[first..], far.starts[first..])
+  faces_before = List.filled_by(width + 1, k => 3 * Int(cell_starts[k]) + Int(far_starts[k]))
   while start < width {
     var end = start + 1
-    while end < min(width, start + sieve.slot_count)
-        and faces_before[end + 1] - faces_before[start] <= sieve.usual_faces {
+    while end < width and faces_before[end + 1] - faces_before[start] <= sieve.usual_faces {
       end += 1
     }
 
-    (first_cell, first_far) = (cells.starts[start], far.starts[start])
+    (first_cell, first_far) = (cell_starts[start], far_starts[start])
     sifter.sift(
       cells.items[first_cell..],
-      cells.starts[end] - first_cell,
+      cell_starts[end] - first_cell,
       far.items[first_far..],
-      far.starts[end] - first_far,
+      far_starts[end] - first_far,
       edit left,
     )
 
@@ -103,7 +116,7 @@ inline fn later_corners(side: Side) -> u64 {
   (u64(side.face.key.middle) << 32) | u64(side.face.key.high)
 }
 
-// All of the lowest corners are in one bucket, which has `width` corners. A counting sort finds
+// All of the lowest corners are in one range of `width`. A counting sort finds
 // each corner's range. A face's place in that is how many lower keys there are, which vectors
 // count.
 simd fn sorted_by_key(sides: [Side], width: Size) -> List<Side> {

@@ -46,9 +46,13 @@ fn groups_of(cells: [Cell], buckets: Buckets) -> List<List<Side>> {
       u32(items.partition_point(cell => cell.corners[0] < bucket * buckets.width() + k))
     })
 
-    each_group(Gathered { items, starts }, gather_far_faces(far, bucket), sides => {
-      groups.push(by_tag(sides))
-    })
+    var sent = Gathered<Side> {}
+    gather_far_faces(far, bucket, edit sent)
+    near = Gathered { items, starts }
+    width = max(buckets.width() / 2, 1)
+    for first in 0..buckets.width() by width {
+      each_group(near, sent, first, width, sides => groups.push(by_tag(sides)))
+    }
   }
 
   groups
@@ -78,10 +82,10 @@ test "a corner with too many faces for the sieve is matched all the same" {
   expect_plain_groups(cells, Buckets.new(7))
 }
 
-test "two faces that share a slot, and differ only in their lowest corners, are both kept" {
+test "two faces that differ only in their lowest corners are both kept" {
   cells = [
     Cell { corners: [0, 5000, 5001, 5002], tag: 0, material_bits: 1 },
-    Cell { corners: [sieve.slot_count, 5000, 5001, 5002], tag: 3, material_bits: 1 },
+    Cell { corners: [each(1, sieve.slot_count), 5000, 5001, 5002], tag: 3, material_bits: 1 },
   ]
 
   expect_plain_groups(cells, Buckets.new(5003, 13))

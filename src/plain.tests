@@ -1,5 +1,6 @@
 // Tests write meshes as plain lists. These convert them to and from the form that the program
 // keeps.
+import ./faces
 import ./mesh { Mesh, Point, Tetrahedron }
 import ./skin { Search, Survey }
 import ./surfaces { Surfaces }
@@ -23,9 +24,10 @@ pub fn PlainMesh.filed(self, part_size: Size = 100, shift: store.Shift? = none) 
 pub fn unfiled(solid: Mesh) -> PlainMesh {
   var found = solid.tetrahedra.repeated.map(listed => (listed, i32(0)))
   for bucket in 0..solid.tetrahedra.buckets().count {
-    cells = solid.tetrahedra.cells(bucket).items
+    var cells = store.Gathered<faces.Cell> {}
+    solid.tetrahedra.gather(bucket, edit cells)
     for at, listed in solid.tetrahedra.as_listed(bucket) {
-      found.push((listed, i32.wrap(cells[at].material_bits)))
+      found.push((listed, i32.wrap(cells.items[at].material_bits)))
     }
   }
 

@@ -3,7 +3,7 @@
 // It goes through the corners in rising order, a shelf of buckets at a time. A face's lowest corner
 // is never below its owner's, so a shelf has all its faces once its own tetrahedra are unpacked.
 import parallel
-import ./faces { Cell }
+import ./faces { Cell, Side }
 import ./grid { Grid }
 import ./matching
 import ./mesh { Point }
@@ -11,14 +11,28 @@ import ./store { Batch, Gathered, Store, shelf_buckets }
 import ./surfaces { Surfaces }
 import ./tetrahedra { Listed, Tetrahedra }
 
+// A bucket's work is cut into jobs of about these sizes, which any core that's idle can take.
+const job_cells = 1 << 16
+const job_corners = 1 << 11
+
 pub type Search {
   grid: Grid,
   tetrahedra: Tetrahedra,
   far_faces: Store,
+  benches: List<Bench> = [],
   shelf: Size = 0,
   flat: List<Listed> = [],
   lean: Int = 0,  // how many more were right-handed than left-handed, on the earlier shelves
   is_mostly_left: Bool? = none,  // not worked out unless there's a flat tetrahedron
+}
+
+// Where one bucket is worked on. Its lists are used again for the next shelf.
+data Bench {
+  cells: Gathered<Cell> = Gathered {},
+  far: Gathered<Side> = Gathered {},
+  lean: Int = 0,
+  flat: List<Listed> = [],
+  to_send: List<Batch> = [],  // the far faces of `cells`
 }
 
 pub fn Search.new(points: [Point], take tetrahedra: Tetrahedra) -> Search {
@@ -38,67 +52,85 @@ pub fn Search.finish(take self) -> Survey {
   Survey { count: @tetrahedra.count, repeated: @tetrahedra.repeated, flat: take @flat }
 }
 
-// Returns what `use` makes of each of the next shelf's buckets, in the order of their keys.
+// Returns what `use` makes of each part of the next shelf, in the order of their keys.
 pub fn Search.next_shelf<T: Owned>(edit self, use: pure fn(take Surfaces) -> T) -> List<T>? {
   first = @shelf * shelf_buckets
   count = min(shelf_buckets, @tetrahedra.buckets().count - first)
   if count <= 0 { return none }
+  @benches.truncate(count)
+  @benches.grow_to(count, Bench {})
 
-  var unpacked = parallel.filled_by(count, at => @unpack(first + at))
-  if @is_mostly_left is none and unpacked.any(bucket => not bucket.flat.is_empty()) {
-    @is_mostly_left = @lean + unpacked.sum(bucket => bucket.lean) + @lean_from(first + count) < 0
-    if @is_mostly_left == true {
-      unpacked = parallel.filled_by(count, at => @unpack(first + at))
-    }
+  @unpack(first)
+  if @is_mostly_left is none and @benches.any(bench => not bench.flat.is_empty()) {
+    @is_mostly_left = @lean + @benches.sum(bench => bench.lean) + @lean_from(first + count) < 0
+    if @is_mostly_left == true { @unpack(first) }
+  }
+
+  for edit bench in @benches {
+    @lean += bench.lean
+    @flat.extend(bench.flat)
+    for batch in take bench.to_send.take() { @far_faces.add(batch) }
   }
 
   @tetrahedra.free_shelf(@shelf)
-  for edit bucket in unpacked {
-    @lean += bucket.lean
-    @flat.extend(bucket.flat)
-    if bucket.far_faces.take() is some(batch) { @far_faces.add(batch) }
-  }
-
-  found = parallel.filled_by(count, at => {
-    var surfaces = Surfaces {}
-    far = matching.gather_far_faces(@far_faces, first + at)
-    matching.each_group(unpacked[at].cells, far, sides => surfaces.add(sides))
-    use(surfaces)
+  width = @tetrahedra.buckets().width()
+  found = parallel.map_parts(edit @benches, List.filled_by(count + 1, at => at), (at, edit one) => {
+    matching.gather_far_faces(@far_faces, first + at, edit one[0].far)
+    one[0].match_faces(width, use)
   })
 
   @far_faces.free_shelf(@shelf)
   @shelf += 1
-  found
+  var all = List<T>()
+  for results in take found { all.append(results) }
+  all
 }
 
-data Unpacked { cells: Gathered<Cell>, far_faces: Batch?, lean: Int, flat: List<Listed> }
-
-fn Search.unpack(self, bucket: Size) -> Unpacked {
-  var cells = @tetrahedra.cells(bucket)
-  (lean, flat_at) = @grid.flip_left_handed(edit cells.items)
-  var flat = List<Listed>()
-  if not flat_at.is_empty() {
-    listed = @tetrahedra.as_listed(bucket)
-    flat = flat_at.map(at => listed[at])
-
-    // A flat tetrahedron has no inside, so it follows the convention of the rest of the mesh.
-    for at in flat_at { cells.items[at].tag ^= u32(@is_mostly_left == true) }
-  }
-
-  far_faces = if cells.items.is_empty() {
-    none
-  } else {
-    matching.far_faces(cells.items, @tetrahedra.buckets())
-  }
-
-  Unpacked { cells, far_faces, lean, flat }
+fn Search.unpack(edit self, first_bucket: Size) {
+  flips_flat = @is_mostly_left == true
+  @benches.parallel_each((at, edit bench) => {
+    bench.unpack(@tetrahedra, first_bucket + at, @grid, flips_flat)
+  })
 }
 
 fn Search.lean_from(self, first_bucket: Size) -> Int {
-  parallel
-    .filled_by(@tetrahedra.buckets().count - first_bucket, at => {
-      var cells = @tetrahedra.cells(first_bucket + at)
-      @grid.flip_left_handed(edit cells.items).0
-    })
-    .sum()
+  leans = parallel.filled_by(@tetrahedra.buckets().count - first_bucket, at => {
+    var cells = Gathered<Cell> {}
+    @tetrahedra.gather(first_bucket + at, edit cells)
+    @grid.flip_left_handed(edit cells.items).0
+  })
+
+  leans.sum()
+}
+
+// A flat tetrahedron has no inside, so `flips_flat` gives it the convention of the rest of the
+// mesh.
+fn Bench.unpack(edit self, tetrahedra: Tetrahedra, bucket: Size, grid: Grid, flips_flat: Bool) {
+  tetrahedra.gather(bucket, edit @cells)
+  size = @cells.items.size
+  jobs = size.ceil_div(job_cells)
+  bounds = List.filled_by(jobs + 1, job => job * size / max(jobs, 1))
+  done = parallel.map_parts(edit @cells.items, bounds, (_, edit cells) => {
+    (lean, flat_at) = grid.flip_left_handed(edit cells)
+    for at in flat_at { cells[at].tag ^= u32(flips_flat) }
+    (lean, flat_at, matching.far_faces(cells, tetrahedra.buckets()))
+  })
+
+  has_flat = done.any(((_, flat_at, _)) => not flat_at.is_empty())
+  listed = if has_flat { tetrahedra.as_listed(bucket) } else { [] }
+  (@lean, @flat, @to_send) = (0, [], [])
+  for job, (lean, flat_at, batch) in take done {
+    @lean += lean
+    for at in flat_at { @flat.push(listed[bounds[job] + at]) }
+    @to_send.push(batch)
+  }
+}
+
+fn Bench.match_faces<T: Owned>(self, width: Size, use: pure fn(take Surfaces) -> T) -> List<T> {
+  corners = min(width, job_corners)
+  parallel.filled_by(width / corners, job => {
+    var surfaces = Surfaces {}
+    matching.each_group(@cells, @far, job * corners, corners, sides => surfaces.add(sides))
+    use(surfaces)
+  })
 }

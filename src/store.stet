@@ -13,7 +13,7 @@ pub data Buckets { count: Size, shift: Shift }
 // A bucket's items should fit in a core's cache. But with too many buckets, a batch has only a few
 // items for each, and gathering them is slow.
 pub fn Buckets.new(point_count: Size, shift: Shift? = none) -> Buckets {
-  chosen = shift else (u64(point_count).bit_width() - 11).clamp(12, 13)
+  chosen = shift else (u64(point_count).bit_width() - 10).clamp(11, 13)
   Buckets { count: (point_count >> chosen) + 1, shift: chosen }
 }
 
@@ -21,7 +21,7 @@ pub fn Buckets.width(self) -> Size { 1 << @shift }
 
 const max_width = 1 << 13
 
-pub const shelf_buckets = 16
+pub const shelf_buckets = 8
 
 // A note is a small tag and a turn from 0 to 3. It shares 32 bits with its item's place in the
 // bucket.
@@ -157,7 +157,7 @@ pub simd fn Batch.new(columns: Columns, buckets: Buckets) -> Batch {
 
   // A counting sort. Each entry begins at its bucket's start, and moves on to its end.
   var ends = List.filled(shelf_count * shelf_buckets, u32(0))
-  for low in columns.lows { ends[(low - first_low) >> buckets.shift] += 1 }
+  for low in columns.lows { ends[(low -% first_low) >> buckets.shift] +%= 1 }
   var shelves = List.filled_by(shelf_count, shelf => {
     var bytes = 0
     for edit entry in ends.chunk(shelf, shelf_buckets) {
@@ -248,40 +248,39 @@ pub fn Store.free_shelf(edit self, shelf: Size) {
 }
 
 // A bucket's items in order of their lowest corners. Those of its corner k start at `starts[k]`.
-pub data Gathered<T> { items: List<T>, starts: List<u32> }
-
-// How many runs ahead to ask for, since each is too short for the processor to notice.
-const prefetch_runs = 2
+pub data Gathered<T> { items: List<T> = [], starts: List<u32> = [] }
 
 const max_prefetch_bytes = 2048
 
-// Returns what `make` makes of each item in a bucket. `blank` is any value of that type.
+// Each run is somewhere else, and most are too short for the processor to notice.
+inline fn prefetch_after(runs: [Run], index: Size) {
+  later = runs.get(index + 2) else return
+  for at in 0..min(later.bytes.size - vector_bytes, max_prefetch_bytes) by 64 {
+    later.bytes.prefetch(at)
+  }
+}
+
+// Fills `into` with what `make` makes of each item in a bucket, and reuses its memory. `blank` is
+// any value of that type.
 pub inline fn Store.gather<T: Plain>(
   self,
   bucket: Size,
   blank: T,
+  edit into: Gathered<T>,
   make: fn(Item) -> T,
-) -> Gathered<T> {
+) {
   var runs = List<Run>()
   for index, batch in @batches {
-    if batch.run(bucket) is some(bytes) { runs.push(Run { batch: index, bytes }) }
+    bytes = batch.run(bucket) else continue
+    bytes.prefetch(0)
+    runs.push(Run { batch: index, bytes })
   }
-
-  var items = List.filled(
-    runs.sum(run => (run.bytes.size - vector_bytes) / @batches[run.batch].item_bytes),
-    blank,
-  )
 
   // A counting sort. Entry k + 1 begins at corner k's start, and moves on to its end.
   var starts = List.filled(max_width + 1, u32(0))
   edit next = starts[1..max_width + 1]
   for index, run in runs {
-    if runs.get(index + prefetch_runs) is some(later) {
-      for at in 0..min(later.bytes.size - vector_bytes, max_prefetch_bytes) by 64 {
-        later.bytes.prefetch(at)
-      }
-    }
-
+    prefetch_after(runs, index)
     size = @batches[run.batch].item_bytes
     for at in size - 4..run.bytes.size - vector_bytes by size {
       next[run.bytes.load_le32(at) >> note_bits] +%= 1
@@ -290,9 +289,13 @@ pub inline fn Store.gather<T: Plain>(
 
   var total: u32 = 0
   for edit entry in next[..@buckets.width()] { total += replace(edit entry, total) }
+  into.items.truncate(total)
+  into.items.grow_to(total, blank)
 
+  edit items = into.items[..]
   var places = [u32(0); chunk_size]
-  for run in runs {
+  for index, run in runs {
+    prefetch_after(runs, index)
     size = @batches[run.batch].item_bytes
     var unpacker = @batches[run.batch].unpacker, bytes = run.bytes
     unpacker.bases[low_lane] = u32(bucket << @buckets.shift)
@@ -314,5 +317,5 @@ pub inline fn Store.gather<T: Plain>(
   }
 
   starts.truncate(@buckets.width() + 1)
-  Gathered { items, starts }
+  into.starts = starts
 }

@@ -29,9 +29,11 @@ fn expect_round_trip(batches: [List<Sample>], buckets: Buckets) {
     }
   }
 
+  var gathered = Gathered<Item> {}
   blank = Item { low: 0, numbers: [0; 3], material_bits: 0, tag: 0, turn: 0 }
   for bucket in 0..buckets.count {
-    Gathered { items, starts } = stored.gather(bucket, blank, item => item)
+    stored.gather(bucket, blank, edit gathered, item => item)
+    Gathered { items, starts } = gathered
     for k in 0..buckets.width() {
       for item in items[starts[k]..starts[k + 1]] {
         expect item.low == bucket * buckets.width() + k

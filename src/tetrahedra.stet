@@ -165,19 +165,20 @@ inline fn corners_of(item: Item) -> [Corner; 4] {
 }
 
 // Each one has its lowest corner first, and isn't yet flipped.
-pub simd fn Tetrahedra.cells(self, bucket: Size) -> Gathered<Cell> {
-  @others.gather(bucket, Cell { corners: [0; 4], material_bits: 0, tag: 0 }, item => Cell {
-    corners: corners_of(item),
-    material_bits: item.material_bits,
-    tag: item.tag,
+pub simd fn Tetrahedra.gather(self, bucket: Size, edit cells: Gathered<Cell>) {
+  @others.gather(bucket, Cell { corners: [0; 4], material_bits: 0, tag: 0 }, edit cells, item => {
+    Cell { corners: corners_of(item), material_bits: item.material_bits, tag: item.tag }
   })
 }
 
-// Returns the same tetrahedra as `cells`, in the same order.
+// Returns the same tetrahedra as `gather`, in the same order.
 pub fn Tetrahedra.as_listed(self, bucket: Size) -> List<Listed> {
-  @others.gather(bucket, Listed { owner: 0, corners: [0; 4] }, item => {
+  var listed = Gathered<Listed> {}
+  @others.gather(bucket, Listed { owner: 0, corners: [0; 4] }, edit listed, item => {
     (turned, turn) = (corners_of(item), item.turn)
     corners = [turned[turn], turned[1 ^ turn], turned[2 ^ turn], turned[3 ^ turn]]
     Listed { owner: item.tag / 2, corners }
-  }).items
+  })
+
+  take listed.items
 }
