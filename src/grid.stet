@@ -101,7 +101,7 @@ inline fn rough_sign(a: u64, b: u64, c: u64, d: u64) -> i32 {
   i32(determinant > doubt) - i32(determinant < -doubt)
 }
 
-const chunk_size = 64
+const chunk_size = 16
 const prefetch_distance = 32
 
 // Flips the tags of the left-handed cells. Returns how many more are right-handed than left-handed,

@@ -33,8 +33,7 @@ pub simd fn far_faces(cells: [Cell], buckets: Buckets) -> Batch {
   highs.truncate(size)
   tags.truncate(size)
   materials.truncate(size)
-  notes = List.filled(size, u32(0))
-  Batch.new(Columns { lows, numbers: [middles, highs, tags], materials, notes }, buckets)
+  Batch.new(Columns { lows, numbers: [middles, highs, tags], materials }, buckets)
 }
 
 inline fn put_far_lanes(row: [u32; 16], edit column: [u32]) {

@@ -2,7 +2,7 @@
 //
 // Each batch of items is dealt into buckets by itself, so any core can make one. A bucket's items
 // are later gathered from all the batches, and memory is freed a shelf of buckets at a time.
-import arrays
+import cpu/simd512
 import ./mesh { Corner, Material }
 
 pub type Shift = Int where 0 <= it <= 13
@@ -23,10 +23,8 @@ const max_width = 1 << 13
 
 pub const shelf_buckets = 8
 
-// A note is a small tag and a turn from 0 to 3. It shares 32 bits with its item's place in the
-// bucket.
+// A note is a small tag, and a turn from 0 to 3.
 pub const tag_bits = 17
-const note_bits = tag_bits + 2
 
 pub inline fn make_note(tag: u32, turn: u32) -> u32 {
   require tag < 1 << tag_bits, turn < 4
@@ -36,7 +34,7 @@ pub inline fn make_note(tag: u32, turn: u32) -> u32 {
 
 pub data Item { low: Corner, numbers: [u32; 3], material_bits: u32, tag: u32, turn: u32 }
 
-// Items, with a list for each field.
+// Items, with a list for each field. With no notes, every tag and turn is 0.
 pub data Columns {
   lows: List<Corner> = [],
   numbers: [List<u32>; 3] = [[], [], []],
@@ -61,50 +59,66 @@ fn remove_from<T: Plain>(edit column: List<T>, positions: [Int]) {
   column.truncate(column.size - positions.size)
 }
 
-// A column is stored as its values' distances from `least`, which fit in `bits`.
-data Range { least: Int, bits: Bits }
+// A field is stored as its distance from `least`, in `bits` bits from the item's `first_bit` on.
+data Field { least: u32, first_bit: Size, bits: Bits }
 
 type Bits = Int where 0 <= it <= 32
 
-fn Range.of(least: Int, most: Int) -> Range { Range { least, bits: u32(most - least).bit_width() } }
+// An item begins with its corner's place in the bucket. Then come its three numbers, its material
+// and its note, each in as few bits as its batch needs.
+data Layout { fields: [Field; 6], item_bytes: ItemBytes }
 
-inline fn Range.pack(self, value: Int) -> u64 { u64.wrap(value -% @least) }
+type ItemBytes = Int where 8 <= it <= 24
 
-// An item is two words, which hold two fields each and are cut short, and then 32 bits for the
-// rest.
-data Layout { ranges: [Range; 4], second_at: WordEnd, rest_at: WordEnd }
-
-type WordEnd = Int where 0 <= it <= 16
-
-fn Layout.new(ranges: [Range; 4]) -> Layout {
-  second_at = (ranges[0].bits + ranges[1].bits).ceil_div(8)
-
-  // Each word is loaded and stored as 8 bytes, which mustn't reach into the next item.
-  rest_at = second_at + max((ranges[2].bits + ranges[3].bits).ceil_div(8), 4)
-  Layout { ranges, second_at, rest_at }
+inline fn extremes<T: Ordered + Plain>(values: [T]) -> (T, T) {
+  var least = values[0], most = values[0]
+  for value in values { (least, most) = (min(least, value), max(most, value)) }
+  (least, most)
 }
 
-inline fn Layout.size(self) -> Size { @rest_at + 4 }
+inline fn Field.next(self, least: Int, most: Int) -> Field {
+  Field {
+    least: u32.wrap(least),
+    first_bit: @first_bit + @bits,
+    bits: u32(most - least).bit_width(),
+  }
+}
+
+inline fn Layout.new(columns: Columns, shift: Shift) -> Layout {
+  var fields = [Field { least: 0, first_bit: 0, bits: shift }; 6]
+  for k in 0..3 {
+    (least, most) = extremes(columns.numbers[k])
+    fields[k + 1] = fields[k].next(least, most)
+  }
+
+  (least, most) = extremes(columns.materials)
+  fields[4] = fields[3].next(least, most)
+  fields[5] = fields[4].next(0, if columns.notes.is_empty() { 0 } else { (4 << tag_bits) - 1 })
+  Layout { fields, item_bytes: max((fields[5].first_bit + fields[5].bits).ceil_div(8), 8) }
+}
 
 // Items are loaded as whole vectors, so this much has to follow the last one's start.
 const vector_bytes = 32
 
 // Where each of an Item's fields is among its bits, and what to add to it.
-data Unpacker { first_bits: [u32; 8], masks: [u32; 8], bases: [u32; 8] }
+data Unpacker { first_bits: [u32; 8] = [0; 8], masks: [u32; 8] = [0; 8], bases: [u32; 8] = [0; 8] }
 
 const low_lane = 0
 const tag_lane = 5
+const turn_lane = 6
 
 fn Layout.unpacker(self) -> Unpacker {
-  [a, b, c, d] = @ranges
-  (second, rest) = (8 * @second_at, 8 * @rest_at)
-  first_bits = [rest + note_bits, 0, a.bits, second, second + c.bits, rest, rest + tag_bits, 0]
-  widths = [32 - note_bits, a.bits, b.bits, c.bits, d.bits, tag_bits, 2, 0]
-  Unpacker {
-    first_bits: arrays.map(first_bits, bit => u32(bit)),
-    masks: arrays.map(widths, width => u32((1 << width) - 1)),
-    bases: arrays.map([0, a.least, b.least, c.least, d.least, 0, 0, 0], base => u32.wrap(base)),
+  var unpacker = Unpacker {}
+  for lane, field in @fields {
+    unpacker.first_bits[lane] = u32(field.first_bit)
+    unpacker.masks[lane] = u32((1 << field.bits) - 1)
+    unpacker.bases[lane] = field.least
   }
+
+  unpacker.first_bits[turn_lane] = unpacker.first_bits[tag_lane] + tag_bits
+  unpacker.masks[turn_lane] = unpacker.masks[tag_lane] >> tag_bits
+  unpacker.masks[tag_lane] &= (1 << tag_bits) - 1
+  unpacker
 }
 
 // A field may lie across two of the vector's words.
@@ -124,32 +138,17 @@ inline fn Unpacker.item(self, bytes: [u8]) -> Item {
 }
 
 pub type Batch {
-  item_bytes: Size,
+  item_bytes: ItemBytes,
   unpacker: Unpacker,
   first_shelf: Size,
   shelves: List<List<u8>>,
   ends: List<u32>,  // for each bucket from the first shelf on, where its items end in their shelf
 }
 
-inline fn extremes<T: Ordered + Plain>(values: [T]) -> (T, T) {
-  var least = values[0], most = values[0]
-  for value in values { (least, most) = (min(least, value), max(most, value)) }
-  (least, most)
-}
-
 pub simd fn Batch.new(columns: Columns, buckets: Buckets) -> Batch {
   require columns.lows.size > 0
 
-  var ranges = [Range { least: 0, bits: 0 }; 4]
-  for k in 0..3 {
-    (least, most) = extremes(columns.numbers[k])
-    ranges[k] = Range.of(least, most)
-  }
-
-  (least_material, most_material) = extremes(columns.materials)
-  ranges[3] = Range.of(least_material, most_material)
-  layout = Layout.new(ranges)
-
+  layout = Layout.new(columns, buckets.shift)
   (lowest, highest) = extremes(columns.lows)
   first_shelf = (Int(lowest) >> buckets.shift) / shelf_buckets
   shelf_count = (Int(highest) >> buckets.shift) / shelf_buckets + 1 - first_shelf
@@ -161,17 +160,37 @@ pub simd fn Batch.new(columns: Columns, buckets: Buckets) -> Batch {
   var shelves = List.filled_by(shelf_count, shelf => {
     var bytes = 0
     for edit entry in ends.chunk(shelf, shelf_buckets) {
-      bytes += Int(replace(edit entry, u32(bytes))) * layout.size()
+      bytes += Int(replace(edit entry, u32(bytes))) * layout.item_bytes
     }
 
     List.filled(if bytes > 0 { bytes + vector_bytes } else { 0 }, u8(0))
   })
 
   deal(columns, layout, first_low, buckets.shift, edit ends, edit shelves)
-  Batch { item_bytes: layout.size(), unpacker: layout.unpacker(), first_shelf, shelves, ends }
+  Batch { item_bytes: layout.item_bytes, unpacker: layout.unpacker(), first_shelf, shelves, ends }
 }
 
 const chunk_size = 128
+
+// The bits of a chunk of items, with a row for each 64 of them.
+type Words = [[u64; chunk_size]; 3]
+
+// Adds one field to each item. The fields have to be added in order.
+inline fn Field.pack<T: Plain>(self, values: [T], edit words: Words, distance: fn(T) -> u32) {
+  require values.size <= chunk_size
+
+  if @bits == 0 { return }
+  (row, bit) = (@first_bit / 64, @first_bit % 64)
+  if bit == 0 {
+    for k, value in values { words[row][k] = distance(value) }
+    return
+  }
+
+  for k, value in values { words[row][k] |= u64(distance(value)) <<% bit }
+  if bit + @bits > 64 {
+    for k, value in values { words[row + 1][k] = u64(distance(value)) >> (64 - bit) }
+  }
+}
 
 // Packs a chunk of items with vectors, and then sends each on its way.
 simd fn deal(
@@ -182,34 +201,55 @@ simd fn deal(
   edit ends: [u32],
   edit shelves: [List<u8>],
 ) {
-  [a, b, c, d] = layout.ranges
-  var firsts = [u64(0); chunk_size], seconds = [u64(0); chunk_size]
-  var rests = [u32(0); chunk_size], buckets = [u32(0); chunk_size], places = [u32(0); chunk_size]
+  simd512.enable()
+  Layout { fields, item_bytes } = layout
+  var words: Words = [[0; chunk_size]; 3], tails = [u64(0); chunk_size]
+  var buckets = [u32(0); chunk_size], places = [u32(0); chunk_size]
   for start in 0..columns.lows.size by chunk_size {
-    count = min(chunk_size, columns.lows.size - start)
-    (lows, notes) = (columns.lows[start..][..count], columns.notes[start..][..count])
-    (xs, ys) = (columns.numbers[0][start..][..count], columns.numbers[1][start..][..count])
-    (zs, materials) = (columns.numbers[2][start..][..count], columns.materials[start..][..count])
-    for k in 0..count {
-      firsts[k] = a.pack(xs[k]) | (b.pack(ys[k]) <<% a.bits)
-      seconds[k] = c.pack(zs[k]) | (d.pack(materials[k]) <<% c.bits)
-      rests[k] = ((lows[k] & ((u32(1) << shift) - 1)) <<% note_bits) | notes[k]
-      buckets[k] = (lows[k] -% first_low) >> shift
+    lows = columns.lows[start..].first_items(chunk_size)
+    count = lows.size
+    for k, low in lows {
+      words[0][k] = low & ((u32(1) << shift) - 1)
+      buckets[k] = (low -% first_low) >> shift
     }
 
     // A store that misses the cache holds up the ones after it, so each place is asked for first.
     for k in 0..count {
       places[k] = ends[buckets[k]]
-      ends[buckets[k]] +%= u32(layout.size())
-      shelves[buckets[k] / shelf_buckets].prefetch(Int(places[k]) + layout.rest_at)
+      ends[buckets[k]] +%= u32(item_bytes)
+      shelves[buckets[k] / shelf_buckets].prefetch(Int(places[k]) + item_bytes - 1)
+    }
+
+    for n in 0..3 {
+      fields[n + 1].pack(
+        columns.numbers[n][start..][..count],
+        edit words,
+        x => x -% fields[n + 1].least,
+      )
+    }
+
+    fields[4].pack(
+      columns.materials[start..][..count],
+      edit words,
+      x => u32.wrap(x) -% fields[4].least,
+    )
+    if not columns.notes.is_empty() {
+      fields[5].pack(columns.notes[start..][..count], edit words, x => x)
+    }
+
+    // An item's last 8 bytes are stored by themselves, so that no store reaches the next item.
+    tail_at = item_bytes - 8
+    (row, bit) = (tail_at / 8, 8 * (tail_at % 8))
+    for k in 0..count {
+      tails[k] = (words[row][k] >> bit) | ((words[min(row + 1, 2)][k] <<% 1) <<% (63 - bit))
     }
 
     for k in 0..count {
       at = Int(places[k])
-      edit item = shelves[buckets[k] / shelf_buckets][at..at + layout.size()]
-      item.store_le64(0, firsts[k])
-      item.store_le64(layout.second_at, seconds[k])
-      item.store_le32(layout.rest_at, rests[k])
+      edit item = shelves[buckets[k] / shelf_buckets][at..at + item_bytes]
+      item.store_le64(0, words[0][k])
+      if item_bytes > 16 { item.store_le64(8, words[1][k]) }
+      item.store_le64(tail_at, tails[k])
     }
   }
 }
@@ -250,7 +290,7 @@ pub fn Store.free_shelf(edit self, shelf: Size) {
 // A bucket's items in order of their lowest corners. Those of its corner k start at `starts[k]`.
 pub data Gathered<T> { items: List<T> = [], starts: List<u32> = [] }
 
-const max_prefetch_bytes = 2048
+const max_prefetch_bytes = 768
 
 // Each run is somewhere else, and most are too short for the processor to notice.
 inline fn prefetch_after(runs: [Run], index: Size) {
@@ -277,13 +317,16 @@ pub inline fn Store.gather<T: Plain>(
   }
 
   // A counting sort. Entry k + 1 begins at corner k's start, and moves on to its end.
+  place_mask = u16(@buckets.width() - 1)
   var starts = List.filled(max_width + 1, u32(0))
   edit next = starts[1..max_width + 1]
   for index, run in runs {
     prefetch_after(runs, index)
     size = @batches[run.batch].item_bytes
-    for at in size - 4..run.bytes.size - vector_bytes by size {
-      next[run.bytes.load_le32(at) >> note_bits] +%= 1
+    var at = 0
+    while at + vector_bytes < run.bytes.size {
+      next[run.bytes.load_le16(at) & place_mask] +%= 1
+      at += size
     }
   }
 
@@ -302,7 +345,7 @@ pub inline fn Store.gather<T: Plain>(
     while bytes.size > vector_bytes {
       count = min(chunk_size, (bytes.size - vector_bytes) / size)
       for k in 0..count {
-        edit place = next[bytes.load_le32((k + 1) * size - 4) >> note_bits]
+        edit place = next[bytes.load_le16(k * size) & place_mask]
         places[k] = place
         items.prefetch(place)
         place +%= 1

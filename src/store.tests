@@ -54,8 +54,17 @@ test "every item comes back once and unchanged, in order of its lowest corner" (
   expect_round_trip(batches, Buckets.new(100, shift))
 }
 
+test "items with no notes come back with no tags or turns" (samples: List<Sample>) {
+  if samples.is_empty() { return }
+  var stored = Store.new(Buckets.new(100)), gathered = Gathered<u32> {}
+  stored.add(Batch.new(Columns { ..columns_of(samples), notes: [] }, stored.buckets))
+  stored.gather(0, 1, edit gathered, item => item.tag | item.turn)
+  expect gathered.items == List.filled(samples.size, 0)
+}
+
 test "fields of every width come back, from the widest bucket" {
-  (one, other) = (u32((1 << each(0, 1, 13, 31, 32)) - 1), u32((1 << each(0, 7, 32)) - 1))
+  (one, other) =
+    (u32((1 << each(0, 1, 13, 19, 22, 31, 32)) - 1), u32((1 << each(0, 7, 19, 32)) - 1))
   samples = List.filled_by(chunk_size + 1, at => {
     if at % 2 == 0 {
       return Sample { low: 0, numbers: [0; 3], material: i32.min_value(), tag: 0, turn: 0 }
