@@ -1,5 +1,6 @@
 // Replaces the results in a folder, so that a run that's cut short never leaves a mix of two runs'
 // files, or part of a file.
+import cores
 import io
 import tasks
 import ./report { Output }
@@ -20,15 +21,25 @@ pub fn would_replace(folder: Path, path: Path) -> Bool {
 pub fn save<R: Owned>(folder: Path, write: fn([io.File]) -> R fails io.Error) -> R {
   io.make_folders(folder)
   _lock = io.lock("{folder}/")
-  for output in reverse Output.all { io.remove(path_of(folder, output)) }
   remove_drafts(folder)
   {
-    outcome = write_drafts(folder, write)
+    (outcome, _) = tasks.all(() => write_drafts(folder, write), () => remove_results(folder))
     for output in Output.all { io.rename(draft_of(folder, output), path_of(folder, output)) }
     outcome
   } catch e {
     remove_drafts(folder) catch _ {}  // The first failure is the one to report.
     fail e
+  }
+}
+
+// Freeing a large file's space is slow, so another thread does it while the drafts are written.
+// It goes on even if that fails, since a failed run mustn't leave old results that look like its
+// own.
+fn remove_results(folder: Path) {
+  tasks.uncanceled(forever, () => cores.without_blocking(() => {
+    for output in reverse Output.all { io.remove(path_of(folder, output)) }
+  })) catch cores.Interrupted(_) {
+    fail io.error(folder, :canceled)
   }
 }
 

@@ -38,3 +38,21 @@ test "a run that fails as it writes leaves nothing behind" {
   expect save<Bool>("out", files => fail files[0].error(:full)) fails io.Error { reason: :full, .. }
   expect io.list_names("out").is_empty()
 }
+
+test "a large draft is synced while it's being written, and the save fails if that sync does" {
+  will_fail = each(false, true)
+  var is_saved = true
+  _ = save("out", files => {
+    files[0].add(List.filled(min_sync_bytes, 'x'))
+    Disk.failing_syncs = Int(will_fail)
+    _ = tasks.sleep(1s)
+    expect Disk.failing_syncs == 0
+    true
+  }) catch _ {
+    is_saved = false
+    false
+  }
+
+  expect is_saved != will_fail
+  if is_saved { expect_only_results() } else { expect io.list_names("out").is_empty() }
+}
