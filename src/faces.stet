@@ -65,6 +65,8 @@ pub data Quartet { corners: [Corner; 16] = [0; 16], tags: [Tag; 16] = [0; 16] }
 
 pub inline fn Quartet.of(cells: [Cell]) -> Quartet {
   require cells.size == 4
+  claim every lane in 0..16 { result.corners[lane] == cells[lane / 4].corners[lane % 4] }
+  claim every lane in 0..16 { result.tags[lane] == cells[lane / 4].tag }
 
   var quartet = Quartet {}
   for at in 0..4 {
@@ -110,7 +112,7 @@ pub inline fn FaceRow.face(self, lane: Int) -> Face {
 
 // In a `simd fn`, this is three shuffles and one pass through the network.
 pub inline fn Quartet.faces(self) -> FaceRow {
-  tested claim every lane in 0..16 { result.face(lane) == @face_opposite(lane) }
+  claim every lane in 0..16 { result.face(lane) == @face_opposite(lane) }
 
   var row = [u32(0); 16], faces = FaceRow {}
   for k in 0..16 { row[k] = @corners[k] }
@@ -138,6 +140,11 @@ pub spec fn Quartet.face_opposite(self, lane: Int) -> Face {
     2 => sort_corners(a, b, d, @tags[lane])
     else => sort_corners(a, c, b, @tags[lane])
   }
+}
+
+pub proof fn a_face_made_alone_is_the_same(cells: [Cell], lane: Int) {
+  require cells.size == 4, 0 <= lane < 16
+  claim cells[lane / 4].face_opposite(lane % 4) == Quartet.of(cells).faces().face(lane)
 }
 
 // Whether `triangle` is a, b, c, starting from any of the three.

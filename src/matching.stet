@@ -115,9 +115,8 @@ inline fn later_corners(side: Side) -> u64 {
   (u64(side.face.key.middle) << 32) | u64(side.face.key.high)
 }
 
-// All of the lowest corners are in one range of `width`. A counting sort finds
-// each corner's range. A face's place in that is how many lower keys there are, which vectors
-// count.
+// All of the lowest corners are in one range of `width`. A counting sort finds each corner's range.
+// A face's place in that is how many lower keys there are, which vectors count.
 simd fn sorted_by_key(sides: [Side], width: Size) -> List<Side> {
   simd512.enable()
   mask = u32(width - 1)

@@ -103,8 +103,7 @@ fn Search.lean_from(self, first_bucket: Size) -> Int {
   leans.sum()
 }
 
-// A flat tetrahedron has no inside, so `flips_flat` gives it the convention of the rest of the
-// mesh.
+// A flat tetrahedron has no inside, so `flips_flat` gives it the rest of the mesh's convention.
 fn Bench.unpack(edit self, tetrahedra: Tetrahedra, bucket: Size, grid: Grid, flips_flat: Bool) {
   tetrahedra.gather(bucket, edit @cells)
   size = @cells.items.size

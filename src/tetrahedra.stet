@@ -70,7 +70,7 @@ inline fn has_repeat(a: Corner, b: Corner, c: Corner, d: Corner) -> Bool {
 }
 
 simd fn repeated_in(listing: Listing) -> List<Listed> {
-  tested claim every at in 0..listing.size() {
+  claim every at in 0..listing.size() {
     result.any(listed => listed.owner == at) == repeats_a_corner(listing.at(at))
   }
 
