@@ -1,6 +1,5 @@
 // Turns a decimal number into the nearest float, usually with one multiplication.
 import big { Nat }
-import hint
 
 // Within this range, neither a float nor its scale can overflow or lose digits to underflow.
 const max_exponent = 250
@@ -33,12 +32,7 @@ pub inline fn nearest_float(digits: Int, exponent: Int) -> F64 {
     }
   }
 
-  careful_float(digits, exponent)
+  F64.from_decimal(digits, exponent)
 }
 
 inline fn power_of_two(exponent: Int) -> F64 { F64.from_bits(u64(1023 + exponent) << 52) }
-
-fn careful_float(digits: Int, exponent: Int) -> F64 {
-  hint.no_inline()
-  F64.from_decimal(digits, exponent)
-}

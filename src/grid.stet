@@ -2,7 +2,6 @@
 //
 // Reading points at random is what takes the time, and a point on a grid is a third of the size.
 // Where the grid is too coarse to be sure, src/geometry.stet decides.
-import arrays
 import parallel
 import cpu/simd512
 import ./faces { Cell }
@@ -31,8 +30,10 @@ fn Extent.scale(self) -> F64 {
   if scale.is_finite() { scale } else { 0.0 }
 }
 
+inline fn Extent.of(at: F64) -> Extent { Extent { least: at, most: at } }
+
 inline fn extents_of(point: Point) -> [Extent; 3] {
-  arrays.map([point.x, point.y, point.z], at => Extent { least: at, most: at })
+  [Extent.of(point.x), Extent.of(point.y), Extent.of(point.z)]
 }
 
 inline fn join_all(one: [Extent; 3], other: [Extent; 3]) -> [Extent; 3] {
@@ -48,7 +49,7 @@ pub fn Grid.new(points: [Point]) -> Grid {
     (one, other) => join_all(one, other),
   )
 
-  scales = arrays.map(extents, extent => extent.scale())
+  scales = [extents[0].scale(), extents[1].scale(), extents[2].scale()]
   nodes = parallel.map(points, point => {
     var node: u64 = 0
     for axis, at in [point.x, point.y, point.z] {

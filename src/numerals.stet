@@ -1,5 +1,4 @@
 // Writes lines of numbers as interpolation would, but spells many of them at once with vectors.
-import hint
 import masks
 import cpu/simd512
 import ./mesh { Point }
@@ -255,7 +254,6 @@ inline fn put_coordinate(edit room: [u8], value: F64, row: [u8]) -> Int {
 }
 
 fn put_plainly(edit room: [u8], value: F64) -> Int {
-  hint.no_inline()
   text = " {value}"
   room[..text.size].copy_from(text)
   text.size

@@ -1,4 +1,3 @@
-import arrays
 import random
 import ./mesh { Tetrahedron, Triangle }
 import ./plain { PlainMesh, Skin }
@@ -49,13 +48,18 @@ const spread = 7
 fn skin_of(solid: PlainMesh, part_size: Size = 100, shift: store.Shift = 12) -> Skin {
   points = List.filled_by(spread * solid.points.size, at => solid.points[at / spread])
   listed = solid.tetrahedra.map(tetrahedron => {
-    Tetrahedron { ..tetrahedron, corners: arrays.map(tetrahedron.corners, at => at * spread) }
+    [a, b, c, d] = tetrahedron.corners
+    Tetrahedron { ..tetrahedron, corners: [a * spread, b * spread, c * spread, d * spread] }
   })
 
   plain.search(PlainMesh { points, tetrahedra: listed }.filed(part_size, shift))
 }
 
-fn unspread<n>(corners: [u32; n]) -> [u32; n] { arrays.map(corners, at => at / spread) }
+fn unspread<n>(corners: [u32; n]) -> [u32; n] {
+  var near = corners
+  for edit corner in near { corner /= spread }
+  near
+}
 
 data Findings {
   outer: List<(Triangle, Int)> = [],
