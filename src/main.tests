@@ -64,3 +64,27 @@ test "two runs into one folder act as if one ran after the other" with scenarios
   set_time_limit(120s)
   with_tool(() => check_concurrent("bracket out", "defective out"))
 }
+
+fn saved_in(folder: Str) -> List<Text?> {
+  Output.all.map(output => read_file("{folder}/{output.file_name}"))
+}
+
+test "a crash or a disk error never leaves a mixed or a partial result" with scenarios {
+  set_time_limit(120s)
+  with_tool(() => {
+    expect run_command("bracket whole").exit_code == 0
+    expect run_command("defective out").exit_code == 1
+    (earlier, later) = (saved_in("out"), saved_in("whole"))
+
+    var exit_code = -1
+    simulate(() => { exit_code = run_command("bracket out").exit_code })
+
+    left = saved_in("out")
+    expect [earlier, later].any(run => every at in 0..left.size {
+      left[at] is none or left[at] == run[at]
+    })
+
+    if read_file("out/defects.txt") is not none { expect left == earlier or left == later }
+    if exit_code == 0 { expect left == later }
+  })
+}
