@@ -31,3 +31,5 @@
 - The CSV rows are in the order of their sorted corners, and each face starts at its lowest corner.
 - A run removes the folder's old results before it saves its own, and saves defects.txt last. So a
   folder without defects.txt is incomplete. Other files there are left alone.
+- Until it's saved, each result is a hidden draft, such as `.outer.csv.unfinished`. A run that's killed
+  may leave these behind, and the next run into that folder removes them.
