@@ -46,9 +46,9 @@ pub fn unfiled(solid: Mesh) -> PlainMesh {
 pub data Skin { surfaces: Surfaces, survey: Survey }
 
 // Runs a whole search, and joins its parts.
-pub fn search(take solid: Mesh) -> Skin {
+pub fn search(take solid: Mesh, job_cells: Size = skin.usual_job_cells) -> Skin {
   Mesh { points, tetrahedra } = take solid
-  var searching = Search.new(points, tetrahedra), surfaces = Surfaces {}
+  var searching = Search.new(points, tetrahedra, job_cells), surfaces = Surfaces {}
   while searching.next_shelf(found => found) is some(parts) {
     for part in parts {
       surfaces.outer.extend(part.outer)

@@ -12,13 +12,14 @@ import ./surfaces { Surfaces }
 import ./tetrahedra { Listed, Tetrahedra }
 
 // A bucket's work is cut into jobs of about these sizes, which any core that's idle can take.
-const job_cells = 1 << 16
+pub const usual_job_cells = 1 << 16
 const job_corners = 1 << 11
 
 pub type Search {
   grid: Grid,
   tetrahedra: Tetrahedra,
   far_faces: Store,
+  job_cells: Size,
   benches: List<Bench> = [],
   shelf: Size = 0,
   flat: List<Listed> = [],
@@ -35,8 +36,16 @@ data Bench {
   to_send: List<Batch> = [],  // the far faces of `cells`
 }
 
-pub fn Search.new(points: [Point], take tetrahedra: Tetrahedra) -> Search {
-  Search { grid: Grid.new(points), far_faces: Store.new(tetrahedra.buckets()), tetrahedra }
+// `job_cells` only affects speed.
+pub fn Search.new(
+  points: [Point],
+  take tetrahedra: Tetrahedra,
+  job_cells: Size = usual_job_cells,
+) -> Search {
+  require job_cells > 0
+
+  far_faces = Store.new(tetrahedra.buckets())
+  Search { grid: Grid.new(points), far_faces, tetrahedra, job_cells }
 }
 
 // What a search has found out about the tetrahedra themselves.
@@ -89,7 +98,7 @@ pub fn Search.next_shelf<T: Owned>(edit self, use: pure fn(take Surfaces) -> T) 
 fn Search.unpack(edit self, first_bucket: Size) {
   flips_flat = @is_mostly_left == true
   @benches.parallel_each((at, edit bench) => {
-    bench.unpack(@tetrahedra, first_bucket + at, @grid, flips_flat)
+    bench.unpack(@tetrahedra, first_bucket + at, @grid, flips_flat, @job_cells)
   })
 }
 
@@ -104,7 +113,14 @@ fn Search.lean_from(self, first_bucket: Size) -> Int {
 }
 
 // A flat tetrahedron has no inside, so `flips_flat` gives it the rest of the mesh's convention.
-fn Bench.unpack(edit self, tetrahedra: Tetrahedra, bucket: Size, grid: Grid, flips_flat: Bool) {
+fn Bench.unpack(
+  edit self,
+  tetrahedra: Tetrahedra,
+  bucket: Size,
+  grid: Grid,
+  flips_flat: Bool,
+  job_cells: Size,
+) {
   tetrahedra.gather(bucket, edit @cells)
   size = @cells.items.size
   jobs = size.ceil_div(job_cells)

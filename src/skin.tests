@@ -45,14 +45,19 @@ fn sample_mesh(samples: [Sample], seed: u32) -> PlainMesh {
 // Spreads the points out among unused ones, so that they're in many buckets and shelves.
 const spread = 7
 
-fn skin_of(solid: PlainMesh, part_size: Size = 100, shift: store.Shift = 12) -> Skin {
+fn skin_of(
+  solid: PlainMesh,
+  part_size: Size = 100,
+  shift: store.Shift = 12,
+  job_cells: Size = usual_job_cells,
+) -> Skin {
   points = List.filled_by(spread * solid.points.size, at => solid.points[at / spread])
   listed = solid.tetrahedra.map(tetrahedron => {
     [a, b, c, d] = tetrahedron.corners
     Tetrahedron { ..tetrahedron, corners: [a * spread, b * spread, c * spread, d * spread] }
   })
 
-  plain.search(PlainMesh { points, tetrahedra: listed }.filed(part_size, shift))
+  plain.search(PlainMesh { points, tetrahedra: listed }.filed(part_size, shift), job_cells)
 }
 
 fn unspread<n>(corners: [u32; n]) -> [u32; n] {
@@ -159,7 +164,10 @@ test "finds what the plain version does, however the work is divided" (
   shift: SmallShift,
 ) {
   solid = sample_mesh(samples, seed)
-  expect findings(skin_of(solid, part_size, shift)) == model(solid.tetrahedra)
+  expected = model(solid.tetrahedra)
+  for job_cells in [1, 3, usual_job_cells] {
+    expect findings(skin_of(solid, part_size, shift, job_cells)) == expected
+  }
 }
 
 // Lists the outer faces and then the boundaries, with their owners in place of the owners' numbers.
@@ -214,4 +222,12 @@ test "a flat tetrahedron follows the majority, even if that's on a later shelf" 
   later = Tetrahedron { corners: each([3, 4, 5, 6], [4, 3, 5, 6]), material: 1 }
   solid = mesh_of([flat, later])
   expect findings(skin_of(solid, shift: 0)) == model(solid.tetrahedra)
+}
+
+test "a flat tetrahedron in any of a bucket's jobs is named, and follows all of their majority" {
+  right = Tetrahedron { corners: [0, 1, 2, 3], material: 1 }
+  left = Tetrahedron { corners: [0, 2, 1, 3], material: 1 }
+  var listed = List.filled_by(4, _ => each(right, left))
+  listed.insert(each(0..5), Tetrahedron { corners: [4, 1, 0, 2], material: 1 })
+  expect findings(skin_of(mesh_of(listed), job_cells: 2)) == model(listed)
 }
