@@ -32,6 +32,13 @@ pub data Side { face: Face, material_bits: u32 }
 
 pub fn Side.material(self) -> Material { i32.wrap(@material_bits) }
 
+// Whether a key's faces are just two, which point opposite ways and have the same material.
+pub spec fn is_inside_one_material(sides: [Side]) -> Bool {
+  sides is [one, other]
+    and one.material_bits == other.material_bits
+    and one.face.is_flipped() != other.face.is_flipped()
+}
+
 // A tetrahedron that's ready to give its faces.
 pub data Cell { corners: [Corner; 4], material_bits: u32, tag: Tag }
 

@@ -17,6 +17,11 @@ pub data Surfaces {
   bad_faces: List<BadFace> = [],
 }
 
+// Each owner's face points away from it, so two that point the same way have owners on one side.
+spec fn is_overlap(sides: [Side]) -> Bool {
+  sides is [one, other] and one.face.is_flipped() == other.face.is_flipped()
+}
+
 // Files one face. `sides` has an item for each of its owners.
 pub fn Surfaces.add(edit self, sides: [Side]) {
   require sides.size > 0
@@ -27,13 +32,17 @@ pub fn Surfaces.add(edit self, sides: [Side]) {
   }
 
   claim @bad_faces[..(old @bad_faces).size] == old @bad_faces
-  claim if sides.size > 2 {
-    @bad_faces.size == (old @bad_faces).size + 1
-      and @bad_faces.last() is some(bad)
-      and bad.key == sides[0].face.key
-      and bad.fault == :crowded
-      and bad.owners.size == sides.size
+  claim @bad_faces.size == (old @bad_faces).size + Int(sides.size > 2 or is_overlap(sides))
+  claim every bad in @bad_faces[(old @bad_faces).size..] {
+    bad.key == sides[0].face.key
+      and (bad.fault == :crowded) == (sides.size > 2)
+      and (bad.fault == :overlap) == is_overlap(sides)
+      and is_permutation(bad.owners, sides.map(side => side.face.owner()))
+      and bad.owners.is_sorted()
   }
+
+  // This is why matching may leave such a face out.
+  claim if faces.is_inside_one_material(sides) { self == old self }
 
   if sides is [only] { @outer.push(only) }
   if boundary_between(sides) is some(boundary) { @boundaries.push(boundary) }
