@@ -94,11 +94,21 @@ pub fn Reader.buckets(self) -> Buckets { @filed.buckets() }
 // Some lines of a run, which were scanned apart from the reader.
 pub data Piece { points: List<Point>, parts: List<Part>, progress: Progress }
 
+// The tetrahedra that have been scanned, in order.
+pub spec fn Reader.rows(self) -> [mesh.Tetrahedron] { @filed.rows + @unfiled.rows() }
+
 // Has the effect of feeding those lines.
 pub fn Reader.add(edit self, take piece: Piece) {
+  claim @rows() == (old self).rows() + tetrahedra.rows_of((old piece).parts)
+
   @file_tetrahedra()
   @points.extend(piece.points)
-  for part in take piece.parts { @filed.add(part) }
+  for at, part in take piece.parts {
+    invariant @filed.rows == (old self).rows() + tetrahedra.rows_of((old piece).parts[..at])
+
+    @filed.add(part)
+  }
+
   @lines_read += piece.progress.lines
 }
 
@@ -110,6 +120,8 @@ fn Reader.read_records(edit self, text: [u8]) -> Progress {
 }
 
 fn Reader.file_tetrahedra(edit self) {
+  claim @filed.rows == (old self).rows() and @unfiled.size() == 0
+
   for part in tetrahedra.parts_of(replace(edit @unfiled, Listing {}), @filed.buckets()) {
     @filed.add(part)
   }

@@ -57,12 +57,17 @@ pub data Survey {
 
 // Call this once `next_shelf` has returned none.
 pub fn Search.finish(take self) -> Survey {
+  spec rows = (old self).tetrahedra.rows
+  claim if rows.size <= mesh.max_count { tetrahedra.lists_the_repeats(result.repeated, rows) }
+
   @flat.sort_by_int(listed => listed.owner)
   Survey { count: @tetrahedra.count, repeated: @tetrahedra.repeated, flat: take @flat }
 }
 
 // Returns what `use` makes of each part of the next shelf, in the order of their keys.
 pub fn Search.next_shelf<T: Owned>(edit self, use: pure fn(take Surfaces) -> T) -> List<T>? {
+  claim @tetrahedra.rows == (old self).tetrahedra.rows
+
   first = @shelf * shelf_buckets
   count = min(shelf_buckets, @tetrahedra.buckets().count - first)
   if count <= 0 { return none }

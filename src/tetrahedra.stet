@@ -18,12 +18,25 @@ pub fn Listing.at(self, index: Size) -> Tetrahedron {
   Tetrahedron { corners, material: @materials[index] }
 }
 
+pub spec fn Listing.rows(self) -> [Tetrahedron] {
+  range_list(0, @materials.size).map(at => @row(at))
+}
+
+// The same as `at`, but with a value for any index.
+spec fn Listing.row(self, at: Int) -> Tetrahedron {
+  [a, b, c, d] = @corners
+  corners = [a.get(at) else 0, b.get(at) else 0, c.get(at) else 0, d.get(at) else 0]
+  Tetrahedron { corners, material: @materials.get(at) else 0 }
+}
+
 pub fn Listing.push(edit self, tetrahedron: Tetrahedron) {
   for k in 0..4 { @corners[k].push(tetrahedron.corners[k]) }
   @materials.push(tetrahedron.material)
 }
 
 fn Listing.split_off(edit self, at: Size) -> Listing {
+  claim @rows() + result.rows() == (old self).rows()
+
   var rest = Listing { materials: @materials.split_off(at) }
   for k in 0..4 { rest.corners[k] = @corners[k].split_off(at) }
   rest
@@ -36,11 +49,24 @@ pub data Listed { owner: Owner, corners: [Corner; 4] }
 pub const max_part_size = 1 << (store.tag_bits - 1)
 
 // Some tetrahedra that follow each other in the file. They're numbered from 0 until they're added.
-pub type Part { size: Size, batch: Batch?, repeated: List<Listed> }
+pub type Part {
+  size: Size,
+  batch: Batch?,
+  repeated: List<Listed>,
+  pub readonly rows: ProofOnly<List<Tetrahedron>>,
+}
+  claim @size == @rows.size
+  claim lists_the_repeats(@repeated, @rows)
+
+pub spec fn rows_of(parts: [Part]) -> [Tetrahedron] { parts.flat_map(part => part.rows) }
 
 pub fn parts_of(take listing: Listing, buckets: Buckets) -> List<Part> {
+  claim rows_of(result) == (old listing).rows()
+
   var parts = List<Part>()
   while listing.size() > max_part_size {
+    invariant listing.rows() + rows_of(parts.reversed()) == (old listing).rows()
+
     parts.push(Part.new(listing.split_off(listing.size() - max_part_size), buckets))
   }
 
@@ -51,13 +77,15 @@ pub fn parts_of(take listing: Listing, buckets: Buckets) -> List<Part> {
 
 fn Part.new(take listing: Listing, buckets: Buckets) -> Part {
   require listing.size() <= max_part_size
+  claim result.rows == (old listing).rows()
 
   size = listing.size()
+  spec rows = listing.rows()
   repeated = repeated_in(listing)
   var columns = turn_lowest_first(listing)
   if not repeated.is_empty() { columns.remove(repeated.map(listed => Int(listed.owner))) }
   batch = if size > repeated.size { Batch.new(columns, buckets) } else { none }
-  Part { size, batch, repeated }
+  Part { size, batch, repeated, rows: proof_only(rows) }
 }
 
 pub spec fn repeats_a_corner(tetrahedron: Tetrahedron) -> Bool {
@@ -65,14 +93,28 @@ pub spec fn repeats_a_corner(tetrahedron: Tetrahedron) -> Bool {
   [b, c, d].has(a) or [c, d].has(b) or c == d
 }
 
+// Whether `repeated` has each row that repeats a corner and no other, once and in order, with its
+// number and its corners.
+pub spec fn lists_the_repeats(repeated: [Listed], rows: [Tetrahedron]) -> Bool {
+  (every listed in repeated {
+    listed.owner < rows.size
+      and listed.corners == rows[listed.owner].corners
+      and repeats_a_corner(rows[listed.owner])
+  })
+    and (every at, row in rows {
+      if repeats_a_corner(row) {
+        any listed in repeated { listed.owner == at }
+      }
+    })
+    and (every at in 1..repeated.size { repeated[at - 1].owner < repeated[at].owner })
+}
+
 inline fn has_repeat(a: Corner, b: Corner, c: Corner, d: Corner) -> Bool {
   (a == b) | (a == c) | (a == d) | (b == c) | (b == d) | (c == d)
 }
 
 simd fn repeated_in(listing: Listing) -> List<Listed> {
-  claim every at in 0..listing.size() {
-    result.any(listed => listed.owner == at) == repeats_a_corner(listing.at(at))
-  }
+  claim lists_the_repeats(result, listing.rows())
 
   size = listing.size()
   (a, b) = (listing.corners[0][..size], listing.corners[1][..size])
@@ -136,16 +178,24 @@ inline fn turn_columns(
 pub type Tetrahedra {
   pub readonly count: Size = 0,
   pub readonly repeated: List<Listed> = [],  // those with a repeated corner, which own no faces
+  // all that were added, in order
+  pub readonly rows: ProofOnly<List<Tetrahedron>> = proof_only([]),
   others: Store,
 }
+  claim @count == @rows.size
+  // A tetrahedron is listed exactly when it repeats a corner, by its number in the whole mesh.
+  claim if @count <= mesh.max_count { lists_the_repeats(@repeated, @rows) }
 
 pub fn Tetrahedra.new(buckets: Buckets) -> Tetrahedra { Tetrahedra { others: Store.new(buckets) } }
 
 pub fn Tetrahedra.buckets(self) -> Buckets { @others.buckets }
 
 pub fn Tetrahedra.add(edit self, take part: Part) {
+  claim @rows == old @rows + (old part).rows
+
   first = @count
   @count += part.size
+  @rows = proof_only(@rows + part.rows)
 
   // A file with more than this is refused, and only its count matters.
   if @count > mesh.max_count { return }
