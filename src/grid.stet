@@ -2,6 +2,8 @@
 //
 // Reading points at random is what takes the time, and a point on a grid is a third of the size.
 // Where the grid is too coarse to be sure, src/geometry.stet decides.
+part proofs/grid
+
 import parallel
 import cpu/simd512
 import ./faces { Cell }
@@ -88,17 +90,25 @@ inline fn larger(a: F32, b: F32) -> F32 {
   if a > b { a } else { b }
 }
 
-// Returns 1 for right-handed, -1 for left-handed, or 0 if it can't be sure.
-inline fn rough_sign(a: u64, b: u64, c: u64, d: u64) -> i32 {
+// The grid and the F32s change a determinant by less than 7.9 times `area` (src/proofs/grid.stet).
+const doubt_per_area = 8
+
+// Returns the determinant of a tetrahedron's edges, and how far that may be from the true one.
+inline fn estimate(a: u64, b: u64, c: u64, d: u64) -> (F32, F32) {
+  spec model = modeled_estimate(a, b, c, d)
+  tested claim result == (F32(i128(model.0)), F32(i128(model.1)))
+
   (u, v, w) = (edge(a, b), edge(a, c), edge(a, d))
   determinant =
     u.x * (v.y * w.z - v.z * w.y) + u.y * (v.z * w.x - v.x * w.z) + u.z * (v.x * w.y - v.y * w.x)
-
-  // Moving to the grid changes each of the six terms by at most `area`. Five roundings change each
-  // by 5 / 2^24 of its size, and that's at most 2^21 / 3 times `area`. In all, 7.25 times `area`.
   (long, wide, tall) = (reach_of(u.x, v.x, w.x), reach_of(u.y, v.y, w.y), reach_of(u.z, v.z, w.z))
   area = long * wide + wide * tall + tall * long
-  doubt = 8.0 * area
+  (determinant, F32(doubt_per_area) * area)
+}
+
+// Returns 1 for right-handed, -1 for left-handed, or 0 if it can't be sure.
+inline fn rough_sign(a: u64, b: u64, c: u64, d: u64) -> i32 {
+  (determinant, doubt) = estimate(a, b, c, d)
   i32(determinant > doubt) - i32(determinant < -doubt)
 }
 

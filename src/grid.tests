@@ -40,3 +40,58 @@ test "the grid is sure of a small, well-shaped tetrahedron" {
   (x, y, z) = (u64(100), u64(100) << axis_bits, u64(100) << (2 * axis_bits))
   expect rough_sign(0, x, y, z) == 1 and rough_sign(0, y, x, z) == -1
 }
+
+// The first corner loses nearly a whole line on each axis, and the others lose nothing. So the grid
+// can put it on the wrong side of their plane, by up to 8/3 times the area.
+test "a sliver that the grid turns inside out gets its exact handedness" {
+  (middle, far) = (F64(1 << 20), F64(last_line))
+  (long, nudge) = (each(30.0, 5000.0, 1e6), each(0.5, 0.999))
+  for lifts in 0..64 {
+    (i, j, k) = (F64(lifts / 16), F64(lifts / 4 % 4), F64(lifts % 4))
+    a = Point { x: middle + nudge, y: middle + nudge, z: middle + nudge }
+    b = Point { x: middle + long, y: middle - long, z: middle + i }
+    c = Point { x: middle + j, y: middle + long, z: middle - long }
+    d = Point { x: middle - long, y: middle + k, z: middle + long }
+    expect_exact([
+      a,
+      b,
+      c,
+      d,
+      a,
+      Point { x: 0.0, y: 0.0, z: 0.0 },
+      Point { x: far, y: far, z: far },
+    ])
+  }
+}
+
+// This is for the tested claim on `estimate`.
+test "tetrahedra of every size are estimated as the proof supposes" (seed: u32) {
+  var rng = random.new(seed)
+  for bits in 1..=axis_bits {
+    nodes =
+      List.filled_by(4, _ => u64([0, 1, 2].sum(axis => rng.below(1 << bits) << (axis * axis_bits))))
+    expect estimate(nodes[0], nodes[1], nodes[2], nodes[3]).1 > 0.0
+  }
+}
+
+type Exponent = Int where -990 <= it <= 960
+
+test "each point is as near its node as the proof supposes" (seed: u32, scale: Exponent) {
+  var rng = random.new(seed)
+  axes = List.filled_by(3, _ => {
+    (least, length) = (rng.below(1 << 52) - (1 << 51), 1 + rng.below(1 << rng.below(52)))
+    [least + length, least] + List.filled_by(20, _ => least + rng.below(length + 1))
+  })
+
+  points = List.filled_by(22, at => {
+    scaled = axes.map(places => F64(places[at]).ldexp(scale))
+    Point { x: scaled[0], y: scaled[1], z: scaled[2] }
+  })
+
+  for at, node in Grid.new(points).nodes {
+    for axis, places in axes {
+      ticks = i128(places[at] - places[1]) * 128 * last_line / (places[0] - places[1])
+      expect -1 <= ticks - 128 * line_of(node, axis) <= 128
+    }
+  }
+}
