@@ -32,6 +32,10 @@ pub data Side { face: Face, material_bits: u32 }
 
 pub fn Side.material(self) -> Material { i32.wrap(@material_bits) }
 
+pub spec fn with_key(sides: [Side], key: FaceKey) -> [Side] {
+  sides.filter(side => side.face.key == key)
+}
+
 // Whether a key's faces are just two, which point opposite ways and have the same material.
 pub spec fn is_inside_one_material(sides: [Side]) -> Bool {
   sides is [one, other]
