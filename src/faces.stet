@@ -6,6 +6,9 @@ pub data FaceKey { low: Corner, middle: Corner, high: Corner }
 
 pub FaceKey is Ordered
 
+// A key's place among all keys.
+pub spec fn FaceKey.number(self) -> Int { Int(@low) * (1 << 64) + Int(@middle) * (1 << 32) + @high }
+
 // An owner in the high 31 bits, and in the lowest, whether its corners are listed the wrong way
 // round. That makes a Face 16 bytes, and lets one vector lane carry both.
 pub type Tag = u32
@@ -34,6 +37,24 @@ pub fn Side.material(self) -> Material { i32.wrap(@material_bits) }
 
 pub spec fn with_key(sides: [Side], key: FaceKey) -> [Side] {
   sides.filter(side => side.face.key == key)
+}
+
+pub spec fn are_sorted(sides: [Side]) -> Bool {
+  every later in 0..sides.size {
+    every at in 0..later {
+      sides[at].face.key.number() <= sides[later].face.key.number()
+    }
+  }
+}
+
+pub proof fn a_run_has_the_key(sides: [Side], start: Int, end: Int, key: FaceKey) {
+  require 0 <= start <= end <= sides.size
+  require every at, side in sides { (side.face.key == key) == (start <= at < end) }
+  claim with_key(sides, key) == sides[start..end]
+
+  prove sides == sides[..start] + sides[start..end] + sides[end..]
+  prove with_key(sides[..start], key).size == 0 and with_key(sides[end..], key).size == 0
+  prove with_key(sides[start..end], key) == sides[start..end]
 }
 
 // Whether a key's faces are just two, which point opposite ways and have the same material.

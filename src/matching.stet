@@ -5,9 +5,12 @@
 //
 // Most faces are inside one material, and are of no interest. A sieve takes out nearly all of those
 // with no branches, and only the few faces that are left get sorted.
+part proofs/matching
+
 import masks
 import cpu/simd512
-import ./faces { Cell, Face, FaceKey, Quartet, Side }
+import ./counting { below, tally }
+import ./faces { Cell, Face, FaceKey, Quartet, Side, with_key }
 import ./sieve { Sieve }
 import ./store { Batch, Buckets, Columns, Gathered, Store }
 
@@ -118,39 +121,146 @@ inline fn later_corners(side: Side) -> u64 {
 // All of the lowest corners are in one range of `width`. A counting sort finds each corner's range.
 // A face's place in that is how many lower keys there are, which vectors count.
 simd fn sorted_by_key(sides: [Side], width: Size) -> List<Side> {
-  simd512.enable()
-  mask = u32(width - 1)
-  var starts = List.filled(width + 1, 0), total = 0
-  edit next = starts[1..]
-  for side in sides { next[side.face.key.low & mask] += 1 }
-  var most = 0
-  for edit entry in next {
-    most = max(most, entry)
-    total += replace(edit entry, total)
+  require 0 < width <= sieve.slot_count
+  claim every base: Int {
+    if share_a_base(sides, u32(width - 1), base) {
+      faces.are_sorted(result) and has_the_same_faces(result, sides)
+    }
   }
 
-  if most > max_ranked { return sides.sorted_by(side => side.face.key) }
-  var keys = List.filled(sides.size + 16, u64(0))
-  for side in sides {
-    edit place = next[side.face.key.low & mask]
-    keys[place] = later_corners(side)
-    place += 1
+  simd512.enable()
+  mask = u32(width - 1)
+  var starts = List.filled(width + 1, 0)
+  most = find_starts(sides, mask, edit starts[1..])
+  if most > max_ranked { return plain_sorted(sides) }
+  keys = deal_keys(sides, mask, edit starts[1..])
+
+  spec bins = key_bins(sides)
+  spec is_in_range = any base: Int { share_a_base(sides, mask, base) }
+  prove every at in 0..bins.size { below(bins, bins[at]) < bins.size } by {
+    counting.a_place_is_in_its_bin(bins, at)
   }
 
   var sorted = List.filled(sides.size, blank_side), ties = List.filled(sides.size, u16(0))
-  for side in sides {
-    (corner, key) = (Int(side.face.key.low & mask), later_corners(side))
-    var place = starts[corner], at = starts[corner]
-    while at < starts[corner + 1] {
-      row = keys[at..at + 16]
-      lower = u32(masks.bitmask_x16(k => row[k] < key))
-      place += (lower & ((u32(1) << min(starts[corner + 1] - at, 16)) - 1)).count_ones()
-      at += 16
+  for at, side in sides {
+    invariant if is_in_range {
+      counting.are_placed(sorted, sides, bins, at) and has_ties(ties, bins, at)
+    }
+
+    place = rank(side, mask, starts, keys, proof_only(sides))
+    proof if is_in_range {
+      counting.placing_one_more(sorted, sides, bins, at)
+      prove every other in 0..bins.size {
+        (below(bins, bins[other]) == place) == (bins[other] == bins[at])
+      } by {
+        ranks_differ(bins, at, other)
+      }
     }
 
     sorted[place + ties[place]] = side
     ties[place] += 1
   }
 
+  proof if is_in_range { ranking_sorts(sorted, sides) }
   sorted
+}
+
+fn plain_sorted(sides: [Side]) -> List<Side> {
+  claim faces.are_sorted(result)
+  claim every key: FaceKey { is_permutation(with_key(result, key), with_key(sides, key)) } by {
+    permutation_filter(result, sides, side => side.face.key == key)
+  }
+
+  sides.sorted_by(side => side.face.key)
+}
+
+// Returns the most faces that any corner has.
+inline fn find_starts(sides: [Side], mask: u32, edit next: [Int]) -> Int {
+  spec bins = corner_bins(sides, mask)
+  proved require every entry in next { entry == 0 }
+  claim every corner, entry in next { entry == below(bins, corner) }
+
+  for at, side in sides {
+    invariant every corner, entry in next { entry == tally(bins, at, corner) }
+
+    next[side.face.key.low & mask] += 1
+  }
+
+  var most = 0, total = 0
+  for at in 0..next.size {
+    invariant total == below(bins, at)
+    invariant every corner, entry in next {
+      entry == if corner < at { below(bins, corner) } else { tally(bins, bins.size, corner) }
+    }
+
+    proof counting.bins_adjoin(bins, at)
+    most = max(most, next[at])
+    total += replace(edit next[at], total)
+  }
+
+  most
+}
+
+// Each entry of `next` begins at its corner's start, and moves on to its end.
+inline fn deal_keys(sides: [Side], mask: u32, edit next: [Int]) -> List<u64> {
+  spec bins = corner_bins(sides, mask)
+  proved require every corner, entry in next { entry == below(bins, corner) }
+  claim result.size == sides.size + 16, counting.are_placed(result, laters(sides), bins, sides.size)
+  claim every corner, entry in next { entry == below(bins, corner + 1) } by {
+    counting.bins_adjoin(bins, corner)
+  }
+
+  var keys = List.filled(sides.size + 16, u64(0))
+  for at, side in sides {
+    invariant every corner, entry in next { entry == below(bins, corner) + tally(bins, at, corner) }
+    invariant counting.are_placed(keys, laters(sides), bins, at)
+
+    proof counting.placing_one_more(keys, laters(sides), bins, at)
+    edit place = next[side.face.key.low & mask]
+    keys[place] = later_corners(side)
+    place += 1
+  }
+
+  keys
+}
+
+// Returns how many of `sides` have a lower key.
+inline fn rank(
+  side: Side,
+  mask: u32,
+  starts: [Int],
+  keys: [u64],
+  sides: ProofOnly<List<Side>>,
+) -> Int {
+  proved require is_index_of(starts, keys, sides, mask), sides.has(side)
+  claim every base: Int {
+    if share_a_base(sides, mask, base) { result == below(key_bins(sides), side.face.key.number()) }
+  } by {
+    ranks_add_up(sides, mask, base, side, sides.size)
+  }
+
+  (corner, key) = (Int(side.face.key.low & mask), later_corners(side))
+  (start, end) = (starts[corner], starts[corner + 1])
+  proof counting.a_bin_has_its_members(keys, laters(sides), corner_bins(sides, mask), corner)
+  var place = start, at = start
+  while at < end {
+    invariant at >= start and place == start + lower_count(keys[start..min(at, end)], key)
+
+    place += count_lower(keys[at..at + 16], min(end - at, 16), key)
+    at += 16
+  }
+
+  place
+}
+
+inline fn count_lower(row: [u64], count: Int, key: u64) -> Int {
+  require row.size == 16, 0 <= count <= 16
+  claim result == lower_count(row[..count], key)
+
+  lower = u32(masks.bitmask_x16(k => row[k] < key))
+  prove every n in 0..17 {
+    (lower & ((u32(1) << n) - 1)).count_ones() == lower_count(row[..n], key)
+  }
+
+  (lower & ((u32(1) << count) - 1)).count_ones()
 }
