@@ -57,6 +57,13 @@ pub proof fn a_run_has_the_key(sides: [Side], start: Int, end: Int, key: FaceKey
   prove with_key(sides[start..end], key) == sides[start..end]
 }
 
+pub proof fn orders_of_a_few(sides: [Side], reordered: [Side]) {
+  require is_permutation(sides, reordered)
+  claim reordered.size == sides.size
+  claim if sides.size == 1 { reordered == sides }
+  claim if sides is [one, other] { reordered == sides or reordered == [other, one] }
+}
+
 // Whether a key's faces are just two, which point opposite ways and have the same material.
 pub spec fn is_inside_one_material(sides: [Side]) -> Bool {
   sides is [one, other]
@@ -66,6 +73,10 @@ pub spec fn is_inside_one_material(sides: [Side]) -> Bool {
 
 // A tetrahedron that's ready to give its faces.
 pub data Cell { corners: [Corner; 4], material_bits: u32, tag: Tag }
+
+pub spec fn Cell.has_lowest_first(self) -> Bool {
+  every k in 1..4 { @corners[0] < @corners[k] <= mesh.max_count }
+}
 
 // The three-value sorting network. Each exchange turns the triangle over, so it flips the tag.
 pub inline fn sort_corners(a: Corner, b: Corner, c: Corner, tag: Tag) -> Face {

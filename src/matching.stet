@@ -11,8 +11,10 @@ import masks
 import cpu/simd512
 import ./counting { below, tally }
 import ./faces { Cell, Face, FaceKey, Quartet, Side, with_key }
+import ./mesh { Corner }
 import ./sieve { Sieve }
 import ./store { Batch, Buckets, Columns, Gathered, Store }
+import ./surfaces { Surfaces }
 
 pub simd fn far_faces(cells: [Cell], buckets: Buckets) -> Batch {
   require cells.size > 0
@@ -60,43 +62,79 @@ pub simd fn gather_far_faces(far: Store, bucket: Size, edit sides: Gathered<Side
   })
 }
 
-// Takes `width` of the bucket's corners, which is a power of two, from its `first` on. Calls
-// `visit` once for each of their keys, in rising order, with all of that key's faces. It may leave
-// out a key that has just two faces, which point opposite ways and have the same material.
-pub inline fn each_group(
-  cells: Gathered<Cell>,
-  far: Gathered<Side>,
-  first: Size,
-  width: Size,
-  visit: fn([Side]),
-) {
-  left = sift_and_sort(cells, far, first, width)
-  var start: Size = 0
-  for end in 1..=left.size {
-    if end < left.size and left[end].face.key == left[start].face.key { continue }
-    visit(left[start..end])
-    start = end
-  }
+// All the faces whose lowest corners are in a bucket.
+pub spec fn faces_in(cells: Gathered<Cell>, far: Gathered<Side>) -> [Side] {
+  sieve.near_faces(cells.items) + far.items
 }
 
-fn sift_and_sort(
+pub spec fn faces_between(sides: [Side], start: Int, end: Int) -> [Side] {
+  sides.filter(side => start <= side.face.key.low < end)
+}
+
+// Whether these are in order of their lowest corners, which begin at `base`, as a store gives them.
+pub spec fn are_gathered(cells: Gathered<Cell>, far: Gathered<Side>, base: Int) -> Bool {
+  store.are_starts(cells.starts, cells.items.map(cell => cell.corners[0]), base)
+    and store.are_starts(far.starts, far.items.map(side => side.face.key.low), base)
+    and (every cell in cells.items { cell.has_lowest_first() })
+    and (every side in far.items { side.face.key.low < side.face.key.middle <= mesh.max_count })
+}
+
+// Whether `width` is a power of two that divides `start`.
+pub spec fn is_aligned(start: Int, width: Int) -> Bool {
+  start >= 0 and any shift in 0..13 { width == 1 << shift and start % (1 << shift) == 0 }
+}
+
+// Files the faces of `width` of a bucket's corners, from its `first` on.
+pub fn match_faces(
   cells: Gathered<Cell>,
   far: Gathered<Side>,
   first: Size,
   width: Size,
-) -> List<Side> {
+) -> Surfaces {
+  // Each key in that range is filed by all of its owners, and no other key is filed.
+  claim every base: Corner {
+    if are_gathered(cells, far, base) and is_aligned(base + first, width) {
+      result.has_filed(faces_between(faces_in(cells, far), base + first, base + first + width))
+    }
+  }
+
+  left = sift(cells, far, first, width)
+  sorted = sorted_by_key(left, width)
+  found = Surfaces.of(sorted)
+  prove every base: Corner {
+    if are_gathered(cells, far, base) and is_aligned(base + first, width) {
+      found.has_filed(faces_between(faces_in(cells, far), base + first, base + first + width))
+    }
+  } by {
+    sifted_faces_share_a_base(left, faces_in(cells, far), base + first, width)
+    filing_what_is_left(
+      found,
+      sorted,
+      left,
+      faces_between(faces_in(cells, far), base + first, base + first + width),
+    )
+  }
+
+  found
+}
+
+fn sift(cells: Gathered<Cell>, far: Gathered<Side>, first: Size, width: Size) -> List<Side> {
   require width <= sieve.slot_count
+  claim has_sifted(result, cells, far, first, first + width)
 
   var sifter = Sieve.new(), left = List<Side>(), start: Size = 0
   (cell_starts, far_starts) = (cells.starts[first..], far.starts[first..])
   faces_before = List.filled_by(width + 1, k => 3 * Int(cell_starts[k]) + Int(far_starts[k]))
   while start < width {
+    invariant start <= width, sifter.is_empty(), has_sifted(left, cells, far, first, first + start)
+
     var end = start + 1
     while end < width and faces_before[end + 1] - faces_before[start] <= sieve.usual_faces {
       end += 1
     }
 
     (first_cell, first_far) = (cell_starts[start], far_starts[start])
+    spec before = left
     sifter.sift(
       cells.items[first_cell..],
       cell_starts[end] - first_cell,
@@ -105,10 +143,11 @@ fn sift_and_sort(
       edit left,
     )
 
+    proof sifting_more(before, left, cells, far, first, first + start, first + end)
     start = end
   }
 
-  sorted_by_key(left, width)
+  left
 }
 
 // Ranking takes time in the square of how many faces a corner has.

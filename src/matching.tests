@@ -51,7 +51,8 @@ fn groups_of(cells: [Cell], buckets: Buckets) -> List<List<Side>> {
     near = Gathered { items, starts }
     width = max(buckets.width() / 2, 1)
     for first in 0..buckets.width() by width {
-      each_group(near, sent, first, width, sides => groups.push(by_tag(sides)))
+      sorted = sorted_by_key(sift(near, sent, first, width), width)
+      for sides in sorted.chunks_by(side => side.face.key) { groups.push(by_tag(sides)) }
     }
   }
 

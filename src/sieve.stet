@@ -56,12 +56,13 @@ pub spec fn are_in_range(sides: [Side], first: Int, end: Int) -> Bool {
   }
 }
 
-// Each key still has all of its faces, unless it's inside one material and has none.
+// A key still has all of its faces, unless it's inside one material and has none.
+pub spec fn may_leave(left: [Side], sides: [Side]) -> Bool {
+  left == sides or (left.size == 0 and faces.is_inside_one_material(sides))
+}
+
 pub spec fn is_sifted(left: [Side], sides: [Side]) -> Bool {
-  every key: FaceKey {
-    with_key(left, key) == with_key(sides, key)
-      or (with_key(left, key).size == 0 and faces.is_inside_one_material(with_key(sides, key)))
-  }
+  every key: FaceKey { may_leave(with_key(left, key), with_key(sides, key)) }
 }
 
 // Sifts the near faces of the first `cell_count` cells, and the first `far_count` far faces, and

@@ -149,8 +149,6 @@ fn Bench.unpack(
 fn Bench.match_faces<T: Owned>(self, width: Size, use: pure fn(take Surfaces) -> T) -> List<T> {
   corners = min(width, job_corners)
   parallel.filled_by(width / corners, job => {
-    var surfaces = Surfaces {}
-    matching.each_group(@cells, @far, job * corners, corners, sides => surfaces.add(sides))
-    use(surfaces)
+    use(matching.match_faces(@cells, @far, job * corners, corners))
   })
 }

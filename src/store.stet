@@ -290,6 +290,13 @@ pub fn Store.free_shelf(edit self, shelf: Size) {
 // A bucket's items in order of their lowest corners. Those of its corner k start at `starts[k]`.
 pub data Gathered<T> { items: List<T> = [], starts: List<u32> = [] }
 
+// Whether each corner from `base` on starts where `starts` says, among items with these corners.
+pub spec fn are_starts(starts: [u32], lows: [Corner], base: Int) -> Bool {
+  every k, start in starts {
+    start <= lows.size and every at, low in lows { (at < start) == (low < base + k) }
+  }
+}
+
 const max_prefetch_bytes = 768
 
 // Each run is somewhere else, and most are too short for the processor to notice.

@@ -1,5 +1,187 @@
-// The sort by key is two counting sorts: one by lowest corner, and one with a bin for every key.
+// Why sifting and sorting a range of corners leaves each key that matters with all of its faces.
 part of matching
+
+spec fn has_sifted(
+  left: [Side],
+  cells: Gathered<Cell>,
+  far: Gathered<Side>,
+  start: Int,
+  end: Int,
+) -> Bool {
+  every base: Corner {
+    if are_gathered(cells, far, base) {
+      sieve.is_sifted(left, faces_between(faces_in(cells, far), base + start, base + end))
+    }
+  }
+}
+
+spec fn has_span<T: Exact>(items: [T], starts: [u32], start: Int, end: Int) -> Bool {
+  0 <= start <= end < starts.size and starts[start] <= starts[end] <= items.size
+}
+
+spec fn span(cells: Gathered<Cell>, far: Gathered<Side>, start: Int, end: Int) -> [Side] {
+  require has_span(cells.items, cells.starts, start, end),
+    has_span(far.items, far.starts, start, end)
+
+  sieve.near_faces(cells.items[cells.starts[start]..cells.starts[end]])
+    + far.items[far.starts[start]..far.starts[end]]
+}
+
+proof fn only_the_middle_is_between(
+  lower: [Side],
+  middle: [Side],
+  higher: [Side],
+  start: Int,
+  end: Int,
+) {
+  require sieve.are_in_range(lower, 0, start), sieve.are_in_range(middle, start, end)
+  require sieve.are_in_range(higher, end, 1 << 32)
+  claim faces_between(lower + middle + higher, start, end) == middle
+
+  prove faces_between(lower, start, end) == [] and faces_between(higher, start, end) == []
+  prove faces_between(middle, start, end) == middle
+}
+
+proof fn a_span_has_its_corners(
+  cells: Gathered<Cell>,
+  far: Gathered<Side>,
+  base: Int,
+  start: Int,
+  end: Int,
+) {
+  require has_span(cells.items, cells.starts, start, end),
+    has_span(far.items, far.starts, start, end)
+  require are_gathered(cells, far, base)
+
+  spec (low, high) = (base + start, base + end)
+  claim span(cells, far, start, end) == faces_between(faces_in(cells, far), low, high)
+  claim sieve.are_in_range(span(cells, far, start, end), low, high)
+
+  spec (from, to) = (cells.starts[start], cells.starts[end])
+  prove every at, cell in cells.items {
+    (at < from) == (cell.corners[0] < low) and (at < to) == (cell.corners[0] < high)
+  }
+
+  spec (lower, middle, higher) = (cells.items[..from], cells.items[from..to], cells.items[to..])
+  sieve.near_faces_have_the_lowest_corner(lower, 0, low)
+  sieve.near_faces_have_the_lowest_corner(middle, low, high)
+  sieve.near_faces_have_the_lowest_corner(higher, high, 1 << 32)
+  prove cells.items == lower + middle + higher
+  prove sieve.near_faces(cells.items)
+    == sieve.near_faces(lower) + sieve.near_faces(middle) + sieve.near_faces(higher)
+  only_the_middle_is_between(
+    sieve.near_faces(lower),
+    sieve.near_faces(middle),
+    sieve.near_faces(higher),
+    low,
+    high,
+  )
+
+  spec (first, last) = (far.starts[start], far.starts[end])
+  prove every at, side in far.items {
+    (at < first) == (side.face.key.low < low) and (at < last) == (side.face.key.low < high)
+  }
+
+  prove far.items == far.items[..first] + far.items[first..last] + far.items[last..]
+  only_the_middle_is_between(
+    far.items[..first],
+    far.items[first..last],
+    far.items[last..],
+    low,
+    high,
+  )
+}
+
+proof fn a_key_is_between_or_not(sides: [Side], start: Int, end: Int, key: FaceKey) {
+  claim with_key(faces_between(sides, start, end), key)
+    == if start <= key.low < end { with_key(sides, key) } else { [] }
+}
+
+proof fn sifted_ranges_join(
+  one: [Side],
+  other: [Side],
+  sides: [Side],
+  start: Int,
+  middle: Int,
+  end: Int,
+) {
+  require start <= middle <= end, sieve.is_sifted(one, faces_between(sides, start, middle))
+  require sieve.is_sifted(other, faces_between(sides, middle, end))
+  claim sieve.is_sifted(one + other, faces_between(sides, start, end))
+
+  prove every key: FaceKey {
+    sieve.may_leave(with_key(one + other, key), with_key(faces_between(sides, start, end), key))
+  } by {
+    a_key_is_between_or_not(sides, start, middle, key)
+    a_key_is_between_or_not(sides, middle, end, key)
+    a_key_is_between_or_not(sides, start, end, key)
+    prove with_key(one + other, key) == with_key(one, key) + with_key(other, key)
+  }
+}
+
+proof fn sifting_more(
+  before: [Side],
+  left: [Side],
+  cells: Gathered<Cell>,
+  far: Gathered<Side>,
+  first: Int,
+  start: Size,
+  end: Int,
+) {
+  require has_span(cells.items, cells.starts, start, end),
+    has_span(far.items, far.starts, start, end)
+  require first <= start, end - start <= sieve.slot_count
+  require has_sifted(before, cells, far, first, start), before.is_prefix_of(left)
+
+  spec (added, sides) = (left[before.size..], span(cells, far, start, end))
+
+  require every low: Int {
+    if sieve.are_in_range(sides, low, low + sieve.slot_count) { sieve.is_sifted(added, sides) }
+  }
+
+  claim has_sifted(left, cells, far, first, end)
+
+  prove left == before + added
+  prove every base: Corner {
+    if are_gathered(cells, far, base) {
+      sieve.is_sifted(left, faces_between(faces_in(cells, far), base + first, base + end))
+    }
+  } by {
+    a_span_has_its_corners(cells, far, base, start, end)
+    prove sieve.are_in_range(sides, base + start, base + start + sieve.slot_count)
+    sifted_ranges_join(before, added, faces_in(cells, far), base + first, base + start, base + end)
+  }
+}
+
+proof fn masking_takes_the_base(low: u32, base: Int, width: Int) {
+  require is_aligned(base, width), base <= low < base + width
+  claim 0 < width <= sieve.slot_count and low == base + (low & u32(width - 1))
+}
+
+proof fn sifted_faces_share_a_base(left: [Side], sides: [Side], base: Int, width: Int) {
+  require is_aligned(base, width), sieve.is_sifted(left, faces_between(sides, base, base + width))
+  claim 0 < width <= sieve.slot_count and share_a_base(left, u32(width - 1), base)
+
+  prove every side in left {
+    side.face.key.low == base + (side.face.key.low & u32(width - 1))
+  } by {
+    prove with_key(left, side.face.key).has(side)
+    a_key_is_between_or_not(sides, base, base + width, side.face.key)
+    masking_takes_the_base(side.face.key.low, base, width)
+  }
+}
+
+proof fn filing_what_is_left(found: Surfaces, sorted: [Side], left: [Side], sides: [Side]) {
+  require found.has_filed(sorted), has_the_same_faces(sorted, left), sieve.is_sifted(left, sides)
+  claim found.has_filed(sides)
+
+  prove every key: FaceKey { found.entries(key).suit(with_key(sides, key)) } by {
+    surfaces.entries_suit_any_order(found.entries(key), with_key(sorted, key), with_key(left, key))
+    surfaces.an_inner_face_has_no_entries(found.entries(key), with_key(sides, key))
+  }
+}
+
+// The sort by key is two counting sorts: one by lowest corner, and one with a bin for every key.
 
 spec fn has_the_same_faces(sorted: [Side], sides: [Side]) -> Bool {
   every key: FaceKey { is_permutation(with_key(sorted, key), with_key(sides, key)) }

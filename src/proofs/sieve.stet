@@ -91,10 +91,7 @@ proof fn only_inner_faces_go(sides: [Side], first: Int) {
   claim is_sifted(staying(sides, sides.size), sides)
 
   spec left = staying(sides, sides.size)
-  prove every key: FaceKey {
-    with_key(left, key) == with_key(sides, key)
-      or (with_key(left, key).size == 0 and faces.is_inside_one_material(with_key(sides, key)))
-  } by {
+  prove every key: FaceKey { may_leave(with_key(left, key), with_key(sides, key)) } by {
     a_key_stays_or_goes_whole(sides, sides.size, key)
     a_key_that_goes_is_inner(sides, first, key)
   }
@@ -123,6 +120,11 @@ proof fn near_faces_by_index(cells: [Cell]) {
   }
 
   if cells.size > 0 { near_faces_by_index(cells[..cells.size - 1]) }
+}
+
+pub proof fn near_faces_have_the_lowest_corner(cells: [Cell], start: Int, end: Int) {
+  require every cell in cells { cell.has_lowest_first() and start <= cell.corners[0] < end }
+  claim are_in_range(near_faces(cells), start, end)
 }
 
 proof fn lanes_have_the_faces(cells: [Cell], cell_count: Size, far: [Side], far_count: Size) {
