@@ -2,6 +2,8 @@
 //
 // Each batch of items is dealt into buckets by itself, so any core can make one. A bucket's items
 // are later gathered from all the batches, and memory is freed a shelf of buckets at a time.
+part proofs/packing
+
 import cpu/simd512
 import ./mesh { Corner, Material }
 
@@ -26,7 +28,9 @@ pub const shelf_buckets = 8
 // A note is a small tag, and a turn from 0 to 3.
 pub const tag_bits = 17
 
-pub inline fn make_note(tag: u32, turn: u32) -> u32 {
+pub type Note = u32 where it < 4 << tag_bits
+
+pub inline fn make_note(tag: u32, turn: u32) -> Note {
   require tag < 1 << tag_bits, turn < 4
 
   (turn << tag_bits) | tag
@@ -39,7 +43,28 @@ pub data Columns {
   lows: List<Corner> = [],
   numbers: [List<u32>; 3] = [[], [], []],
   materials: List<Material> = [],
-  notes: List<u32> = [],
+  notes: List<Note> = [],
+}
+
+pub spec fn Columns.item(self, at: Int) -> Item {
+  [a, b, c] = @numbers
+  note: u32 = @notes.get(at) else 0
+  Item {
+    low: @lows.get(at) else 0,
+    numbers: [a.get(at) else 0, b.get(at) else 0, c.get(at) else 0],
+    material_bits: u32.wrap(@materials.get(at) else 0),
+    tag: note & ((1 << tag_bits) - 1),
+    turn: note >> tag_bits,
+  }
+}
+
+pub inline fn Columns.are_even(self) -> Bool {
+  size = @lows.size
+  @numbers[0].size == size
+    and @numbers[1].size == size
+    and @numbers[2].size == size
+    and @materials.size == size
+    and (@notes.size == size or @notes.is_empty())
 }
 
 // `positions` has to rise.
@@ -71,12 +96,20 @@ data Layout { fields: [Field; 6], item_bytes: ItemBytes }
 type ItemBytes = Int where 8 <= it <= 24
 
 inline fn extremes<T: Ordered + Plain>(values: [T]) -> (T, T) {
+  claim every value in values { result.0 <= value <= result.1 }
+
   var least = values[0], most = values[0]
   for value in values { (least, most) = (min(least, value), max(most, value)) }
   (least, most)
 }
 
 inline fn Field.next(self, least: Int, most: Int) -> Field {
+  proved require -(1 << 31) <= least, most < 1 << 32
+  claim result.first_bit == @end()
+  claim every value in least..most + 1 { result.fits(u32.wrap(value)) } by {
+    a_field_fits_its_range(result, least, most, value)
+  }
+
   Field {
     least: u32.wrap(least),
     first_bit: @first_bit + @bits,
@@ -85,14 +118,19 @@ inline fn Field.next(self, least: Int, most: Int) -> Field {
 }
 
 inline fn Layout.new(columns: Columns, shift: Shift) -> Layout {
+  proved require columns.are_even()
+  claim result.suits(columns, shift)
+
   var fields = [Field { least: 0, first_bit: 0, bits: shift }; 6]
   for k in 0..3 {
     (least, most) = extremes(columns.numbers[k])
     fields[k + 1] = fields[k].next(least, most)
+    prove every number in columns.numbers[k] { fields[k + 1].fits(u32.wrap(Int(number))) }
   }
 
   (least, most) = extremes(columns.materials)
   fields[4] = fields[3].next(least, most)
+  prove every material in columns.materials { fields[4].fits(u32.wrap(Int(material))) }
   fields[5] = fields[4].next(0, if columns.notes.is_empty() { 0 } else { (4 << tag_bits) - 1 })
   Layout { fields, item_bytes: max((fields[5].first_bit + fields[5].bits).ceil_div(8), 8) }
 }
@@ -108,6 +146,8 @@ const tag_lane = 5
 const turn_lane = 6
 
 fn Layout.unpacker(self) -> Unpacker {
+  claim @is_read_by(result)
+
   var unpacker = Unpacker {}
   for lane, field in @fields {
     unpacker.first_bits[lane] = u32(field.first_bit)
@@ -122,17 +162,26 @@ fn Layout.unpacker(self) -> Unpacker {
 }
 
 // A field may lie across two of the vector's words.
+inline fn bits_from(words: [u32; 8], first_bit: u32) -> u32 {
+  (word, bit) = (first_bit / 32, Int(first_bit % 32))
+  (words[word % 8] >> bit) | ((words[(word +% 1) % 8] <<% 1) <<% (31 - bit))
+}
+
 inline fn Unpacker.item(self, bytes: [u8]) -> Item {
   require bytes.size == vector_bytes
+  claim every size: ItemBytes {
+    every item: Item {
+      if @reads(bytes[..size], item) { result == item }
+    }
+  }
 
   var words = [u32(0); 8], fields = [u32(0); 8]
   for k in 0..8 { words[k] = bytes.load_le32(4 * k) }
   for k in 0..8 {
-    (word, bit) = (@first_bits[k] / 32, Int(@first_bits[k] % 32))
-    joined = (words[word % 8] >> bit) | ((words[(word +% 1) % 8] <<% 1) <<% (31 - bit))
-    fields[k] = (joined & @masks[k]) +% @bases[k]
+    fields[k] = (bits_from(words, @first_bits[k]) & @masks[k]) +% @bases[k]
   }
 
+  proof unpacking(self, words, bytes, fields)
   [low, a, b, c, material_bits, tag, turn, _] = fields
   Item { low, numbers: [a, b, c], material_bits, tag, turn }
 }
@@ -146,7 +195,7 @@ pub type Batch {
 }
 
 pub simd fn Batch.new(columns: Columns, buckets: Buckets) -> Batch {
-  require columns.lows.size > 0
+  require columns.lows.size > 0, columns.are_even()
 
   layout = Layout.new(columns, buckets.shift)
   (lowest, highest) = extremes(columns.lows)
@@ -176,19 +225,85 @@ const chunk_size = 128
 type Words = [[u64; chunk_size]; 3]
 
 // Adds one field to each item. The fields have to be added in order.
-inline fn Field.pack<T: Plain>(self, values: [T], edit words: Words, distance: fn(T) -> u32) {
+inline fn Field.pack<T: Plain>(self, values: [T], edit words: Words, bits_of: fn(T) -> u32) {
   require values.size <= chunk_size
+  claim every k, value in values {
+    lane_of(words, k) == @packed(lane_of(old words, k), bits_of(value) -% @least)
+  }
 
   if @bits == 0 { return }
   (row, bit) = (@first_bit / 64, @first_bit % 64)
   if bit == 0 {
-    for k, value in values { words[row][k] = distance(value) }
+    for k, value in values { words[row][k] = bits_of(value) -% @least }
     return
   }
 
-  for k, value in values { words[row][k] |= u64(distance(value)) <<% bit }
+  for k, value in values { words[row][k] |= u64(bits_of(value) -% @least) <<% bit }
+  prove every k, value in values {
+    words[row][k] == @packed_word((old words)[row][k], row, bits_of(value) -% @least)
+  }
+
+  prove every other in 0..3 { other == row or identical(words[other], (old words)[other]) }
   if bit + @bits > 64 {
-    for k, value in values { words[row + 1][k] = u64(distance(value)) >> (64 - bit) }
+    edit next_row = words[row + 1]
+    for k, value in values { next_row[k] = u64(bits_of(value) -% @least) >> (64 - bit) }
+  }
+}
+
+// Packs `count` items from `start` on.
+inline fn Layout.pack(
+  self,
+  columns: Columns,
+  shift: Shift,
+  start: Size,
+  count: Size,
+  edit words: Words,
+) {
+  require count <= chunk_size
+  proved require @suits(columns, shift)
+  claim @has_chunk(words, columns, shift, start, count, 5)
+
+  for k, low in columns.lows[start..][..count] { words[0][k] = low & ((u32(1) << shift) - 1) }
+  proof starting_a_chunk(self, words, columns, shift, start, count)
+  for n in 0..3 {
+    invariant @has_chunk(words, columns, shift, start, count, n)
+
+    spec before = words
+    @fields[n + 1].pack(columns.numbers[n][start..][..count], edit words, x => x)
+    proof adding_to_a_chunk(self, before, words, columns, shift, start, count, n + 1)
+  }
+
+  spec with_numbers = words
+  @fields[4].pack(columns.materials[start..][..count], edit words, x => u32.wrap(x))
+  proof adding_to_a_chunk(self, with_numbers, words, columns, shift, start, count, 4)
+  spec with_materials = words
+  if not columns.notes.is_empty() {
+    @fields[5].pack(columns.notes[start..][..count], edit words, x => x)
+  }
+
+  proof adding_to_a_chunk(self, with_materials, words, columns, shift, start, count, 5)
+}
+
+// An item's last 8 bytes are stored by themselves, so that no store reaches the next item.
+inline fn tail_of(words: Words, k: Size, item_bytes: ItemBytes) -> u64 {
+  require k < chunk_size
+
+  (row, bit) = ((item_bytes - 8) / 8, 8 * ((item_bytes - 8) % 8))
+  (words[row][k] >> bit) | ((words[min(row + 1, 2)][k] <<% 1) <<% (63 - bit))
+}
+
+inline fn write_item(edit item: [u8], words: Words, k: Size, tail: u64) {
+  require 8 <= item.size <= 24, k < chunk_size
+  proved require tail == tail_of(words, k, item.size)
+  claim has_bytes_of(item, lane_of(words, k))
+
+  item.store_le64(0, words[0][k])
+  if item.size > 16 { item.store_le64(8, words[1][k]) }
+  item.store_le64(item.size - 8, tail)
+  prove every at in 0..item.size {
+    item[at] == u8.wrap(lane_of(words, k)[at / 8] >> (8 * (at % 8)))
+  } by {
+    if at >= item.size - 8 { a_tail_has_the_last_bytes(words, k, item.size, at) }
   }
 }
 
@@ -201,17 +316,16 @@ simd fn deal(
   edit ends: [u32],
   edit shelves: [List<u8>],
 ) {
+  proved require layout.suits(columns, shift)
+
   simd512.enable()
-  Layout { fields, item_bytes } = layout
+  item_bytes = layout.item_bytes
   var words: Words = [[0; chunk_size]; 3], tails = [u64(0); chunk_size]
   var buckets = [u32(0); chunk_size], places = [u32(0); chunk_size]
   for start in 0..columns.lows.size by chunk_size {
     lows = columns.lows[start..].first_items(chunk_size)
     count = lows.size
-    for k, low in lows {
-      words[0][k] = low & ((u32(1) << shift) - 1)
-      buckets[k] = (low -% first_low) >> shift
-    }
+    for k, low in lows { buckets[k] = (low -% first_low) >> shift }
 
     // A store that misses the cache holds up the ones after it, so each place is asked for first.
     for k in 0..count {
@@ -220,36 +334,11 @@ simd fn deal(
       shelves[buckets[k] / shelf_buckets].prefetch(Int(places[k]) + item_bytes - 1)
     }
 
-    for n in 0..3 {
-      fields[n + 1].pack(
-        columns.numbers[n][start..][..count],
-        edit words,
-        x => x -% fields[n + 1].least,
-      )
-    }
-
-    fields[4].pack(
-      columns.materials[start..][..count],
-      edit words,
-      x => u32.wrap(x) -% fields[4].least,
-    )
-    if not columns.notes.is_empty() {
-      fields[5].pack(columns.notes[start..][..count], edit words, x => x)
-    }
-
-    // An item's last 8 bytes are stored by themselves, so that no store reaches the next item.
-    tail_at = item_bytes - 8
-    (row, bit) = (tail_at / 8, 8 * (tail_at % 8))
-    for k in 0..count {
-      tails[k] = (words[row][k] >> bit) | ((words[min(row + 1, 2)][k] <<% 1) <<% (63 - bit))
-    }
-
+    layout.pack(columns, shift, start, count, edit words)
+    for k in 0..count { tails[k] = tail_of(words, k, item_bytes) }
     for k in 0..count {
       at = Int(places[k])
-      edit item = shelves[buckets[k] / shelf_buckets][at..at + item_bytes]
-      item.store_le64(0, words[0][k])
-      if item_bytes > 16 { item.store_le64(8, words[1][k]) }
-      item.store_le64(tail_at, tails[k])
+      write_item(edit shelves[buckets[k] / shelf_buckets][at..at + item_bytes], words, k, tails[k])
     }
   }
 }

@@ -139,7 +139,7 @@ simd fn repeated_in(listing: Listing) -> List<Listed> {
 // exchanges two pairs or none, so it keeps the handedness.
 simd fn turn_lowest_first(take listing: Listing) -> Columns {
   size = listing.size()
-  var notes = List.filled(size, u32(0))
+  var notes = List.filled(size, store.Note(0))
   var first = listing.corners[0].take(), second = listing.corners[1].take()
   var third = listing.corners[2].take(), fourth = listing.corners[3].take()
   turn_columns(edit first, edit second, edit third, edit fourth, edit notes)
@@ -156,7 +156,7 @@ inline fn turn_columns(
   edit second: [Corner],
   edit third: [Corner],
   edit fourth: [Corner],
-  edit notes: [u32],
+  edit notes: [store.Note],
 ) {
   require notes.size <= max_part_size
   require first.size == notes.size, second.size == notes.size
