@@ -42,7 +42,7 @@ pub fn Search.new(
   take tetrahedra: Tetrahedra,
   job_cells: Size = usual_job_cells,
 ) -> Search {
-  require job_cells > 0
+  require 0 < job_cells <= store.max_batch_size
 
   far_faces = Store.new(tetrahedra.buckets())
   Search { grid: Grid.new(points), far_faces, tetrahedra, job_cells }

@@ -2,9 +2,10 @@
 //
 // Each batch of items is dealt into buckets by itself, so any core can make one. A bucket's items
 // are later gathered from all the batches, and memory is freed a shelf of buckets at a time.
-part proofs/packing
+part proofs/packing, proofs/dealing
 
 import cpu/simd512
+import ./counting { below, tally }
 import ./mesh { Corner, Material }
 
 pub type Shift = Int where 0 <= it <= 13
@@ -56,6 +57,12 @@ pub spec fn Columns.item(self, at: Int) -> Item {
     tag: note & ((1 << tag_bits) - 1),
     turn: note >> tag_bits,
   }
+}
+
+pub spec fn Columns.items(self) -> [Item] { range_list(0, @lows.size).map(at => @item(at)) }
+
+pub spec fn in_bucket(items: [Item], shift: Shift, bucket: Int) -> [Item] {
+  items.filter(item => (item.low >> shift) == bucket)
 }
 
 pub inline fn Columns.are_even(self) -> Bool {
@@ -186,37 +193,88 @@ inline fn Unpacker.item(self, bytes: [u8]) -> Item {
   Item { low, numbers: [a, b, c], material_bits, tag, turn }
 }
 
+// With no more items than this, a place in a shelf fits in a u32.
+pub const max_batch_size = 1 << 24
+
 pub type Batch {
+  pub readonly shift: Shift,
+  pub readonly items: ProofOnly<List<Item>>,
   item_bytes: ItemBytes,
   unpacker: Unpacker,
   first_shelf: Size,
   shelves: List<List<u8>>,
   ends: List<u32>,  // for each bucket from the first shelf on, where its items end in their shelf
 }
+  claim @ends.size == shelf_buckets * @shelves.size
+  claim Format { unpacker: @unpacker, size: @item_bytes, shift: @shift }.has_runs(
+    @ends, @shelves, @first_shelf, @items,
+  )
 
 pub simd fn Batch.new(columns: Columns, buckets: Buckets) -> Batch {
-  require columns.lows.size > 0, columns.are_even()
+  require 0 < columns.lows.size <= max_batch_size, columns.are_even()
+  claim result.items == columns.items(), result.shift == buckets.shift
 
-  layout = Layout.new(columns, buckets.shift)
+  shift = buckets.shift
+  layout = Layout.new(columns, shift)
   (lowest, highest) = extremes(columns.lows)
-  first_shelf = (Int(lowest) >> buckets.shift) / shelf_buckets
-  shelf_count = (Int(highest) >> buckets.shift) / shelf_buckets + 1 - first_shelf
-  first_low = u32((first_shelf * shelf_buckets) << buckets.shift)
+  first_shelf = (Int(lowest) >> shift) / shelf_buckets
+  shelf_count = (Int(highest) >> shift) / shelf_buckets + 1 - first_shelf
+  first_low = u32((first_shelf * shelf_buckets) << shift)
 
   // A counting sort. Each entry begins at its bucket's start, and moves on to its end.
   var ends = List.filled(shelf_count * shelf_buckets, u32(0))
-  for low in columns.lows { ends[(low -% first_low) >> buckets.shift] +%= 1 }
-  var shelves = List.filled_by(shelf_count, shelf => {
-    var bytes = 0
-    for edit entry in ends.chunk(shelf, shelf_buckets) {
-      bytes += Int(replace(edit entry, u32(bytes))) * layout.item_bytes
+  var shelves = make_shelves(columns.lows, first_low, shift, layout.item_bytes, edit ends)
+  unpacker = layout.unpacker()
+  spec format = Format { unpacker, size: layout.item_bytes, shift }
+  deal(columns, layout, first_low, shift, edit ends, edit shelves, proof_only(format))
+  proof dealing_makes_the_runs(format, ends, shelves, columns, lowest, first_shelf, first_low)
+  Batch {
+    shift,
+    items: proof_only(columns.items()),
+    item_bytes: layout.item_bytes,
+    unpacker,
+    first_shelf,
+    shelves,
+    ends,
+  }
+}
+
+// Returns shelves with room for their items, and notes where each bucket starts in its own.
+inline fn make_shelves(
+  lows: [Corner],
+  first_low: Corner,
+  shift: Shift,
+  item_bytes: ItemBytes,
+  edit starts: [u32],
+) -> List<List<u8>> {
+  spec bins = bucket_bins(lows, first_low, shift)
+  proved require lows.size <= max_batch_size, starts.size % shelf_buckets == 0
+  proved require every entry in starts { entry == 0 }
+  claim are_ends(starts, bins, 0, item_bytes), starts.size == shelf_buckets * result.size
+
+  for at, low in lows {
+    invariant every bin, entry in starts { entry == tally(bins, at, bin) }
+
+    starts[(low -% first_low) >> shift] +%= 1
+  }
+
+  var shelves = List<List<u8>>(), records = 0
+  for bucket in 0..starts.size {
+    invariant shelves.size == bucket / shelf_buckets, records == first_record(bins, bucket)
+    invariant every bin in 0..bucket { starts[bin] == next_record(bins, 0, bin) * item_bytes }
+    invariant every bin in bucket..starts.size { starts[bin] == tally(bins, bins.size, bin) }
+
+    proof counting.bins_adjoin(bins, bucket)
+    records += Int(replace(edit starts[bucket], u32(records * item_bytes)))
+    if (bucket + 1) % shelf_buckets == 0 {
+      shelves.push(
+        List.filled(if records > 0 { records * item_bytes + vector_bytes } else { 0 }, u8(0))
+      )
+      records = 0
     }
+  }
 
-    List.filled(if bytes > 0 { bytes + vector_bytes } else { 0 }, u8(0))
-  })
-
-  deal(columns, layout, first_low, buckets.shift, edit ends, edit shelves)
-  Batch { item_bytes: layout.item_bytes, unpacker: layout.unpacker(), first_shelf, shelves, ends }
+  shelves
 }
 
 const chunk_size = 128
@@ -292,7 +350,22 @@ inline fn tail_of(words: Words, k: Size, item_bytes: ItemBytes) -> u64 {
   (words[row][k] >> bit) | ((words[min(row + 1, 2)][k] <<% 1) <<% (63 - bit))
 }
 
-inline fn write_item(edit item: [u8], words: Words, k: Size, tail: u64) {
+inline fn write_item(
+  edit shelf: [u8],
+  start: Size,
+  size: ItemBytes,
+  words: Words,
+  k: Size,
+  tail: u64,
+) {
+  require k < chunk_size
+  proved require tail == tail_of(words, k, size)
+  claim is_written(shelf, old shelf, start, size, lane_of(words, k))
+
+  write_words(edit shelf[start..start + size], words, k, tail)
+}
+
+inline fn write_words(edit item: [u8], words: Words, k: Size, tail: u64) {
   require 8 <= item.size <= 24, k < chunk_size
   proved require tail == tail_of(words, k, item.size)
   claim has_bytes_of(item, lane_of(words, k))
@@ -315,20 +388,35 @@ simd fn deal(
   shift: Shift,
   edit ends: [u32],
   edit shelves: [List<u8>],
+  format: ProofOnly<Format>,
 ) {
-  proved require layout.suits(columns, shift)
+  spec bins = bucket_bins(columns.lows, first_low, shift)
+  proved require layout.suits(columns, shift), layout.has_format(format), format.shift == shift
+  proved require bins.size <= max_batch_size, are_ends(ends, bins, 0, format.size)
+  claim are_ends(ends, bins, bins.size, format.size)
+  claim format.has_dealt_all(shelves, columns, bins, bins.size)
 
   simd512.enable()
   item_bytes = layout.item_bytes
   var words: Words = [[0; chunk_size]; 3], tails = [u64(0); chunk_size]
-  var buckets = [u32(0); chunk_size], places = [u32(0); chunk_size]
-  for start in 0..columns.lows.size by chunk_size {
+  var buckets = [u32(0); chunk_size], places = [u32(0); chunk_size], start: Size = 0
+  while start < columns.lows.size {
+    invariant start <= bins.size, are_ends(ends, bins, start, item_bytes)
+    invariant format.has_dealt_all(shelves, columns, bins, start)
+
     lows = columns.lows[start..].first_items(chunk_size)
     count = lows.size
     for k, low in lows { buckets[k] = (low -% first_low) >> shift }
+    prove every k in 0..count { buckets[k] == bins[start + k] }
 
     // A store that misses the cache holds up the ones after it, so each place is asked for first.
     for k in 0..count {
+      invariant are_ends(ends, bins, start + k, item_bytes)
+      invariant every j in 0..k {
+        places[j] == next_record(bins, start + j, buckets[j]) * item_bytes
+      }
+
+      proof moving_an_end(ends, bins, start + k, item_bytes)
       places[k] = ends[buckets[k]]
       ends[buckets[k]] +%= u32(item_bytes)
       shelves[buckets[k] / shelf_buckets].prefetch(Int(places[k]) + item_bytes - 1)
@@ -337,9 +425,30 @@ simd fn deal(
     layout.pack(columns, shift, start, count, edit words)
     for k in 0..count { tails[k] = tail_of(words, k, item_bytes) }
     for k in 0..count {
-      at = Int(places[k])
-      write_item(edit shelves[buckets[k] / shelf_buckets][at..at + item_bytes], words, k, tails[k])
+      invariant format.has_dealt_all(shelves, columns, bins, start + k)
+
+      spec before = shelves
+      write_item(
+        edit shelves[buckets[k] / shelf_buckets],
+        places[k],
+        item_bytes,
+        words,
+        k,
+        tails[k],
+      )
+      proof dealing_one_more(
+        format,
+        layout,
+        shelves,
+        before,
+        columns,
+        bins,
+        start + k,
+        lane_of(words, k),
+      )
     }
+
+    start += count
   }
 }
 
@@ -358,22 +467,58 @@ inline fn Batch.run(self, bucket: Size) -> [u8]? {
 }
 
 pub type Store { pub readonly buckets: Buckets, batches: List<Batch> = [] }
+  claim every batch in @batches { batch.shift == @buckets.shift }
+
+spec fn Batch.items_in(self, bucket: Int) -> [Item] { in_bucket(@items, @shift, bucket) }
+
+// The items that have been added to a bucket.
+pub spec fn Store.items_in(self, bucket: Int) -> [Item] {
+  @batches.flat_map(batch => batch.items_in(bucket))
+}
 
 pub fn Store.new(buckets: Buckets) -> Store { Store { buckets } }
 
+pub spec fn tagged_from(items: [Item], first_tag: u32) -> [Item] {
+  items.map(item => Item { ..item, tag: item.tag +% first_tag })
+}
+
 // Adds `first_tag` to the tag of each of the batch's items.
 pub fn Store.add(edit self, take batch: Batch, first_tag: u32 = 0) {
-  batch.unpacker.bases[tag_lane] = first_tag
+  require batch.shift == @buckets.shift
+
+  spec added = tagged_from((old batch).items, first_tag)
+  claim every bucket: Size {
+    @items_in(bucket) == (old self).items_in(bucket) + in_bucket(added, @buckets.shift, bucket)
+  }
+
+  proof tagging_the_runs(batch, first_tag)
+  batch.unpacker.bases[tag_lane] +%= first_tag
+  batch.items = proof_only(added)
   @batches.push(batch)
 }
 
 // Frees a shelf. Its buckets and the earlier ones can't be gathered after this.
 pub fn Store.free_shelf(edit self, shelf: Size) {
-  for edit batch in @batches {
-    if edit batch.shelves.get(shelf - batch.first_shelf) is some(bytes) { bytes = [] }
+  claim every bucket: Size {
+    if bucket / shelf_buckets > shelf { @items_in(bucket) == (old self).items_in(bucket) }
   }
 
-  @batches.retain(batch => batch.first_shelf + batch.shelves.size > shelf + 1)
+  for edit batch in @batches { batch.free_shelf(shelf) }
+  spec emptied = @batches
+  @batches.retain(batch => batch.goes_past(shelf))
+  prove every bucket: Size {
+    if bucket / shelf_buckets > shelf { @items_in(bucket) == (old self).items_in(bucket) }
+  } by {
+    freeing_keeps_later_buckets(old @batches, emptied, shelf, bucket)
+  }
+}
+
+fn Batch.goes_past(self, shelf: Size) -> Bool { @first_shelf + @shelves.size > shelf + 1 }
+
+fn Batch.free_shelf(edit self, shelf: Size) {
+  claim @items == old @items, @shift == old @shift
+
+  if edit @shelves.get(shelf - @first_shelf) is some(bytes) { bytes = [] }
 }
 
 // A bucket's items in order of their lowest corners. Those of its corner k start at `starts[k]`.

@@ -347,7 +347,7 @@ proof fn a_note_splits(bytes: [u8], first_bit: Int, mask: u32, note: u32) {
   }
 }
 
-pub proof fn packed_bytes_hold_the_item(
+proof fn packed_bytes_hold_the_item(
   layout: Layout,
   unpacker: Unpacker,
   shift: Shift,
