@@ -2,7 +2,7 @@
 //
 // Each batch of items is dealt into buckets by itself, so any core can make one. A bucket's items
 // are later gathered from all the batches, and memory is freed a shelf of buckets at a time.
-part proofs/packing, proofs/dealing
+part proofs/packing, proofs/dealing, proofs/gathering
 
 import cpu/simd512
 import ./counting { below, tally }
@@ -452,11 +452,18 @@ simd fn deal(
   }
 }
 
-// One batch's items in one bucket, and then `vector_bytes` more.
-data Run { batch: Size, bytes: [u8] }
+// One batch's items in one bucket, and then `vector_bytes` more. Earlier batches have `first`
+// items.
+data Run { batch: Size, bytes: [u8], first: Size, count: Size }
 
 inline fn Batch.run(self, bucket: Size) -> [u8]? {
+  claim match result {
+    some(bytes) => @format().is_run(bytes, @items_in(bucket))
+    none => @items_in(bucket).size == 0
+  }
+
   index = bucket - @first_shelf * shelf_buckets
+  prove @format().has_run(@ends, @shelves, index, @items_in(bucket))
   end = try @ends.get(index)
   start = if index % shelf_buckets == 0 { 0 } else { @ends[index - 1] }
   if start == end {
@@ -472,9 +479,7 @@ pub type Store { pub readonly buckets: Buckets, batches: List<Batch> = [] }
 spec fn Batch.items_in(self, bucket: Int) -> [Item] { in_bucket(@items, @shift, bucket) }
 
 // The items that have been added to a bucket.
-pub spec fn Store.items_in(self, bucket: Int) -> [Item] {
-  @batches.flat_map(batch => batch.items_in(bucket))
-}
+pub spec fn Store.items_in(self, bucket: Int) -> [Item] { items_of(@batches, bucket) }
 
 pub fn Store.new(buckets: Buckets) -> Store { Store { buckets } }
 
@@ -541,6 +546,23 @@ inline fn prefetch_after(runs: [Run], index: Size) {
   }
 }
 
+// The items that have been added to a bucket, in the order that `gather` gives them.
+pub spec fn Store.sorted_items(self, bucket: Int) -> [Item] {
+  by_corner(@items_in(bucket), @buckets.shift, 1 << @buckets.shift)
+}
+
+pub proof fn each_item_comes_back_once(store: Store, bucket: Size) {
+  spec (items, shift) = (store.items_in(bucket), store.buckets.shift)
+  claim is_permutation(store.sorted_items(bucket), items)
+
+  prove every item: Item {
+    store.sorted_items(bucket).count_of(item) == items.count_of(item)
+  } by {
+    sorting_keeps_an_item(items, shift, 1 << shift, item)
+    a_corner_is_in_its_bucket(item.low, shift)
+  }
+}
+
 // Fills `into` with what `make` makes of each item in a bucket, and reuses its memory. `blank` is
 // any value of that type.
 pub inline fn Store.gather<T: Plain>(
@@ -550,56 +572,164 @@ pub inline fn Store.gather<T: Plain>(
   edit into: Gathered<T>,
   make: fn(Item) -> T,
 ) {
-  var runs = List<Run>()
-  for index, batch in @batches {
-    bytes = batch.run(bucket) else continue
-    bytes.prefetch(0)
-    runs.push(Run { batch: index, bytes })
-  }
+  claim identical(into.items, @sorted_items(bucket).map(make))
+  claim are_starts(
+    into.starts,
+    @sorted_items(bucket).map(item => item.low),
+    bucket << @buckets.shift,
+  )
+
+  spec items = @items_in(bucket)
+  spec bins = corner_bins(items, @buckets.shift)
+  (runs, total) = @runs_in(bucket)
+  into.items.truncate(total)
+  into.items.grow_to(total, blank)
 
   // A counting sort. Entry k + 1 begins at corner k's start, and moves on to its end.
-  place_mask = u16(@buckets.width() - 1)
   var starts = List.filled(max_width + 1, u32(0))
   edit next = starts[1..max_width + 1]
+  @find_starts(runs, bucket, edit next)
   for index, run in runs {
+    invariant counting.are_placed(into.items, items.map(make), bins, end_of(runs, index))
+    invariant are_next(next, bins, end_of(runs, index), @buckets.width())
+
+    prefetch_after(runs, index)
+    @place_run(run, bucket, edit next, edit into.items, make)
+  }
+
+  prove every corner in 0..@buckets.width() { next[corner] == below(bins, corner + 1) } by {
+    counting.bins_adjoin(bins, corner)
+  }
+
+  starts.truncate(@buckets.width() + 1)
+  prove starts[0] == 0 and below(bins, 0) == 0
+  proof counts_are_starts(self, bucket, starts)
+  proof every_item_has_a_corner(items, @buckets.shift)
+  proof placing_sorts(into.items, items, @buckets.shift, @buckets.width(), make)
+  into.starts = starts
+}
+
+// Also returns how many items they have.
+inline fn Store.runs_in(self, bucket: Size) -> (List<Run>, u32) {
+  claim @has_runs(result.0, @items_in(bucket))
+  claim result.1 == end_of(result.0, result.0.size), result.1 == @items_in(bucket).size
+
+  var runs = List<Run>(), total: u32 = 0
+  for index, batch in @batches {
+    invariant @has_runs(runs, @items_in(bucket))
+    invariant total == end_of(runs, runs.size), total == items_of(@batches[..index], bucket).size
+
+    proof a_batch_follows_the_earlier_ones(@batches, index, bucket)
+    bytes = batch.run(bucket) else continue
+    bytes.prefetch(0)
+    count = (bytes.size - vector_bytes) / batch.item_bytes
+    prove count == batch.items_in(bucket).size
+    run = Run { batch: index, bytes, first: total, count }
+    prove @has_run(run, @items_in(bucket))
+    runs.push(run)
+    total += u32(count)
+  }
+
+  (runs, total)
+}
+
+inline fn Store.find_starts(self, runs: [Run], bucket: Size, edit next: [u32]) {
+  spec bins = corner_bins(@items_in(bucket), @buckets.shift)
+  require next.size == max_width
+  proved require @has_runs(runs, @items_in(bucket)), end_of(runs, runs.size) == bins.size
+  proved require bins.size < 1 << 32, every entry in next { entry == 0 }
+  claim are_next(next, bins, 0, @buckets.width())
+
+  place_mask = u16(@buckets.width() - 1)
+  for index, run in runs {
+    invariant every corner, entry in next { entry == tally(bins, end_of(runs, index), corner) }
+
     prefetch_after(runs, index)
     size = @batches[run.batch].item_bytes
-    var at = 0
-    while at + vector_bytes < run.bytes.size {
-      next[run.bytes.load_le16(at) & place_mask] +%= 1
-      at += size
+    proof reading_a_run(self, run, bucket)
+    for at in 0..run.count {
+      invariant every corner, entry in next { entry == tally(bins, run.first + at, corner) }
+
+      next[run.corner(at, size, place_mask)] +%= 1
     }
   }
 
   var total: u32 = 0
-  for edit entry in next[..@buckets.width()] { total += replace(edit entry, total) }
-  into.items.truncate(total)
-  into.items.grow_to(total, blank)
+  for corner in 0..@buckets.width() {
+    invariant total == below(bins, corner), are_next(next, bins, 0, corner)
+    invariant every later in corner..max_width { next[later] == tally(bins, bins.size, later) }
 
-  edit items = into.items[..]
-  var places = [u32(0); chunk_size]
-  for index, run in runs {
-    prefetch_after(runs, index)
-    size = @batches[run.batch].item_bytes
-    var unpacker = @batches[run.batch].unpacker, bytes = run.bytes
-    unpacker.bases[low_lane] = u32(bucket << @buckets.shift)
-    while bytes.size > vector_bytes {
-      count = min(chunk_size, (bytes.size - vector_bytes) / size)
-      for k in 0..count {
-        edit place = next[bytes.load_le16(k * size) & place_mask]
-        places[k] = place
-        items.prefetch(place)
-        place +%= 1
-      }
+    proof counting.bins_adjoin(bins, corner)
+    total += replace(edit next[corner], total)
+  }
+}
 
-      for k in 0..count {
-        items[places[k]] = make(unpacker.item(bytes[k * size..][..vector_bytes]))
-      }
+inline fn Run.corner(self, at: Size, size: ItemBytes, place_mask: u16) -> u16 {
+  claim result == corner_at(@bytes, at * size, place_mask)
 
-      bytes = bytes[count * size..]
-    }
+  @bytes.load_le16(at * size) & place_mask
+}
+
+inline fn Run.item(self, at: Size, size: ItemBytes, unpacker: Unpacker) -> Item {
+  claim every item: Item {
+    if is_item_at(@bytes, at * size, size, unpacker, item) { result == item }
   }
 
-  starts.truncate(@buckets.width() + 1)
-  into.starts = starts
+  bytes = @bytes[at * size..][..vector_bytes]
+  prove bytes[..size] == @bytes[at * size..at * size + size]
+  unpacker.item(bytes)
+}
+
+inline fn Store.place_run<T: Plain>(
+  self,
+  run: Run,
+  bucket: Size,
+  edit next: [u32],
+  edit sorted: [T],
+  make: fn(Item) -> T,
+) {
+  spec items = @items_in(bucket)
+  spec made = items.map(make)
+  spec bins = corner_bins(items, @buckets.shift)
+  require next.size == max_width
+  proved require @has_run(run, items), sorted.size == items.size, items.size < 1 << 32
+  proved require counting.are_placed(sorted, made, bins, run.first)
+  proved require are_next(next, bins, run.first, @buckets.width())
+  claim counting.are_placed(sorted, made, bins, run.first + run.count)
+  claim are_next(next, bins, run.first + run.count, @buckets.width())
+
+  (size, place_mask) = (@batches[run.batch].item_bytes, u16(@buckets.width() - 1))
+  var unpacker = @batches[run.batch].unpacker, places = [u32(0); chunk_size], start: Size = 0
+  unpacker.bases[low_lane] = u32(bucket << @buckets.shift)
+  proof reading_a_run(self, run, bucket)
+  prove run.has_corners(size, place_mask, bins) and run.has_items(size, unpacker, items)
+  while start < run.count {
+    invariant start <= run.count, counting.are_placed(sorted, made, bins, run.first + start)
+    invariant are_next(next, bins, run.first + start, @buckets.width())
+
+    count = min(chunk_size, run.count - start)
+    spec done = run.first + start
+    for k in 0..count {
+      invariant are_next(next, bins, done + k, @buckets.width())
+      invariant every j in 0..k { places[j] == counting.place(bins, done + j) }
+
+      corner = run.corner(start + k, size, place_mask)
+      prove corner == bins[done + k] and corner < @buckets.width()
+      proof counting.a_place_is_in_its_bin(bins, done + k)
+      places[k] = next[corner]
+      sorted.prefetch(places[k])
+      next[corner] = places[k] +% 1
+    }
+
+    for k in 0..count {
+      invariant counting.are_placed(sorted, made, bins, done + k)
+
+      item = run.item(start + k, size, unpacker)
+      prove item == items[done + k]
+      proof counting.placing_one_more(sorted, made, bins, done + k)
+      sorted[places[k]] = make(item)
+    }
+
+    start += count
+  }
 }

@@ -225,7 +225,7 @@ pub simd fn Tetrahedra.gather(self, bucket: Size, edit cells: Gathered<Cell>) {
 pub fn Tetrahedra.as_listed(self, bucket: Size) -> List<Listed> {
   var listed = Gathered<Listed> {}
   @others.gather(bucket, Listed { owner: 0, corners: [0; 4] }, edit listed, item => {
-    (turned, turn) = (corners_of(item), item.turn)
+    (turned, turn) = (corners_of(item), item.turn % 4)
     corners = [turned[turn], turned[1 ^ turn], turned[2 ^ turn], turned[3 ^ turn]]
     Listed { owner: item.tag / 2, corners }
   })
