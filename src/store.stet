@@ -74,17 +74,69 @@ pub inline fn Columns.are_even(self) -> Bool {
     and (@notes.size == size or @notes.is_empty())
 }
 
-// `positions` has to rise.
+// The positions below `count` that aren't removed.
+pub spec fn survivors(removed: [Int], count: Int) -> [Int] {
+  decreases max(count, 0)
+  claim every at in result { 0 <= at < count }
+
+  if count <= 0 { return [] }
+  if removed.has(count - 1) {
+    survivors(removed, count - 1)
+  } else {
+    survivors(removed, count - 1) + [count - 1]
+  }
+}
+
+pub spec fn are_rising(positions: [Int], end: Int) -> Bool {
+  every later, position in positions {
+    0 <= position < end and every at in 0..later { positions[at] < position }
+  }
+}
+
 pub fn Columns.remove(edit self, positions: [Int]) {
+  spec size = (old self).lows.size
+  proved require are_rising(positions, size), @are_even(), @notes.size == size
+  claim @items() == survivors(positions, size).map(at => (old self).item(at))
+
   remove_from(edit @lows, positions)
-  for edit column in @numbers { remove_from(edit column, positions) }
+  remove_from(edit @numbers[0], positions)
+  remove_from(edit @numbers[1], positions)
+  remove_from(edit @numbers[2], positions)
   remove_from(edit @materials, positions)
   remove_from(edit @notes, positions)
+  prove every at, was in survivors(positions, size) { @item(at) == (old self).item(was) }
+}
+
+spec fn begins_with<T: Exact>(column: [T], before: [T], positions: [Int]) -> Bool {
+  positions.size <= column.size and every at, was in positions {
+    0 <= was < before.size and identical(column[at], before[was])
+  }
+}
+
+proof fn a_gap_survives(removed: [Int], start: Int, end: Int) {
+  require 0 <= start <= end, every at in removed { at < start or at >= end }
+  claim survivors(removed, end) == survivors(removed, start) + range_list(start, end)
+
+  if start < end { a_gap_survives(removed, start, end - 1) }
 }
 
 fn remove_from<T: Plain>(edit column: List<T>, positions: [Int]) {
+  spec size = (old column).size
+  proved require are_rising(positions, size)
+  claim column.size == survivors(positions, size).size
+  claim begins_with(column, old column, survivors(positions, size))
+
+  proof a_gap_survives(positions, 0, positions.first() else size)
   for removed, at in positions {
+    spec reached = positions.get(removed) else size
+
+    invariant column.size == size, survivors(positions, reached).size == reached - removed
+    invariant begins_with(column, old column, survivors(positions, reached))
+    invariant every later in reached..size { identical(column[later], (old column)[later]) }
+
     next = positions.get(removed + 1) else column.size
+    proof a_gap_survives(positions, at + 1, next)
+    prove survivors(positions, next) == survivors(positions, at) + range_list(at + 1, next)
     column.copy_items(at + 1, at - removed, next - at - 1)
   }
 

@@ -1,4 +1,6 @@
 // A mesh's tetrahedra, packed and filed by their lowest corners.
+part proofs/tetrahedra
+
 import ./faces { Cell }
 import ./mesh { Corner, Material, Owner, Tetrahedron }
 import ./store { Batch, Buckets, Columns, Gathered, Item, Store }
@@ -57,6 +59,7 @@ pub type Part {
 }
   claim @size == @rows.size
   claim lists_the_repeats(@repeated, @rows)
+  claim stored(@rows, @rows.size) == if @batch is some(batch) { batch.items } else { [] }
 
 pub spec fn rows_of(parts: [Part]) -> [Tetrahedron] { parts.flat_map(part => part.rows) }
 
@@ -83,8 +86,10 @@ fn Part.new(take listing: Listing, buckets: Buckets) -> Part {
   spec rows = listing.rows()
   repeated = repeated_in(listing)
   var columns = turn_lowest_first(listing)
-  if not repeated.is_empty() { columns.remove(repeated.map(listed => Int(listed.owner))) }
-  batch = if size > repeated.size { Batch.new(columns, buckets) } else { none }
+  positions = repeated.map(listed => Int(listed.owner))
+  proof the_survivors_are_stored(columns, rows, positions, size)
+  columns.remove(positions)
+  batch = if columns.lows.is_empty() { none } else { Batch.new(columns, buckets) }
   Part { size, batch, repeated, rows: proof_only(rows) }
 }
 
@@ -135,9 +140,46 @@ simd fn repeated_in(listing: Listing) -> List<Listed> {
   repeated
 }
 
-// Moves each corner from position k to `k ^ turn`, where `turn` is the lowest one's position. That
-// exchanges two pairs or none, so it keeps the handedness.
+// The cell that a tetrahedron becomes. Its lowest corner is brought to the front by exchanging two
+// pairs or none, which keeps the handedness.
+pub spec fn as_cell(row: Tetrahedron, owner: Int) -> Cell {
+  Cell {
+    corners: turned(row.corners),
+    material_bits: u32.wrap(row.material),
+    tag: u32.wrap(2 * owner),
+  }
+}
+
+pub spec fn turned(corners: [Corner; 4]) -> [Corner; 4] {
+  opaque
+
+  [a, b, c, d] = corners
+  match lowest_position(corners) {
+    0 => [a, b, c, d]
+    1 => [b, a, d, c]
+    2 => [c, d, a, b]
+    else => [d, c, b, a]
+  }
+}
+
+// The cells for the first `count` rows. One that repeats a corner has none.
+pub spec fn cells_of(rows: [Tetrahedron], count: Int) -> [Cell] {
+  require 0 <= count <= rows.size
+  decreases count
+
+  if count == 0 { return [] }
+  (earlier, row) = (cells_of(rows, count - 1), rows[count - 1])
+  if repeats_a_corner(row) { earlier } else { earlier + [as_cell(row, count - 1)] }
+}
+
+pub spec fn in_bucket(cells: [Cell], buckets: Buckets, bucket: Int) -> [Cell] {
+  cells.filter(cell => (cell.corners[0] >> buckets.shift) == bucket)
+}
+
+// Moves each corner from position k to `k ^ turn`, where `turn` is the lowest one's position.
 simd fn turn_lowest_first(take listing: Listing) -> Columns {
+  claim has_rows(result, (old listing).rows())
+
   size = listing.size()
   var notes = List.filled(size, store.Note(0))
   var first = listing.corners[0].take(), second = listing.corners[1].take()
@@ -161,18 +203,36 @@ inline fn turn_columns(
   require notes.size <= max_part_size
   require first.size == notes.size, second.size == notes.size
   require third.size == notes.size, fourth.size == notes.size
+  claim every at in 0..notes.size {
+    is_turned(
+      [(old first)[at], (old second)[at], (old third)[at], (old fourth)[at]],
+      [first[at], second[at], third[at], fourth[at]],
+      notes[at],
+      at,
+    )
+  }
 
   for at in 0..notes.size {
-    (a, b, c, d) = (first[at], second[at], third[at], fourth[at])
-    swaps_halves = min(c, d) < min(a, b)
-    (e, f) = (if swaps_halves { c } else { a }, if swaps_halves { d } else { b })
-    (g, h) = (if swaps_halves { a } else { c }, if swaps_halves { b } else { d })
-    swaps_pairs = f < e
-    (first[at], second[at]) = (min(e, f), max(e, f))
-    (third[at], fourth[at]) = (if swaps_pairs { h } else { g }, if swaps_pairs { g } else { h })
-    notes[at] =
-      store.make_note(faces.make_tag(u32(at), false), 2 * u32(swaps_halves) + u32(swaps_pairs))
+    (corners, note) = turn_one([first[at], second[at], third[at], fourth[at]], at)
+    (first[at], second[at], third[at], fourth[at]) =
+      (corners[0], corners[1], corners[2], corners[3])
+    notes[at] = note
   }
+}
+
+inline fn turn_one(corners: [Corner; 4], owner: Size) -> ([Corner; 4], store.Note) {
+  require owner < max_part_size
+  claim is_turned(corners, result.0, result.1, owner)
+
+  [a, b, c, d] = corners
+  swaps_halves = min(c, d) < min(a, b)
+  (e, f) = (if swaps_halves { c } else { a }, if swaps_halves { d } else { b })
+  (g, h) = (if swaps_halves { a } else { c }, if swaps_halves { b } else { d })
+  swaps_pairs = f < e
+  (third, fourth) = (if swaps_pairs { h } else { g }, if swaps_pairs { g } else { h })
+  note =
+    store.make_note(faces.make_tag(u32(owner), false), 2 * u32(swaps_halves) + u32(swaps_pairs))
+  ([min(e, f), max(e, f), third, fourth], note)
 }
 
 pub type Tetrahedra {
@@ -180,11 +240,18 @@ pub type Tetrahedra {
   pub readonly repeated: List<Listed> = [],  // those with a repeated corner, which own no faces
   // all that were added, in order
   pub readonly rows: ProofOnly<List<Tetrahedron>> = proof_only([]),
+  pub readonly freed_shelves: Size = 0,
   others: Store,
 }
   claim @count == @rows.size
   // A tetrahedron is listed exactly when it repeats a corner, by its number in the whole mesh.
   claim if @count <= mesh.max_count { lists_the_repeats(@repeated, @rows) }
+  claim every bucket: Size {
+    if @count <= mesh.max_count and bucket / store.shelf_buckets >= @freed_shelves {
+      @others.items_in(bucket)
+        == store.in_bucket(stored(@rows, @rows.size), @others.buckets.shift, bucket)
+    }
+  }
 
 pub fn Tetrahedra.new(buckets: Buckets) -> Tetrahedra { Tetrahedra { others: Store.new(buckets) } }
 
@@ -203,30 +270,73 @@ pub fn Tetrahedra.add(edit self, take part: Part) {
     @repeated.push(Listed { ..listed, owner: u32(first + listed.owner) })
   }
 
+  proof a_part_is_numbered_on(old @rows, part.rows, part.size)
   if take part.batch is some(batch) {
     @others.add(batch, first_tag: faces.make_tag(u32(first), false))
   }
 }
 
-pub fn Tetrahedra.free_shelf(edit self, shelf: Size) { @others.free_shelf(shelf) }
+pub fn Tetrahedra.free_shelf(edit self, shelf: Size) {
+  claim @rows == old @rows
+
+  @others.free_shelf(shelf)
+  @freed_shelves = max(@freed_shelves, shelf + 1)
+}
 
 inline fn corners_of(item: Item) -> [Corner; 4] {
   [item.low, item.numbers[0], item.numbers[1], item.numbers[2]]
 }
 
+inline fn cell_of(item: Item) -> Cell {
+  Cell { corners: corners_of(item), material_bits: item.material_bits, tag: item.tag }
+}
+
+// What `gather` gives.
+pub spec fn Tetrahedra.cells_in(self, bucket: Int) -> [Cell] {
+  @others.sorted_items(bucket).map(item => cell_of(item))
+}
+
+// Each tetrahedron with four different corners comes back once, from its lowest corner's bucket,
+// with its material and its number in the whole mesh.
+pub proof fn each_tetrahedron_comes_back_once(tetrahedra: Tetrahedra, bucket: Size) {
+  require tetrahedra.count <= mesh.max_count,
+    bucket / store.shelf_buckets >= tetrahedra.freed_shelves
+
+  spec (rows, buckets) = (tetrahedra.rows, tetrahedra.buckets())
+  claim is_permutation(
+    tetrahedra.cells_in(bucket),
+    in_bucket(cells_of(rows, rows.size), buckets, bucket),
+  )
+
+  spec others = tetrahedra.others
+  store.each_item_comes_back_once(others, bucket)
+  permutation_map(others.sorted_items(bucket), others.items_in(bucket), item => cell_of(item))
+  stored_items_are_the_cells(rows, rows.size)
+  a_cell_is_in_its_items_bucket(stored(rows, rows.size), buckets, bucket)
+}
+
 // Each one has its lowest corner first, and isn't yet flipped.
 pub simd fn Tetrahedra.gather(self, bucket: Size, edit cells: Gathered<Cell>) {
-  @others.gather(bucket, Cell { corners: [0; 4], material_bits: 0, tag: 0 }, edit cells, item => {
-    Cell { corners: corners_of(item), material_bits: item.material_bits, tag: item.tag }
-  })
+  require bucket / store.shelf_buckets >= @freed_shelves
+  claim cells.items == @cells_in(bucket)
+  claim store.are_starts(
+    cells.starts,
+    cells.items.map(cell => cell.corners[0]),
+    bucket << @buckets().shift,
+  )
+
+  blank = Cell { corners: [0; 4], material_bits: 0, tag: 0 }
+  @others.gather(bucket, blank, edit cells, item => cell_of(item))
+  prove cells.items.map(cell => cell.corners[0])
+    == @others.sorted_items(bucket).map(item => item.low)
 }
 
 // Returns the same tetrahedra as `gather`, in the same order.
 pub fn Tetrahedra.as_listed(self, bucket: Size) -> List<Listed> {
   var listed = Gathered<Listed> {}
   @others.gather(bucket, Listed { owner: 0, corners: [0; 4] }, edit listed, item => {
-    (turned, turn) = (corners_of(item), item.turn % 4)
-    corners = [turned[turn], turned[1 ^ turn], turned[2 ^ turn], turned[3 ^ turn]]
+    (moved, turn) = (corners_of(item), item.turn % 4)
+    corners = [moved[turn], moved[1 ^ turn], moved[2 ^ turn], moved[3 ^ turn]]
     Listed { owner: item.tag / 2, corners }
   })
 
