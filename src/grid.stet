@@ -2,13 +2,13 @@
 //
 // Reading points at random is what takes the time, and a point on a grid is a third of the size.
 // Where the grid is too coarse to be sure, src/geometry.stet decides.
-part proofs/grid
+part proofs/grid, proofs/flipping
 
 import parallel
 import cpu/simd512
 import ./faces { Cell }
 import ./geometry
-import ./mesh { Point }
+import ./mesh { Corner, Point }
 
 const axis_bits = 21
 const last_line = (1 << axis_bits) - 1
@@ -112,64 +112,160 @@ inline fn rough_sign(a: u64, b: u64, c: u64, d: u64) -> i32 {
   i32(determinant > doubt) - i32(determinant < -doubt)
 }
 
+// The same, but 0 is for a flat tetrahedron.
+fn exact_sign(points: [Point], corners: [Corner; 4]) -> Int {
+  [a, b, c, d] = corners
+  shape = geometry.handedness(points[a], points[b], points[c], points[d])
+  Int(shape == :right) - Int(shape == :left)
+}
+
+spec fn sign_on(nodes: [u64], corners: [Corner; 4]) -> Int {
+  opaque
+
+  claim -1 <= result <= 1
+
+  [a, b, c, d] = corners
+  rough_sign(nodes.get(a) else 0, nodes.get(b) else 0, nodes.get(c) else 0, nodes.get(d) else 0)
+}
+
+// The sign that's found for a tetrahedron's volume.
+pub spec fn Grid.sign(self, corners: [Corner; 4]) -> Int {
+  opaque
+
+  if sign_on(@nodes, corners) != 0 {
+    sign_on(@nodes, corners)
+  } else {
+    exact_sign(@points, corners)
+  }
+}
+
 const chunk_size = 16
 const prefetch_distance = 32
 
 // Flips the tags of the left-handed cells. Returns how many more are right-handed than left-handed,
 // and the positions of the flat ones.
 pub fn Grid.flip_left_handed(self, edit cells: [Cell]) -> (Int, List<Size>) {
+  spec given = old cells
+  claim every at, cell in given { cells[at] == cell.flipped_if(@sign(cell.corners) < 0) }
+  claim result.0 == given.sum(cell => @sign(cell.corners))
+  claim result.1 == flat_among(self, given, given.size)
+
   var doubtful = List<Size>(), flat = List<Size>()
   var lean = flip_roughly(@nodes, edit cells, edit doubtful)
+  spec var done = 0
   for index, at in doubtful {
+    invariant done == if index == 0 { 0 } else { doubtful[index - 1] + 1 }
+    invariant every k, cell in given {
+      cells[k] == cell.flipped_if(
+        if k < done { @sign(cell.corners) < 0 } else { sign_on(@nodes, cell.corners) < 0 }
+      )
+    }
+
+    invariant lean == lean_after(self, given, done), flat == flat_among(self, given, done)
+
     if doubtful.get(index + prefetch_distance) is some(later) {
       for corner in cells[later].corners { @points.prefetch(corner) }
     }
 
-    [a, b, c, d] = cells[at].corners
-    shape = geometry.handedness(@points[a], @points[b], @points[c], @points[d])
-    if shape == :flat { flat.push(at) }
-    cells[at].tag ^= u32(shape == :left)
-    lean += Int(shape == :right) - Int(shape == :left)
+    prove every k in done..at { sign_on(@nodes, given[k].corners) != 0 }
+    proof sure_cells_change_nothing(self, given, done, at)
+    sign = exact_sign(@points, cells[at].corners)
+    prove sign == @sign(given[at].corners)
+    if sign == 0 { flat.push(at) }
+    cells[at].tag ^= u32(sign < 0)
+    lean += sign
+    spec done = at + 1
   }
 
+  prove every k in done..given.size { sign_on(@nodes, given[k].corners) != 0 }
+  proof sure_cells_change_nothing(self, given, done, given.size)
   (lean, flat)
 }
 
+type Signs = [i32; chunk_size]
+
 // Does the same for the cells that it's sure of, and lists the others.
 simd fn flip_roughly(nodes: [u64], edit cells: [Cell], edit doubtful: List<Size>) -> Int {
+  spec given = old cells
+  proved require doubtful.is_empty()
+  claim every at, cell in given {
+    cells[at] == cell.flipped_if(sign_on(nodes, cell.corners) < 0)
+  }
+
+  claim result == rough_lean(nodes, given), are_doubtful(doubtful, nodes, given, given.size)
+
   simd512.enable()
-  var lean = 0, signs = [i32(0); chunk_size]
-  var firsts = [u64(0); chunk_size], seconds = [u64(0); chunk_size]
-  var thirds = [u64(0); chunk_size], fourths = [u64(0); chunk_size]
-  for start in 0..cells.size by chunk_size {
+  var lean = 0, start: Size = 0, rows = [[u64(0); chunk_size]; 4]
+  while start < cells.size {
+    invariant start <= given.size, lean == rough_lean(nodes, given[..start])
+    invariant are_doubtful(doubtful, nodes, given, start)
+    invariant every at, cell in given {
+      cells[at] == cell.flipped_if(at < start and sign_on(nodes, cell.corners) < 0)
+    }
+
     size = min(chunk_size, cells.size - start)
-    for at in 0..size {
-      if cells.get(start + at + prefetch_distance) is some(later) {
-        for k in 1..4 { nodes.prefetch(later.corners[k]) }
-      }
-
-      [a, b, c, d] = cells[start + at].corners
-      (firsts[at], seconds[at], thirds[at], fourths[at]) = (nodes[a], nodes[b], nodes[c], nodes[d])
-    }
-
-    for at in 0..chunk_size {
-      signs[at] = rough_sign(firsts[at], seconds[at], thirds[at], fourths[at])
-    }
-
+    signs = rough_signs(nodes, cells, start, size, edit rows)
+    prove every at in 0..size { signs[at] == sign_on(nodes, given[start + at].corners) }
     var sum: i32 = 0, sure: i32 = 0
     for at in 0..size {
+      invariant -at <= sum <= at, lean + sum == rough_lean(nodes, given[..start + at])
+      invariant 0 <= sure <= at, sure < at or every k in 0..at { signs[k] != 0 }
+
       sum +%= signs[at]
       sure +%= signs[at] & 1
     }
 
-    edit chunk = cells[start..start + size]
-    for at, edit cell in chunk { cell.tag ^= u32(signs[at] < 0) }
+    flip_negative(edit cells[start..start + size], signs)
     lean += sum
-    if sure == chunk.size { continue }
-    for at in 0..chunk.size {
-      if signs[at] == 0 { doubtful.push(start + at) }
+    if sure != size {
+      for at in 0..size {
+        invariant are_doubtful(doubtful, nodes, given, start + at)
+
+        if signs[at] == 0 { doubtful.push(start + at) }
+      }
     }
+
+    start += size
   }
 
   lean
+}
+
+// `rows` is scratch space, with a row for each corner.
+inline fn rough_signs(
+  nodes: [u64],
+  cells: [Cell],
+  start: Size,
+  size: Size,
+  edit rows: [[u64; chunk_size]; 4],
+) -> Signs {
+  require size <= chunk_size, start + size <= cells.size
+  claim every at in 0..size { result[at] == sign_on(nodes, cells[start + at].corners) }
+
+  for at in 0..size {
+    invariant every done in 0..at {
+      every k in 0..4 { nodes.get(cells[start + done].corners[k]) == rows[k][done] }
+    }
+
+    if cells.get(start + at + prefetch_distance) is some(later) {
+      for k in 1..4 { nodes.prefetch(later.corners[k]) }
+    }
+
+    [a, b, c, d] = cells[start + at].corners
+    (rows[0][at], rows[1][at], rows[2][at], rows[3][at]) = (nodes[a], nodes[b], nodes[c], nodes[d])
+  }
+
+  var signs: Signs = [0; chunk_size]
+  for at in 0..chunk_size {
+    signs[at] = rough_sign(rows[0][at], rows[1][at], rows[2][at], rows[3][at])
+  }
+
+  signs
+}
+
+inline fn flip_negative(edit chunk: [Cell], signs: Signs) {
+  require chunk.size <= chunk_size
+  claim every at, cell in old chunk { chunk[at] == cell.flipped_if(signs[at] < 0) }
+
+  for at, edit cell in chunk { cell.tag ^= u32(signs[at] < 0) }
 }
