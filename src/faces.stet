@@ -105,6 +105,13 @@ pub inline fn Cell.face_opposite(self, corner: Int) -> Face {
   sort_corners(@corners[a], @corners[b], @corners[c], @tag)
 }
 
+pub inline fn Cell.side_opposite(self, corner: Int) -> Side {
+  require 0 <= corner < 4
+  claim never panics
+
+  Side { face: @face_opposite(corner), material_bits: @material_bits }
+}
+
 // Four tetrahedra, which fill a 64-byte vector. Each one's tag is repeated for its four corners.
 pub data Quartet { corners: [Corner; 16] = [0; 16], tags: [Tag; 16] = [0; 16] }
 

@@ -13,36 +13,87 @@ import ./counting { below, tally }
 import ./faces { Cell, Face, FaceKey, Quartet, Side, with_key }
 import ./mesh { Corner }
 import ./sieve { Sieve }
-import ./store { Batch, Buckets, Columns, Gathered, Store }
+import ./store { Batch, Buckets, Columns, Gathered, Item, Store }
 import ./surfaces { Surfaces }
+
+pub spec fn far_sides(cells: [Cell]) -> [Side] { cells.map(cell => cell.side_opposite(0)) }
+
+pub spec fn sides_in(items: [Item]) -> [Side] { items.map(item => side_of(item)) }
+
+inline fn side_of(item: Item) -> Side {
+  [middle, high, tag] = item.numbers
+  Side {
+    face: Face { key: FaceKey { low: item.low, middle, high }, tag },
+    material_bits: item.material_bits,
+  }
+}
 
 pub simd fn far_faces(cells: [Cell], buckets: Buckets) -> Batch {
   require cells.size > 0
+  claim sides_in(result.items) == far_sides(cells)
 
   size = cells.size
   padded = size.round_up(4)
-  var lows = List.filled(padded, u32(0)), middles = List.filled(padded, u32(0))
-  var highs = List.filled(padded, u32(0)), tags = List.filled(padded, u32(0))
-  var materials = List.filled(padded, i32(0))
+  var columns = Columns {
+    lows: List.filled(padded, 0),
+    numbers: [List.filled(padded, 0), List.filled(padded, 0), List.filled(padded, 0)],
+    materials: List.filled(padded, 0),
+  }
+
+  spec var done = 0
   faces.in_rows<Cell, 4>(cells, size, (start, four) => {
-    shuffled = Quartet.of(four).faces()
-    put_far_lanes(shuffled.lows, edit lows[start..start + 4])
-    put_far_lanes(shuffled.middles, edit middles[start..start + 4])
-    put_far_lanes(shuffled.highs, edit highs[start..start + 4])
-    put_far_lanes(shuffled.tags, edit tags[start..start + 4])
-    for k in 0..4 { materials[start + k] = i32.wrap(four[k].material_bits) }
+    invariant columns.are_even(), columns.lows.size == padded, columns.notes.is_empty()
+    invariant every at in 0..min(done, size) { side_at(columns, at) == cells[at].side_opposite(0) }
+
+    prove done == start
+    prove every at in start..min(start + 4, size) { four[at - start] == cells[at] }
+    put_far_faces(four, start, edit columns)
+    spec done += 4
   })
 
-  lows.truncate(size)
-  middles.truncate(size)
-  highs.truncate(size)
-  tags.truncate(size)
-  materials.truncate(size)
-  Batch.new(Columns { lows, numbers: [middles, highs, tags], materials }, buckets)
+  prove done >= size
+  spec whole = columns
+  columns.lows.truncate(size)
+  for k in 0..3 { columns.numbers[k].truncate(size) }
+  columns.materials.truncate(size)
+  prove every at in 0..size { side_of(columns.item(at)) == side_at(whole, at) }
+  Batch.new(columns, buckets)
+}
+
+spec fn side_at(columns: Columns, at: Int) -> Side {
+  opaque
+
+  side_of(columns.item(at))
+}
+
+inline fn put_far_faces(four: [Cell], start: Size, edit columns: Columns) {
+  proved require columns.are_even()
+  claim columns.are_even(), columns.lows.size == (old columns).lows.size
+  claim every at in 0..start { side_at(columns, at) == side_at(old columns, at) }
+  claim every at in start..start + 4 { side_at(columns, at) == four[at - start].side_opposite(0) }
+
+  shuffled = Quartet.of(four).faces()
+  prove every k in 0..4 { shuffled.face(4 * k) == four[k].face_opposite(0) } by {
+    faces.a_face_made_alone_is_the_same(four, 4 * k)
+  }
+
+  put_far_lanes(shuffled.lows, edit columns.lows[start..start + 4])
+  put_far_lanes(shuffled.middles, edit columns.numbers[0][start..start + 4])
+  put_far_lanes(shuffled.highs, edit columns.numbers[1][start..start + 4])
+  put_far_lanes(shuffled.tags, edit columns.numbers[2][start..start + 4])
+  for k in 0..4 {
+    columns.materials[start + k] = i32.wrap(four[k].material_bits)
+  }
+
+  prove every k in 0..4 {
+    side_at(columns, start + k)
+      == Side { face: shuffled.face(4 * k), material_bits: four[k].material_bits }
+  }
 }
 
 inline fn put_far_lanes(row: [u32; 16], edit column: [u32]) {
   require column.size == 4
+  claim every k in 0..4 { column[k] == row[4 * k] }
 
   for k in 0..4 { column[k] = row[4 * k] }
 }
@@ -53,13 +104,15 @@ const blank_side = Side {
 }
 
 pub simd fn gather_far_faces(far: Store, bucket: Size, edit sides: Gathered<Side>) {
-  far.gather(bucket, blank_side, edit sides, item => {
-    [middle, high, tag] = item.numbers
-    Side {
-      face: Face { key: FaceKey { low: item.low, middle, high }, tag },
-      material_bits: item.material_bits,
-    }
-  })
+  claim sides.items == sides_in(far.sorted_items(bucket))
+  claim store.are_starts(
+    sides.starts,
+    sides.items.map(side => side.face.key.low),
+    bucket << far.buckets.shift,
+  )
+
+  far.gather(bucket, blank_side, edit sides, item => side_of(item))
+  prove sides.items.map(side => side.face.key.low) == far.sorted_items(bucket).map(item => item.low)
 }
 
 // All the faces whose lowest corners are in a bucket.

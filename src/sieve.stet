@@ -46,7 +46,7 @@ pub fn Sieve.new() -> Sieve {
 pub spec fn Sieve.is_empty(self) -> Bool { has_added(@slots, []) }
 
 pub spec fn near_faces(cells: [Cell]) -> [Side] {
-  cells.flat_map(cell => [side_of(cell, 1), side_of(cell, 2), side_of(cell, 3)])
+  cells.flat_map(cell => [cell.side_opposite(1), cell.side_opposite(2), cell.side_opposite(3)])
 }
 
 // Whether each face's lowest corner is from `first` up to `end`, and its next is a higher one.
@@ -120,7 +120,7 @@ inline fn Sieve.load_all(edit self, lanes: Lanes, cells: [Cell], far: [Side]) {
   spec var loaded = 0
   faces.in_rows<Cell, 4>(cells, lanes.cell_count, (start, four) => {
     invariant every lane in 0..min(4 * loaded, lanes.far_start()) {
-      is_loaded(@offsets, @amounts, lane, side_of(cells[lane / 4], lane % 4))
+      is_loaded(@offsets, @amounts, lane, cells[lane / 4].side_opposite(lane % 4))
     }
 
     prove loaded == start
@@ -145,7 +145,7 @@ inline fn Sieve.load_all(edit self, lanes: Lanes, cells: [Cell], far: [Side]) {
 inline fn Sieve.load_four(edit self, start: Size, four: [Cell]) {
   proved require 4 * start + 16 <= max_lanes
   claim every lane in 4 * start..4 * start + 16 {
-    is_loaded(@offsets, @amounts, lane, side_of(four[lane / 4 - start], lane % 4))
+    is_loaded(@offsets, @amounts, lane, four[lane / 4 - start].side_opposite(lane % 4))
   }
 
   claim @has_the_lanes_of(old self, 4 * start)
@@ -157,14 +157,14 @@ inline fn Sieve.load_four(edit self, start: Size, four: [Cell]) {
 
   row = Quartet.of(four).faces()
   prove every k in 0..16 {
-    Side { face: row.face(k), material_bits: materials[k] } == side_of(four[k / 4], k % 4)
+    Side { face: row.face(k), material_bits: materials[k] } == four[k / 4].side_opposite(k % 4)
   } by {
     faces.a_face_made_alone_is_the_same(four, k)
   }
 
   for k in 0..16 {
     invariant every lane in 4 * start..4 * start + k {
-      is_loaded(@offsets, @amounts, lane, side_of(four[lane / 4 - start], lane % 4))
+      is_loaded(@offsets, @amounts, lane, four[lane / 4 - start].side_opposite(lane % 4))
     }
 
     invariant @has_the_lanes_of(old self, 4 * start)
@@ -344,11 +344,7 @@ inline fn empty_slot(edit slots: Slots, offset: u16) {
 }
 
 inline fn side_in(lane: Size, far_start: Int, cells: [Cell], far: [Side]) -> Side {
-  if lane < far_start { side_of(cells[lane / 4], lane % 4) } else { far[lane - far_start] }
-}
-
-inline fn side_of(cell: Cell, opposite: Int) -> Side {
-  Side { face: cell.face_opposite(opposite), material_bits: cell.material_bits }
+  if lane < far_start { cells[lane / 4].side_opposite(lane % 4) } else { far[lane - far_start] }
 }
 
 fn keep_all(cells: [Cell], far: [Side], edit kept: List<Side>) {
@@ -357,7 +353,7 @@ fn keep_all(cells: [Cell], far: [Side], edit kept: List<Side>) {
   for at, cell in cells {
     invariant kept == old kept + near_faces(cells[..at])
 
-    for opposite in 1..4 { kept.push(side_of(cell, opposite)) }
+    for opposite in 1..4 { kept.push(cell.side_opposite(opposite)) }
   }
 
   kept.extend(far)

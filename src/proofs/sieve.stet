@@ -116,7 +116,7 @@ spec fn Lanes.are_from(self, cells: [Cell], far: [Side]) -> Bool {
 proof fn near_faces_by_index(cells: [Cell]) {
   claim near_faces(cells).size == 3 * cells.size
   claim every at in 0..3 * cells.size {
-    near_faces(cells)[at] == side_of(cells[at / 3], at % 3 + 1)
+    near_faces(cells)[at] == cells[at / 3].side_opposite(at % 3 + 1)
   }
 
   if cells.size > 0 { near_faces_by_index(cells[..cells.size - 1]) }
