@@ -112,10 +112,11 @@ inline fn rough_sign(a: u64, b: u64, c: u64, d: u64) -> i32 {
   i32(determinant > doubt) - i32(determinant < -doubt)
 }
 
-// The same, but 0 is for a flat tetrahedron.
-fn exact_sign(points: [Point], corners: [Corner; 4]) -> Int {
+// The same, but 0 is for a flat tetrahedron. Returns none if a corner names no point.
+fn exact_sign(points: [Point], corners: [Corner; 4]) -> Int? {
   [a, b, c, d] = corners
-  shape = geometry.handedness(points[a], points[b], points[c], points[d])
+  shape =
+    geometry.handedness(try points.get(a), try points.get(b), try points.get(c), try points.get(d))
   Int(shape == :right) - Int(shape == :left)
 }
 
@@ -135,7 +136,7 @@ pub spec fn Grid.sign(self, corners: [Corner; 4]) -> Int {
   if sign_on(@nodes, corners) != 0 {
     sign_on(@nodes, corners)
   } else {
-    exact_sign(@points, corners)
+    exact_sign(@points, corners) else 0
   }
 }
 
@@ -169,7 +170,7 @@ pub fn Grid.flip_left_handed(self, edit cells: [Cell]) -> (Int, List<Size>) {
 
     prove every k in done..at { sign_on(@nodes, given[k].corners) != 0 }
     proof sure_cells_change_nothing(self, given, done, at)
-    sign = exact_sign(@points, cells[at].corners)
+    sign = exact_sign(@points, cells[at].corners) else panic("a corner names no point")
     prove sign == @sign(given[at].corners)
     if sign == 0 { flat.push(at) }
     cells[at].tag ^= u32(sign < 0)
