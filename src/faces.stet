@@ -78,6 +78,11 @@ pub spec fn Cell.has_lowest_first(self) -> Bool {
   every k in 1..4 { @corners[0] < @corners[k] <= mesh.max_count }
 }
 
+pub spec fn Cell.is_sound(self) -> Bool {
+  [_, b, c, d] = @corners
+  @has_lowest_first() and b != c and b != d and c != d
+}
+
 pub spec fn Cell.flipped_if(self, flips: Bool) -> Cell { Cell { ..self, tag: @tag ^ u32(flips) } }
 
 // The three-value sorting network. Each exchange turns the triangle over, so it flips the tag.

@@ -22,6 +22,10 @@ pub fn Buckets.new(point_count: Size, shift: Shift? = none) -> Buckets {
 
 pub fn Buckets.width(self) -> Size { 1 << @shift }
 
+pub fn Buckets.last_corner(self) -> Int {
+  min((min(@count, 1 << 32) << @shift) - 1, mesh.max_count)
+}
+
 const max_width = 1 << 13
 
 pub const shelf_buckets = 8

@@ -53,11 +53,13 @@ pub const max_part_size = 1 << (store.tag_bits - 1)
 // Some tetrahedra that follow each other in the file. They're numbered from 0 until they're added.
 pub type Part {
   size: Size,
+  highest: Corner,
   batch: Batch?,
   repeated: List<Listed>,
   pub readonly rows: ProofOnly<List<Tetrahedron>>,
 }
   claim @size == @rows.size
+  claim are_up_to(@rows, @highest)
   claim lists_the_repeats(@repeated, @rows)
   claim stored(@rows, @rows.size) == if @batch is some(batch) { batch.items } else { [] }
 
@@ -84,13 +86,34 @@ fn Part.new(take listing: Listing, buckets: Buckets) -> Part {
 
   size = listing.size()
   spec rows = listing.rows()
-  repeated = repeated_in(listing)
+  (repeated, highest) = (repeated_in(listing), highest_corner(listing))
   var columns = turn_lowest_first(listing)
   positions = repeated.map(listed => Int(listed.owner))
   proof the_survivors_are_stored(columns, rows, positions, size)
   columns.remove(positions)
   batch = if columns.lows.is_empty() { none } else { Batch.new(columns, buckets) }
-  Part { size, batch, repeated, rows: proof_only(rows) }
+  Part { size, highest, batch, repeated, rows: proof_only(rows) }
+}
+
+spec fn are_up_to(rows: [Tetrahedron], highest: Int) -> Bool {
+  every row in rows {
+    every corner in row.corners { corner <= highest }
+  }
+}
+
+simd fn highest_corner(listing: Listing) -> Corner {
+  claim are_up_to(listing.rows(), result)
+
+  [a, b, c, d] = listing.corners
+  max(max(highest_of(a), highest_of(b)), max(highest_of(c), highest_of(d)))
+}
+
+inline fn highest_of(column: [Corner]) -> Corner {
+  claim every corner in column { corner <= result }
+
+  var highest: Corner = 0
+  for corner in column { highest = max(highest, corner) }
+  highest
 }
 
 pub spec fn repeats_a_corner(tetrahedron: Tetrahedron) -> Bool {
@@ -244,6 +267,7 @@ pub type Tetrahedra {
   others: Store,
 }
   claim @count == @rows.size
+  claim are_up_to(@rows, @others.buckets.last_corner())
   // A tetrahedron is listed exactly when it repeats a corner, by its number in the whole mesh.
   claim if @count <= mesh.max_count { lists_the_repeats(@repeated, @rows) }
   claim every bucket: Size {
@@ -258,6 +282,7 @@ pub fn Tetrahedra.new(buckets: Buckets) -> Tetrahedra { Tetrahedra { others: Sto
 pub fn Tetrahedra.buckets(self) -> Buckets { @others.buckets }
 
 pub fn Tetrahedra.add(edit self, take part: Part) {
+  require part.highest <= @buckets().last_corner()
   claim @rows == old @rows + (old part).rows
 
   first = @count
@@ -277,7 +302,7 @@ pub fn Tetrahedra.add(edit self, take part: Part) {
 }
 
 pub fn Tetrahedra.free_shelf(edit self, shelf: Size) {
-  claim @rows == old @rows
+  claim @rows == old @rows, @buckets() == (old self).buckets()
 
   @others.free_shelf(shelf)
   @freed_shelves = max(@freed_shelves, shelf + 1)
@@ -291,6 +316,12 @@ inline fn cell_of(item: Item) -> Cell {
   Cell { corners: corners_of(item), material_bits: item.material_bits, tag: item.tag }
 }
 
+pub spec fn Tetrahedra.cells(self) -> [Cell] { cells_of(@rows, @rows.size) }
+
+pub spec fn Tetrahedra.can_gather(self, bucket: Int) -> Bool {
+  @count <= mesh.max_count and bucket / store.shelf_buckets >= @freed_shelves
+}
+
 // What `gather` gives.
 pub spec fn Tetrahedra.cells_in(self, bucket: Int) -> [Cell] {
   @others.sorted_items(bucket).map(item => cell_of(item))
@@ -299,8 +330,7 @@ pub spec fn Tetrahedra.cells_in(self, bucket: Int) -> [Cell] {
 // Each tetrahedron with four different corners comes back once, from its lowest corner's bucket,
 // with its material and its number in the whole mesh.
 pub proof fn each_tetrahedron_comes_back_once(tetrahedra: Tetrahedra, bucket: Size) {
-  require tetrahedra.count <= mesh.max_count,
-    bucket / store.shelf_buckets >= tetrahedra.freed_shelves
+  require tetrahedra.can_gather(bucket)
 
   spec (rows, buckets) = (tetrahedra.rows, tetrahedra.buckets())
   claim is_permutation(

@@ -124,7 +124,7 @@ spec fn are_in_bucket(items: [Item], shift: Shift, bucket: Int) -> Bool {
   every item in items { (item.low >> shift) == bucket }
 }
 
-proof fn a_bucket_has_its_own_items(store: Store, bucket: Int) {
+pub proof fn a_bucket_has_its_own_items(store: Store, bucket: Int) {
   claim are_in_bucket(store.items_in(bucket), store.buckets.shift, bucket)
 }
 

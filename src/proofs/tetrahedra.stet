@@ -90,3 +90,34 @@ proof fn a_cell_is_in_its_items_bucket(items: [Item], buckets: Buckets, bucket: 
   claim store.in_bucket(items, buckets.shift, bucket).map(item => cell_of(item))
     == in_bucket(items.map(item => cell_of(item)), buckets, bucket)
 }
+
+proof fn a_cell_is_sound(row: Tetrahedron, owner: Int, buckets: Buckets) {
+  require not repeats_a_corner(row), are_up_to([row], buckets.last_corner())
+
+  spec cell = as_cell(row, owner)
+  claim cell.is_sound()
+  claim (cell.corners[0] >> buckets.shift) < buckets.count by { cases buckets.shift }
+}
+
+proof fn the_first_cells_are_sound(rows: [Tetrahedron], count: Int, buckets: Buckets) {
+  require 0 <= count <= rows.size, are_up_to(rows, buckets.last_corner())
+  claim every cell in cells_of(rows, count) {
+    cell.is_sound() and (cell.corners[0] >> buckets.shift) < buckets.count
+  }
+
+  if count > 0 {
+    the_first_cells_are_sound(rows, count - 1, buckets)
+    if not repeats_a_corner(rows[count - 1]) {
+      a_cell_is_sound(rows[count - 1], count - 1, buckets)
+    }
+  }
+}
+
+pub proof fn cells_are_sound(tetrahedra: Tetrahedra) {
+  spec buckets = tetrahedra.buckets()
+  claim every cell in tetrahedra.cells() {
+    cell.is_sound() and (cell.corners[0] >> buckets.shift) < buckets.count
+  }
+
+  the_first_cells_are_sound(tetrahedra.rows, tetrahedra.rows.size, buckets)
+}
