@@ -39,6 +39,20 @@ pub inline fn find_lines(block: [u8], edit starts: LineStarts) -> Size {
   count
 }
 
+pub spec fn byte_of(word: u64, at: Int) -> u8 {
+  require 0 <= at < 8
+
+  u8.wrap(word >> (8 * at))
+}
+
+// The number that a word's first `count` bytes spell, as digits with the most significant first.
+pub spec fn spelled_by(word: u64, count: Int) -> Int {
+  require 0 <= count <= 8
+  decreases count
+
+  if count == 0 { 0 } else { 10 * spelled_by(word, count - 1) + byte_of(word, count - 1) }
+}
+
 // Takes 128 digits from 0 to 9, and returns the number that each eight of them spell.
 pub inline fn join_eights(digits: [u8]) -> [u32; 16] {
   require digits.size == 128

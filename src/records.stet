@@ -1,5 +1,7 @@
 // Scans the long runs of records in a Medit file, which are one to a line.
-import ./digits { LineStarts, block_bytes, margin }
+part proofs/records
+
+import ./digits { LineStarts, block_bytes, byte_of, margin }
 import ./mesh { Corner, Material, Point, Tetrahedron }
 import ./quick_points
 import ./quick_tetrahedra
@@ -133,6 +135,8 @@ fn scan_lines<T: Plain>(text: [u8], scan: fn([u8], edit Size) -> T?, keep: fn(T)
 const word_ends = ascii_set(" \t\r\n#")
 
 inline fn skip_blanks(text: [u8], edit at: Size) {
+  claim at == after_blanks(text, old at)
+
   while at < text.size and text[at] is ' ' | '\t' | '\r' { at += 1 }
 }
 
@@ -158,28 +162,41 @@ inline fn scan_word(text: [u8], edit at: Size) -> [u8] {
 
 // Reads a number of up to eight digits from one load, with no branch on its length.
 inline fn scan_int(text: [u8], edit at: Size) -> Int? {
-  tested claim same as plain_scan_int
+  claim same as plain_scan_int
 
   skip_blanks(text, edit at)
   if at + 8 < text.size {
-    // A digit becomes 0 to 9. Any other byte has its top bit set, now or once 0x76 is added.
-    digits = text.load_le64(at) ^ 0x3030_3030_3030_3030
-    others = (digits | (digits +% 0x7676_7676_7676_7676)) & 0x8080_8080_8080_8080
-    size = others.trailing_zeros() / 8
+    figures = text.load_le64(at) ^ zeros
+    size = count_digits(figures)
     if size > 0 and text[at + size] is ' ' | '\t' | '\r' | '\n' {
+      proof a_short_number_is_a_word(text, at, size)
       at += size
-      return value_of(digits <<% (64 - 8 * size))
+      return value_of(figures <<% (64 - 8 * size))
     }
   }
 
   plain_scan_int(text, edit at)
 }
 
+const zeros: u64 = 0x3030_3030_3030_3030
+
+// Counts the bytes from 0 to 9 that come first. Any other has its top bit set, now or once 0x76 is
+// added.
+inline fn count_digits(figures: u64) -> Int {
+  claim 0 <= result <= 8, every at in 0..8 { at >= result or byte_of(figures, at) < 10 }
+
+  ((figures | (figures +% 0x7676_7676_7676_7676)) & 0x8080_8080_8080_8080).trailing_zeros() / 8
+}
+
 fn plain_scan_int(text: [u8], edit at: Size) -> Int? { scan_word(text, edit at).to_int() }
 
 // Each byte holds a decimal digit, and the lowest byte has the most significant one.
-inline fn value_of(digits: u64) -> Int {
-  twos = (digits *% 10 +% (digits >> 8)) & 0x00ff_00ff_00ff_00ff
+inline fn value_of(figures: u64) -> Int {
+  claim if every at in 0..8 { byte_of(figures, at) < 10 } {
+    result == digits.spelled_by(figures, 8)
+  }
+
+  twos = (figures *% 10 +% (figures >> 8)) & 0x00ff_00ff_00ff_00ff
   fours = (twos *% 100 +% (twos >> 16)) & 0x0000_ffff_0000_ffff
   Int((fours *% 10_000 +% (fours >> 32)) & 0xffff_ffff)
 }
