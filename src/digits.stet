@@ -53,19 +53,58 @@ pub spec fn spelled_by(word: u64, count: Int) -> Int {
   if count == 0 { 0 } else { 10 * spelled_by(word, count - 1) + byte_of(word, count - 1) }
 }
 
+pub spec fn are_nibbles(word: u64) -> Bool { (word & 0xf0f0_f0f0_f0f0_f0f0) == 0 }
+
 // Takes 128 digits from 0 to 9, and returns the number that each eight of them spell.
 pub inline fn join_eights(digits: [u8]) -> [u32; 16] {
   require digits.size == 128
-
-  var twos = [i16(0); 64], fours = [i16(0); 32], eights = [u32(0); 16]
-  for k in 0..64 { twos[k] = i16.wrap((digits.load_le16(2 * k) *% 0x0a01) >> 8) }
-  for k in 0..32 {
-    fours[k] = i16.wrap(i32(twos[2 * k]) * 100 + i32(twos[2 * k + 1]))
+  claim every k in 0..16 {
+    if are_nibbles(digits.load_le64(8 * k)) { result[k] == spelled_by(digits.load_le64(8 * k), 8) }
   }
 
-  for k in 0..16 {
-    eights[k] = u32.wrap(i32(fours[2 * k]) * 10_000 + i32(fours[2 * k + 1]))
+  var twos = [i16(0); 64], fours = [i16(0); 32], eights = [u32(0); 16]
+  for k in 0..64 { twos[k] = join_two(digits.load_le16(2 * k)) }
+  for k in 0..32 { fours[k] = join_twos(twos[2 * k], twos[2 * k + 1]) }
+  for k in 0..16 { eights[k] = join_fours(fours[2 * k], fours[2 * k + 1]) }
+  prove every k in 0..16 { eights[k] == joined_at(digits, 8 * k) }
+  prove every k in 0..16 {
+    if are_nibbles(digits.load_le64(8 * k)) { eights[k] == spelled_by(digits.load_le64(8 * k), 8) }
+  } by {
+    joining_spells_the_number(digits, 8 * k)
   }
 
   eights
+}
+
+inline fn join_two(pair: u16) -> i16 { i16.wrap((pair *% 0x0a01) >> 8) }
+
+inline fn join_twos(high: i16, low: i16) -> i16 { i16.wrap(i32(high) * 100 + i32(low)) }
+
+inline fn join_fours(high: i16, low: i16) -> u32 { u32.wrap(i32(high) * 10_000 + i32(low)) }
+
+spec fn joined_at(digits: [u8], at: Int) -> u32 {
+  opaque
+
+  require 0 <= at <= digits.size - 8
+
+  join_fours(
+    join_twos(join_two(digits.load_le16(at)), join_two(digits.load_le16(at + 2))),
+    join_twos(join_two(digits.load_le16(at + 4)), join_two(digits.load_le16(at + 6))),
+  )
+}
+
+proof fn joining_spells_the_number(digits: [u8], at: Int) {
+  require 0 <= at <= digits.size - 8, are_nibbles(digits.load_le64(at))
+  claim joined_at(digits, at) == spelled_by(digits.load_le64(at), 8)
+
+  spec word = digits.load_le64(at)
+  prove every k in 0..8 { byte_of(word, k) == digits[at + k] and digits[at + k] < 16 } by {
+    cases k
+  }
+
+  prove every k in 0..4 {
+    join_two(digits.load_le16(at + 2 * k)) == 10 * Int(digits[at + 2 * k]) + digits[at + 2 * k + 1]
+  }
+
+  unfold spelled_by(word, 8) 9
 }

@@ -20,12 +20,16 @@ pub fn Listing.at(self, index: Size) -> Tetrahedron {
   Tetrahedron { corners, material: @materials[index] }
 }
 
+pub spec fn Listing.is_even(self) -> Bool {
+  every column in @corners { column.size == @materials.size }
+}
+
 pub spec fn Listing.rows(self) -> [Tetrahedron] {
   range_list(0, @materials.size).map(at => @row(at))
 }
 
 // The same as `at`, but with a value for any index.
-spec fn Listing.row(self, at: Int) -> Tetrahedron {
+pub spec fn Listing.row(self, at: Int) -> Tetrahedron {
   [a, b, c, d] = @corners
   corners = [a.get(at) else 0, b.get(at) else 0, c.get(at) else 0, d.get(at) else 0]
   Tetrahedron { corners, material: @materials.get(at) else 0 }
