@@ -1,4 +1,6 @@
 // Vector code that the quick scanners share: finding lines, and turning digits into numbers.
+part proofs/digits
+
 import masks
 
 // The scanners take this much text at a time, so that their work stays in the nearest cache.
@@ -14,29 +16,77 @@ pub type LineStarts = [u16; block_bytes + 8]
 // once, since no line has to wait to be told where it starts.
 pub inline fn find_lines(block: [u8], edit starts: LineStarts) -> Size {
   require block.size <= block_bytes
+  claim are_lines(block, starts, result)
 
   var count: Size = 0
   starts[0] = 0
   for at in 0..block.size - 63 by 64 {
-    var feeds = masks.bitmask_x64(k => block[at + k] == '\n')
-    end = count + feeds.count_ones()
+    invariant are_lines(block, starts, count), is_in_a_line(block, starts[count], at)
 
-    // Three are noted whether or not they're there, which saves a branch that's hard to predict.
-    loop {
-      edit next = starts[count + 1..count + 4]
-      for k in 0..3 {
-        next[k] = u16(at + masks.first_set_bit(feeds) + 1)
-        feeds = masks.clear_first_set_bit(feeds)
-      }
-
-      if feeds == 0 { break }
-      count += 3
-    }
-
-    count = end
+    feeds = masks.bitmask_x64(k => block[at + k] == '\n')
+    note_feeds(feeds, at, count, edit starts, proof_only(block))
+    count += feeds.count_ones()
   }
 
   count
+}
+
+// Whether each of the first `count` lines ends with its only line feed, where the next one starts.
+spec fn are_lines(block: [u8], starts: LineStarts, count: Int) -> Bool {
+  0 <= count < starts.size
+    and starts[0] == 0
+    and every line in 0..count { is_line(block, starts[line], starts[line + 1]) }
+}
+
+spec fn is_line(block: [u8], start: Int, end: Int) -> Bool {
+  opaque
+
+  is_in_a_line(block, start, end - 1) and block.get(end - 1) == '\n'
+}
+
+spec fn is_in_a_line(block: [u8], start: Int, end: Int) -> Bool {
+  start <= end and every at in start..end { block.get(at) != '\n' }
+}
+
+// Notes the line that starts after each of the feeds from `at` on, after the `count` earlier lines.
+inline fn note_feeds(
+  all_feeds: u64,
+  at: Size,
+  count: Size,
+  edit starts: LineStarts,
+  block: ProofOnly<List<u8>>,
+) {
+  spec total = count + all_feeds.count_ones()
+  proved require are_left(all_feeds, at, block, starts, count)
+  claim are_lines(block, starts, total), is_in_a_line(block, starts[total], at + 64)
+
+  // Three are noted whether or not they're there, which saves a branch that's hard to predict.
+  var feeds = all_feeds, noted = count
+  loop {
+    invariant are_left(feeds, at, block, starts, total - feeds.count_ones())
+    invariant min(noted, total) == total - feeds.count_ones()
+
+    for k in 0..3 {
+      invariant are_left(feeds, at, block, starts, total - feeds.count_ones())
+      invariant min(noted + k, total) == total - feeds.count_ones()
+
+      spec before = starts
+      starts[noted + k + 1] = u16(at + masks.first_set_bit(feeds) + 1)
+      proof noting_a_feed(
+        feeds,
+        at,
+        block,
+        before,
+        starts,
+        total - feeds.count_ones(),
+        noted + k + 1,
+      )
+      feeds = masks.clear_first_set_bit(feeds)
+    }
+
+    if feeds == 0 { break }
+    noted += 3
+  }
 }
 
 pub spec fn byte_of(word: u64, at: Int) -> u8 {
@@ -81,30 +131,3 @@ inline fn join_two(pair: u16) -> i16 { i16.wrap((pair *% 0x0a01) >> 8) }
 inline fn join_twos(high: i16, low: i16) -> i16 { i16.wrap(i32(high) * 100 + i32(low)) }
 
 inline fn join_fours(high: i16, low: i16) -> u32 { u32.wrap(i32(high) * 10_000 + i32(low)) }
-
-spec fn joined_at(digits: [u8], at: Int) -> u32 {
-  opaque
-
-  require 0 <= at <= digits.size - 8
-
-  join_fours(
-    join_twos(join_two(digits.load_le16(at)), join_two(digits.load_le16(at + 2))),
-    join_twos(join_two(digits.load_le16(at + 4)), join_two(digits.load_le16(at + 6))),
-  )
-}
-
-proof fn joining_spells_the_number(digits: [u8], at: Int) {
-  require 0 <= at <= digits.size - 8, are_nibbles(digits.load_le64(at))
-  claim joined_at(digits, at) == spelled_by(digits.load_le64(at), 8)
-
-  spec word = digits.load_le64(at)
-  prove every k in 0..8 { byte_of(word, k) == digits[at + k] and digits[at + k] < 16 } by {
-    cases k
-  }
-
-  prove every k in 0..4 {
-    join_two(digits.load_le16(at + 2 * k)) == 10 * Int(digits[at + 2 * k]) + digits[at + 2 * k + 1]
-  }
-
-  unfold spelled_by(word, 8) 9
-}

@@ -32,6 +32,9 @@ pub simd fn Scanner.read(
   count: Size,
   edit points: List<Point>,
 ) -> Bool {
+  claim points.size == (old points).size + if result { count } else { 0 }
+  claim identical(points[..(old points).size], old points)
+
   if count > max_lines { return false }
   for line in 0..count { @positions[line] = margin + starts[line] }
   for axis in 0..3 {

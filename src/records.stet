@@ -17,6 +17,8 @@ pub fn Progress.add(edit self, more: Progress) {
 
 // Each of these three reads up to the first line that isn't a record, a comment or blank.
 pub simd fn scan_points(text: [u8], edit points: List<Point>) -> Progress {
+  tested claim same as plain_scan_points
+
   var scanner = quick_points.Scanner.new()
   scan_blocks(
     text,
@@ -27,6 +29,8 @@ pub simd fn scan_points(text: [u8], edit points: List<Point>) -> Progress {
 }
 
 pub simd fn scan_tetrahedra(text: [u8], point_count: u32, edit listing: Listing) -> Progress {
+  tested claim same as plain_scan_tetrahedra
+
   var scanner = quick_tetrahedra.Scanner.new()
   scan_blocks(
     text,
@@ -44,6 +48,8 @@ pub simd fn scan_tetrahedra(text: [u8], point_count: u32, edit listing: Listing)
 
 // In a section that's ignored, any line that doesn't begin with a letter is a record.
 pub simd fn skip_records(text: [u8]) -> Progress {
+  tested claim same as plain_skip_records
+
   var nothing = 0
   scan_blocks(
     text,
@@ -72,7 +78,7 @@ fn plain_skip_records(text: [u8]) -> Progress {
   progress
 }
 
-fn plain_scan_tetrahedra(text: [u8], point_count: Size, edit listing: Listing) -> Progress {
+fn plain_scan_tetrahedra(text: [u8], point_count: u32, edit listing: Listing) -> Progress {
   scan_lines(
     text,
     (line, edit at) => scan_tetrahedron(line, edit at, point_count),

@@ -125,11 +125,6 @@ proof fn taking_the_first_end(ends: u64, line: [u8], from: Int) {
   skipping_to_an_end(line, from, end)
 }
 
-proof fn clearing_a_bit(mask: u64) {
-  require mask != 0
-  claim masks.clear_first_set_bit(mask).count_ones() == mask.count_ones() - 1
-}
-
 proof fn each_end_is_a_number(ends: u64, line: [u8], from: Int) {
   require marks_the_ends(ends, line, from)
   decreases ends
@@ -139,7 +134,7 @@ proof fn each_end_is_a_number(ends: u64, line: [u8], from: Int) {
     skipping_to_an_end(line, from, max(from, 64))
   } else {
     taking_the_first_end(ends, line, from)
-    clearing_a_bit(ends)
+    digits.clearing_a_bit(ends)
     each_end_is_a_number(masks.clear_first_set_bit(ends), line, masks.first_set_bit(ends) + 1)
   }
 }
