@@ -23,6 +23,11 @@ fn report_error(exit_code: u8, message: Str) -> u8 {
 }
 
 fn main() -> u8 {
+  // Bad input leaves the output folder as it was.
+  claim before results.save(_, _) { input.read_mesh returned _ }
+  claim never uses files except [files.read, results.save, io.File.add]
+  claim if results.save failed _ { result == 3 }
+
   cores.use_huge_pages()
   options = cli.read<Options>("skin") catch e { return cli.report(e) }
   (mesh_path, folder) = (options.input.path(), options.folder.path())

@@ -54,6 +54,8 @@ pub fn Reader.feed(edit self, block: [u8]) -> ignorable Bool {
 }
 
 pub fn Reader.finish(take self) -> Mesh {
+  claim succeeds == ((old self).section == :end and (old self).seen.has(:tetrahedra))
+
   if @section is none { fail @error(not_medit) }
   if @section != :end {
     fail @error("the file stops before End, so it may be cut short")

@@ -19,6 +19,9 @@ pub fn would_replace(folder: Path, path: Path) -> Bool {
 
 // Gives `write` an empty file for each Output, and then saves what it wrote.
 pub fn save<R: Owned>(folder: Path, write: fn([io.File]) -> R fails io.Error) -> R {
+  // No draft becomes a result until all of them are written, and the old results are gone.
+  claim before io.rename(_, _, _) { write_drafts returned _ and remove_results returned _ }
+
   io.make_folders(folder)
   _lock = io.lock("{folder}/")
   remove_drafts(folder)
