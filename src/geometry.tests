@@ -41,3 +41,31 @@ test "agrees with whole-number arithmetic, however each axis is scaled" (
   expect handedness(points[0], points[1], points[2], points[3])
     == if volume == 0 { :flat } else if volume > 0 { :right } else { :left }
 }
+
+fn expect_flat(places: [(i32, i32); 4]) {
+  points = places.map(((x, y)) => at(F64(x), F64(y), F64(x) + F64(y)))
+  expect handedness(points[0], points[1], points[2], points[3]) == :flat
+}
+
+test "four points in a slanted plane are flat, though their products round" (
+  places: [(i32, i32); 4],
+) {
+  expect_flat(places)
+
+  // The worst of two million tries. Its determinant is out by 2.2e-16 of its terms' sizes.
+  expect_flat([
+    (-797_015_502, 166_619_341),
+    (164_555_391, 275_001_379),
+    (-815_335_121, -640_121_722),
+    (632_918_939, -406_543_126),
+  ])
+}
+
+test "a product that underflows still counts, if a long edge multiplies it" {
+  (b, c, d) = (at(1e200, 1.0, 0.0), at(1.0, 1e-170, 0.0), at(0.0, 0.0, 1e-170))
+  var corners = [b, c, d]
+  for _ in 0..3 {
+    expect handedness(at(0.0, 0.0, 0.0), corners[0], corners[1], corners[2]) == :right
+    for edit corner in corners { corner = at(corner.y, corner.z, corner.x) }
+  }
+}

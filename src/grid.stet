@@ -108,6 +108,9 @@ inline fn estimate(a: u64, b: u64, c: u64, d: u64) -> (F32, F32) {
 
 // Returns 1 for right-handed, -1 for left-handed, or 0 if it can't be sure.
 inline fn rough_sign(a: u64, b: u64, c: u64, d: u64) -> i32 {
+  spec model = modeled_estimate(a, b, c, d)
+  tested claim result == Int(model.0 > model.1) - Int(model.0 < -model.1)
+
   (determinant, doubt) = estimate(a, b, c, d)
   i32(determinant > doubt) - i32(determinant < -doubt)
 }

@@ -45,6 +45,7 @@ test "the grid is sure of a small, well-shaped tetrahedron" {
 // can put it on the wrong side of their plane, by up to 8/3 times the area.
 test "a sliver that the grid turns inside out gets its exact handedness" {
   (middle, far) = (F64(1 << 20), F64(last_line))
+  ends: List<Point> = [Point { x: 0.0, y: 0.0, z: 0.0 }, Point { x: far, y: far, z: far }]
   (long, nudge) = (each(30.0, 5000.0, 1e6), each(0.5, 0.999))
   for lifts in 0..64 {
     (i, j, k) = (F64(lifts / 16), F64(lifts / 4 % 4), F64(lifts % 4))
@@ -52,15 +53,8 @@ test "a sliver that the grid turns inside out gets its exact handedness" {
     b = Point { x: middle + long, y: middle - long, z: middle + i }
     c = Point { x: middle + j, y: middle + long, z: middle - long }
     d = Point { x: middle - long, y: middle + k, z: middle + long }
-    expect_exact([
-      a,
-      b,
-      c,
-      d,
-      a,
-      Point { x: 0.0, y: 0.0, z: 0.0 },
-      Point { x: far, y: far, z: far },
-    ])
+    expect_exact([a, b, c, d] + ends)
+    expect_exact([a, c, b, d] + ends)
   }
 }
 

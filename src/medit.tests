@@ -75,3 +75,11 @@ test "a damaged file is refused, or has only corners that exist" (changes: List<
   solid = parse(text) catch _ { return }
   expect solid.tetrahedra.all(found => found.corners.all(corner => corner < solid.points.size))
 }
+
+test "a block that's long enough to be filed at once keeps its tetrahedra in order" {
+  count = tetrahedra.max_part_size / 2 + 1
+  rows = List.filled_by(count, at => "1 2 3 4 {at}").join("\n")
+  found = parse(sample.replace("1\n1 2 3 4 17", "{count}\n{rows}")).tetrahedra
+  expect found
+    == List.filled_by(count, at => Tetrahedron { corners: [0, 1, 2, 3], material: i32(at) })
+}

@@ -231,3 +231,17 @@ test "a flat tetrahedron in any of a bucket's jobs is named, and follows all of 
   listed.insert(each(0..5), Tetrahedron { corners: [4, 1, 0, 2], material: 1 })
   expect findings(skin_of(mesh_of(listed), job_cells: 2)) == model(listed)
 }
+
+// Only a mesh with millions of points gets such buckets by itself.
+test "buckets that are several jobs wide give what narrow ones do" {
+  var rng = random.new(1), deck = List.filled_by(9, at => u32(1100 * at))
+  solid = PlainMesh {
+    points: List.filled_by(9000, _ => Point { x: rng.float(), y: rng.float(), z: rng.float() }),
+    tetrahedra: List.filled_by(60, at => {
+      rng.shuffle(edit deck)
+      Tetrahedron { corners: [deck[0], deck[1], deck[2], 8999], material: i32(at % 2) }
+    }),
+  }
+
+  expect plain.search(solid.filed(shift: each(12, 13))) == plain.search(solid.filed(shift: 9))
+}
