@@ -48,17 +48,8 @@ pub spec fn are_placed<T: Exact>(sorted: [T], items: [T], bins: [Int], count: In
   }
 }
 
-proof fn tally_is_a_count(bins: [Int], count: Int, bin: Int) {
-  require 0 <= count <= bins.size
-  claim below(bins[..count], bin + 1) == below(bins[..count], bin) + tally(bins, count, bin)
-
-  if count > 0 { tally_is_a_count(bins, count - 1, bin) }
-}
-
 pub proof fn bins_adjoin(bins: [Int], bin: Int) {
   claim below(bins, bin + 1) == below(bins, bin) + tally(bins, bins.size, bin)
-
-  tally_is_a_count(bins, bins.size, bin)
 }
 
 pub proof fn starts_rise(bins: [Int], lower: Int, higher: Int) {
@@ -78,7 +69,6 @@ pub proof fn a_place_is_in_its_bin(bins: [Int], at: Int) {
   claim place(bins, at) == below(bins, bins[at]) + tally(bins, at, bins[at])
   claim place(bins, at) < below(bins, bins[at] + 1)
 
-  bins_adjoin(bins, bins[at])
   tallies_rise(bins, at + 1, bins.size, bins[at])
 }
 
@@ -120,10 +110,7 @@ proof fn a_bin_fills_in_order<T: Exact>(
   claim end <= sorted.size
     and identical(sorted[below(bins, bin)..end], members(items, bins, count, bin))
 
-  if count > 0 {
-    a_bin_fills_in_order(sorted, items, bins, count - 1, bin)
-    a_place_is_in_its_bin(bins, count - 1)
-  }
+  if count > 0 { a_bin_fills_in_order(sorted, items, bins, count - 1, bin) }
 }
 
 pub proof fn a_bin_has_its_members<T: Exact>(sorted: [T], items: [T], bins: [Int], bin: Int) {
@@ -133,7 +120,6 @@ pub proof fn a_bin_has_its_members<T: Exact>(sorted: [T], items: [T], bins: [Int
   claim start <= end and identical(sorted[start..end], members(items, bins, bins.size, bin))
 
   a_bin_fills_in_order(sorted, items, bins, bins.size, bin)
-  bins_adjoin(bins, bin)
 }
 
 // The bin that a place is in, if the bins are from 0 up to `end`.

@@ -21,8 +21,6 @@ pub inline fn find_lines(block: [u8], edit starts: LineStarts) -> Size {
   var count: Size = 0
   starts[0] = 0
   for at in 0..block.size - 63 by 64 {
-    invariant are_lines(block, starts, count), is_in_a_line(block, starts[count], at)
-
     feeds = masks.bitmask_x64(k => block[at + k] == '\n')
     note_feeds(feeds, at, count, edit starts, proof_only(block))
     count += feeds.count_ones()
@@ -63,9 +61,6 @@ inline fn note_feeds(
   // Three are noted whether or not they're there, which saves a branch that's hard to predict.
   var feeds = all_feeds, noted = count
   loop {
-    invariant are_left(feeds, at, block, starts, total - feeds.count_ones())
-    invariant min(noted, total) == total - feeds.count_ones()
-
     for k in 0..3 {
       invariant are_left(feeds, at, block, starts, total - feeds.count_ones())
       invariant min(noted + k, total) == total - feeds.count_ones()

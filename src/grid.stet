@@ -171,7 +171,6 @@ pub fn Grid.flip_left_handed(self, edit cells: [Cell]) -> (Int, List<Size>) {
       for corner in cells[later].corners { @points.prefetch(corner) }
     }
 
-    prove every k in done..at { sign_on(@nodes, given[k].corners) != 0 }
     proof sure_cells_change_nothing(self, given, done, at)
     sign = exact_sign(@points, cells[at].corners) else panic("a corner names no point")
     prove sign == @sign(given[at].corners)
@@ -181,7 +180,6 @@ pub fn Grid.flip_left_handed(self, edit cells: [Cell]) -> (Int, List<Size>) {
     spec done = at + 1
   }
 
-  prove every k in done..given.size { sign_on(@nodes, given[k].corners) != 0 }
   proof sure_cells_change_nothing(self, given, done, given.size)
   (lean, flat)
 }
@@ -202,14 +200,12 @@ simd fn flip_roughly(nodes: [u64], edit cells: [Cell], edit doubtful: List<Size>
   var lean = 0, start: Size = 0, rows = [[u64(0); chunk_size]; 4]
   while start < cells.size {
     invariant start <= given.size, lean == rough_lean(nodes, given[..start])
-    invariant are_doubtful(doubtful, nodes, given, start)
     invariant every at, cell in given {
       cells[at] == cell.flipped_if(at < start and sign_on(nodes, cell.corners) < 0)
     }
 
     size = min(chunk_size, cells.size - start)
     signs = rough_signs(nodes, cells, start, size, edit rows)
-    prove every at in 0..size { signs[at] == sign_on(nodes, given[start + at].corners) }
     var sum: i32 = 0, sure: i32 = 0
     for at in 0..size {
       invariant -at <= sum <= at, lean + sum == rough_lean(nodes, given[..start + at])

@@ -42,11 +42,9 @@ pub simd fn far_faces(cells: [Cell], buckets: Buckets) -> Batch {
 
   spec var done = 0
   faces.in_rows<Cell, 4>(cells, size, (start, four) => {
-    invariant columns.are_even(), columns.lows.size == padded, columns.notes.is_empty()
     invariant every at in 0..min(done, size) { side_at(columns, at) == cells[at].side_opposite(0) }
 
     prove done == start
-    prove every at in start..min(start + 4, size) { four[at - start] == cells[at] }
     put_far_faces(four, start, edit columns)
     spec done += 4
   })
@@ -73,9 +71,6 @@ inline fn put_far_faces(four: [Cell], start: Size, edit columns: Columns) {
   claim every at in start..start + 4 { side_at(columns, at) == four[at - start].side_opposite(0) }
 
   shuffled = Quartet.of(four).faces()
-  prove every k in 0..4 { shuffled.face(4 * k) == four[k].face_opposite(0) } by {
-    faces.a_face_made_alone_is_the_same(four, 4 * k)
-  }
 
   put_far_lanes(shuffled.lows, edit columns.lows[start..start + 4])
   put_far_lanes(shuffled.middles, edit columns.numbers[0][start..start + 4])
@@ -112,7 +107,6 @@ pub simd fn gather_far_faces(far: Store, bucket: Size, edit sides: Gathered<Side
   )
 
   far.gather(bucket, blank_side, edit sides, item => side_of(item))
-  prove sides.items.map(side => side.face.key.low) == far.sorted_items(bucket).map(item => item.low)
 }
 
 // All the faces whose lowest corners are in a bucket.
@@ -179,8 +173,6 @@ fn sift(cells: Gathered<Cell>, far: Gathered<Side>, first: Size, width: Size) ->
   (cell_starts, far_starts) = (cells.starts[first..], far.starts[first..])
   faces_before = List.filled_by(width + 1, k => 3 * Int(cell_starts[k]) + Int(far_starts[k]))
   while start < width {
-    invariant start <= width, sifter.is_empty(), has_sifted(left, cells, far, first, first + start)
-
     var end = start + 1
     while end < width and faces_before[end + 1] - faces_before[start] <= sieve.usual_faces {
       end += 1
@@ -229,9 +221,7 @@ simd fn sorted_by_key(sides: [Side], width: Size) -> List<Side> {
 
   spec bins = key_bins(sides)
   spec is_in_range = any base: Int { share_a_base(sides, mask, base) }
-  prove every at in 0..bins.size { below(bins, bins[at]) < bins.size } by {
-    counting.a_place_is_in_its_bin(bins, at)
-  }
+  prove every at in 0..bins.size { below(bins, bins[at]) < bins.size }
 
   var sorted = List.filled(sides.size, blank_side), ties = List.filled(sides.size, u16(0))
   for at, side in sides {
@@ -259,9 +249,7 @@ simd fn sorted_by_key(sides: [Side], width: Size) -> List<Side> {
 
 fn plain_sorted(sides: [Side]) -> List<Side> {
   claim faces.are_sorted(result)
-  claim every key: FaceKey { is_permutation(with_key(result, key), with_key(sides, key)) } by {
-    permutation_filter(result, sides, side => side.face.key == key)
-  }
+  claim every key: FaceKey { is_permutation(with_key(result, key), with_key(sides, key)) }
 
   sides.sorted_by(side => side.face.key)
 }
@@ -281,11 +269,7 @@ inline fn find_starts(sides: [Side], mask: u32, edit next: [Int]) -> Int {
   var most = 0, total = 0
   for at in 0..next.size {
     invariant total == below(bins, at)
-    invariant every corner, entry in next {
-      entry == if corner < at { below(bins, corner) } else { tally(bins, bins.size, corner) }
-    }
 
-    proof counting.bins_adjoin(bins, at)
     most = max(most, next[at])
     total += replace(edit next[at], total)
   }

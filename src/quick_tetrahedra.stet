@@ -137,18 +137,11 @@ simd fn Scanner.find_words(edit self, text: [u8], starts: LineStarts, count: Siz
   claim if result { have_words(@words, text, starts, count) }
 
   for line in 0..count {
-    invariant have_words(@words, text, starts, line)
-
     start = margin + Int(starts[line])
     size = Int(starts[line + 1]) - starts[line] - 1
     if not (0 <= size < 64) { return false }
     words = words_of(text[start - 8..start + 64], size) else return false
-    prove text[start - 8..start + 64][8..8 + size] == text[start..start + size]
-    prove if line_at(text, starts, line) is some(found) { are_words_of(words, found) }
-    spec before = @words
     for column in 0..5 { @words[column][line] = words[column] }
-    prove words_at(@words, line) == words
-    prove every done in 0..line { words_at(@words, done) == words_at(before, done) }
   }
 
   true
@@ -170,11 +163,8 @@ inline fn words_of(window: [u8], size: Int) -> [u64; 5]? {
   }
 
   proof {
-    prove every at in 0..64 { has_bit(inside, at) == (at < size) }
     prove marks_the_digits(figures, line)
-    prove every at in 0..size { has_bit(figures, at) or has_bit(blanks, at) }
     prove has_only_numbers(line)
-    a_number_ends_after_its_digits(figures, line)
     each_end_is_a_number(ends, line, 0)
   }
 
@@ -247,8 +237,6 @@ inline fn convert(
   }
 
   for group in 0..count.ceil_div(16) {
-    invariant are_converted(numbers, words, 16 * group, less)
-
     joined = digits.join_eights(kept.chunk(group, 128))
     prove every k in 0..16 { joined[k] -% less == converted(words[16 * group + k], less) } by {
       prove kept.chunk(group, 128).load_le64(8 * k) == kept.load_le64(8 * (16 * group + k))

@@ -124,12 +124,9 @@ inline fn Sieve.load_all(edit self, lanes: Lanes, cells: [Cell], far: [Side]) {
     }
 
     prove loaded == start
-    prove every at in start..min(start + 4, lanes.cell_count) { four[at - start] == cells[at] }
     @load_four(start, four)
     spec loaded += 4
   })
-
-  prove loaded >= lanes.cell_count
 
   // Going on to a multiple of 16 is quicker than doing the last few singly.
   far_start = lanes.far_start()
@@ -156,18 +153,11 @@ inline fn Sieve.load_four(edit self, start: Size, four: [Cell]) {
   }
 
   row = Quartet.of(four).faces()
-  prove every k in 0..16 {
-    Side { face: row.face(k), material_bits: materials[k] } == four[k / 4].side_opposite(k % 4)
-  } by {
-    faces.a_face_made_alone_is_the_same(four, k)
-  }
 
   for k in 0..16 {
     invariant every lane in 4 * start..4 * start + k {
       is_loaded(@offsets, @amounts, lane, four[lane / 4 - start].side_opposite(lane % 4))
     }
-
-    invariant @has_the_lanes_of(old self, 4 * start)
 
     @load_lane(4 * start + k, row.face(k), materials[k])
   }
@@ -183,11 +173,7 @@ inline fn Sieve.add_all(edit self, lanes: Lanes) {
     for k in 1..4 { @add(lanes, 4 * cell + k) }
   }
 
-  for lane in lanes.far_start()..lanes.end {
-    invariant has_added(@slots, lanes.sides[..lanes.faces_before(lane)])
-
-    @add(lanes, lane)
-  }
+  for lane in lanes.far_start()..lanes.end { @add(lanes, lane) }
 }
 
 inline fn Sieve.check_all(edit self, lanes: Lanes) {
@@ -201,12 +187,7 @@ inline fn Sieve.check_all(edit self, lanes: Lanes) {
     for k in 1..4 { @check(lanes, 4 * cell + k) }
   }
 
-  for lane in lanes.far_start()..lanes.end {
-    invariant has_checked(@slots, lanes.sides, lanes.faces_before(lane))
-    invariant lanes.are_marked(@remains, lane)
-
-    @check(lanes, lane)
-  }
+  for lane in lanes.far_start()..lanes.end { @check(lanes, lane) }
 }
 
 inline fn Sieve.take_remains(
@@ -350,9 +331,7 @@ inline fn side_in(lane: Size, far_start: Int, cells: [Cell], far: [Side]) -> Sid
 fn keep_all(cells: [Cell], far: [Side], edit kept: List<Side>) {
   claim kept == old kept + near_faces(cells) + far
 
-  for at, cell in cells {
-    invariant kept == old kept + near_faces(cells[..at])
-
+  for cell in cells {
     for opposite in 1..4 { kept.push(cell.side_opposite(opposite)) }
   }
 

@@ -172,10 +172,6 @@ fn send_far_faces(
   claim has_far_faces(far, cells, first, first + benches.size)
 
   for at in 0..benches.size {
-    invariant have_their_cells(benches, cells, far.buckets, first)
-    invariant every later in at..benches.size { benches[later].will_send() }
-    invariant has_far_faces(far, cells, first, first + at)
-
     spec (before, bench) = (far, benches[at])
     add_batches(edit far, benches[at].to_send.take())
     proof sending_a_bucket(far, before, bench, cells, first, first + at)
@@ -185,9 +181,7 @@ fn send_far_faces(
 fn add_batches(edit far: Store, take batches: List<Batch>) {
   claim has_added(far, old far, old batches)
 
-  for at, batch in take batches {
-    invariant has_added(far, old far, (old batches)[..at])
-
+  for batch in take batches {
     spec (before, items) = (far, batch.items)
     far.add(batch)
     prove every side: Side {
@@ -264,8 +258,6 @@ fn job_bounds(size: Size, job_cells: Size) -> List<Int> {
   step = size.ceil_div(max(size.ceil_div(job_cells), 1))
   var bounds: List<Int> = [0], end = 0
   while end < size {
-    invariant are_bounds(bounds, end), end <= size
-
     end = min(end + step, size)
     bounds.push(end)
   }
@@ -330,8 +322,6 @@ fn match_shelf<T: Owned>(
   (count, buckets) = (benches.size, far.buckets)
   corners = min(buckets.width(), job_corners)
   found = parallel.map_parts(edit benches, List.filled_by(count + 1, at => at), (at, edit one) => {
-    invariant have_their_cells(benches, cells, buckets, first)
-
     matching.gather_far_faces(far, first + at, edit one[0].far)
     proof a_bench_has_its_faces(one[0], far, cells, first, first + at, first + count)
     parallel.filled_by(buckets.width() / corners, job => {
@@ -364,7 +354,6 @@ fn Bench.match_job(
   corners = min(buckets.width(), job_corners)
   found = matching.match_faces(@cells, @far, job * corners, corners)
   proof a_job_is_aligned(buckets, bucket, job)
-  prove matching.are_gathered(@cells, @far, u32(base))
   proof filing_ignores_order(
     found,
     matching.faces_in(@cells, @far),

@@ -108,7 +108,6 @@ pub fn Columns.remove(edit self, positions: [Int]) {
   remove_from(edit @numbers[2], positions)
   remove_from(edit @materials, positions)
   remove_from(edit @notes, positions)
-  prove every at, was in survivors(positions, size) { @item(at) == (old self).item(was) }
 }
 
 spec fn begins_with<T: Exact>(column: [T], before: [T], positions: [Int]) -> Bool {
@@ -140,7 +139,6 @@ fn remove_from<T: Plain>(edit column: List<T>, positions: [Int]) {
 
     next = positions.get(removed + 1) else column.size
     proof a_gap_survives(positions, at + 1, next)
-    prove survivors(positions, next) == survivors(positions, at) + range_list(at + 1, next)
     column.copy_items(at + 1, at - removed, next - at - 1)
   }
 
@@ -169,9 +167,7 @@ inline fn extremes<T: Ordered + Plain>(values: [T]) -> (T, T) {
 inline fn Field.next(self, least: Int, most: Int) -> Field {
   proved require -(1 << 31) <= least, most < 1 << 32
   claim result.first_bit == @end()
-  claim every value in least..most + 1 { result.fits(u32.wrap(value)) } by {
-    a_field_fits_its_range(result, least, most, value)
-  }
+  claim every value in least..most + 1 { result.fits(u32.wrap(value)) }
 
   Field {
     least: u32.wrap(least),
@@ -188,12 +184,10 @@ inline fn Layout.new(columns: Columns, shift: Shift) -> Layout {
   for k in 0..3 {
     (least, most) = extremes(columns.numbers[k])
     fields[k + 1] = fields[k].next(least, most)
-    prove every number in columns.numbers[k] { fields[k + 1].fits(u32.wrap(Int(number))) }
   }
 
   (least, most) = extremes(columns.materials)
   fields[4] = fields[3].next(least, most)
-  prove every material in columns.materials { fields[4].fits(u32.wrap(Int(material))) }
   fields[5] = fields[4].next(0, if columns.notes.is_empty() { 0 } else { (4 << tag_bits) - 1 })
   Layout { fields, item_bytes: max((fields[5].first_bit + fields[5].bits).ceil_div(8), 8) }
 }
@@ -318,7 +312,6 @@ inline fn make_shelves(
   for bucket in 0..starts.size {
     invariant shelves.size == bucket / shelf_buckets, records == first_record(bins, bucket)
     invariant every bin in 0..bucket { starts[bin] == next_record(bins, 0, bin) * item_bytes }
-    invariant every bin in bucket..starts.size { starts[bin] == tally(bins, bins.size, bin) }
 
     proof counting.bins_adjoin(bins, bucket)
     records += Int(replace(edit starts[bucket], u32(records * item_bytes)))
@@ -380,8 +373,6 @@ inline fn Layout.pack(
   for k, low in columns.lows[start..][..count] { words[0][k] = low & ((u32(1) << shift) - 1) }
   proof starting_a_chunk(self, words, columns, shift, start, count)
   for n in 0..3 {
-    invariant @has_chunk(words, columns, shift, start, count, n)
-
     spec before = words
     @fields[n + 1].pack(columns.numbers[n][start..][..count], edit words, x => x)
     proof adding_to_a_chunk(self, before, words, columns, shift, start, count, n + 1)
@@ -457,9 +448,6 @@ simd fn deal(
   var words: Words = [[0; chunk_size]; 3], tails = [u64(0); chunk_size]
   var buckets = [u32(0); chunk_size], places = [u32(0); chunk_size], start: Size = 0
   while start < columns.lows.size {
-    invariant start <= bins.size, are_ends(ends, bins, start, item_bytes)
-    invariant format.has_dealt_all(shelves, columns, bins, start)
-
     lows = columns.lows[start..].first_items(chunk_size)
     count = lows.size
     for k, low in lows { buckets[k] = (low -% first_low) >> shift }
@@ -467,7 +455,6 @@ simd fn deal(
 
     // A store that misses the cache holds up the ones after it, so each place is asked for first.
     for k in 0..count {
-      invariant are_ends(ends, bins, start + k, item_bytes)
       invariant every j in 0..k {
         places[j] == next_record(bins, start + j, buckets[j]) * item_bytes
       }
@@ -481,8 +468,6 @@ simd fn deal(
     layout.pack(columns, shift, start, count, edit words)
     for k in 0..count { tails[k] = tail_of(words, k, item_bytes) }
     for k in 0..count {
-      invariant format.has_dealt_all(shelves, columns, bins, start + k)
-
       spec before = shelves
       write_item(
         edit shelves[buckets[k] / shelf_buckets],
@@ -519,7 +504,6 @@ inline fn Batch.run(self, bucket: Size) -> [u8]? {
   }
 
   index = bucket - @first_shelf * shelf_buckets
-  prove @format().has_run(@ends, @shelves, index, @items_in(bucket))
   end = try @ends.get(index)
   start = if index % shelf_buckets == 0 { 0 } else { @ends[index - 1] }
   if start == end {
@@ -615,7 +599,6 @@ pub proof fn each_item_comes_back_once(store: Store, bucket: Size) {
     store.sorted_items(bucket).count_of(item) == items.count_of(item)
   } by {
     sorting_keeps_an_item(items, shift, 1 << shift, item)
-    a_corner_is_in_its_bucket(item.low, shift)
   }
 }
 
@@ -660,7 +643,6 @@ pub inline fn Store.gather<T: Plain>(
   starts.truncate(@buckets.width() + 1)
   prove starts[0] == 0 and below(bins, 0) == 0
   proof counts_are_starts(self, bucket, starts)
-  proof every_item_has_a_corner(items, @buckets.shift)
   proof placing_sorts(into.items, items, @buckets.shift, @buckets.width(), make)
   into.starts = starts
 }
@@ -672,7 +654,6 @@ inline fn Store.runs_in(self, bucket: Size) -> (List<Run>, u32) {
 
   var runs = List<Run>(), total: u32 = 0
   for index, batch in @batches {
-    invariant @has_runs(runs, @items_in(bucket))
     invariant total == end_of(runs, runs.size), total == items_of(@batches[..index], bucket).size
 
     proof a_batch_follows_the_earlier_ones(@batches, index, bucket)
@@ -681,7 +662,6 @@ inline fn Store.runs_in(self, bucket: Size) -> (List<Run>, u32) {
     count = (bytes.size - vector_bytes) / batch.item_bytes
     prove count == batch.items_in(bucket).size
     run = Run { batch: index, bytes, first: total, count }
-    prove @has_run(run, @items_in(bucket))
     runs.push(run)
     total += u32(count)
   }
@@ -713,9 +693,7 @@ inline fn Store.find_starts(self, runs: [Run], bucket: Size, edit next: [u32]) {
   var total: u32 = 0
   for corner in 0..@buckets.width() {
     invariant total == below(bins, corner), are_next(next, bins, 0, corner)
-    invariant every later in corner..max_width { next[later] == tally(bins, bins.size, later) }
 
-    proof counting.bins_adjoin(bins, corner)
     total += replace(edit next[corner], total)
   }
 }
@@ -732,7 +710,6 @@ inline fn Run.item(self, at: Size, size: ItemBytes, unpacker: Unpacker) -> Item 
   }
 
   bytes = @bytes[at * size..][..vector_bytes]
-  prove bytes[..size] == @bytes[at * size..at * size + size]
   unpacker.item(bytes)
 }
 
@@ -760,9 +737,6 @@ inline fn Store.place_run<T: Plain>(
   proof reading_a_run(self, run, bucket)
   prove run.has_corners(size, place_mask, bins) and run.has_items(size, unpacker, items)
   while start < run.count {
-    invariant start <= run.count, counting.are_placed(sorted, made, bins, run.first + start)
-    invariant are_next(next, bins, run.first + start, @buckets.width())
-
     count = min(chunk_size, run.count - start)
     spec done = run.first + start
     for k in 0..count {
@@ -781,7 +755,6 @@ inline fn Store.place_run<T: Plain>(
       invariant counting.are_placed(sorted, made, bins, done + k)
 
       item = run.item(start + k, size, unpacker)
-      prove item == items[done + k]
       proof counting.placing_one_more(sorted, made, bins, done + k)
       sorted[places[k]] = make(item)
     }

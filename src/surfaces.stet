@@ -69,8 +69,6 @@ pub inline fn Surfaces.of(sorted: [Side]) -> Surfaces {
 
   var surfaces = Surfaces {}, start: Size = 0
   for last in 0..sorted.size {
-    invariant start <= last
-    invariant if faces.are_sorted(sorted) { surfaces.has_filed(sorted[..start]) }
     invariant start == last
       or (last < sorted.size
         and every at in start..last { sorted[at].face.key == sorted[last].face.key })

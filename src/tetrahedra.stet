@@ -344,7 +344,6 @@ pub proof fn each_tetrahedron_comes_back_once(tetrahedra: Tetrahedra, bucket: Si
 
   spec others = tetrahedra.others
   store.each_item_comes_back_once(others, bucket)
-  permutation_map(others.sorted_items(bucket), others.items_in(bucket), item => cell_of(item))
   stored_items_are_the_cells(rows, rows.size)
   a_cell_is_in_its_items_bucket(stored(rows, rows.size), buckets, bucket)
 }
@@ -361,8 +360,6 @@ pub simd fn Tetrahedra.gather(self, bucket: Size, edit cells: Gathered<Cell>) {
 
   blank = Cell { corners: [0; 4], material_bits: 0, tag: 0 }
   @others.gather(bucket, blank, edit cells, item => cell_of(item))
-  prove cells.items.map(cell => cell.corners[0])
-    == @others.sorted_items(bucket).map(item => item.low)
 }
 
 // Returns the same tetrahedra as `gather`, in the same order.

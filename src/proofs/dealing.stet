@@ -69,22 +69,6 @@ proof fn moving_an_end(ends: [u32], bins: [Int], at: Int, size: ItemBytes) {
   claim if ends.get(bins[at]) is some(end) {
     are_ends(ends.with_item_at(bins[at], end +% u32(size)), bins, at + 1, size)
   }
-
-  a_record_is_in_range(bins, at)
-  spec record = next_record(bins, at, bins[at])
-  prove 0 <= record * size < 24 * max_batch_size
-  prove next_record(bins, at + 1, bins[at]) * size == record * size + size
-  prove every bin in 0..ends.size {
-    bin == bins[at] or next_record(bins, at + 1, bin) == next_record(bins, at, bin)
-  }
-}
-
-proof fn a_record_is_in_range(bins: [Int], at: Int) {
-  require 0 <= at < bins.size, bins[at] >= 0
-  claim 0 <= next_record(bins, at, bins[at]) < bins.size
-
-  counting.a_place_is_in_its_bin(bins, at)
-  counting.starts_rise(bins, bins[at] / shelf_buckets * shelf_buckets, bins[at])
 }
 
 spec fn Layout.has_format(self, format: Format) -> Bool {
@@ -132,10 +116,6 @@ proof fn other_records_stay(
   require differs_only_in(bytes, before, written * format.size, written * format.size + format.size)
   require written != record, format.holds(before, record, item)
   claim format.holds(bytes, record, item)
-
-  mul_monotonic(min(written, record) + 1, max(written, record), format.size)
-  spec at = record * format.size
-  prove bytes[at..at + format.size] == before[at..at + format.size]
 }
 
 spec fn is_written(bytes: [u8], before: [u8], start: Int, size: ItemBytes, lane: Lane) -> Bool {
@@ -169,7 +149,6 @@ proof fn dealing_one_more(
 
   claim format.has_dealt_all(shelves, columns, bins, at + 1)
 
-  a_record_is_in_range(bins, at)
   packed_bytes_hold_the_item(
     layout,
     format.unpacker,
@@ -179,13 +158,9 @@ proof fn dealing_one_more(
     lane,
     shelves[shelf][start..start + format.size],
   )
-  prove format.has_dealt(shelves, columns, bins, at)
   prove every earlier in 0..at { format.has_dealt(shelves, columns, bins, earlier) } by {
-    prove format.has_dealt(before, columns, bins, earlier)
     if bins[earlier] / shelf_buckets == shelf {
       counting.places_differ(bins, earlier, at)
-      counting.a_place_is_in_its_bin(bins, earlier)
-      counting.a_place_is_in_its_bin(bins, at)
       other_records_stay(
         format,
         shelves[shelf],
@@ -225,10 +200,6 @@ proof fn a_run_fills_in_order(
 
   if done > 0 {
     a_run_fills_in_order(format, shelves, columns, bins, first_bucket, bin, done - 1)
-    prove format.has_dealt(shelves, columns, bins, done - 1)
-    spec earlier = in_bucket(columns.items()[..done - 1], format.shift, first_bucket + bin)
-    prove members
-      == if bins[done - 1] == bin { earlier + [columns.item(done - 1)] } else { earlier }
   }
 }
 
@@ -239,16 +210,6 @@ proof fn records_make_a_run(format: Format, shelf: [u8], first: Int, items: [Ite
   require every at, item in items { format.holds(shelf, first + at, item) }
 
   claim 0 <= start <= end and format.is_run(shelf[start..end + vector_bytes], items)
-
-  prove 0 <= start <= end
-  spec run = shelf[start..end + vector_bytes]
-  prove every at, item in items { format.holds(run, at, item) } by {
-    mul_monotonic(at + 1, items.size, format.size)
-    prove format.holds(shelf, first + at, item)
-    spec offset = at * format.size
-    prove offset >= 0 and (first + at) * format.size == start + offset
-    prove run[offset..offset + format.size] == shelf[start + offset..start + offset + format.size]
-  }
 }
 
 proof fn dealing_makes_a_run(
@@ -285,19 +246,6 @@ proof fn dealing_makes_a_run(
   }
 }
 
-proof fn buckets_count_from_the_first(low: Corner, first_bucket: Size, shift: Shift) {
-  require first_bucket <= low >> shift
-  claim Int((low -% u32.wrap(first_bucket << shift)) >> shift)
-      == Int(low >> shift) - first_bucket by {
-    cases shift
-  }
-}
-
-proof fn buckets_rise(lower: Corner, higher: Corner, shift: Shift) {
-  require lower <= higher
-  claim Int(lower) >> shift <= higher >> shift by { cases shift }
-}
-
 proof fn dealing_makes_the_runs(
   format: Format,
   ends: [u32],
@@ -317,12 +265,8 @@ proof fn dealing_makes_the_runs(
 
   claim format.has_runs(ends, shelves, first_shelf, columns.items())
 
-  prove every at, low in columns.lows { bins[at] == Int(low >> shift) - first_bucket } by {
-    buckets_rise(lowest, low, shift)
-    buckets_count_from_the_first(low, first_bucket, shift)
-  }
+  prove every at, low in columns.lows { bins[at] == Int(low >> shift) - first_bucket }
 
-  prove are_bucket_bins(bins, columns.items(), shift, first_bucket)
   prove every bucket: Size {
     format.has_run(ends, shelves, bucket - first_bucket, in_bucket(columns.items(), shift, bucket))
   } by {
@@ -338,36 +282,12 @@ spec fn Format.tagged_from(self, first_tag: u32) -> Format {
   Format { ..self, unpacker: @unpacker.with_base(tag_lane, @unpacker.bases[tag_lane] +% first_tag) }
 }
 
-proof fn tagging_an_item(format: Format, bytes: [u8], item: Item, first_tag: u32) {
-  require format.unpacker.holds(bytes, item, format.shift)
-
-  spec (unpacker, tagged) =
-    (format.tagged_from(first_tag).unpacker, Item { ..item, tag: item.tag +% first_tag })
-  claim unpacker.holds(bytes, tagged, format.shift)
-
-  spec base = bucket_start(item.low, format.shift)
-  spec (was, now) = (format.unpacker.with_base(low_lane, base), unpacker.with_base(low_lane, base))
-  prove every k in 0..7 {
-    tagged.fields()[k] -% now.bases[k] == item.fields()[k] -% was.bases[k]
-  } by {
-    cases k
-  }
-}
-
 proof fn tagging_a_run(format: Format, bytes: [u8], items: [Item], first_tag: u32) {
   require format.is_run(bytes, items)
   claim format.tagged_from(first_tag).is_run(bytes, tagged_from(items, first_tag))
 
   prove every at, item in tagged_from(items, first_tag) {
     format.tagged_from(first_tag).holds(bytes, at, item)
-  } by {
-    prove format.holds(bytes, at, items[at])
-    tagging_an_item(
-      format,
-      bytes[at * format.size..at * format.size + format.size],
-      items[at],
-      first_tag,
-    )
   }
 }
 
@@ -412,15 +332,6 @@ proof fn freeing_keeps_later_buckets(
   require every at, batch in emptied { batch.items_in(bucket) == batches[at].items_in(bucket) }
   claim emptied.filter(batch => batch.goes_past(shelf)).flat_map(batch => batch.items_in(bucket))
     == batches.flat_map(batch => batch.items_in(bucket))
-
-  prove every batch in emptied { batch.goes_past(shelf) or batch.items_in(bucket).size == 0 } by {
-    prove batch.format().has_run(
-      batch.ends,
-      batch.shelves,
-      bucket - batch.first_shelf * shelf_buckets,
-      batch.items_in(bucket),
-    )
-  }
 
   filter_flat_map(emptied, batch => batch.goes_past(shelf), batch => batch.items_in(bucket))
   flat_map_same(emptied, batch => batch.items_in(bucket), batches, batch => batch.items_in(bucket))

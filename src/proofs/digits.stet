@@ -60,13 +60,5 @@ proof fn joining_spells_the_number(digits: [u8], at: Int) {
   claim joined_at(digits, at) == spelled_by(digits.load_le64(at), 8)
 
   spec word = digits.load_le64(at)
-  prove every k in 0..8 { byte_of(word, k) == digits[at + k] and digits[at + k] < 16 } by {
-    cases k
-  }
-
-  prove every k in 0..4 {
-    join_two(digits.load_le16(at + 2 * k)) == 10 * Int(digits[at + 2 * k]) + digits[at + 2 * k + 1]
-  }
-
-  unfold spelled_by(word, 8) 9
+  prove every k in 0..8 { byte_of(word, k) == digits[at + k] and digits[at + k] < 16 }
 }

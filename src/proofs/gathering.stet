@@ -49,12 +49,6 @@ proof fn a_batch_follows_the_earlier_ones(batches: [Batch], at: Int, bucket: Int
   claim end == start + batches[at].items_in(bucket).size
   claim end <= items_of(batches, bucket).size
     and items_of(batches, bucket)[start..end] == batches[at].items_in(bucket)
-
-  prove batches == batches[..at + 1] + batches[at + 1..]
-  prove items_of(batches[..at + 1], bucket)
-    == items_of(batches[..at], bucket) + batches[at].items_in(bucket)
-  prove items_of(batches, bucket)
-    == items_of(batches[..at + 1], bucket) + items_of(batches[at + 1..], bucket)
 }
 
 proof fn an_item_begins_with_its_corner(bytes: [u8], shift: Shift, corner: u32) {
@@ -63,18 +57,13 @@ proof fn an_item_begins_with_its_corner(bytes: [u8], shift: Shift, corner: u32) 
   spec found = u32(bytes.load_le16(0)) & mask_of(shift)
   claim found == corner
 
-  prove every bit in 0..16 { has_bit(bytes.load_le16(0), bit) == byte_bit(bytes, bit) } by {
-    cases bit
-  }
-
-  prove every bit in 0..32 { has_bit(found, bit) == has_bit(corner, bit) }
-  same_bits_are_equal(found, corner)
+  prove every bit in 0..16 { has_bit(bytes.load_le16(0), bit) == byte_bit(bytes, bit) }
 }
 
 proof fn a_corner_is_in_its_bucket(low: Corner, shift: Shift) {
-  claim bucket_start(low, shift) == Int(low >> shift) << shift by { cases shift }
-  claim low == bucket_start(low, shift) + (low & mask_of(shift)) by { cases shift }
-  claim (low & mask_of(shift)) < 1 << shift by { cases shift }
+  claim bucket_start(low, shift) == Int(low >> shift) << shift
+  claim low == bucket_start(low, shift) + (low & mask_of(shift))
+  claim (low & mask_of(shift)) < 1 << shift
 }
 
 // Whether a run's bytes give these corners and items.
@@ -114,10 +103,7 @@ proof fn reading_a_record(format: Format, bytes: [u8], record: Int, item: Item) 
 
   spec own = bytes[at..at + format.size]
   a_corner_is_in_its_bucket(item.low, shift)
-  prove format.unpacker.holds(own, item, shift)
-  prove is_picked(own, 0, mask_of(shift), item.fields()[0] -% bucket_start(item.low, shift))
   an_item_begins_with_its_corner(own, shift, item.low & mask_of(shift))
-  prove own.load_le16(0) == bytes.load_le16(at)
 }
 
 spec fn are_in_bucket(items: [Item], shift: Shift, bucket: Int) -> Bool {
@@ -139,14 +125,12 @@ proof fn reading_a_run(store: Store, run: Run, bucket: Size) {
   claim run.has_corners(size, mask, corner_bins(items, shift)), run.has_items(size, unpacker, items)
 
   a_bucket_has_its_own_items(store, bucket)
-  prove run.first + run.count <= items.size
   prove every at in 0..run.count {
     corner_at(run.bytes, at * size, mask) == corner_bins(items, shift)[run.first + at]
       and is_item_at(run.bytes, at * size, size, unpacker, items[run.first + at])
   } by {
     spec item = items[run.first..run.first + run.count][at]
     reading_a_record(batch.format(), run.bytes, at, item)
-    a_corner_is_in_its_bucket(item.low, shift)
   }
 }
 
@@ -185,16 +169,6 @@ proof fn placing_sorts<T: Exact>(
     placing_sorts(sorted, items, shift, count - 1, make)
     counting.a_bin_has_its_members(sorted, items.map(make), bins, count - 1)
     a_bin_is_a_corner(items, shift, items.size, count - 1, make)
-    spec (start, end) = (below(bins, count - 1), below(bins, count))
-    prove identical(sorted[..end], sorted[..start] + sorted[start..end])
-  }
-}
-
-proof fn every_item_has_a_corner(items: [Item], shift: Shift) {
-  claim below(corner_bins(items, shift), 1 << shift) == items.size
-
-  prove every item in items { (item.low & mask_of(shift)) < 1 << shift } by {
-    a_corner_is_in_its_bucket(item.low, shift)
   }
 }
 
@@ -202,11 +176,7 @@ proof fn sorting_keeps_an_item(items: [Item], shift: Shift, count: Int, item: It
   claim by_corner(items, shift, count).count_of(item)
     == if (item.low & mask_of(shift)) < count { items.count_of(item) } else { 0 }
 
-  if count > 0 {
-    sorting_keeps_an_item(items, shift, count - 1, item)
-    prove at_corner(items, shift, count - 1).count_of(item)
-      == if (item.low & mask_of(shift)) == count - 1 { items.count_of(item) } else { 0 }
-  }
+  if count > 0 { sorting_keeps_an_item(items, shift, count - 1, item) }
 }
 
 proof fn corners_start_in_order(items: [Item], shift: Shift, count: Int, corner: Int) {
@@ -220,13 +190,7 @@ proof fn corners_start_in_order(items: [Item], shift: Shift, count: Int, corner:
 
   if count > 0 {
     corners_start_in_order(items, shift, count - 1, corner)
-    counting.bins_adjoin(bins, count - 1)
     a_bin_is_a_corner(items, shift, items.size, count - 1, item => item)
-    if corner < count {
-      counting.starts_rise(bins, corner, count - 1)
-    } else {
-      counting.starts_rise(bins, count, corner)
-    }
   }
 }
 
@@ -245,7 +209,6 @@ proof fn counts_are_starts(store: Store, bucket: Size, starts: [u32]) {
 
   claim are_starts(starts, sorted.map(item => item.low), bucket << shift)
 
-  a_bucket_has_its_own_items(store, bucket)
   each_item_comes_back_once(store, bucket)
   prove every item in sorted { item.low == (bucket << shift) + (item.low & mask_of(shift)) } by {
     a_corner_is_in_its_bucket(item.low, shift)

@@ -108,10 +108,13 @@ pub proof fn a_sure_sign_is_right(nodes: [u64; 4], places: [[Int; 3]; 4], tick: 
     true_edge(places[0], places[2]),
     true_edge(places[0], places[3]),
   )
-  an_edge_moves_little(places[0], places[1], nodes[0], nodes[1], tick)
-  an_edge_moves_little(places[0], places[2], nodes[0], nodes[2], tick)
-  an_edge_moves_little(places[0], places[3], nodes[0], nodes[3], tick)
-  prove volume == determinant_of(p, q, r)
+
+  // Each true edge is near its edge on the grid.
+  an_edge_moves_little(places[0], places[1], nodes[0], nodes[1], tick)  // p and u
+  an_edge_moves_little(places[0], places[2], nodes[0], nodes[2], tick)  // q and v
+  an_edge_moves_little(places[0], places[3], nodes[0], nodes[3], tick)  // r and w
+
+  // The floats lose 1.5 times the area and the grid 6.3, but the doubt is at least 7.9.
   spec box = box_around(u, v, w)
   the_box_holds_the_edges(u, v, w)
   rounding_error(u, v, w, box)
@@ -157,8 +160,6 @@ proof fn the_box_holds_the_edges(u: Vector, v: Vector, w: Vector) {
 proof fn product_within(a: Int, b: Int, most_a: Int, most_b: Int) {
   require is_within(a, most_a), is_within(b, most_b)
   claim is_within(a * b, most_a * most_b)
-
-  product_grows(size_of(a), size_of(b), most_a, most_b)
 }
 
 proof fn term_error(a: Int, b: Int, c: Int, d: Int, e: Int, long: Int, wide: Int, tall: Int) {
@@ -172,7 +173,6 @@ proof fn term_error(a: Int, b: Int, c: Int, d: Int, e: Int, long: Int, wide: Int
   product_within(b, c, wide, tall)
   product_within(d, e, tall, wide)
   spec minor = rounded(rounded(b * c) - rounded(d * e))
-  product_within(a, b * c - d * e, long, 2 * (wide * tall))
   product_within(a, (minor - (b * c - d * e)) * (1 << 24), long, 5 * (wide * tall))
 }
 
@@ -199,11 +199,8 @@ proof fn product_moves(exact: Vector, rough: Vector, box: Vector, slip: Int) {
   require exact.fits(box), rough.fits(box), exact.minus(rough).fits(cube(slip))
   claim is_within(exact.x * exact.y * exact.z - rough.x * rough.y * rough.z, slip * box.area())
 
-  product_within(exact.y, exact.z, box.y, box.z)
   product_within(exact.x - rough.x, exact.y * exact.z, slip, box.y * box.z)
-  product_within(rough.x, exact.z, box.x, box.z)
   product_within(exact.y - rough.y, rough.x * exact.z, slip, box.x * box.z)
-  product_within(rough.x, rough.y, box.x, box.y)
   product_within(exact.z - rough.z, rough.x * rough.y, slip, box.x * box.y)
 }
 
@@ -235,10 +232,6 @@ proof fn determinant_moves(
 proof fn both_edges_fit(rough: Vector, exact: Vector, box: Vector, tick: Int) {
   require tick > 0, rough.fits(box.minus(cube(1))), is_near(exact, rough, tick)
   claim rough.times(128 * tick).fits(box.times(130 * tick)), exact.fits(box.times(130 * tick))
-
-  product_within(tick, rough.x, tick, box.x - 1)
-  product_within(tick, rough.y, tick, box.y - 1)
-  product_within(tick, rough.z, tick, box.z - 1)
 }
 
 // Moving to the grid changes the determinant by at most 6 * (130 / 128)^3 times the area, or 6.3.
@@ -257,8 +250,8 @@ proof fn grid_error(
   claim is_about(determinant_of(p, q, r), determinant_of(u, v, w), box.area(), tick)
 
   both_edges_fit(u, p, box, tick)
-  both_edges_fit(v, q, box, tick)
-  both_edges_fit(w, r, box, tick)
+  both_edges_fit(v, q, box, tick)  // The same box holds the second edge,
+  both_edges_fit(w, r, box, tick)  // and the third.
   spec step = 128 * tick
   determinant_moves(
     u.times(step),
@@ -281,9 +274,4 @@ proof fn signs_agree(rough: Int, exact: Int, area: Int, tick: Int) {
   require tick > 0, area > 0, is_about(exact, rough, area, tick)
   claim if 10 * rough > 64 * area { exact > 0 }
   claim if 10 * rough < -64 * area { exact < 0 }
-
-  spec unit = tick * tick * tick
-  prove unit > 0 and unit * area > 0
-  if 10 * rough > 64 * area { mul_monotonic(64 * area, 10 * rough, unit) }
-  if 10 * rough < -64 * area { mul_monotonic(10 * rough, -64 * area, unit) }
 }

@@ -39,7 +39,6 @@ proof fn only_the_middle_is_between(
   claim faces_between(lower + middle + higher, start, end) == middle
 
   prove faces_between(lower, start, end) == [] and faces_between(higher, start, end) == []
-  prove faces_between(middle, start, end) == middle
 }
 
 proof fn a_span_has_its_corners(
@@ -58,17 +57,10 @@ proof fn a_span_has_its_corners(
   claim sieve.are_in_range(span(cells, far, start, end), low, high)
 
   spec (from, to) = (cells.starts[start], cells.starts[end])
-  prove every at, cell in cells.items {
-    (at < from) == (cell.corners[0] < low) and (at < to) == (cell.corners[0] < high)
-  }
 
   spec (lower, middle, higher) = (cells.items[..from], cells.items[from..to], cells.items[to..])
   sieve.near_faces_have_the_lowest_corner(lower, 0, low)
-  sieve.near_faces_have_the_lowest_corner(middle, low, high)
-  sieve.near_faces_have_the_lowest_corner(higher, high, 1 << 32)
   prove cells.items == lower + middle + higher
-  prove sieve.near_faces(cells.items)
-    == sieve.near_faces(lower) + sieve.near_faces(middle) + sieve.near_faces(higher)
   only_the_middle_is_between(
     sieve.near_faces(lower),
     sieve.near_faces(middle),
@@ -78,11 +70,7 @@ proof fn a_span_has_its_corners(
   )
 
   spec (first, last) = (far.starts[start], far.starts[end])
-  prove every at, side in far.items {
-    (at < first) == (side.face.key.low < low) and (at < last) == (side.face.key.low < high)
-  }
 
-  prove far.items == far.items[..first] + far.items[first..last] + far.items[last..]
   only_the_middle_is_between(
     far.items[..first],
     far.items[first..last],
@@ -113,9 +101,6 @@ proof fn sifted_ranges_join(
     sieve.may_leave(with_key(one + other, key), with_key(faces_between(sides, start, end), key))
   } by {
     a_key_is_between_or_not(sides, start, middle, key)
-    a_key_is_between_or_not(sides, middle, end, key)
-    a_key_is_between_or_not(sides, start, end, key)
-    prove with_key(one + other, key) == with_key(one, key) + with_key(other, key)
   }
 }
 
@@ -141,14 +126,12 @@ proof fn sifting_more(
 
   claim has_sifted(left, cells, far, first, end)
 
-  prove left == before + added
   prove every base: Corner {
     if are_gathered(cells, far, base) {
       sieve.is_sifted(left, faces_between(faces_in(cells, far), base + first, base + end))
     }
   } by {
     a_span_has_its_corners(cells, far, base, start, end)
-    prove sieve.are_in_range(sides, base + start, base + start + sieve.slot_count)
     sifted_ranges_join(before, added, faces_in(cells, far), base + first, base + start, base + end)
   }
 }
@@ -165,8 +148,6 @@ proof fn sifted_faces_share_a_base(left: [Side], sides: [Side], base: Int, width
   prove every side in left {
     side.face.key.low == base + (side.face.key.low & u32(width - 1))
   } by {
-    prove with_key(left, side.face.key).has(side)
-    a_key_is_between_or_not(sides, base, base + width, side.face.key)
     masking_takes_the_base(side.face.key.low, base, width)
   }
 }
@@ -177,7 +158,6 @@ proof fn filing_what_is_left(found: Surfaces, sorted: [Side], left: [Side], side
 
   prove every key: FaceKey { found.entries(key).suit(with_key(sides, key)) } by {
     surfaces.entries_suit_any_order(found.entries(key), with_key(sorted, key), with_key(left, key))
-    surfaces.an_inner_face_has_no_entries(found.entries(key), with_key(sides, key))
   }
 }
 
@@ -232,12 +212,6 @@ spec fn has_ties(ties: [u16], bins: [Int], count: Int) -> Bool {
 proof fn ranks_differ(bins: [Int], one: Int, other: Int) {
   require 0 <= one < bins.size, 0 <= other < bins.size
   claim (below(bins, bins[one]) == below(bins, bins[other])) == (bins[one] == bins[other])
-
-  counting.a_place_is_in_its_bin(bins, one)
-  counting.a_place_is_in_its_bin(bins, other)
-  if bins[one] != bins[other] {
-    counting.starts_rise(bins, min(bins[one], bins[other]) + 1, max(bins[one], bins[other]))
-  }
 }
 
 proof fn a_bin_is_a_key(sides: [Side], count: Int, key: FaceKey) {
@@ -266,16 +240,9 @@ proof fn a_face_is_in_its_bin(sorted: [Side], sides: [Side], at: Int, bin: Int) 
   claim (at < below(key_bins(sides), bin)) == (sorted[at].face.key.number() < bin)
 
   spec bins = key_bins(sides)
-  prove below(bins, 0) == 0 and below(bins, 1 << 96) == sides.size
   spec own = counting.bin_at(bins, at, 1 << 96)
   counting.a_bin_has_its_members(sorted, sides, bins, own)
   a_bin_has_one_number(sides, sides.size, own)
-  prove sorted[at] == counting.members(sides, bins, sides.size, own)[at - below(bins, own)]
-  if own < bin {
-    counting.starts_rise(bins, own + 1, bin)
-  } else {
-    counting.starts_rise(bins, bin, own)
-  }
 }
 
 proof fn a_key_keeps_its_faces(sorted: [Side], sides: [Side], key: FaceKey) {

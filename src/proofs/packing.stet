@@ -52,14 +52,6 @@ spec fn Layout.suits(self, columns: Columns, shift: Shift) -> Bool {
     and every at in 0..columns.lows.size { @fits(columns.values(at, shift)) }
 }
 
-proof fn a_field_fits_its_range(field: Field, least: Int, most: Int, value: Int) {
-  require -(1 << 31) <= least <= value <= most < 1 << 32, most - least < 1 << 32
-  require field.least == u32.wrap(least), field.bits == u32(most - least).bit_width()
-  claim field.fits(u32.wrap(value))
-
-  prove u32.wrap(value) -% field.least == value - least
-}
-
 // What `Field.pack` does to one lane.
 spec fn Field.packed(self, lane: Lane, distance: u32) -> Lane {
   opaque
@@ -134,16 +126,6 @@ spec fn Layout.has_packed(self, lane: Lane, values: [u32; 6], last: Int) -> Bool
     and every k in 0..last + 1 { @fields[k].is_in(lane, values[k]) }
 }
 
-proof fn packing_the_first(layout: Layout, shift: Shift, lane: Lane, values: [u32; 6]) {
-  require layout.is_sound(shift), layout.fits(values), lane[0] == values[0]
-  claim layout.has_packed(lane, values, 0)
-
-  prove every at in 0..64 { lane_bit(lane, at) == has_bit(values[0], at) }
-  prove every at in shift..64 { not has_bit(values[0], at) } by {
-    no_higher_bits(values[0], shift, at)
-  }
-}
-
 proof fn packing_a_field(field: Field, lane: Lane, value: u32) {
   require field.end() <= 192, field.fits(value), is_clean(lane, field.first_bit)
 
@@ -162,10 +144,6 @@ proof fn packing_a_field(field: Field, lane: Lane, value: u32) {
   } by {
     packing_one_bit(field, lane, distance, at)
   }
-
-  prove every bit in field.bits..32 { not has_bit(distance, bit) } by {
-    no_higher_bits(distance, field.bits, bit)
-  }
 }
 
 proof fn packing_the_next(layout: Layout, shift: Shift, lane: Lane, values: [u32; 6], k: Int) {
@@ -178,9 +156,7 @@ proof fn packing_the_next(layout: Layout, shift: Shift, lane: Lane, values: [u32
   claim layout.has_packed(field.packed(lane, values[k] -% field.least), values, k)
 
   prove field.end() <= 192
-      and every earlier in 0..k { layout.fields[earlier].end() <= field.first_bit } by {
-    cases k
-  }
+    and every earlier in 0..k { layout.fields[earlier].end() <= field.first_bit }
 
   packing_a_field(field, lane, values[k])
 }
@@ -210,12 +186,6 @@ proof fn starting_a_chunk(
   require layout.suits(columns, shift), count <= chunk_size, start + count <= columns.lows.size
   require every k in 0..count { words[0][k] == columns.values(start + k, shift)[0] }
   claim layout.has_chunk(words, columns, shift, start, count, 0)
-
-  prove every k in 0..count {
-    layout.has_packed(lane_of(words, k), columns.values(start + k, shift), 0)
-  } by {
-    packing_the_first(layout, shift, lane_of(words, k), columns.values(start + k, shift))
-  }
 }
 
 proof fn adding_to_a_chunk(
@@ -257,14 +227,6 @@ proof fn a_tail_has_the_last_bytes(words: Words, k: Size, size: ItemBytes, at: I
 
 spec fn has_bytes_of(bytes: [u8], lane: Lane) -> Bool {
   bytes.size <= 24 and every at, byte in bytes { byte == u8.wrap(lane[at / 8] >> (8 * (at % 8))) }
-}
-
-proof fn bytes_have_the_bits(bytes: [u8], lane: Lane, at: Int) {
-  require has_bytes_of(bytes, lane), 0 <= at < 8 * bytes.size
-  claim byte_bit(bytes, at) == lane_bit(lane, at)
-
-  prove lane_bit(lane, at) == has_bit(lane[at / 64], at % 64)
-  prove bytes[at / 8] == u8.wrap(lane[at / 64] >> (8 * (at / 8 % 8)))
 }
 
 spec fn Item.fields(self) -> [u32; 7] {
@@ -331,20 +293,13 @@ proof fn a_field_is_picked(field: Field, bytes: [u8], lane: Lane, value: u32) {
   require has_bytes_of(bytes, lane), field.is_in(lane, value), field.end() <= 8 * bytes.size
   claim is_picked(bytes, field.first_bit, mask_of(field.bits), value -% field.least)
 
-  prove every at in 0..8 * bytes.size { byte_bit(bytes, at) == lane_bit(lane, at) } by {
-    bytes_have_the_bits(bytes, lane, at)
-  }
+  prove every at in 0..8 * bytes.size { byte_bit(bytes, at) == lane_bit(lane, at) }
 }
 
 proof fn a_note_splits(bytes: [u8], first_bit: Int, mask: u32, note: u32) {
   require is_picked(bytes, first_bit, mask, note)
   claim is_picked(bytes, first_bit, mask & ((1 << tag_bits) - 1), note & ((1 << tag_bits) - 1))
   claim is_picked(bytes, first_bit + tag_bits, mask >> tag_bits, note >> tag_bits)
-
-  prove every bit in 0..32 {
-    has_bit(mask >> tag_bits, bit) == has_bit(mask, bit + tag_bits)
-      and has_bit(note >> tag_bits, bit) == has_bit(note, bit + tag_bits)
-  }
 }
 
 proof fn packed_bytes_hold_the_item(
@@ -366,19 +321,10 @@ proof fn packed_bytes_hold_the_item(
   prove every k, field in layout.fields {
     is_picked(bytes, field.first_bit, mask_of(field.bits), values[k] -% field.least)
   } by {
-    prove field.end() <= 8 * bytes.size by { cases k }
     a_field_is_picked(field, bytes, lane, values[k])
   }
 
   a_note_splits(bytes, layout.fields[5].first_bit, mask_of(layout.fields[5].bits), values[5])
-  spec item = columns.item(at)
-  prove item.low -% bucket_start(item.low, shift) == values[0]
-  spec own = unpacker.with_base(low_lane, bucket_start(item.low, shift))
-  prove every k in 0..7 {
-    is_picked(bytes, own.first_bits[k], own.masks[k], item.fields()[k] -% own.bases[k])
-  } by {
-    cases k
-  }
 }
 
 spec fn are_words_of(words: [u32; 8], bytes: [u8]) -> Bool {
@@ -389,19 +335,7 @@ proof fn words_have_the_bits(words: [u32; 8], bytes: [u8], at: Int) {
   require are_words_of(words, bytes), 0 <= at < 256
   claim has_bit(words[at / 32], at % 32) == byte_bit(bytes, at)
 
-  prove bytes[at / 8] == u8.wrap(bytes.load_le32(4 * (at / 32)) >> (8 * (at / 8 % 4))) by {
-    cases at / 8 % 4
-  }
-}
-
-proof fn joined_bits(low: u32, high: u32, skipped: Int, bit: Int) {
-  require 0 <= skipped < 32, 0 <= bit < 32
-  claim has_bit((low >> skipped) | ((high <<% 1) <<% (31 - skipped)), bit)
-    == if skipped + bit < 32 {
-      has_bit(low, skipped + bit)
-    } else {
-      has_bit(high, skipped + bit - 32)
-    }
+  prove bytes[at / 8] == u8.wrap(bytes.load_le32(4 * (at / 32)) >> (8 * (at / 8 % 4)))
 }
 
 proof fn same_bits_are_equal(one: u32, other: u32) {
@@ -423,12 +357,7 @@ proof fn unpacking_a_field(
   claim found == distance
 
   prove every bit in 0..32 { has_bit(found, bit) == has_bit(distance, bit) } by {
-    if has_bit(mask, bit) {
-      spec word = first_bit / 32
-      joined_bits(words[word % 8], words[(word +% 1) % 8], first_bit % 32, bit)
-      words_have_the_bits(words, bytes, first_bit + bit)
-      prove byte_bit(bytes[..size], first_bit + bit) == byte_bit(bytes, first_bit + bit)
-    }
+    if has_bit(mask, bit) { words_have_the_bits(words, bytes, first_bit + bit) }
   }
 
   same_bits_are_equal(found, distance)

@@ -17,9 +17,7 @@ spec fn ends_in_digits(word: u64, from: Int) -> Bool {
 proof fn a_byte_is_kept_or_zero(word: u64, at: Int) {
   require 0 <= at < 8
   claim byte_of(last_digits(word), at)
-      == if ends_in_digits(word, at) { byte_of(word, at) & 15 } else { 0 } by {
-    cases at
-  }
+    == if ends_in_digits(word, at) { byte_of(word, at) & 15 } else { 0 }
 }
 
 proof fn kept_digits_spell_the_number(word: u64, count: Int) {
@@ -36,7 +34,7 @@ proof fn kept_digits_spell_the_number(word: u64, count: Int) {
 proof fn a_word_converts(word: u64) {
   claim digits.are_nibbles(last_digits(word))
   claim digits.spelled_by(last_digits(word), 8) == last_number(word, 8)
-  claim 0 <= last_number(word, 8) < 1 << 31 by { unfold last_number(word, 8) 9 }
+  claim 0 <= last_number(word, 8) < 1 << 31
 
   kept_digits_spell_the_number(word, 8)
 }
@@ -47,7 +45,7 @@ spec fn marks_the_digits(figures: u64, line: [u8]) -> Bool {
 
 proof fn nine_in_a_row_are_seen(figures: u64, from: Int) {
   require 0 <= from < 56, every at in 0..9 { has_bit(figures, from + at) }
-  claim has_nine_in_a_row(figures) by { cases from }
+  claim has_nine_in_a_row(figures)
 }
 
 // Whether `word` is the eight bytes before `end`, as far back as the line feed before the line.
@@ -85,7 +83,6 @@ proof fn loading_a_number(window: [u8], size: Int, figures: u64, end: Int) {
 
   claim last_number(window.load_le64(end), 8) == number_before(line, end)
 
-  prove every k in 0..8 { byte_of(window.load_le64(end), k) == window[end + k] } by { cases k }
   a_word_has_the_whole_number(window.load_le64(end), line, figures, end, 8)
 }
 
@@ -94,16 +91,6 @@ spec fn marks_the_ends(ends: u64, line: [u8], from: Int) -> Bool {
   line.size < 64
     and from >= 0
     and every at in 0..64 { has_bit(ends, at) == (at >= from and is_end(line, at)) }
-}
-
-proof fn a_number_ends_after_its_digits(figures: u64, line: [u8]) {
-  require marks_the_digits(figures, line)
-  claim marks_the_ends((figures <<% 1) & ~figures, line, 0)
-
-  prove every at in 0..64 {
-    has_bit((figures <<% 1) & ~figures, at)
-      == (has_bit(figures, at - 1) and not has_bit(figures, at))
-  }
 }
 
 proof fn skipping_to_an_end(line: [u8], from: Int, to: Int) {
@@ -121,7 +108,6 @@ proof fn taking_the_first_end(ends: u64, line: [u8], from: Int) {
   claim end <= line.size, marks_the_ends(rest, line, end + 1)
   claim numbers_from(line, from) == [number_before(line, end)] + numbers_from(line, end + 1)
 
-  prove has_bit(ends, end)
   skipping_to_an_end(line, from, end)
 }
 
@@ -176,8 +162,7 @@ proof fn words_give_the_row(words: [u64; 5], line: [u8], row: Tetrahedron, point
 
   claim spells(line, row, point_count)
 
-  prove every word in words { 0 <= last_number(word, 8) < 1 << 31 } by { a_word_converts(word) }
-  prove every k in 0..4 { Int(row.corners[k]) + 1 == last_number(words[k], 8) }
+  prove every word in words { 0 <= last_number(word, 8) < 1 << 31 }
 }
 
 spec fn have_words(

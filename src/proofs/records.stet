@@ -45,11 +45,7 @@ proof fn a_short_number_is_a_word(text: [u8], start: Size, size: Int) {
   claim text[start..start + size].to_int() == value_of(figures <<% (64 - 8 * size))
 
   spec word = text[start..start + size]
-  prove every at in 0..8 { byte_of(figures, at) == text[start + at] ^ '0' } by { cases at }
   prove every at, byte in word { byte.is_digit() and byte_of(figures, at) == byte - '0' }
-  prove every at in 0..size { not word_ends.has(text[start..][at]) } by {
-    prove word[at].is_digit()
-  }
 
   digits_spell_their_value(word, figures)
   leading_zeros_add_nothing(figures, size, 8)

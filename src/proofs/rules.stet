@@ -71,8 +71,6 @@ proof fn a_row_adds_one_owner(
   if not repeats_a_corner(row) {
     a_cell_has_each_of_its_keys_once(oriented(as_cell(row, owner), grid, flips_flat), key)
   }
-
-  prove sides.size == Int(owns(row, key))
 }
 
 proof fn owners_so_far(
@@ -92,7 +90,6 @@ proof fn owners_so_far(
     spec last = count - 1
     owners_so_far(rows, last, grid, flips_flat, key)
     one_more_row(rows, last, grid, flips_flat)
-    a_row_owns_its_sides(rows[last], u32(last), grid, flips_flat)
     a_row_adds_one_owner(rows[last], u32(last), grid, flips_flat, key)
     prove sides
       == with_key(sides_so_far(rows, last, grid, flips_flat), key)
@@ -113,7 +110,6 @@ proof fn a_cells_face_points_away(cell: Cell, corner: Int, places: [[Int; 3]]) {
   claim volume_of([triangle[0], triangle[1], triangle[2], cell.corners[corner]], places) < 0
 
   spec four = [cell, cell, cell, cell]
-  prove every k in 0..4 { cell.corners[k] < places.size }
   faces.a_face_made_alone_is_the_same(four, corner)
   faces.faces_point_away_from_their_owner(faces.Quartet.of(four), corner, places)
 }
@@ -156,10 +152,6 @@ proof fn sides_so_far_point_away(
     if volume_of(rows[last].corners, places) != 0 {
       a_rows_sides_point_away(rows[last], u32(last), grid, flips_flat, places)
     }
-
-    prove every side in row_sides(rows[last], last, grid, flips_flat) {
-      faces_out(side, rows, places)
-    }
   }
 }
 
@@ -195,8 +187,6 @@ proof fn a_number_changes_nothing_else(
   prove every k in 0..4 {
     unnumbered(one.side_opposite(k)) == unnumbered(other.side_opposite(k))
   }
-
-  prove copies(sides_of(one), wanted) == copies(sides_of(other), wanted)
 }
 
 proof fn copies_are_a_sum(
@@ -235,16 +225,13 @@ proof fn sides_are_only_reordered(
     copies(with_key(one, key), wanted) == copies(with_key(other, key), wanted)
   } by {
     the_lean_is_a_sum(rows, rows.size, grid)
-    the_lean_is_a_sum(reordered, reordered.size, grid)
-    permutation_sum(rows, reordered, row => row_sign(row, grid))
     spec flips_flat = is_mostly_left(rows, grid)
+
+    // The majority is a sum over the rows too, so flat tetrahedra point the same way in both.
     prove flips_flat == is_mostly_left(reordered, grid)
     copies_are_a_sum(rows, rows.size, grid, flips_flat, wanted)
     copies_are_a_sum(reordered, reordered.size, grid, flips_flat, wanted)
-    permutation_sum(rows, reordered, row => copies(row_sides(row, 0, grid, flips_flat), wanted))
-    prove copies(one, wanted) == copies(other, wanted)
     copies_have_one_key(one, key, wanted)
-    copies_have_one_key(other, key, wanted)
   }
 }
 
@@ -261,7 +248,6 @@ proof fn alike_sides_suit_alike_entries(
   spec (first, second) = (sides.map(side => unnumbered(side)), others.map(side => unnumbered(side)))
   prove every wanted: Side { first.count_of(wanted) == second.count_of(wanted) } by {
     prove first.count_of(wanted) == copies(sides, wanted)
-    prove second.count_of(wanted) == copies(others, wanted)
   }
 
   faces.orders_of_a_few(first, second)

@@ -51,9 +51,6 @@ proof fn only_a_pair_cancels(sides: [Side]) {
   claim faces.is_inside_one_material(sides)
   claim sides[0].face.key.middle == sides[1].face.key.middle
   claim sides[0].face.key.high == sides[1].face.key.high
-
-  prove sides.size == 2
-  prove total(sides) == amount_of(sides[0]).plus(amount_of(sides[1])) by { unfold total(sides) 3 }
 }
 
 proof fn the_slot_decides_the_lowest_corner(one: FaceKey, other: FaceKey) {

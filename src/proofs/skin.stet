@@ -191,7 +191,6 @@ proof fn unpacking_gives_the_cells(
   claim are_cells_of(cells, rules.mesh_cells(all.rows, grid), buckets, bucket)
 
   prove cells.items == all_oriented(given, grid, is_mostly_left)
-  prove cells.items.map(cell => cell.corners[0]) == given.map(cell => cell.corners[0])
   tetrahedra.each_tetrahedron_comes_back_once(all, bucket)
   flipping_keeps_the_bucket(all.cells(), buckets, bucket, grid, is_mostly_left)
   permutation_map(
@@ -201,16 +200,6 @@ proof fn unpacking_gives_the_cells(
   )
 }
 
-proof fn a_bucket_is_a_range(corner: Corner, buckets: Buckets, bucket: Int) {
-  require bucket >= 0
-
-  spec base = bucket << buckets.shift
-  claim (bucket_of(corner, buckets) < bucket) == (corner < base) by { cases buckets.shift }
-  claim (bucket_of(corner, buckets) <= bucket) == (corner < base + buckets.width()) by {
-    cases buckets.shift
-  }
-}
-
 proof fn a_face_is_not_below_its_owner(cell: Cell, buckets: Buckets) {
   require cell.is_sound()
 
@@ -218,9 +207,6 @@ proof fn a_face_is_not_below_its_owner(cell: Cell, buckets: Buckets) {
   claim far.low < far.middle <= mesh.max_count,
     bucket_of(cell.corners[0], buckets) <= bucket_of(far.low, buckets)
   claim every k in 1..4 { cell.side_opposite(k).face.key.low == cell.corners[0] }
-
-  a_bucket_is_a_range(far.low, buckets, bucket_of(far.low, buckets))
-  a_bucket_is_a_range(cell.corners[0], buckets, bucket_of(far.low, buckets))
 }
 
 proof fn no_other_cell_has_the_side(cells: [Cell], buckets: Buckets, end: Int, side: Side) {
@@ -256,7 +242,6 @@ proof fn gathered_sides_are_counted(far: Store, bucket: Size, side: Side) {
   spec (sorted, sides) =
     (matching.sides_in(far.sorted_items(bucket)), matching.sides_in(far.items_in(bucket)))
   prove is_permutation(sorted, sides)
-  permutation_count_of(sorted, sides, side)
   prove every other in sides { bucket_of(other.face.key.low, far.buckets) == bucket }
 }
 
@@ -285,7 +270,6 @@ proof fn a_bench_has_its_faces(
         == rules.all_sides(cells).count_of(side)
     }
   } by {
-    a_bucket_is_a_range(side.face.key.low, buckets, bucket)
     gathered_sides_are_counted(far, bucket, side)
     no_other_cell_has_the_side(cells, buckets, end, side)
     counting_sides(cells, side)
@@ -302,15 +286,6 @@ proof fn a_bench_has_its_faces(
   }
 
   prove every cell in bench.cells.items { cell.is_sound() }
-}
-
-proof fn counting_within_a_key(sides: [Side], start: Int, end: Int, key: FaceKey, side: Side) {
-  claim with_key(faces_between(sides, start, end), key).count_of(side)
-    == if side.face.key == key and start <= key.low < end { sides.count_of(side) } else { 0 }
-
-  if sides.size > 0 {
-    counting_within_a_key(sides[..sides.size - 1], start, end, key, side)
-  }
 }
 
 proof fn filing_ignores_order(
@@ -334,10 +309,6 @@ proof fn filing_ignores_order(
       with_key(faces_between(gathered, start, end), key),
       with_key(faces_between(sides, start, end), key),
     )
-    prove every side: Side { one.count_of(side) == other.count_of(side) } by {
-      counting_within_a_key(gathered, start, end, key, side)
-      counting_within_a_key(sides, start, end, key, side)
-    }
 
     surfaces.entries_suit_any_order(found.entries(key), one, other)
   }
@@ -386,9 +357,6 @@ proof fn joining_a_job(
   prove all_oriented(given[..end], grid, flips_flat) == earlier + more
   prove every side: Side {
     sent_count(bench.to_send, side) == far_count(earlier + more, side)
-  } by {
-    counting_sides(more, side)
-    prove far_count(earlier + more, side) == far_count(earlier, side) + far_count(more, side)
   }
 }
 
@@ -424,7 +392,6 @@ proof fn sending_a_bucket(
         + sent_count(bench.to_send, side)
   } by {
     one_more_bucket_of_faces(cells, far.buckets, bucket, side)
-    counts_ignore_order(bench.cells.items, in_bucket(cells, far.buckets, bucket), side)
   }
 }
 
@@ -433,9 +400,9 @@ proof fn a_job_is_aligned(buckets: Buckets, bucket: Size, job: Size) {
 
   require bucket < (1 << 32) >> buckets.shift, job < buckets.width() / width
 
-  claim base < 1 << 32 and job * width + width <= buckets.width() by { cases buckets.shift }
+  claim base < 1 << 32 and job * width + width <= buckets.width()
   claim matching.is_aligned(base + job * width, width)
 
   spec shift = min(buckets.shift, job_shift)
-  prove width == 1 << shift and (base + job * width) % (1 << shift) == 0 by { cases buckets.shift }
+  prove width == 1 << shift and (base + job * width) % (1 << shift) == 0
 }

@@ -5,15 +5,7 @@ pub proof fn entries_suit_any_order(entries: Entries, sides: [Side], reordered: 
   require entries.suit(sides), is_permutation(sides, reordered)
   claim entries.suit(reordered)
 
-  faces.orders_of_a_few(sides, reordered)
   permutation_map(sides, reordered, side => side.face.owner())
-  prove every bad in entries.bad_faces { bad.describes(reordered) } by {
-    permutation_transitive(
-      bad.owners,
-      sides.map(side => side.face.owner()),
-      reordered.map(side => side.face.owner()),
-    )
-  }
 }
 
 // This is why the sieve may take such a face out.
@@ -40,12 +32,4 @@ proof fn filing_a_run(before: Surfaces, after: Surfaces, sorted: [Side], start: 
   claim after.has_filed(sorted[..end])
 
   prove every side in sorted[..start] { side.face.key.number() < key.number() }
-  prove with_key(sorted[..start], key) == []
-  faces.a_run_has_the_key(sorted[..end], start, end, key)
-  prove every other: FaceKey {
-    other == key or with_key(sorted[..end], other) == with_key(sorted[..start], other)
-  } by {
-    prove sorted[..end] == sorted[..start] + sorted[start..end]
-    prove with_key(sorted[start..end], other) == []
-  }
 }

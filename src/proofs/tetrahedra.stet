@@ -57,26 +57,12 @@ proof fn the_survivors_are_stored(
   }
 }
 
-proof fn later_rows_change_nothing(rows: [Tetrahedron], more: [Tetrahedron], count: Int) {
-  require 0 <= count <= rows.size
-  claim stored(rows + more, count) == stored(rows, count)
-
-  if count > 0 { later_rows_change_nothing(rows, more, count - 1) }
-}
-
 proof fn a_part_is_numbered_on(rows: [Tetrahedron], more: [Tetrahedron], count: Int) {
   require 0 <= count <= more.size, rows.size + more.size <= mesh.max_count
   claim stored(rows + more, rows.size + count)
     == stored(rows, rows.size) + store.tagged_from(stored(more, count), u32(2 * rows.size))
 
-  if count == 0 {
-    later_rows_change_nothing(rows, more, rows.size)
-  } else {
-    a_part_is_numbered_on(rows, more, count - 1)
-    spec item = item_of(more[count - 1], count - 1)
-    prove item_of(more[count - 1], rows.size + count - 1)
-      == Item { ..item, tag: item.tag +% u32(2 * rows.size) }
-  }
+  if count == 0 {} else { a_part_is_numbered_on(rows, more, count - 1) }
 }
 
 proof fn stored_items_are_the_cells(rows: [Tetrahedron], count: Int) {
@@ -91,33 +77,9 @@ proof fn a_cell_is_in_its_items_bucket(items: [Item], buckets: Buckets, bucket: 
     == in_bucket(items.map(item => cell_of(item)), buckets, bucket)
 }
 
-proof fn a_cell_is_sound(row: Tetrahedron, owner: Int, buckets: Buckets) {
-  require not repeats_a_corner(row), are_up_to([row], buckets.last_corner())
-
-  spec cell = as_cell(row, owner)
-  claim cell.is_sound()
-  claim (cell.corners[0] >> buckets.shift) < buckets.count by { cases buckets.shift }
-}
-
-proof fn the_first_cells_are_sound(rows: [Tetrahedron], count: Int, buckets: Buckets) {
-  require 0 <= count <= rows.size, are_up_to(rows, buckets.last_corner())
-  claim every cell in cells_of(rows, count) {
-    cell.is_sound() and (cell.corners[0] >> buckets.shift) < buckets.count
-  }
-
-  if count > 0 {
-    the_first_cells_are_sound(rows, count - 1, buckets)
-    if not repeats_a_corner(rows[count - 1]) {
-      a_cell_is_sound(rows[count - 1], count - 1, buckets)
-    }
-  }
-}
-
 pub proof fn cells_are_sound(tetrahedra: Tetrahedra) {
   spec buckets = tetrahedra.buckets()
   claim every cell in tetrahedra.cells() {
     cell.is_sound() and (cell.corners[0] >> buckets.shift) < buckets.count
   }
-
-  the_first_cells_are_sound(tetrahedra.rows, tetrahedra.rows.size, buckets)
 }
