@@ -1,7 +1,10 @@
 import random
 
 fn rows_of(listing: Listing) -> List<Tetrahedron> {
-  List.filled_by(listing.size(), at => listing.at(at))
+  List.filled_by(listing.size(), at => {
+    [a, b, c, d] = listing.corners
+    Tetrahedron { corners: [a[at], b[at], c[at], d[at]], material: listing.materials[at] }
+  })
 }
 
 test "a run ends at the first line that isn't a record" {

@@ -15,11 +15,6 @@ pub fn Listing.reserve(edit self, more: Size) {
   @materials.reserve(more)
 }
 
-pub fn Listing.at(self, index: Size) -> Tetrahedron {
-  corners = [@corners[0][index], @corners[1][index], @corners[2][index], @corners[3][index]]
-  Tetrahedron { corners, material: @materials[index] }
-}
-
 pub spec fn Listing.is_even(self) -> Bool {
   every column in @corners { column.size == @materials.size }
 }
@@ -28,7 +23,7 @@ pub spec fn Listing.rows(self) -> [Tetrahedron] {
   range_list(0, @materials.size).map(at => @row(at))
 }
 
-// The same as `at`, but with a value for any index.
+// This has a value for any index.
 pub spec fn Listing.row(self, at: Int) -> Tetrahedron {
   [a, b, c, d] = @corners
   corners = [a.get(at) else 0, b.get(at) else 0, c.get(at) else 0, d.get(at) else 0]
