@@ -60,24 +60,27 @@ to results that are synced to the disk. bench/make_mesh.stet makes the meshes, w
 
 ## What's proved and what's tested
 
-Proved:
-- Two faces get the same key exactly when they have the same corners, and sorting keeps each one's
-  owner and direction.
-- Given the right handedness of a tetrahedron that isn't flat, each face that the shuffles make points
-  away from its fourth corner. So does a face that's made alone. This is proved for whole-number
-  coordinates.
-- Given a face's owners, it's filed as outer exactly when there's one, as a boundary exactly when
-  there are two of different materials, and as crowded whenever there are more than two.
-- Within one piece of the file, a tetrahedron is listed as having a repeated corner exactly when it
-  has one. Joining the pieces' lists is only tested.
+The main proofs start at the list of tetrahedra that was scanned, and stop at the faces that each job
+of the search hands over to be written. They cover the packing, the store, the shuffles, the sieve and
+the sorts between those. A job has a range of lowest corners. Read src/rules.stet, `Entries.suit` in
+src/surfaces.stet and the claim on `Bench.match_job` in src/skin.stet. The steps are in src/proofs/,
+and `stet doc FILE --code` prints a file without its proofs.
 
-Only tested:
-- Finding each face's owners, and joining the steps above. That includes packing the tetrahedra, and
-  that the sieve takes out no face that matters. They're compared with a plain version on generated
-  meshes, and with the known shape of a hollow block of two million tetrahedra.
-- That reordering the tetrahedra changes nothing in the surfaces but their owners' numbers.
-- Finding a tetrahedron's handedness, including slivers and extreme scales.
-- Reading and writing the files. The vector code for numbers is compared with plain versions.
-- That a crash, a power cut, a disk error or a second run can't mix two runs' results.
+| Proved | Only tested |
+|-|-|
+| A job lists a face in its range as outer exactly when one tetrahedron of the whole mesh owns it, and as a boundary exactly when two of different materials do. It lists it once, and lists no face outside its range. | That every job is run, and that the results are joined in order and written. |
+| A job reports a face as crowded exactly when it has more than two owners, and as an overlap exactly when it has two whose faces point the same way. The report has all the owners. | That the right tetrahedra are reported as flat. |
+| A tetrahedron is listed as repeating a corner exactly when it does, once and in order, with its corners and its number in the whole mesh. | That the reader passes on all of a file's pieces, in order. |
+| If the signs of the volumes are found correctly, each face points away from its owner, in whatever order that lists its corners. A flat owner's faces follow the majority of the whole mesh. | Finding the signs that the grid is unsure of, including slivers and extreme scales. |
+| Reordering the tetrahedra changes nothing that's listed for a face but its owners' numbers. | That the files' rows keep their order too. |
+| The grid is never sure of a wrong sign, in a whole-number model of its floats and their rounding. | That the floats equal that model, and that each point is put as near its grid node as the proof supposes. |
+| The vector code splits a block at its line feeds. If it accepts a block of tetrahedra, each row is exactly its line's five numbers, and the corners name vertices. The plain scanner's shortcut reads the same number as `to_int`. | That usual blocks are accepted, and the rest of reading, including all coordinates. The scanners are compared with plain versions. |
+| Nothing is saved unless the mesh was read, and the reader only finishes after End. No draft is renamed until writing the drafts and removing the old results have succeeded. A failed save exits with 3. | That a crash, a power cut, a disk error or a second run can't mix two runs' results, or leave part of one. |
 
-Indexes and arithmetic that the compiler can't prove safe are checked at run time.
+The proofs about volumes use whole-number coordinates of up to 64 bits. No proof says that a run ends,
+or that it can't panic. Indexes, arithmetic and `require` lines that the compiler can't prove safe are
+checked at run time. Those include that a freed bucket isn't read, and that each corner has a bucket.
+
+Tests also compare the whole search with a plain version on generated meshes. test/defects.py does
+that for the built program, on defective meshes of up to 200,000 tetrahedra, and test/large.py checks
+the known shape of a hollow block of two million.
