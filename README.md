@@ -69,12 +69,12 @@ and `stet doc FILE --code` prints a file without its proofs.
 | Proved | Only tested |
 |-|-|
 | A job lists a face in its range as outer exactly when one tetrahedron of the whole mesh owns it, and as a boundary exactly when two of different materials do. It lists it once, and lists no face outside its range. | That every job is run, and that the results are joined in order and written. |
-| A job reports a face as crowded exactly when it has more than two owners, and as an overlap exactly when it has two whose faces point the same way. The report has all the owners. | That the right tetrahedra are reported as flat. |
+| A job reports a face in its range as crowded exactly when it has more than two owners, and as an overlap exactly when it has two whose faces point the same way. The report has all the owners. | That the right tetrahedra are reported as flat. |
 | A tetrahedron is listed as repeating a corner exactly when it does, once and in order, with its corners and its number in the whole mesh. | That the reader passes on all of a file's pieces, in order. |
 | If the signs of the volumes are found correctly, each face points away from its owner, in whatever order that lists its corners. A flat owner's faces follow the majority of the whole mesh. | Finding the signs that the grid is unsure of, including slivers and extreme scales. |
 | Reordering the tetrahedra changes nothing that's listed for a face but its owners' numbers. | That the files' rows keep their order too. |
 | The grid is never sure of a wrong sign, in a whole-number model of its floats and their rounding. | That the floats equal that model, and that each point is put as near its grid node as the proof supposes. |
-| The vector code splits a block at its line feeds. If it accepts a block of tetrahedra, each row is exactly its line's five numbers, and the corners name vertices. The plain scanner's shortcut reads the same number as `to_int`. | That usual blocks are accepted, and the rest of reading, including all coordinates. The scanners are compared with plain versions. |
+| Each line that the vector code finds ends at its only line feed. If it accepts a block of tetrahedra that begins a line, each row is exactly its line's five numbers, and the corners name vertices. The plain scanner's shortcut reads the same number as `to_int`. | That usual blocks are accepted, and the rest of reading, including all coordinates. The scanners are compared with plain versions. |
 | Nothing is saved unless the mesh was read, and the reader only finishes after End. No draft is renamed until writing the drafts and removing the old results have succeeded. A failed save exits with 3. | That a crash, a power cut, a disk error or a second run can't mix two runs' results, or leave part of one. |
 
 The proofs about volumes use whole-number coordinates of up to 64 bits. No proof says that a run ends,
