@@ -65,6 +65,15 @@ test "each mistake is reported with its line" {
   expect complaint("End", "End\nTetrahedra") == "18: there is more after End"
 }
 
+test "solids aren't skipped along with another section, or for how they're spelled" {
+  brick = "1\n1 2 3 4 1 2 3 4 7"
+  expect complaint("9\nHexahedra 0", "9 Hexahedra {brick}") == "12: a keyword has to begin its line"
+  expect complaint("End", "Edges 0 Tetrahedra 1\n4 3 2 1 7\nEnd")
+    == "17: a keyword has to begin its line"
+  expect complaint("Hexahedra 0", "Hexaedra {brick}")
+    == "13: the mesh has solids other than four-cornered tetrahedra"
+}
+
 test "a file that's cut short anywhere is refused" {
   for size in 0..sample.size { expect parse(sample.bytes[..size]) fails BadFile { .. } }
 }
