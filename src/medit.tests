@@ -1,3 +1,4 @@
+import random
 import ./mesh { Tetrahedron }
 import ./plain { PlainMesh }
 
@@ -72,6 +73,30 @@ test "solids aren't skipped along with another section, or for how they're spell
     == "17: a keyword has to begin its line"
   expect complaint("Hexahedra 0", "Hexaedra {brick}")
     == "13: the mesh has solids other than four-cornered tetrahedra"
+}
+
+fn pick(edit rng: random.Rng, choices: [Str]) -> Text { choices[rng.below(choices.size)] }
+
+// It has no final line feed, and is often long enough for the vector code.
+fn skipped_section(edit rng: random.Rng) -> Text {
+  keyword = pick(edit rng, ["Edges 0", "Normals", "RequiredTetrahedra", "SolAtHexahedra 3"])
+  numbers = pick(edit rng, ["\n1 2 3 9", "\n-1e-3 .5 2E+0"]).repeat(rng.below(2) * rng.below(40))
+  keyword + numbers + pick(edit rng, ["", "", "\n0 -nan inf", "\n\"a mesh of tetrahedra\""])
+}
+
+test "more solids get a file refused wherever they are, and other sections don't" (seed: u32) {
+  var rng = random.new(seed)
+  start = sample.trim_suffix("End") + skipped_section(edit rng)
+  gap = pick(edit rng, ["\n", " ", "\t", "\r", "\n\u{b}", "\n\u{feff}", " 7", " # prisms\n"])
+  rest = "{"\n1 2 3 4 5".repeat(20)}\nEnd"
+  expect parse("{start}{gap}Quadrilaterals 20{rest}") == parse(sample)
+  for keyword in [
+    "Tetrahedra", "TetrahedraP2", "HEXAHEDRA", "HexahedraQ2", "Hexaedra", "Pentahedra", "prisms",
+    "Pyramids", "PolyhedraHeaders",
+  ] {
+    expect parse("{start}{gap}{keyword} 20{rest}") fails BadFile { .. }
+    expect parse("{sample} {keyword} 1 1 2 3 4 5") fails BadFile { .. }
+  }
 }
 
 test "a file that's cut short anywhere is refused" {
