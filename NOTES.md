@@ -22,8 +22,10 @@
 - Each record has its own line, `#` begins a comment, and keywords can be in either case.
 - A corner that names no vertex, a coordinate that isn't finite or a wrong count is bad input, and
   not a defect. Bad input leaves the output folder as it was.
-- A mesh that also has hexahedra, prisms, pyramids or higher-order tetrahedra is refused, since its
-  surface would be wrong. Other sections, such as Triangles and Edges, are skipped.
+- A mesh that also has hexahedra, prisms, pyramids, polyhedra or higher-order tetrahedra is refused,
+  since its surface would be wrong. So is one with a solid's keyword in the middle of a line, unless
+  that's in quotes or a comment. Other sections, such as Triangles, Edges and any with an unknown
+  keyword, are skipped, and their counts aren't checked.
 - Counts and materials are signed 32-bit numbers. Coordinates are rounded to 64-bit floats, and
   "flat" means exactly flat after that, with no tolerance.
 - Faces match by their corners' numbers. Two vertices at the same place aren't merged.

@@ -10,7 +10,9 @@ pub data BadFile { line: Int, message: Text }
 type Section = version | dimension | vertices | tetrahedra | other_solids | ignored | end
 
 // Skipping these would leave part of the solid out, and show inner faces as outer ones.
-const other_solids: List<Text> = ["hexahedra", "pentahedra", "prisms", "pyramids", "tetrahedrap"]
+const other_solids: List<Text> = [
+  "hexahedra", "hexaedra", "pentahedra", "polyhedra", "prisms", "pyramids", "tetrahedrap",
+]
 
 fn section_named(keyword: [u8]) -> Section {
   match keyword.utf8_lossy().lower_ascii()[..] {
@@ -22,6 +24,21 @@ fn section_named(keyword: [u8]) -> Section {
     name => if other_solids.any(kind => name.starts_with(kind)) { :other_solids } else { :ignored }
   }
 }
+
+// Whether a keyword for solids comes after the start of a line, and outside quotes.
+fn hides_solids(line: [u8]) -> Bool {
+  var is_quoted = false
+  for at, byte in line {
+    if byte == '"' { is_quoted = not is_quoted }
+    if is_quoted or letters.has(byte) { continue }
+    next_word = line[at + 1..line.skip(at + 1, letters)]
+    if section_named(next_word) is :tetrahedra | :other_solids { return true }
+  }
+
+  false
+}
+
+const letters = ascii_set_where(byte => byte.is_letter())
 
 pub type Reader {
   points: List<Point> = [],
@@ -134,7 +151,15 @@ fn Reader.read_line(edit self, line: [u8]) {
   if line.is_empty() { return }
   if @section == :end { fail @error("there is more after End") }
   if @needs_count() { return @read_count(line) }
+  if @section != :ignored or line[0].is_letter() { @read_heading(line) }
 
+  // In any other section, the whole line has been read.
+  if @section is some(:ignored | :end) and hides_solids(line) {
+    fail @error("a keyword has to begin its line")
+  }
+}
+
+fn Reader.read_heading(edit self, line: [u8]) {
   @file_tetrahedra()
   @close_section()
   keyword = line.words().first() else panic("a trimmed line begins with a word")

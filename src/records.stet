@@ -46,7 +46,7 @@ pub simd fn scan_tetrahedra(text: [u8], point_count: u32, edit listing: Listing)
   )
 }
 
-// In a section that's ignored, any line that doesn't begin with a letter is a record.
+// In a section that's ignored, a line is a record unless it may hold a keyword.
 pub simd fn skip_records(text: [u8]) -> Progress {
   tested claim same as plain_skip_records
 
@@ -54,24 +54,23 @@ pub simd fn skip_records(text: [u8]) -> Progress {
   scan_blocks(
     text,
     edit nothing,
-    (block, starts, count, edit _) => starts[..count].all(
-      start => begins_with_number(block, margin + Int(start))
-    ),
+    (block, _, _, edit _) => not may_hold_keyword(block),
     (lines, edit _) => plain_skip_records(lines),
   )
 }
 
-inline fn begins_with_number(text: [u8], line_start: Size) -> Bool {
-  var at = line_start
-  skip_blanks(text, edit at)
-  text[at] is '0'..='9' | '-'
+// A keyword has two letters in a row, and a finite number doesn't.
+inline fn may_hold_keyword(text: [u8]) -> Bool {
+  var found: u8 = 0
+  for at in 1..text.size { found |= u8(text[at - 1].is_letter() & text[at].is_letter()) }
+  found != 0
 }
 
 fn plain_skip_records(text: [u8]) -> Progress {
   var progress = Progress {}
   while progress.bytes < text.size {
     end = line_end(text, progress.bytes)
-    if content(text[progress.bytes..end]).first() is some(first) and first.is_letter() { break }
+    if may_hold_keyword(content(text[progress.bytes..end])) { break }
     progress = Progress { bytes: end, lines: progress.lines + 1 }
   }
 
