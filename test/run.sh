@@ -31,3 +31,7 @@ mesh '1 2 3 5' | expect_exit 2 - out
 expect_exit 2 missing out
 expect_exit 3 sound.mesh outer.csv
 expect_exit 0 --help
+
+cp sound.mesh out/outer.obj
+expect_exit 2 - out < out/outer.obj
+cmp sound.mesh out/outer.obj
