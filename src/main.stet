@@ -28,6 +28,9 @@ fn main() -> u8 {
   claim never uses files except [files.read, results.save, io.File.add]
   claim if results.save failed _ { result == 3 }
 
+  // The mesh isn't saved over, however it was given.
+  claim before results.save(saved_in, _) { results.would_replace(saved_in) returned false }
+
   cores.use_huge_pages()
   options = cli.read<Options>("skin") catch e { return cli.report(e) }
   (mesh_path, folder) = (options.input.path(), options.folder.path())
