@@ -31,6 +31,7 @@
 - Faces match by their corners' numbers. Two vertices at the same place aren't merged.
 - An overlap between two materials is both a defect and a boundary.
 - The CSV rows are in the order of their sorted corners, and each face starts at its lowest corner.
+- A run whose results would replace its own mesh file exits with 2. It can't tell through a pipe.
 - A run removes the folder's old results before it saves its own, and saves defects.txt last. So a
   folder without defects.txt is incomplete. Other files there are left alone.
 - Until it's saved, each result is a hidden draft, such as `.outer.csv.unfinished`. A run that's killed

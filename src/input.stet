@@ -14,10 +14,14 @@ pub data Sizes {
   block: Size = 1 << 24,   // the bytes of a stream that are held at once
 } where window > 0 and piece > 0 and block > 0
 
-// Reads standard input if there's no path.
-pub fn read_mesh(path: Path?, sizes: Sizes = Sizes {}) -> Mesh {
-  file = (if path is some(named) { io.open(named) } else { io.open_stdin() })
-    else return read_stream(io.stdin(), sizes)
+// Opens standard input if there's no path, and returns none if that can only be read in order.
+pub fn open(path: Path?) -> io.File? {
+  if path is some(named) { io.open(named) } else { io.open_stdin() }
+}
+
+// Reads standard input if there's no file.
+pub fn read_mesh(take opened: io.File?, sizes: Sizes = Sizes {}) -> Mesh {
+  file = take opened else return read_stream(io.stdin(), sizes)
   stat = file.stat()
   if stat.kind != :file { return read_stream(file.into_reader(), sizes) }
 

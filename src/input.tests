@@ -35,7 +35,7 @@ test "a file or a stream gives the same mesh, however it's divided" (seed: u32) 
   var rng = random.new(seed)
   (text, expected) = some_file(edit rng)
   io.save("mesh", text)
-  expect plain.unfiled(read_mesh("mesh", some_sizes(edit rng))) == expected
+  expect plain.unfiled(read_mesh(io.open("mesh"), some_sizes(edit rng))) == expected
   expect plain.unfiled(read_stream(io.reader("mesh"), some_sizes(edit rng))) == expected
 }
 
@@ -55,6 +55,6 @@ test "a damaged file has the same complaint, however it's divided" (seed: u32, i
   })
 
   (one, other) = (some_sizes(edit rng), some_sizes(edit rng))
-  expect outcome(() => read_mesh("mesh", one)) == whole
+  expect outcome(() => read_mesh(io.open("mesh"), one)) == whole
   expect outcome(() => read_stream(io.reader("mesh"), other)) == whole
 }

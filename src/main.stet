@@ -33,8 +33,11 @@ fn main() -> u8 {
 
   cores.use_huge_pages()
   options = cli.read<Options>("skin") catch e { return cli.report(e) }
-  (mesh_path, folder) = (options.input.path(), options.folder.path())
-  solid = input.read_mesh(mesh_path) catch e {
+  folder = options.folder.path()
+  (mesh_file, solid) = {
+    file = input.open(options.input.path())
+    (file.map(opened => opened.stat()), input.read_mesh(file))
+  } catch e {
     return match e {
       medit.BadFile(bad) => report_error(2, "line {bad.line}: {bad.message}")
       io.Error(reason) => report_error(2, "{reason}")
@@ -42,7 +45,7 @@ fn main() -> u8 {
   }
 
   counts = {
-    if mesh_path is some(path) and results.would_replace(folder, path) {
+    if results.would_replace(folder, mesh_file) {
       return report_error(2, "the results would replace the mesh")
     }
 

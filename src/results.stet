@@ -10,11 +10,15 @@ pub fn path_of(folder: Path, output: Output) -> Path { "{folder}/{output.file_na
 // The folder's lock keeps two runs from using a draft at once.
 fn draft_of(folder: Path, output: Output) -> Path { "{folder}/.{output.file_name}.unfinished" }
 
-pub fn would_replace(folder: Path, path: Path) -> Bool {
-  Output.all.any(output => {
-    io.is_same_file(path, path_of(folder, output))
-      or io.is_same_file(path, draft_of(folder, output))
-  })
+pub fn would_replace(folder: Path, mesh_file: io.Stat?) -> Bool {
+  file = mesh_file else return false
+  Output.all.any(
+    output => leads_to(path_of(folder, output), file) or leads_to(draft_of(folder, output), file)
+  )
+}
+
+fn leads_to(path: Path, file: io.Stat) -> Bool {
+  io.stat(path) is some(found) and found.is_same_file(file)
 }
 
 // Gives `write` an empty file for each Output, and then saves what it wrote.

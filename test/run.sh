@@ -32,6 +32,9 @@ expect_exit 2 missing out
 expect_exit 3 sound.mesh outer.csv
 expect_exit 0 --help
 
-cp sound.mesh out/outer.obj
-expect_exit 2 - out < out/outer.obj
-cmp sound.mesh out/outer.obj
+for name in out/outer.obj out/.defects.txt.unfinished; do
+  cp sound.mesh $name
+  expect_exit 2 $name out
+  expect_exit 2 - out < $name
+  cmp sound.mesh $name
+done
