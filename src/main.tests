@@ -1,4 +1,6 @@
 // These tests run the real main on a simulated machine.
+import sim
+import tasks
 import server/scenarios { CommandResult, check_concurrent, read_file, run_command, write_file }
 import ./report { Output }
 
@@ -86,5 +88,34 @@ test "a crash or a disk error never leaves a mixed or a partial result" with sce
 
     if read_file("out/defects.txt") is not none { expect left == earlier or left == later }
     if exit_code == 0 { expect left == later }
+  })
+}
+
+test "a mesh that's rewritten during a run is never a mix of its two versions" with scenarios {
+  set_time_limit(120s)
+
+  // The comment puts the vertices and the tetrahedra in different reads.
+  first = defective.replace("Tetrahedra", "{"#".repeat(5000)}\nTetrahedra")
+  second = first.replace("0 0 1 0", "0 0 2 0").replace("3 4 5", "3 4 6")
+  with_tool(() => {
+    _ = run_command("- first", input: first)
+    _ = run_command("- second", input: second)
+    write_file("mesh", first)
+    _ = tasks.sleep(1s)
+
+    operation = each(1..=12)
+    (ran, _) = sim.pause_at_file_operation(
+      operation,
+      1m,
+      () => run_command("mesh out"),
+      _ => write_file("mesh", second),
+    )
+
+    if operation == 12 { expect saved_in("out") == saved_in("first") }  // That's after the reads.
+    if ran.exit_code == 1 {
+      expect [saved_in("first"), saved_in("second")].has(saved_in("out"))
+    } else {
+      expect ran.exit_code == 2 and saved_in("out").all(text => text is none)
+    }
   })
 }
