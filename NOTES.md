@@ -22,6 +22,7 @@
 - Each record has its own line, `#` begins a comment, and keywords can be in either case.
 - A corner that names no vertex, a coordinate that isn't finite or a wrong count is bad input, and
   not a defect. Bad input leaves the output folder as it was.
+- A mesh file whose size or time changes while it's being read is bad input too.
 - A mesh that also has hexahedra, prisms, pyramids, polyhedra or higher-order tetrahedra is refused,
   since its surface would be wrong. So is one with a solid's keyword in the middle of a line, unless
   that's in quotes or a comment. Other sections, such as Triangles, Edges and any with an unknown

@@ -26,7 +26,7 @@ pub fn read_mesh(take opened: io.File?, sizes: Sizes = Sizes {}) -> Mesh {
   if stat.kind != :file { return read_stream(file.into_reader(), sizes) }
 
   var reader = medit.Reader.new(text_bytes: stat.size)
-  feed(edit reader, :file(file), sizes)
+  file.fail_if_changed(() => feed(edit reader, :file(file), sizes))
   reader.finish()
 }
 
