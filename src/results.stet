@@ -25,6 +25,7 @@ fn leads_to(path: Path, file: io.Stat) -> Bool {
 pub fn save<R: Owned>(folder: Path, write: fn([io.File]) -> R fails io.Error) -> R {
   // No draft becomes a result until all of them are written, and the old results are gone.
   claim before io.rename(_, _, _) { write_drafts returned _ and remove_results returned _ }
+  claim if succeeds { io.rename never failed _ }
 
   io.make_folders(folder)
   _lock = io.lock("{folder}/")
@@ -43,6 +44,8 @@ pub fn save<R: Owned>(folder: Path, write: fn([io.File]) -> R fails io.Error) ->
 // It goes on even if that fails, since a failed run mustn't leave old results that look like its
 // own.
 fn remove_results(folder: Path) {
+  claim if succeeds { io.remove never failed _ }
+
   tasks.uncanceled(forever, () => cores.without_blocking(() => {
     for output in reverse Output.all { io.remove(path_of(folder, output)) }
   })) catch cores.Interrupted(_) {
@@ -56,18 +59,25 @@ fn remove_drafts(folder: Path) {
 }
 
 fn write_drafts<R: Owned>(folder: Path, write: fn([io.File]) -> R fails io.Error) -> R {
+  claim if succeeds {
+    finish_draft.calls.size == Output.all.size and finish_draft never failed _
+  }
+
   drafts = Output.all.map(output => io.create_new(draft_of(folder, output), replacing: none))
   outcome = tasks.cancel_when(
     () => write(drafts),
     () => tasks.each_index(drafts.size, at => keep_syncing(drafts[at])),
   )
 
-  for draft in take drafts {
-    draft.sync()
-    draft.close()
-  }
-
+  for draft in take drafts { finish_draft(draft) }
   outcome
+}
+
+fn finish_draft(take draft: io.File) {
+  claim if succeeds { io.File.sync returned _ and io.File.close returned _ }
+
+  draft.sync()
+  draft.close()
 }
 
 const min_sync_bytes = 1 << 22

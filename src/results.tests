@@ -56,3 +56,15 @@ test "a large draft is synced while it's being written, and the save fails if th
   expect is_saved != will_fail
   if is_saved { expect_only_results() } else { expect io.list_names("out").is_empty() }
 }
+
+test "an old result that can't be removed is never joined by new ones" {
+  save_text("old")
+  stuck = each(Output.all)
+  io.remove(path_of("out", stuck))
+  io.make_folders("{path_of("out", stuck)}/inner")
+  expect save_text("new") fails io.Error { .. }
+  for output in Output.all {
+    path = path_of("out", output)
+    if output != stuck and io.exists(path) { expect io.read_text(path) == "old" }
+  }
+}
