@@ -82,7 +82,16 @@ pub fn Search.finish(take self) -> Survey {
 
 // Returns what `use` makes of each part of the next shelf, in the order of their keys.
 pub fn Search.next_shelf<T: Owned>(edit self, use: pure fn(take Surfaces) -> T) -> List<T>? {
+  spec buckets = (old self).tetrahedra.buckets()
+  spec buckets_left = buckets.count - old @shelf * shelf_buckets
   claim @tetrahedra.rows == (old self).tetrahedra.rows
+
+  // It stops only after the last bucket, and skips no shelf. Each job gives one part.
+  claim (result is none) == (buckets_left <= 0)
+  claim if result is some(parts) {
+    @shelf == old @shelf + 1
+      and parts.size == min(shelf_buckets, buckets_left) * jobs_per_bucket(buckets)
+  }
 
   first = @shelf * shelf_buckets
   count = min(shelf_buckets, @tetrahedra.buckets().count - first)
@@ -308,6 +317,8 @@ fn run_job(edit cells: [Cell], grid: Grid, flips_flat: Bool, buckets: Buckets) -
   Unpacked { lean, flat_at, far_faces: matching.far_faces(cells, buckets) }
 }
 
+spec fn jobs_per_bucket(buckets: Buckets) -> Int { buckets.width().ceil_div(job_corners) }
+
 fn match_shelf<T: Owned>(
   edit benches: [Bench],
   first: Size,
@@ -318,6 +329,7 @@ fn match_shelf<T: Owned>(
   proved require have_their_cells(benches, cells, far.buckets, first),
     every cell in cells { cell.is_sound() }
   proved require has_far_faces(far, cells, first, first + benches.size)
+  claim result.size == benches.size * jobs_per_bucket(far.buckets)
 
   (count, buckets) = (benches.size, far.buckets)
   corners = min(buckets.width(), job_corners)
@@ -330,7 +342,12 @@ fn match_shelf<T: Owned>(
   })
 
   var all = List<T>()
-  for results in take found { all.append(results) }
+  for at, results in take found {
+    invariant all.size == at * jobs_per_bucket(buckets)
+
+    all.append(results)
+  }
+
   all
 }
 

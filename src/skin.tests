@@ -245,3 +245,15 @@ test "buckets that are several jobs wide give what narrow ones do" {
 
   expect plain.search(solid.filed(shift: each(12, 13))) == plain.search(solid.filed(shift: 9))
 }
+
+test "the last corners are searched, however few buckets their shelf has" {
+  count = u32(each(4..70))
+  solid = PlainMesh {
+    points: List.filled_by(count, at => Point { x: F64(at), y: F64(at * at), z: F64(at.pow(3)) }),
+    tetrahedra: [
+      Tetrahedron { corners: [count - 1, count - 2, count - 3, count - 4], material: 1 },
+    ],
+  }
+
+  expect plain.search(solid.filed(shift: 2)).surfaces.outer.size == 4
+}
