@@ -19,6 +19,14 @@ test "a sliver that's a few roundings thick is told from a flat one" {
   }
 }
 
+test "the last bit of a coordinate decides which side of a plane it's on" (bits: u64) {
+  (b, c, d) = (at(12.0, 12.0, 0.3), at(24.0, 24.0, 0.3), at(17.3, 17.3, 9.1))
+  low = F64.from_bits(bits % F64.max_value().bits())
+  high = low.nextafter(F64.max_value())
+  expect handedness(at(low, high, 0.7), b, c, d) == :right
+  expect handedness(at(high, low, 0.7), b, c, d) == :left
+}
+
 // Small coordinates often give flat tetrahedra.
 type Small = Int where -3 <= it <= 3
 type Exponent = Int where -1074 <= it <= 1022

@@ -99,6 +99,13 @@ test "more solids get a file refused wherever they are, and other sections don't
   }
 }
 
+test "a file with a record lost or written twice is refused" {
+  whole = sample.replace("1\n1 2 3 4 17", "2\n1 2 3 4 17\n4 3 2 1 18")
+  expect parse(whole).tetrahedra.size == 2
+  record = each("0 0 0 1\n", "0 0 1E-3 1\n", "1 2 3 4 17\n", "4 3 2 1 18\n")
+  expect parse(whole.replace(record, record.repeat(each(0, 2)))) fails BadFile { .. }
+}
+
 test "a file that's cut short anywhere is refused" {
   for size in 0..sample.size { expect parse(sample.bytes[..size]) fails BadFile { .. } }
 }

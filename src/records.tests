@@ -123,6 +123,7 @@ test "an unusual coordinate among usual ones reads as it does in the plain scann
   for size in 0..40 {
     zeros = "0".repeat(size)
     expect_same_points("{usual}1{zeros} 0.{zeros}1 {zeros}1.5 1{zeros}\n{usual}")
+    expect_same_points("{usual}1{zeros} 1.{zeros} 0 0\n{usual}")
     expect_same_points("{usual}{zeros}7. 0.{zeros}1 {zeros}1 0\n{usual}")
   }
 }
