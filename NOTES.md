@@ -7,6 +7,13 @@
   would own the face 1 2 3 twice, and cut a hole in its neighbor's surface.
 - **Which way is "away" from a tetrahedron with no volume?** There is no such way, so it's reported.
   It still owns its faces, and is taken to have the handedness of most of the mesh (right, in a tie).
+  If it lists its corners the other way round, its outer faces point into the solid, and the faces
+  that it shares are reported as overlaps. The alternative is to take its direction from its neighbors.
+- **May the mesh be a link inside the output folder?** If it leads out of the folder, as it can in
+  `skin linked.mesh .`, the limits in package.stet refuse it. `skin - . < linked.mesh` works. The
+  alternative is to let the program read any file.
+- **Should a result keep the old one's permissions?** Here it gets those of any new file, so to keep
+  results private, restrict their folder.
 
 ## Rules that must always hold
 1. A face is on the outside exactly when one tetrahedron owns it.
@@ -34,6 +41,7 @@
 - The CSV rows are in the order of their sorted corners, and each face starts at its lowest corner.
 - A run whose results would replace its own mesh file exits with 2. It can't tell through a pipe.
 - A run removes the folder's old results before it saves its own, and saves defects.txt last. So a
-  folder without defects.txt is incomplete. Other files there are left alone.
+  folder without defects.txt is incomplete. Other files there are left alone. A run that fails before
+  it can remove anything leaves the last run's whole results.
 - Until it's saved, each result is a hidden draft, such as `.outer.csv.unfinished`. A run that's killed
   may leave these behind, and the next run into that folder removes them.

@@ -27,12 +27,13 @@ A face's corners run counterclockwise when you look at it from outside its owner
 | Defect | Meaning |
 |-|-|
 | `repeated-corner` | A tetrahedron names a corner twice. It owns no faces. |
-| `flat` | A tetrahedron's four corners are in one plane. |
+| `flat` | A tetrahedron's four corners are in one plane. Its faces' direction is a guess, so they may point into the solid. |
 | `crowded` | A face has more than two owners. It's in neither surface. |
-| `overlap` | A face's two owners are on the same side of it. |
+| `overlap` | A face's two owners are on the same side of it, or one is flat and that guess disagrees with the other. |
 
 The exit code is 0 for a sound mesh, 1 if there are defects (the results are still saved), 2 for bad
-input or arguments, and 3 if the results can't be saved.
+input or arguments, and 3 if the results can't be saved. If they're saved but the summary can't be
+printed, it's 101, or 141 for a closed pipe.
 
 ## How it works
 
@@ -68,14 +69,14 @@ and `stet doc FILE --code` prints a file without its proofs.
 
 | Proved | Only tested |
 |-|-|
-| A job lists a face in its range as outer exactly when one tetrahedron of the whole mesh owns it, and as a boundary exactly when two of different materials do. It lists it once, and lists no face outside its range. | That every job is run, and that the results are joined in order and written. |
+| A job lists a face in its range as outer exactly when one tetrahedron of the whole mesh owns it, and as a boundary exactly when two of different materials do. It lists it once, and lists no face outside its range. The search stops only after the last bucket, and gives as many results as there are jobs. | That each result is its own job's, and that all of them are joined in order and written. |
 | A job reports a face in its range as crowded exactly when it has more than two owners, and as an overlap exactly when it has two whose faces point the same way. The report has all the owners. | That the right tetrahedra are reported as flat. |
 | A tetrahedron is listed as repeating a corner exactly when it does, once and in order, with its corners and its number in the whole mesh. | That the reader passes on all of a file's pieces, in order. |
 | If the signs of the volumes are found correctly, each face points away from its owner, in whatever order that lists its corners. A flat owner's faces follow the majority of the whole mesh. | Finding the signs that the grid is unsure of, including slivers and extreme scales. |
 | Reordering the tetrahedra changes nothing that's listed for a face but its owners' numbers. | That the files' rows keep their order too. |
 | The grid is never sure of a wrong sign, in a whole-number model of its floats and their rounding. | That the floats equal that model, and that each point is put as near its grid node as the proof supposes. |
 | Each line that the vector code finds ends at its only line feed. If it accepts a block of tetrahedra that begins a line, each row is exactly its line's five numbers, and the corners name vertices. The plain scanner's shortcut reads the same number as `to_int`. | That usual blocks are accepted, and the rest of reading, including all coordinates. The scanners are compared with plain versions. |
-| Nothing is saved unless the mesh was read, and the reader only finishes after End. No draft is renamed until writing the drafts and removing the old results have succeeded. A failed save exits with 3. | That a crash, a power cut, a disk error or a second run can't mix two runs' results, or leave part of one. |
+| Nothing is saved unless the mesh was read, and the reader only finishes after End. Nothing is saved until the check that it won't replace the mesh has passed. No draft is renamed until writing and syncing the drafts and removing the old results have succeeded. A save fails if a rename does, and then exits with 3. | Which files are refused, and that check itself. That a crash, a power cut, a disk error or a second run can't mix two runs' results, or leave part of one. |
 
 The proofs about volumes use whole-number coordinates of up to 64 bits. No proof says that a run ends,
 or that it can't panic. Indexes, arithmetic and `require` lines that the compiler can't prove safe are
