@@ -68,8 +68,6 @@ pub proof fn a_place_is_in_its_bin(bins: [Int], at: Int) {
   require 0 <= at < bins.size
   claim place(bins, at) == below(bins, bins[at]) + tally(bins, at, bins[at])
   claim place(bins, at) < below(bins, bins[at] + 1)
-
-  tallies_rise(bins, at + 1, bins.size, bins[at])
 }
 
 pub proof fn places_differ(bins: [Int], earlier: Int, later: Int) {

@@ -51,9 +51,6 @@ pub proof fn a_run_has_the_key(sides: [Side], start: Int, end: Int, key: FaceKey
   require 0 <= start <= end <= sides.size
   require every at, side in sides { (side.face.key == key) == (start <= at < end) }
   claim with_key(sides, key) == sides[start..end]
-
-  prove with_key(sides[..start], key).size == 0 and with_key(sides[end..], key).size == 0
-  prove with_key(sides[start..end], key) == sides[start..end]
 }
 
 pub proof fn orders_of_a_few(sides: [Side], reordered: [Side]) {

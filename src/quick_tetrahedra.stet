@@ -87,10 +87,6 @@ pub simd fn Scanner.read(
 
   // The corner 0 wraps around, so one comparison tests both ends of the range.
   for column in 0..5 {
-    invariant every done in 0..column {
-      are_converted(@numbers[done], @words[done], count, u32(done < 4))
-    }
-
     convert(@words[column], count, u32(column < 4), edit @digits, edit @numbers[column])
   }
 
@@ -227,8 +223,6 @@ inline fn convert(
   claim are_converted(numbers, words, count, less)
 
   for group in 0..count.ceil_div(16) {
-    invariant are_kept(kept, words, 16 * group)
-
     for k in 0..16 {
       invariant are_kept(kept, words, 16 * group + k)
 

@@ -735,7 +735,6 @@ inline fn Store.place_run<T: Plain>(
   var unpacker = @batches[run.batch].unpacker, places = [u32(0); chunk_size], start: Size = 0
   unpacker.bases[low_lane] = u32(bucket << @buckets.shift)
   proof reading_a_run(self, run, bucket)
-  prove run.has_corners(size, place_mask, bins) and run.has_items(size, unpacker, items)
   while start < run.count {
     count = min(chunk_size, run.count - start)
     spec done = run.first + start

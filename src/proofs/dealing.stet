@@ -285,10 +285,6 @@ spec fn Format.tagged_from(self, first_tag: u32) -> Format {
 proof fn tagging_a_run(format: Format, bytes: [u8], items: [Item], first_tag: u32) {
   require format.is_run(bytes, items)
   claim format.tagged_from(first_tag).is_run(bytes, tagged_from(items, first_tag))
-
-  prove every at, item in tagged_from(items, first_tag) {
-    format.tagged_from(first_tag).holds(bytes, at, item)
-  }
 }
 
 proof fn tagging_keeps_the_bucket(items: [Item], shift: Shift, bucket: Int, first_tag: u32) {

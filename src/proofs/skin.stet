@@ -87,6 +87,8 @@ proof fn the_buckets_have_the_whole_lean(all: Tetrahedra, grid: Grid) {
   claim (lean_before(all, grid, all.buckets().count) < 0) == rules.is_mostly_left(all.rows, grid)
 
   tetrahedra.cells_are_sound(all)
+
+  // No cell is past the last bucket.
   prove before_bucket(all.cells(), all.buckets(), all.buckets().count) == all.cells()
 }
 
