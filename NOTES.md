@@ -40,6 +40,7 @@
 - An overlap between two materials is both a defect and a boundary.
 - The CSV rows are in the order of their sorted corners, and each face starts at its lowest corner.
 - A run whose results would replace its own mesh file exits with 2. It can't tell through a pipe.
+  That check exits with 3 if an old result is a link that leads out of the folder.
 - A run removes the folder's old results before it saves its own, and saves defects.txt last. So a
   folder without defects.txt is incomplete. Other files there are left alone. A run that fails before
   it can remove anything leaves the last run's whole results.
