@@ -1,19 +1,8 @@
 # Notes
 
 ## Open questions about the spec
-- **Which file formats?** The spec names none. The input is Medit's text format (.mesh), which has
-  corners and materials in one file. Surfaces are written as OBJ to draw, and as CSV to apply loads.
-- **Does a tetrahedron with a repeated corner own faces?** Here it owns none. If it did, `1 1 2 3`
-  would own the face 1 2 3 twice, and cut a hole in its neighbor's surface.
-- **Which way is "away" from a tetrahedron with no volume?** There is no such way, so it's reported.
-  It still owns its faces, and is taken to have the handedness of most of the mesh (right, in a tie).
-  If it lists its corners the other way round, its outer faces point into the solid, and the faces
-  that it shares are reported as overlaps. The alternative is to take its direction from its neighbors.
-- **May the mesh be a link inside the output folder?** If it leads out of the folder, as it can in
-  `skin linked.mesh .`, the limits in package.stet refuse it. `skin - . < linked.mesh` works. The
-  alternative is to let the program read any file.
-- **Should a result keep the old one's permissions?** Here it gets those of any new file, so to keep
-  results private, restrict their folder.
+- **Is it a clash when an inner face is given different labels?** Here it isn't. Those triangles name
+  no outer face, so they're unused, "which is no defect".
 
 ## Rules that must always hold
 1. A face is on the outside exactly when one tetrahedron owns it.
@@ -22,8 +11,17 @@
 4. Every face with more than two owners, and every tetrahedron with a repeated corner, is reported.
 5. Reordering the tetrahedra never changes the surface found.
 6. A damaged file or a failed run never leaves results that look complete and aren't.
+7. Every outer face is in exactly one patch, and two faces share a patch exactly when a chain of joins
+   links them.
+8. Reordering the tetrahedra or the triangles changes no face's patch, and no digit of patches.csv.
+9. Asking for patches never adds, drops or turns a face.
 
 ## Other rules
+- The input is Medit's text format (.mesh). Surfaces are written as OBJ to draw, and as CSV for loads.
+- A tetrahedron with a repeated corner owns no faces.
+- A flat tetrahedron is reported, owns its faces, and is taken to have the handedness of most of the
+  mesh (right, in a tie). If it lists its corners the other way round, its outer faces point into the
+  solid, and the faces that it shares are reported as overlaps.
 - A mesh file begins with MeshVersionFormatted, has Vertices before Tetrahedra, and finishes with End.
   Without End it may have been cut short, so it's refused.
 - Each record has its own line, `#` begins a comment, and keywords can be in either case.
@@ -32,8 +30,8 @@
 - A mesh file whose size or time changes while it's being read is bad input too.
 - A mesh that also has hexahedra, prisms, pyramids, polyhedra or higher-order tetrahedra is refused,
   since its surface would be wrong. So is one with a solid's keyword in the middle of a line, unless
-  that's in quotes or a comment. Other sections, such as Triangles, Edges and any with an unknown
-  keyword, are skipped, and their counts aren't checked.
+  that's in quotes or a comment. Other sections, such as Edges and any with an unknown keyword, are
+  skipped, and their counts aren't checked. So is Triangles, without `--patches`.
 - Counts and materials are signed 32-bit numbers. Coordinates are rounded to 64-bit floats, and
   "flat" means exactly flat after that, with no tolerance.
 - Faces match by their corners' numbers. Two vertices at the same place aren't merged.
@@ -41,8 +39,33 @@
 - The CSV rows are in the order of their sorted corners, and each face starts at its lowest corner.
 - A run whose results would replace its own mesh file exits with 2. It can't tell through a pipe.
   That check exits with 3 if an old result is a link that leads out of the folder.
+- A mesh that's a link inside the output folder is refused if it leads out of it, as it can in
+  `skin linked.mesh .`. `skin - . < linked.mesh` works.
+- A result gets the permissions of any new file, so to keep results private, restrict their folder.
 - A run removes the folder's old results before it saves its own, and saves defects.txt last. So a
   folder without defects.txt is incomplete. Other files there are left alone. A run that fails before
   it can remove anything leaves the last run's whole results.
+- An old patches.csv counts as a result even without `--patches`. So it's removed, and the run exits
+  with 2 if that file is its mesh.
 - Until it's saved, each result is a hidden draft, such as `.outer.csv.unfinished`. A run that's killed
   may leave these behind, and the next run into that folder removes them.
+
+### With `--patches ANGLE`
+- ANGLE is a number of degrees from 0 to 180, written as a coordinate is. Anything else exits with 2.
+- Triangles is optional, and is checked as Tetrahedra is. It comes once, after Vertices, its keyword
+  begins a line, its count is right, and its corners name vertices. Labels are signed 32-bit numbers.
+- An outer face takes the lowest label of the triangles that have its corners, in any order, or else 0.
+  It counts as labeled if any triangle names it, even with the label 0.
+- Each triangle that names no outer face counts as unused, even if it repeats a corner or a line.
+- An outer face with different labels is one `label-clash`. Those follow all other defects, in the order
+  of their corners.
+- Two outer faces join if they share an edge that no other outer face has, they have the same label,
+  neither has its corners exactly in one line, and their normals differ by at most ANGLE plus 0.001
+  degrees. A face that can join nothing still counts as having its edges.
+- Normals that differ by exactly that limit join, as a cube's sides do at 89.999. So that rounding can't
+  part them, angles within 1e-11 degrees of the limit count as on it.
+- Patches are numbered from 1, in the order of their first rows in outer.csv.
+- A patch's center and normal are means that are weighted by area, and the normal isn't rescaled. A face
+  with its corners in one line has its corners' mean, and zeros for its area and normal.
+- An area that's too large for a 64-bit float is `inf`, and one that's too small is 0. Neither affects
+  the patch's center or normal.
