@@ -2,7 +2,7 @@
 import cores
 import io
 import ./medit { Piece, Run }
-import ./mesh { Mesh, Point }
+import ./mesh { Labeled, Mesh, Point }
 import ./records { Progress }
 import ./store { Buckets }
 import ./tetrahedra { Listing }
@@ -20,19 +20,25 @@ pub fn open(path: Path?) -> io.File? {
 }
 
 // Reads standard input if there's no file.
-pub fn read_mesh(take opened: io.File?, sizes: Sizes = Sizes {}) -> Mesh {
-  file = take opened else return read_stream(io.stdin(), sizes)
+pub fn read_mesh(
+  take opened: io.File?,
+  sizes: Sizes = Sizes {},
+  reads_triangles: Bool = false,
+) -> Mesh {
+  file = take opened else return read_stream(io.stdin(), sizes, reads_triangles)
   stat = file.stat()
-  if stat.kind != :file { return read_stream(file.into_reader(), sizes) }
+  if stat.kind != :file {
+    return read_stream(file.into_reader(), sizes, reads_triangles)
+  }
 
-  var reader = medit.Reader.new(text_bytes: stat.size)
+  var reader = medit.Reader.new(stat.size, reads_triangles)
   file.fail_if_changed(() => feed(edit reader, :file(file), sizes))
   reader.finish()
 }
 
 // Holds only a block of the text at a time, or one line if that's longer.
-fn read_stream(take stream: io.Reader, sizes: Sizes) -> Mesh {
-  var reader = medit.Reader.new()
+fn read_stream(take stream: io.Reader, sizes: Sizes, reads_triangles: Bool) -> Mesh {
+  var reader = medit.Reader.new(reads_triangles: reads_triangles)
   loop {
     wanted = max(sizes.block, 2 * stream.buffered().size)
     if stream.fill(wanted) < wanted { break }
@@ -159,19 +165,20 @@ data Scanned { piece: Piece, has_ended: Bool }
 // A piece has the lines that start in it.
 fn read_piece(run: Run, buckets: Buckets, source: Source, start: Size, sizes: Sizes) -> Scanned {
   end = start + sizes.piece
-  var buffer = List<u8>(), points = List<Point>(), listing = Listing {}, progress = Progress {}
+  var buffer = List<u8>(), points = List<Point>(), listing = Listing {}
+  var triangles = List<Labeled>(), progress = Progress {}
   if run is :tetrahedra(_) { listing.reserve(min(sizes.piece, tetrahedra.max_part_size)) }
   first = source.find_line(start, end, edit buffer)
   var has_ended = first == end and source.read(start, 1, edit buffer) == 0
   while first + progress.bytes < end and not has_ended {
     size = source.read_lines(first + progress.bytes, end, sizes.window, edit buffer)
-    more = run.scan(buffer[..size], edit points, edit listing)
+    more = run.scan(buffer[..size], edit points, edit listing, edit triangles)
     progress.add(more)
     has_ended = size == 0 or more.bytes < size
   }
 
   Scanned {
-    piece: Piece { points, parts: tetrahedra.parts_of(listing, buckets), progress },
+    piece: Piece { points, parts: tetrahedra.parts_of(listing, buckets), triangles, progress },
     has_ended,
   }
 }

@@ -14,9 +14,12 @@ fn some_file(edit rng: random.Rng) -> (Text, PlainMesh) {
     Tetrahedron { corners: [first + 2, first, first + 3, first + 1], material: i32(at) }
   })
 
+  triangles =
+    List.filled_by(9 + rng.below(30), at => Labeled { corners: [0, 1, 2], label: i32(at) })
   var lines: List<Text> = ["MeshVersionFormatted 2", "Vertices", "{points.size}"]
   lines += points.map(point => "{point.x} {point.y} {point.z} 0")
-  lines += ["Triangles 9"] + List.filled(9, "1 2 3 4")
+  lines.push("Triangles {triangles.size}")
+  lines += triangles.map(one => "1 2 3 {one.label}")
   lines.push("Tetrahedra {listed.size}")
   lines += listed.map(one => "{one.corners.map(at => "{at + 1}").join(" ")} {one.material}")
   lines += ["Quadrilaterals 9"] + List.filled(9, "1 2 3 4 5") + ["End"]
@@ -24,7 +27,7 @@ fn some_file(edit rng: random.Rng) -> (Text, PlainMesh) {
     lines.insert(rng.below(lines.size + 1), filler)
   }
 
-  (lines.join("\n"), PlainMesh { points, tetrahedra: listed })
+  (lines.join("\n"), PlainMesh { points, tetrahedra: listed, triangles })
 }
 
 fn some_sizes(edit rng: random.Rng) -> Sizes {
@@ -33,10 +36,13 @@ fn some_sizes(edit rng: random.Rng) -> Sizes {
 
 test "a file or a stream gives the same mesh, however it's divided" (seed: u32) {
   var rng = random.new(seed)
-  (text, expected) = some_file(edit rng)
+  (text, whole) = some_file(edit rng)
+  reads_triangles = each(false, true)
+  expected = if reads_triangles { whole } else { PlainMesh { ..whole, triangles: [] } }
+  (one, other) = (some_sizes(edit rng), some_sizes(edit rng))
   io.save("mesh", text)
-  expect plain.unfiled(read_mesh(io.open("mesh"), some_sizes(edit rng))) == expected
-  expect plain.unfiled(read_stream(io.reader("mesh"), some_sizes(edit rng))) == expected
+  expect plain.unfiled(read_mesh(io.open("mesh"), one, reads_triangles)) == expected
+  expect plain.unfiled(read_stream(io.reader("mesh"), other, reads_triangles)) == expected
 }
 
 fn outcome(read: fn() -> Mesh fails medit.BadFile | io.Error) -> Text {
@@ -48,13 +54,14 @@ test "a damaged file has the same complaint, however it's divided" (seed: u32, i
   at = rng.below(text.size)
   if is_cut { text.truncate(at) } else { text[at] = "x 0\n#"[rng.below(5)] }
   io.save("mesh", text)
+  reads_triangles = each(false, true)
   whole = outcome(() => {
-    var reader = medit.Reader.new()
+    var reader = medit.Reader.new(reads_triangles: reads_triangles)
     reader.feed(text)
     reader.finish()
   })
 
   (one, other) = (some_sizes(edit rng), some_sizes(edit rng))
-  expect outcome(() => read_mesh(io.open("mesh"), one)) == whole
-  expect outcome(() => read_stream(io.reader("mesh"), other)) == whole
+  expect outcome(() => read_mesh(io.open("mesh"), one, reads_triangles)) == whole
+  expect outcome(() => read_stream(io.reader("mesh"), other, reads_triangles)) == whole
 }

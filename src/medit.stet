@@ -1,38 +1,48 @@
 // Reads Medit's text format, a block of lines at a time. A file is a series of sections, each with
 // a keyword, a number on the same line or the next, and then its records.
-import ./mesh { Mesh, Point }
+import ./mesh { Labeled, Mesh, Point }
 import ./records { Progress }
 import ./store { Buckets }
 import ./tetrahedra { Listing, Part, Tetrahedra }
 
 pub data BadFile { line: Int, message: Text }
 
-type Section = version | dimension | vertices | tetrahedra | other_solids | ignored | end
+type Section =
+  | version
+  | dimension
+  | vertices
+  | tetrahedra
+  | triangles
+  | other_solids
+  | ignored
+  | end
 
 // Skipping these would leave part of the solid out, and show inner faces as outer ones.
 const other_solids: List<Text> = [
   "hexahedra", "hexaedra", "pentahedra", "polyhedra", "prisms", "pyramids", "tetrahedrap",
 ]
 
-fn section_named(keyword: [u8]) -> Section {
+fn section_named(keyword: [u8], reads_triangles: Bool) -> Section {
   match keyword.utf8_lossy().lower_ascii()[..] {
     "meshversionformatted" => :version
     "dimension" => :dimension
     "vertices" => :vertices
     "tetrahedra" => :tetrahedra
+    "triangles" => if reads_triangles { :triangles } else { :ignored }
     "end" => :end
     name => if other_solids.any(kind => name.starts_with(kind)) { :other_solids } else { :ignored }
   }
 }
 
-// Whether a keyword for solids comes after the start of a line, and outside quotes.
-fn hides_solids(line: [u8]) -> Bool {
+// Whether a section that mustn't be skipped begins after the start of a line, and outside quotes.
+fn hides_section(line: [u8], reads_triangles: Bool) -> Bool {
   var is_quoted = false
   for at, byte in line {
     if byte == '"' { is_quoted = not is_quoted }
     if is_quoted or letters.has(byte) { continue }
     next_word = line[at + 1..line.skip(at + 1, letters)]
-    if section_named(next_word) is :tetrahedra | :other_solids { return true }
+    section = section_named(next_word, reads_triangles)
+    if section is :tetrahedra | :triangles | :other_solids { return true }
   }
 
   false
@@ -44,15 +54,19 @@ pub type Reader {
   points: List<Point> = [],
   filed: Tetrahedra = Tetrahedra.new(Buckets.new(0)),
   unfiled: Listing = Listing {},  // these follow the filed ones, and wait until there are enough
+  triangles: List<Labeled> = [],
   section: Section? = none,
   count: Int? = none,  // the number after this section's keyword, once it has been read
   seen: List<Section> = [],
   lines_read: Size = 0,
   text_bytes: Size,
+  reads_triangles: Bool,
 }
 
 // `text_bytes` is the size of the file, if that's known. It only affects speed.
-pub fn Reader.new(text_bytes: Size = 0) -> Reader { Reader { text_bytes } }
+pub fn Reader.new(text_bytes: Size = 0, reads_triangles: Bool = false) -> Reader {
+  Reader { text_bytes, reads_triangles }
+}
 
 // Every block but the last has to end with a line feed. Returns whether it was all in one run.
 pub fn Reader.feed(edit self, block: [u8]) -> ignorable Bool {
@@ -79,7 +93,7 @@ pub fn Reader.finish(take self) -> Mesh {
   }
 
   if not @seen.has(:tetrahedra) { fail @error("there is no Tetrahedra section") }
-  Mesh { points: take @points, tetrahedra: take @filed }
+  Mesh { points: take @points, tetrahedra: take @filed, triangles: take @triangles }
 }
 
 const not_medit = "expected MeshVersionFormatted, which begins a Medit text file"
@@ -87,23 +101,31 @@ const not_medit = "expected MeshVersionFormatted, which begins a Medit text file
 fn Reader.error(self, message: Str) -> BadFile { BadFile { line: max(@lines_read, 1), message } }
 
 // A kind of record, of which there can be very many in a row.
-pub type Run = points | tetrahedra(point_count: u32) | ignored
+pub type Run = points | tetrahedra(point_count: u32) | triangles(point_count: u32) | ignored
 
 // Returns what the next lines hold, unless a section starts among them.
 pub fn Reader.run(self) -> Run? {
   match (@section, @count) {
     (some(:vertices), some(_)) => :points
     (some(:tetrahedra), some(_)) => :tetrahedra(u32(@points.size))
+    (some(:triangles), some(_)) => :triangles(u32(@points.size))
     (some(:ignored), _) => :ignored
     else => none
   }
 }
 
 // Reads up to the first line that isn't part of the run.
-pub fn Run.scan(self, text: [u8], edit points: List<Point>, edit listing: Listing) -> Progress {
+pub fn Run.scan(
+  self,
+  text: [u8],
+  edit points: List<Point>,
+  edit listing: Listing,
+  edit triangles: List<Labeled>,
+) -> Progress {
   match self {
     :points => records.scan_points(text, edit points)
     :tetrahedra(point_count) => records.scan_tetrahedra(text, point_count, edit listing)
+    :triangles(point_count) => records.scan_triangles(text, point_count, edit triangles)
     :ignored => records.skip_records(text)
   }
 }
@@ -111,7 +133,12 @@ pub fn Run.scan(self, text: [u8], edit points: List<Point>, edit listing: Listin
 pub fn Reader.buckets(self) -> Buckets { @filed.buckets() }
 
 // Some lines of a run, which were scanned apart from the reader.
-pub data Piece { points: List<Point>, parts: List<Part>, progress: Progress }
+pub data Piece {
+  points: List<Point>,
+  parts: List<Part>,
+  triangles: List<Labeled>,
+  progress: Progress,
+}
 
 // The tetrahedra that have been scanned, in order.
 pub spec fn Reader.rows(self) -> [mesh.Tetrahedron] { @filed.rows + @unfiled.rows() }
@@ -122,6 +149,7 @@ pub fn Reader.add(edit self, take piece: Piece) {
 
   @file_tetrahedra()
   @points.extend(piece.points)
+  @triangles.extend(piece.triangles)
   for at, part in take piece.parts {
     invariant @filed.rows == (old self).rows() + tetrahedra.rows_of((old piece).parts[..at])
 
@@ -133,7 +161,7 @@ pub fn Reader.add(edit self, take piece: Piece) {
 
 fn Reader.read_records(edit self, text: [u8]) -> Progress {
   run = @run() else return Progress {}
-  progress = run.scan(text, edit @points, edit @unfiled)
+  progress = run.scan(text, edit @points, edit @unfiled, edit @triangles)
   if @unfiled.size() >= tetrahedra.max_part_size / 2 { @file_tetrahedra() }
   progress
 }
@@ -154,7 +182,7 @@ fn Reader.read_line(edit self, line: [u8]) {
   if @section != :ignored or line[0].is_letter() { @read_heading(line) }
 
   // In any other section, the whole line has been read.
-  if @section is some(:ignored | :end) and hides_solids(line) {
+  if @section is some(:ignored | :end) and hides_section(line, @reads_triangles) {
     fail @error("a keyword has to begin its line")
   }
 }
@@ -173,15 +201,19 @@ fn Reader.needs_count(self) -> Bool {
 }
 
 fn Reader.open_section(edit self, keyword: [u8]) {
-  section = section_named(keyword)
+  section = section_named(keyword, @reads_triangles)
   if @section is none and section != :version { fail @error(not_medit) }
   if not keyword[0].is_letter() { fail @error("expected a keyword") }
-  if section is :vertices | :tetrahedra and @seen.has(section) {
+  if section is :vertices | :tetrahedra | :triangles and @seen.has(section) {
     fail @error("the {section.name} are listed twice")
   }
 
   if section == :tetrahedra and not @seen.has(:vertices) {
     fail @error("Vertices has to come before Tetrahedra")
+  }
+
+  if section == :triangles and not @seen.has(:vertices) {
+    fail @error("Vertices has to come before Triangles")
   }
 
   if section == :tetrahedra { @filed = Tetrahedra.new(Buckets.new(@points.size)) }
@@ -210,6 +242,8 @@ fn Reader.close_section(self) {
     some(:vertices) => (@points.size, "a vertex: three finite coordinates and a label")
     some(:tetrahedra) =>
       (@filed.count, "a tetrahedron: four corners from 1 to {@points.size} and a material")
+    some(:triangles) =>
+      (@triangles.size, "a triangle: three corners from 1 to {@points.size} and a label")
     else => return
   }
 

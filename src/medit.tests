@@ -22,8 +22,8 @@ const sample = """
   End
   """
 
-fn parse(text: [u8]) -> PlainMesh {
-  var reader = Reader.new()
+fn parse(text: [u8], reads_triangles: Bool = false) -> PlainMesh {
+  var reader = Reader.new(reads_triangles: reads_triangles)
   reader.feed(text)
   plain.unfiled(reader.finish())
 }
@@ -113,7 +113,8 @@ test "a file that's cut short anywhere is refused" {
 test "a damaged file is refused, or has only corners that exist" (changes: List<(u8, u8)>) {
   var text = copy sample.bytes
   for (position, byte) in changes.first_items(3) { text[Int(position) % text.size] = byte }
-  solid = parse(text) catch _ { return }
+  solid = parse(text, reads_triangles: each(false, true)) catch _ { return }
+  expect solid.triangles.all(found => found.corners.all(corner => corner < solid.points.size))
   expect solid.tetrahedra.all(found => found.corners.all(corner => corner < solid.points.size))
 }
 
@@ -123,4 +124,46 @@ test "a block that's long enough to be filed at once keeps its tetrahedra in ord
   found = parse(sample.replace("1\n1 2 3 4 17", "{count}\n{rows}")).tetrahedra
   expect found
     == List.filled_by(count, at => Tetrahedron { corners: [0, 1, 2, 3], material: i32(at) })
+}
+
+const triangle_section = "Triangles\n1\n1 2 3 9\n"
+
+test "triangles are read from either side of the tetrahedra, but only if they're asked for" {
+  section = "TRIANGLES 2\n4 2 1 -2147483648 # a bore\n\n1 1 3 2147483647\n"
+  without = sample.replace(triangle_section, "")
+  text = each(sample.replace(triangle_section, section), without.replace("End", "{section}End"))
+  expect parse(text, reads_triangles: true).triangles == [
+    Labeled { corners: [3, 1, 0], label: i32.min_value() },
+    Labeled { corners: [0, 0, 2], label: i32.max_value() },
+  ]
+
+  expect parse(text) == parse(without, reads_triangles: true)
+}
+
+// The mistake has to go unnoticed while triangles are skipped.
+fn triangle_complaint(part: Str, replacement: Str) -> Text {
+  text = sample.replace(part, replacement)
+  expect parse(text) == parse(sample)
+  _ = parse(text, reads_triangles: true) catch e { return "{e.line}: {e.message}" }
+  "none"
+}
+
+test "triangles are checked as strictly as tetrahedra" {
+  expected = "expected a triangle: three corners from 1 to 4 and a label"
+  for line in ["1 2 5 9", "0 2 3 9", "1 2 3", "1 2 3 9 9", "1 2 3 2147483648", "1 2 3 1.5"] {
+    expect triangle_complaint("1 2 3 9", line) == "12: {expected} (number 1 of 1)"
+  }
+
+  expect triangle_complaint("Triangles\n1", "Triangles\n2") == "13: {expected} (number 2 of 2)"
+  expect triangle_complaint("Triangles\n1", "Triangles\n0")
+    == "13: the section above has 1 records, but says 0"
+  expect triangle_complaint("Triangles\n1", "Triangles")
+    == "11: expected a whole number from 0 to 2147483647"
+  expect triangle_complaint("End", "Triangles 0\nEnd") == "17: the triangles are listed twice"
+  expect triangle_complaint("Vertices", "Triangles 0\nVertices")
+    == "5: Vertices has to come before Triangles"
+  expect triangle_complaint("Triangles", "Edges 0 Triangles")
+    == "10: a keyword has to begin its line"
+  expect triangle_complaint("End", "End Triangles 0") == "17: a keyword has to begin its line"
+  expect triangle_complaint("End", "RequiredTriangles 1\n1\nEnd") == "none"
 }

@@ -19,4 +19,9 @@ pub data Tetrahedron { corners: [Corner; 4], material: Material }
 // A triangle points to the side from which its corners run counterclockwise.
 pub type Triangle = [Corner; 3]
 
-pub data Mesh { points: List<Point>, tetrahedra: Tetrahedra }
+pub type Label = i32
+
+// A line of the Triangles section. The order of its corners means nothing.
+pub data Labeled { corners: [Corner; 3], label: Label }
+
+pub data Mesh { points: List<Point>, tetrahedra: Tetrahedra, triangles: List<Labeled> }

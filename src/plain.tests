@@ -1,13 +1,17 @@
 // Tests write meshes as plain lists. These convert them to and from the form that the program
 // keeps.
 import ./faces
-import ./mesh { Mesh, Point, Tetrahedron }
+import ./mesh { Labeled, Mesh, Point, Tetrahedron }
 import ./skin { Search, Survey }
 import ./surfaces { Surfaces }
 import ./store { Buckets }
 import ./tetrahedra { Listing, Tetrahedra }
 
-pub data PlainMesh { points: List<Point> = [], tetrahedra: List<Tetrahedron> = [] }
+pub data PlainMesh {
+  points: List<Point> = [],
+  tetrahedra: List<Tetrahedron> = [],
+  triangles: List<Labeled> = [],
+}
 
 pub fn PlainMesh.filed(self, part_size: Size = 100, shift: store.Shift? = none) -> Mesh {
   var filed = Tetrahedra.new(Buckets.new(@points.size, shift))
@@ -17,7 +21,7 @@ pub fn PlainMesh.filed(self, part_size: Size = 100, shift: store.Shift? = none) 
     for part in tetrahedra.parts_of(listing, filed.buckets()) { filed.add(part) }
   }
 
-  Mesh { points: @points, tetrahedra: filed }
+  Mesh { points: @points, tetrahedra: filed, triangles: @triangles }
 }
 
 // A tetrahedron with a repeated corner comes back with material 0, since that isn't kept.
@@ -40,6 +44,7 @@ pub fn unfiled(solid: Mesh) -> PlainMesh {
       corners: listed.corners,
       material,
     }),
+    triangles: solid.triangles,
   }
 }
 
@@ -47,7 +52,7 @@ pub data Skin { surfaces: Surfaces, survey: Survey }
 
 // Runs a whole search, and joins its parts.
 pub fn search(take solid: Mesh, job_cells: Size = skin.usual_job_cells) -> Skin {
-  Mesh { points, tetrahedra } = take solid
+  Mesh { points, tetrahedra, .. } = take solid
   var searching = Search.new(points, tetrahedra, job_cells), surfaces = Surfaces {}
   while searching.next_shelf(found => found) is some(parts) {
     for part in parts {

@@ -2,7 +2,7 @@
 part proofs/records
 
 import ./digits { LineStarts, block_bytes, byte_of, margin }
-import ./mesh { Corner, Material, Point, Tetrahedron }
+import ./mesh { Corner, Label, Labeled, Material, Point, Tetrahedron }
 import ./quick_points
 import ./quick_tetrahedra
 import ./tetrahedra { Listing }
@@ -15,7 +15,7 @@ pub fn Progress.add(edit self, more: Progress) {
   @lines += more.lines
 }
 
-// Each of these three reads up to the first line that isn't a record, a comment or blank.
+// Each of these four reads up to the first line that isn't a record, a comment or blank.
 pub simd fn scan_points(text: [u8], edit points: List<Point>) -> Progress {
   tested claim same as plain_scan_points
 
@@ -43,6 +43,14 @@ pub simd fn scan_tetrahedra(text: [u8], point_count: u32, edit listing: Listing)
       edit found,
     ),
     (lines, edit found) => plain_scan_tetrahedra(lines, point_count, edit found),
+  )
+}
+
+pub fn scan_triangles(text: [u8], point_count: u32, edit triangles: List<Labeled>) -> Progress {
+  scan_lines(
+    text,
+    (line, edit at) => scan_triangle(line, edit at, point_count),
+    found => triangles.push(found),
   )
 }
 
@@ -225,6 +233,15 @@ inline fn scan_tetrahedron(text: [u8], edit at: Size, point_count: Size) -> Tetr
   }
 
   Tetrahedron { corners, material: try Material.of(try scan_int(text, edit at)) }
+}
+
+inline fn scan_triangle(text: [u8], edit at: Size, point_count: Size) -> Labeled? {
+  var corners = [u32(0); 3]
+  for k in 0..3 {
+    corners[k] = try to_corner(try scan_int(text, edit at), point_count)
+  }
+
+  Labeled { corners, label: try Label.of(try scan_int(text, edit at)) }
 }
 
 fn to_corner(number: Int, point_count: Size) -> Corner? {

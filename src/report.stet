@@ -33,7 +33,7 @@ pub fn Counts.summary(self) -> Text {
 
 // `files` has an empty file for each Output.
 pub fn write(take solid: Mesh, files: [io.File]) -> Counts {
-  Mesh { points, tetrahedra } = take solid
+  Mesh { points, tetrahedra, .. } = take solid
   (outer_csv, boundaries_csv) = (files[Int(Output.outer_csv)], files[Int(Output.boundaries_csv)])
   outer_csv.add("a,b,c,tetrahedron,material\n")
   boundaries_csv.add("a,b,c,tetrahedron,material,neighbor,neighbor_material\n")
