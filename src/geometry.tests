@@ -77,3 +77,50 @@ test "a product that underflows still counts, if a long edge multiplies it" {
     for edit corner in corners { corner = at(corner.y, corner.z, corner.x) }
   }
 }
+
+test "a triangle's area and normal are found at any scale" {
+  power = each(-1074, -540, -481, 0, 511, 512, 1023)
+  side = F64(1).ldexp(power)
+  expect area_vector(at(-side, 0.0, side), at(0.0, side, side), at(side, 0.0, side))
+    == AreaVector { scaled: Vec3 { x: 0.0, y: 0.0, z: -0.5 }, exponent: 2 * power + 1 }
+}
+
+type FineExponent = Int where -1074 <= it <= 980
+
+// The third corner is on the line through the other two, until it's nudged.
+test "a sliver's area vector agrees with whole-number arithmetic" (
+  start: [i32; 3],
+  step: [i32; 3],
+  nudge: [Small; 3],
+  scale: FineExponent,
+) {
+  power = each(0, scale)
+  corners = [(0, 0), (1, 0), (3, 1)].map(((steps, nudges)) => {
+    place = List.filled_by(3, k => F64(Int(start[k]) + steps * Int(step[k]) + nudges * nudge[k]))
+    at(place[0].ldexp(power), place[1].ldexp(power), place[2].ldexp(power))
+  })
+
+  product = List.filled_by(3, i => {
+    (j, k) = ((i + 1) % 3, (i + 2) % 3)
+    F64(Int(step[j]) * nudge[k] - Int(step[k]) * nudge[j])
+  })
+
+  expected = Vec3 { x: product[0], y: product[1], z: product[2] }.scale(0.5)
+  found = area_vector(corners[0], corners[1], corners[2])
+  error = found.scaled.map(part => part.ldexp(found.exponent - 2 * power)) - expected
+  expect found.is_zero() == (expected.length() == 0.0)
+  expect error.length() <= 2e-14 * expected.length()
+}
+
+test "corners aren't in one line just because their differences round to it" {
+  found = area_vector(at(5e-324, 0.0, 0.0), at(1e300, 1e300, 0.0), at(2e300, 2e300, 0.0))
+  expect found.scaled.normalize() == Vec3 { x: 0.0, y: 0.0, z: -1.0 }
+}
+
+test "angles are as accurate near 0 and 180 degrees as elsewhere" {
+  degrees = each(0.0, 1e-7, 0.001, 60.0, 179.999_999_9, 180.0)
+  (origin, hinge, turn) = (at(0.0, 0.0, 0.0), at(1.0, 0.0, 0.0), degrees.to_radians())
+  level = area_vector(origin, hinge, at(0.0, 1.0, 0.0))
+  raised = area_vector(origin, hinge, at(0.0, turn.cos(), turn.sin()))
+  expect (level.degrees_from(raised) - degrees).abs() < 1e-12
+}
