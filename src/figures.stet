@@ -1,0 +1,75 @@
+// Measures a patch. Its terms are scaled by powers of two, so the mesh's units don't matter, and
+// added exactly, so neither does its number of faces.
+import math { ExactSum }
+import vectors { Vec3 }
+import ./faces { Side }
+import ./geometry { AreaVector, position }
+import ./mesh { Point }
+
+// The center and the normal are means over the faces, weighted by area.
+pub data Figures { area: F64, center: Vec3<F64>, normal: Vec3<F64> }
+
+// `members` has the positions of the patch's faces, in `outer` and `areas`.
+pub fn Figures.of(members: [Size], outer: [Side], areas: [AreaVector], points: [Point]) -> Figures {
+  require members.size > 0
+
+  start = position(points[outer[members[0]].face.key.low])
+  var low = start, high = start, top = areas[members[0]].exponent
+  for face in members {
+    top = max(top, areas[face].exponent)
+    for corner in outer[face].face.triangle() {
+      (low, high) = (low.min(position(points[corner])), high.max(position(points[corner])))
+    }
+  }
+
+  var center = Mean.within(low, high), normal = VectorSum {}, weights = ExactSum.new()
+  if members is [only] and areas[only].is_zero() {
+    for corner in outer[only].face.triangle() { center.add(1.0, position(points[corner])) }
+    return Figures { area: 0.0, center: center.value(3.0), normal: Vec3.zero() }
+  }
+
+  for face in members {
+    AreaVector { scaled, exponent } = areas[face]
+    factor = F64(1).ldexp(exponent - top)
+    weight = factor * scaled.length()
+    weights.add(weight)
+    normal.add(factor, scaled)
+    for corner in outer[face].face.triangle() { center.add(weight, position(points[corner])) }
+  }
+
+  total = weights.value()
+  Figures {
+    area: total.ldexp(top),
+    center: center.value(3.0 * total),
+    normal: normal.value().map(part => part / total),
+  }
+}
+
+data VectorSum {
+  x: ExactSum = ExactSum.new(),
+  y: ExactSum = ExactSum.new(),
+  z: ExactSum = ExactSum.new(),
+}
+
+fn VectorSum.add(edit self, weight: F64, term: Vec3<F64>) {
+  @x.add_product(weight, term.x)
+  @y.add_product(weight, term.y)
+  @z.add_product(weight, term.z)
+}
+
+fn VectorSum.value(self) -> Vec3<F64> { Vec3 { x: @x.value(), y: @y.value(), z: @z.value() } }
+
+// A weighted mean of places from `low` to `high`. Each axis is summed in a unit that suits it.
+data Mean { low: Vec3<F64>, high: Vec3<F64>, units: Vec3<F64>, sum: VectorSum = VectorSum {} }
+
+fn Mean.within(low: Vec3<F64>, high: Vec3<F64>) -> Mean {
+  Mean { low, high, units: low.abs().max(high.abs()).map(size => F64(0.5).ldexp(size.frexp().1)) }
+}
+
+fn Mean.add(edit self, weight: F64, place: Vec3<F64>) { @sum.add(weight, place.over(@units)) }
+
+// Only rounding can put a mean out of bounds. That would move a level patch's center off its plane,
+// or take the largest float to infinity.
+fn Mean.value(self, total_weight: F64) -> Vec3<F64> {
+  @sum.value().map(part => part / total_weight).times(@units).max(@low).min(@high)
+}
