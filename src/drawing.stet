@@ -55,7 +55,18 @@ pub fn Drawing.write(
   file: io.File,
   job_triangles: Size = usual_job_triangles,
 ) {
-  (names, groups) = (@positions.keys(), take @groups)
+  names = @positions.keys()
+  write_groups(take @groups, group => names[group].name(), points, file, job_triangles)
+}
+
+// Each group has three corners for each of its triangles.
+pub fn write_groups(
+  take groups: List<List<i32>>,
+  name_of: pure fn(Size) -> Text,
+  points: [Point],
+  file: io.File,
+  job_triangles: Size = usual_job_triangles,
+) {
   jobs = jobs_for(groups, 3 * job_triangles)
   if jobs.is_empty() { return }
 
@@ -73,7 +84,7 @@ pub fn Drawing.write(
     jobs,
     :in_order,
     0,
-    spans => face_lines(spans, names, numbered.groups),
+    spans => face_lines(spans, name_of, numbered.groups),
     (edit _, take text) => file.add(text),
   )
 }
@@ -146,11 +157,11 @@ fn vertex_lines(corners: [i32], points: [Point]) -> List<u8> {
   text
 }
 
-fn face_lines(spans: [Span], names: [Group], groups: [List<i32>]) -> List<u8> {
+fn face_lines(spans: [Span], name_of: pure fn(Size) -> Text, groups: [List<i32>]) -> List<u8> {
   var text = List<u8>()
   text.reserve(10 * spans.sum(span => span.end - span.start))
   for span in spans {
-    if span.start == 0 { text.extend("g {names[span.group].name()}\n") }
+    if span.start == 0 { text.extend("g {name_of(span.group)}\n") }
     form = Form { prefix: "f ", columns: 3, separator: ' ' }
     numerals.add_lines(edit text, form, groups[span.group][span.start..span.end])
   }

@@ -70,23 +70,23 @@ pub fn write(take solid: Mesh, files: [io.File]) -> Counts {
 }
 
 // Some faces of one surface, as lines of its CSV file and as triangles to draw.
-data Patch { lines: List<u8>, triangles: List<Marked> }
+data Rows { lines: List<u8>, triangles: List<Marked> }
 
-data Rendered { outer: Patch, boundaries: Patch, bad_faces: List<BadFace> }
+data Rendered { outer: Rows, boundaries: Rows, bad_faces: List<BadFace> }
 
 data Surface { count: Size = 0, drawing: Drawing = Drawing.new() }
 
-fn Surface.add(edit self, patch: Patch, csv: io.File) {
-  if patch.triangles.is_empty() { return }
-  csv.add(patch.lines)
-  @drawing.add(patch.triangles)
-  @count += patch.triangles.size
+fn Surface.add(edit self, rows: Rows, csv: io.File) {
+  if rows.triangles.is_empty() { return }
+  csv.add(rows.lines)
+  @drawing.add(rows.triangles)
+  @count += rows.triangles.size
 }
 
 fn render(take found: Surfaces) -> Rendered {
   Rendered {
-    outer: patch_of(found.outer, side => [side]),
-    boundaries: patch_of(found.boundaries, boundary => [boundary.lower, boundary.higher]),
+    outer: rows_of(found.outer, side => [side]),
+    boundaries: rows_of(found.boundaries, boundary => [boundary.lower, boundary.higher]),
     bad_faces: take found.bad_faces,
   }
 }
@@ -94,7 +94,7 @@ fn render(take found: Surfaces) -> Rendered {
 inline fn number(position: u32) -> i32 { i32(position + 1) }
 
 // Each face points the way that its first side does.
-fn patch_of<T: Plain, n>(faces: [T], sides_of: fn(T) -> [Side; n]) -> Patch {
+fn rows_of<T: Plain, n>(faces: [T], sides_of: fn(T) -> [Side; n]) -> Rows {
   columns = 3 + 2 * n
   var numbers = List.filled(columns * faces.size, i32(0)), lines = List<u8>()
   triangles = List.filled_by(faces.size, at => {
@@ -114,7 +114,7 @@ fn patch_of<T: Plain, n>(faces: [T], sides_of: fn(T) -> [Side; n]) -> Patch {
 
   lines.reserve(8 * numbers.size)
   numerals.add_lines(edit lines, Form { prefix: "", columns, separator: ',' }, numbers)
-  Patch { lines, triangles }
+  Rows { lines, triangles }
 }
 
 fn defects(repeated: [Listed], flat: [Listed], bad_faces: [BadFace]) -> Text {
