@@ -24,12 +24,12 @@ fn report_error(exit_code: u8, message: Str) -> u8 {
 
 fn main() -> u8 {
   // Bad input leaves the output folder as it was.
-  claim before results.save(_, _) { input.read_mesh returned _ }
+  claim before results.save(_, _, _) { input.read_mesh returned _ }
   claim never uses files except [files.read, results.save, io.File.add]
   claim if results.save failed _ { result == 3 }
 
   // The mesh isn't saved over, however it was given.
-  claim before results.save(saved_in, _) { results.would_replace(saved_in) returned false }
+  claim before results.save(saved_in, _, _) { results.would_replace(saved_in) returned false }
 
   cores.use_huge_pages()
   options = cli.read<Options>("skin") catch e { return cli.report(e) }
@@ -52,6 +52,7 @@ fn main() -> u8 {
     var unwritten: Mesh? = solid
     results.save(
       folder,
+      report.outputs(has_patches: false),
       files => report.write(unwritten.take() else panic("it's called once"), files),
     )
   } catch e {

@@ -23,7 +23,8 @@ test "a sound mesh exits with 0, from a file or standard input" with scenarios {
     expect run_command("bracket out") == CommandResult { stdout: summary }
     expect run_command("- piped", input: bracket) == CommandResult { stdout: summary }
     expect read_file("out/defects.txt") == ""
-    for output in Output.all {
+    expect read_file("out/patches.csv") is none
+    for output in report.outputs(has_patches: false) {
       expect read_file("out/{output.file_name}") is some(text)
         and read_file("piped/{output.file_name}") == text
     }
@@ -59,6 +60,16 @@ test "the mesh is never replaced by a result" with scenarios {
       == CommandResult { exit_code: 2, stderr: "skin: the results would replace the mesh\n" }
     expect run_command("defective defective").exit_code == 3
     expect read_file("out/outer.obj") == defective and read_file("defective") == defective
+  })
+}
+
+test "an old patches.csv is removed, unless it's the mesh" with scenarios {
+  with_tool(() => {
+    write_file("out/patches.csv", defective)
+    expect run_command("out/patches.csv out").exit_code == 2
+    expect read_file("out/patches.csv") == defective
+    expect run_command("bracket out").exit_code == 0
+    expect read_file("out/patches.csv") is none
   })
 }
 

@@ -17,7 +17,13 @@ pub table Output | file_name: Str {
   outer_csv      | "outer.csv"
   boundaries_obj | "boundaries.obj"
   boundaries_csv | "boundaries.csv"
+  patches_csv    | "patches.csv"
   defects        | "defects.txt"
+}
+
+// Returns those that a run writes.
+pub fn outputs(has_patches: Bool) -> List<Output> {
+  Output.all.filter(output => has_patches or output != :patches_csv)
 }
 
 pub data Counts { tetrahedra: Size, outer: Size, boundaries: Size, defects: Size }
@@ -31,7 +37,7 @@ pub fn Counts.summary(self) -> Text {
   ].join(", ")
 }
 
-// `files` has an empty file for each Output.
+// `files` has an empty file for each of `outputs`.
 pub fn write(take solid: Mesh, files: [io.File]) -> Counts {
   Mesh { points, tetrahedra, .. } = take solid
   (outer_csv, boundaries_csv) = (files[Int(Output.outer_csv)], files[Int(Output.boundaries_csv)])
@@ -65,7 +71,7 @@ pub fn write(take solid: Mesh, files: [io.File]) -> Counts {
 
   (take outer.drawing).write(points, files[Int(Output.outer_obj)])
   (take boundaries.drawing).write(points, files[Int(Output.boundaries_obj)])
-  files[Int(Output.defects)].add(defects(found.repeated, found.flat, bad_faces))
+  files[files.size - 1].add(defects(found.repeated, found.flat, bad_faces))
   counts
 }
 

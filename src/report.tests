@@ -17,7 +17,7 @@ fn mesh_of(listed: [([u32; 4], mesh.Material)]) -> PlainMesh {
 }
 
 fn written(solid: PlainMesh, shift: store.Shift? = none) -> Counts {
-  files = Output.all.map(output => file_changes.create("./{output.file_name}"))
+  files = outputs(has_patches: false).map(output => file_changes.create("./{output.file_name}"))
   write(solid.filed(shift: shift), files)
 }
 

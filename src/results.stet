@@ -21,8 +21,13 @@ fn leads_to(path: Path, file: io.Stat) -> Bool {
   io.stat(path) is some(found) and found.is_same_file(file)
 }
 
-// Gives `write` an empty file for each Output, and then saves what it wrote.
-pub fn save<R: Owned>(folder: Path, write: fn([io.File]) -> R fails io.Error) -> R {
+// Gives `write` an empty file for each of `outputs`, and then saves what it wrote. Every old result
+// is removed, even if it isn't one of those.
+pub fn save<R: Owned>(
+  folder: Path,
+  outputs: [Output],
+  write: fn([io.File]) -> R fails io.Error,
+) -> R {
   // No draft becomes a result until all of them are written, and the old results are gone.
   claim before io.rename(_, _, _) { write_drafts returned _ and remove_results returned _ }
   claim if succeeds { io.rename never failed _ }
@@ -31,8 +36,9 @@ pub fn save<R: Owned>(folder: Path, write: fn([io.File]) -> R fails io.Error) ->
   _lock = io.lock("{folder}/")
   remove_drafts(folder)
   {
-    (outcome, _) = tasks.all(() => write_drafts(folder, write), () => remove_results(folder))
-    for output in Output.all { io.rename(draft_of(folder, output), path_of(folder, output)) }
+    (outcome, _) =
+      tasks.all(() => write_drafts(folder, outputs, write), () => remove_results(folder))
+    for output in outputs { io.rename(draft_of(folder, output), path_of(folder, output)) }
     outcome
   } catch e {
     remove_drafts(folder) catch _ {}  // The first failure is the one to report.
@@ -58,12 +64,16 @@ fn remove_drafts(folder: Path) {
   for output in Output.all { io.remove(draft_of(folder, output), durable: false) }
 }
 
-fn write_drafts<R: Owned>(folder: Path, write: fn([io.File]) -> R fails io.Error) -> R {
+fn write_drafts<R: Owned>(
+  folder: Path,
+  outputs: [Output],
+  write: fn([io.File]) -> R fails io.Error,
+) -> R {
   claim if succeeds {
-    finish_draft.calls.size == Output.all.size and finish_draft never failed _
+    finish_draft.calls.size == outputs.size and finish_draft never failed _
   }
 
-  drafts = Output.all.map(output => io.create_new(draft_of(folder, output), replacing: none))
+  drafts = outputs.map(output => io.create_new(draft_of(folder, output), replacing: none))
   outcome = tasks.cancel_when(
     () => write(drafts),
     () => tasks.each_index(drafts.size, at => keep_syncing(drafts[at])),

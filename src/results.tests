@@ -2,47 +2,55 @@ import system { FakeDisk }
 
 with Fs, Disk, FileInfo, FileControl = FakeDisk.new()
 
-fn save_text(text: Str) {
-  _ = save("out", files => {
+fn save_text(text: Str, outputs: [Output] = Output.all) {
+  _ = save("out", outputs, files => {
     for file in files { file.add(text) }
     true
   })
 }
 
-fn expect_only_results() {
-  expect io.list_names("out") == Output.all.map(output => "{output.file_name}").sorted()
+fn expect_only_results(outputs: [Output] = Output.all) {
+  expect io.list_names("out") == outputs.map(output => "{output.file_name}").sorted()
 }
 
 test "a power cut leaves one run's files, and all of them if defects.txt is there" {
-  save_text("old")
-  changes = each(0..70)
+  (earlier, later) = (report.outputs(each(false, true)), report.outputs(each(false, true)))
+  save_text("old", earlier)
+  changes = each(0..80)
   Disk.power_loss_after = changes
   var is_saved = true
-  save_text("new") catch _ { is_saved = false }
-  expect is_saved or changes < 69  // The cuts reach past the end of the save.
+  save_text("new", later) catch _ { is_saved = false }
+  expect is_saved or changes < 79  // The cuts reach past the end of the save.
   Disk.restart(each(0..5))
 
   left = Output.all.filter(output => io.exists(path_of("out", output)))
   texts = left.map(output => io.read_text(path_of("out", output)))
   expect texts.all(text => text == "old") or texts.all(text => text == "new")
-  expect left.size == 5 or not left.has(:defects)
-  if is_saved { expect texts == List.filled(5, "new") }
+  if left.has(:defects) {
+    expect left == if texts[0] == "old" { earlier } else { later }
+  }
+
+  if is_saved { expect texts == List.filled(later.size, "new") }
 
   // The next run clears away any drafts.
-  save_text("next")
-  expect_only_results()
+  save_text("next", earlier)
+  expect_only_results(earlier)
 }
 
 test "a run that fails as it writes leaves nothing behind" {
   save_text("old")
-  expect save<Bool>("out", files => fail files[0].error(:full)) fails io.Error { reason: :full, .. }
+  expect save<Bool>("out", Output.all, files => fail files[0].error(:full)) fails io.Error {
+    reason: :full,
+    ..,
+  }
+
   expect io.list_names("out").is_empty()
 }
 
 test "a large draft is synced while it's being written, and the save fails if that sync does" {
   will_fail = each(false, true)
   var is_saved = true
-  _ = save("out", files => {
+  _ = save("out", Output.all, files => {
     files[0].add(List.filled(min_sync_bytes, 'x'))
     Disk.failing_syncs = Int(will_fail)
     _ = tasks.sleep(1s)
