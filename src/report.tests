@@ -1,7 +1,7 @@
 import file_changes
 import random
 import system { FakeDisk }
-import ./mesh { Point, Tetrahedron }
+import ./mesh { Labeled, Tetrahedron }
 import ./plain { PlainMesh }
 import ./store
 
@@ -16,9 +16,10 @@ fn mesh_of(listed: [([u32; 4], mesh.Material)]) -> PlainMesh {
   }
 }
 
-fn written(solid: PlainMesh, shift: store.Shift? = none) -> Counts {
-  files = outputs(has_patches: false).map(output => file_changes.create("./{output.file_name}"))
-  write(solid.filed(shift: shift), files)
+fn written(solid: PlainMesh, shift: store.Shift? = none, angle: Degrees? = none) -> Counts {
+  files = outputs(has_patches: angle is not none)
+    .map(output => file_changes.create("./{output.file_name}"))
+  write(solid.filed(shift: shift), files, angle)
 }
 
 fn rendered(output: Output, solid: PlainMesh) -> Text {
@@ -89,4 +90,53 @@ test "the rows are the plain version's, over many shelves" (seed: u32, count: u8
     == found.outer.map(side => plain_row([side])).join("")
   expect io.read_text("boundaries.csv").cut('\n').1
     == found.boundaries.map(boundary => plain_row([boundary.lower, boundary.higher])).join("")
+}
+
+test "patches get a column, groups and a file, and clashes follow the other defects" {
+  var solid = mesh_of([([1, 2, 3, 5], 8), ([5, 2, 5, 3], 1)])
+  given: List<([u32; 3], i32)> = [
+    ([5, 3, 2], 7),
+    ([2, 3, 5], -4),
+    ([1, 2, 3], 10),
+    ([3, 2, 1], 9),
+    ([0, 1, 2], 1),
+  ]
+  solid.triangles = given.map(((corners, label)) => Labeled { corners, label })
+  expect written(solid, angle: 180.0).summary()
+    == "2 tetrahedra, 4 outer faces, 0 boundary faces, 3 defects\n"
+      + "3 patches, 2 labeled faces, 1 unused triangle"
+  expect io.read_text("outer.csv")
+    == "a,b,c,tetrahedron,material,patch\n2,3,4,1,8,1\n2,6,3,1,8,2\n2,4,6,1,8,2\n3,6,4,1,8,3\n"
+  expect io.read_text("outer.obj")
+    == "v 0 0 0\nv 1 0 0\nv 0 1 0\nv 0 0 -1\n"
+      + "g patch_1\nf 1 2 3\ng patch_2\nf 1 4 2\nf 1 3 4\ng patch_3\nf 2 4 3\n"
+
+  (third, root) = (F64(1) / 3.0, F64(3).sqrt())
+  expect io.read_text("patches.csv") == """
+    patch,label,faces,area,x,y,z,nx,ny,nz
+    1,9,1,0.5,{third},{third},0,0,0,1
+    2,0,2,1,{third / 2.0},{third / 2.0},{-third},-0.5,-0.5,0
+    3,-4,1,{root / 2.0},{third},{third},{-third},{1.0 / root},{1.0 / root},{-1.0 / root}
+
+    """
+  expect io.read_text("defects.txt") == """
+    repeated-corner: tetrahedron 2 has corners 6 3 6 4
+    label-clash: face 2 3 4 has labels 9 10
+    label-clash: face 3 4 6 has labels -4 7
+
+    """
+}
+
+test "an area that's too large is written as inf" {
+  var solid = mesh_of([([1, 2, 3, 5], 8)])
+  huge = F64(1).ldexp(600)
+  (solid.points[2].x, solid.points[3].y) = (3.0 * huge, 3.0 * huge)
+  _ = written(solid, angle: 0.0)
+  expect io.read_text("patches.csv").lines()[1] == "1,0,1,inf,{huge},{huge},0,0,0,1"
+}
+
+test "a mesh with no outer faces has no patches" {
+  expect written(mesh_of([]), angle: 0.0).patches
+    == PatchCounts { patches: 0, labeled: 0, unused: 0 }
+  expect io.read_text("patches.csv") == "patch,label,faces,area,x,y,z,nx,ny,nz\n"
 }
