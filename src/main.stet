@@ -1,4 +1,4 @@
-// skin MESH FOLDER
+// skin MESH FOLDER [--patches ANGLE]
 import cli
 import cores
 import io
@@ -6,6 +6,7 @@ import system
 import ./input
 import ./medit
 import ./mesh { Mesh }
+import ./patches { Degrees }
 import ./report
 import ./results
 
@@ -14,9 +15,13 @@ import ./results
 data Options {
   input: cli.FileOrDash,  // a Medit .mesh text file, or - for standard input
   folder: cli.File,       // where to save the results
+  // split the outer surface into patches, where it bends by more than ANGLE degrees
+  angle: Degrees?,
 }
 
-Options is cli.Cli { input as "MESH", folder as "FOLDER" }
+Options is cli.Cli {
+  input as "MESH", folder as "FOLDER", angle as "--patches ANGLE"
+}
 
 fn report_error(exit_code: u8, message: Str) -> u8 {
   io.report(exit_code, "skin: {system.unquoted_line(message)}")
@@ -34,9 +39,10 @@ fn main() -> u8 {
   cores.use_huge_pages()
   options = cli.read<Options>("skin") catch e { return cli.report(e) }
   folder = options.folder.path()
+  has_patches = options.angle is not none
   (mesh_file, solid) = {
     file = input.open(options.input.path())
-    (file.map(opened => opened.stat()), input.read_mesh(file))
+    (file.map(opened => opened.stat()), input.read_mesh(file, reads_triangles: has_patches))
   } catch e {
     return match e {
       medit.BadFile(bad) => report_error(2, "line {bad.line}: {bad.message}")
@@ -52,8 +58,8 @@ fn main() -> u8 {
     var unwritten: Mesh? = solid
     results.save(
       folder,
-      report.outputs(has_patches: false),
-      files => report.write(unwritten.take() else panic("it's called once"), files),
+      report.outputs(has_patches),
+      files => report.write(unwritten.take() else panic("it's called once"), files, options.angle),
     )
   } catch e {
     return report_error(3, "the results weren't saved: {e}")

@@ -32,9 +32,10 @@ expect_exit 2 missing out
 expect_exit 3 sound.mesh outer.csv
 expect_exit 0 --help
 
-for name in out/outer.obj out/.defects.txt.unfinished; do
+for name in out/outer.obj out/patches.csv out/.patches.csv.unfinished out/.defects.txt.unfinished; do
   cp sound.mesh $name
   expect_exit 2 $name out
   expect_exit 2 - out < $name
+  expect_exit 2 $name out --patches 30
   cmp sound.mesh $name
 done
