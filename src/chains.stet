@@ -2,7 +2,7 @@
 part proofs/chains
 
 import graph { UnionFind }
-import ./neighbors { Pair }
+import ./neighbors { Pair, are_paired }
 
 // Patches count from 0, in the order of their first faces.
 pub data Division {
@@ -10,17 +10,11 @@ pub data Division {
   members: List<List<Size>>,  // for each patch, in rising order
 }
 
-pub spec fn are_joined(joins: [Pair], a: Int, b: Int) -> Bool {
-  any join in joins {
-    (join.one == a and join.other == b) or (join.one == b and join.other == a)
-  }
-}
-
 spec fn is_chain(joins: [Pair], chain: [Int], from: Int, to: Int) -> Bool {
   chain.size > 0
     and chain[0] == from
     and chain[chain.size - 1] == to
-    and every at in 1..chain.size { are_joined(joins, chain[at - 1], chain[at]) }
+    and every at in 1..chain.size { are_paired(joins, chain[at - 1], chain[at]) }
 }
 
 // Unlike a plain list, this can be of any length.

@@ -9,6 +9,8 @@ pub FaceKey is Ordered
 // A key's place among all keys.
 pub spec fn FaceKey.number(self) -> Int { Int(@low) * (1 << 64) + Int(@middle) * (1 << 32) + @high }
 
+pub fn FaceKey.is_rising(self) -> Bool { @low < @middle < @high }
+
 // An owner in the high 31 bits, and in the lowest, whether its corners are listed the wrong way
 // round. That makes a Face 16 bytes, and lets one vector lane carry both.
 pub type Tag = u32

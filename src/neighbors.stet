@@ -1,4 +1,6 @@
 // Finds the outer faces that share an edge which no other has.
+part proofs/neighbors
+
 import parallel
 import ./faces { FaceKey, Side }
 import ./mesh { Corner }
@@ -8,23 +10,71 @@ pub data Pair { one: u32, other: u32 }
 
 data Edge { low: Corner, high: Corner }
 
-fn Edge.number(self) -> Int { Int(@low) * (1 << 32) + @high }
-
-fn edges_of(key: FaceKey) -> [Edge; 3] {
-  FaceKey { low, middle, high } = key
-  [Edge { low, high: middle }, Edge { low, high }, Edge { low: middle, high }]
-}
+// An edge's place among all edges. It starts from the lowest Int, so that it can't overflow.
+fn Edge.number(self) -> Int { (Int(@low) - (1 << 31)) * (1 << 32) + @high }
 
 data EdgeUse { edge: Edge, face: u32 }
 
-pub fn find(outer: [Side]) -> List<Pair> {
-  var uses = parallel.filled_by(3 * outer.size, at => {
-    EdgeUse { edge: edges_of(outer[at / 3].face.key)[at % 3], face: u32(at / 3) }
-  })
+spec fn has_edge(side: Side, edge: Edge) -> Bool {
+  FaceKey { low, middle, high } = side.face.key
+  edge.low < edge.high and [low, middle, high].has(edge.low) and [low, middle, high].has(edge.high)
+}
 
+spec fn share_alone(outer: [Side], a: Int, b: Int, edge: Edge) -> Bool {
+  a != b
+    and 0 <= a < outer.size
+    and 0 <= b < outer.size
+    and every face, side in outer { has_edge(side, edge) == (face == a or face == b) }
+}
+
+pub spec fn are_neighbors(outer: [Side], a: Int, b: Int) -> Bool {
+  any edge: Edge { share_alone(outer, a, b, edge) }
+}
+
+pub spec fn are_paired(pairs: [Pair], a: Int, b: Int) -> Bool {
+  any pair in pairs {
+    (pair.one == a and pair.other == b) or (pair.one == b and pair.other == a)
+  }
+}
+
+pub fn find(outer: [Side]) -> List<Pair> {
+  require every side in outer { side.face.key.is_rising() }
+  claim every a: Int, b: Int { are_paired(result, a, b) == are_neighbors(outer, a, b) }
+
+  var uses = edge_uses(outer)
+  spec unsorted = uses
   parallel.sort_by_int(edit uses, use => use.edge.number())
+  proof sorting_keeps_the_edges(unsorted, uses, outer)
+  pairs = runs_of_two(uses)
+  proof the_runs_are_the_neighbors(pairs, uses, outer)
+  pairs
+}
+
+fn edge_uses(outer: [Side]) -> List<EdgeUse> {
+  proved require every side in outer { side.face.key.is_rising() }
+  claim lists_the_edges(result, outer)
+
+  var uses = List<EdgeUse>()
+  uses.reserve_exact(3 * outer.size)
+  for at, side in outer {
+    invariant lists_the_edges(uses, outer[..at])
+
+    FaceKey { low, middle, high } = side.face.key
+    uses.push(EdgeUse { edge: Edge { low, high: middle }, face: u32(at) })
+    uses.push(EdgeUse { edge: Edge { low, high }, face: u32(at) })
+    uses.push(EdgeUse { edge: Edge { low: middle, high }, face: u32(at) })
+  }
+
+  uses
+}
+
+fn runs_of_two(uses: [EdgeUse]) -> List<Pair> {
+  claim are_the_runs(result, uses, uses.size)
+
   var pairs = List<Pair>()
   for at in 0..uses.size {
+    invariant are_the_runs(pairs, uses, at)
+
     if starts_a_run_of_two(uses, at) {
       pairs.push(Pair { one: uses[at].face, other: uses[at + 1].face })
     }
@@ -33,9 +83,9 @@ pub fn find(outer: [Side]) -> List<Pair> {
   pairs
 }
 
-fn starts_a_run_of_two(uses: [EdgeUse], at: Size) -> Bool {
-  edge = uses[at].edge
-  uses.get(at - 1)?.edge != edge
-    and uses.get(at + 1)?.edge == edge
-    and uses.get(at + 2)?.edge != edge
+fn starts_a_run_of_two(uses: [EdgeUse], at: Int) -> Bool {
+  0 <= at < uses.size - 1
+    and uses[at + 1].edge == uses[at].edge
+    and (at == 0 or uses[at - 1].edge != uses[at].edge)
+    and (at + 2 == uses.size or uses[at + 2].edge != uses[at].edge)
 }

@@ -37,13 +37,13 @@ proof fn a_face_is_linked_to_itself(joins: [Pair], a: Int) {
 }
 
 proof fn a_join_links_two_chains(joins: [Pair], a: Int, b: Int, c: Int, d: Int) {
-  claim if are_linked(joins, a, b) and are_joined(joins, b, c) and are_linked(joins, c, d) {
+  claim if are_linked(joins, a, b) and are_paired(joins, b, c) and are_linked(joins, c, d) {
     are_linked(joins, a, d)
   }
 
   prove every first: Chain, second: Chain {
     if is_chain(joins, first.faces, a, b)
-        and are_joined(joins, b, c)
+        and are_paired(joins, b, c)
         and is_chain(joins, second.faces, c, d) {
       are_linked(joins, a, d)
     }
