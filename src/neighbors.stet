@@ -5,7 +5,7 @@ import parallel
 import ./faces { FaceKey, Side }
 import ./mesh { Corner }
 
-// Two positions in a list of faces.
+// Two positions in a list of faces, with the lower first.
 pub data Pair { one: u32, other: u32 }
 
 data Edge { low: Corner, high: Corner }
@@ -39,6 +39,7 @@ pub spec fn are_paired(pairs: [Pair], a: Int, b: Int) -> Bool {
 
 pub fn find(outer: [Side]) -> List<Pair> {
   require every side in outer { side.face.key.is_rising() }
+  claim every pair in result { pair.one <= pair.other }
   claim every a: Int, b: Int { are_paired(result, a, b) == are_neighbors(outer, a, b) }
 
   var uses = edge_uses(outer)
@@ -76,7 +77,8 @@ fn runs_of_two(uses: [EdgeUse]) -> List<Pair> {
     invariant are_the_runs(pairs, uses, at)
 
     if starts_a_run_of_two(uses, at) {
-      pairs.push(Pair { one: uses[at].face, other: uses[at + 1].face })
+      (a, b) = (uses[at].face, uses[at + 1].face)
+      pairs.push(Pair { one: min(a, b), other: max(a, b) })
     }
   }
 

@@ -17,8 +17,23 @@ const rounding = 1e-11
 
 pub data Patches { labeling: Labeling, areas: List<AreaVector>, division: Division }
 
-// `outer` has to be in the order of its keys.
+// The whole rule for a join between a face and a later one.
+spec fn Patches.has_join(self, a: Int, b: Int, outer: [Side], angle: Degrees) -> Bool {
+  0 <= a < b < min(@areas.size, @labeling.lowest.size)
+    and neighbors.are_neighbors(outer, a, b)
+    and (@labeling.lowest[a] else 0) == (@labeling.lowest[b] else 0)
+    and is_smooth(@areas[a], @areas[b], angle)
+}
+
 pub fn Patches.of(points: [Point], outer: [Side], triangles: [Labeled], angle: Degrees) -> Patches {
+  require labels.are_in_order(outer)
+  claim result.labeling.suits(outer, triangles), result.division.covers(outer.size)
+  claim any joins: [Pair] {
+    result.division.follows(joins) and every pair: Pair {
+      joins.has(pair) == result.has_join(pair.one, pair.other, outer, angle)
+    }
+  }
+
   labeling = Labeling.of(outer, triangles)
   pairs = neighbors.find(outer)
   areas = parallel.map(outer, side => area_of(side, points))

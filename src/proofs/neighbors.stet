@@ -35,8 +35,8 @@ spec fn are_the_runs(pairs: [Pair], uses: [EdgeUse], end: Int) -> Bool {
 spec fn is_run(pair: Pair, uses: [EdgeUse], at: Int) -> Bool {
   0 <= at < uses.size - 1
     and starts_a_run_of_two(uses, at)
-    and pair.one == uses[at].face
-    and pair.other == uses[at + 1].face
+    and pair.one == min(uses[at].face, uses[at + 1].face)
+    and pair.other == max(uses[at].face, uses[at + 1].face)
 }
 
 proof fn sorting_keeps_the_edges(unsorted: [EdgeUse], uses: [EdgeUse], outer: [Side]) {
