@@ -1,11 +1,13 @@
 #!/usr/bin/env python3
-"""Runs $PROGRAM on a hollow block of two million tetrahedra, in order and then shuffled.
+"""Runs $PROGRAM on a hollow block of two million tetrahedra, in order and then shuffled, and
+on a helix with two million outer faces.
 
 It writes its meshes in the working folder. An argument sets how many cubes are on a side.
 """
 import csv
 import filecmp
 import itertools
+import math
 import os
 import random
 import subprocess
@@ -93,3 +95,33 @@ for name, faces in ("outer", outer), ("boundaries", seam):
     for row in csv.DictReader(open(f"shuffled/{name}.csv")):
         *corners, material = lines[int(row["tetrahedron"]) - 1].split()
         assert {row[k] for k in "abc"} < set(corners) and row["material"] == material
+
+
+def patches(name, angle):
+    command = [os.environ["PROGRAM"], f"{name}.mesh", name, "--patches", angle]
+    subprocess.run(command, check=True)
+    return open(f"{name}/patches.csv").read().splitlines()[1:]
+
+
+# The block and its hollow each have six square sides.
+sides = patches("ordered", "0")
+assert len(sides) == 12 and patches("shuffled", "0") == sides
+for side in sides:
+    _, _, count, area, *figures = map(float, side.split(","))
+    start, width, way = (0, SIDE, 1) if count == 2 * SIDE**2 else (HOLLOW[0], len(HOLLOW), -1)
+    assert count == 2 * width**2 and math.isclose(area, (width / 7) ** 2, rel_tol=1e-14)
+    assert sorted(map(abs, figures[3:])) == [0, 0, 1]
+    for x, n in zip(figures[:3], figures[3:]):
+        assert math.isclose(x, (start + width * (1 + way * n) / 2) / 7, rel_tol=1e-14)
+
+# A helix of regular tetrahedra has a crease at every edge.
+LENGTH = 1_000_000
+TWIST = math.acos(-2 / 3)
+points = [f"{math.cos(n * TWIST)} {math.sin(n * TWIST)} {n * 0.61} 0\n" for n in range(LENGTH + 3)]
+run("helix", points, [f"{n + 1} {n + 2} {n + 3} {n + 4} 1\n" for n in range(LENGTH)])
+assert len(patches("helix", "0")) == 2 * LENGTH + 2
+
+# Even pressure on a closed surface gives no force.
+[whole] = patches("helix", "180")
+assert whole.startswith(f"1,0,{2 * LENGTH + 2},")
+assert all(abs(float(n)) < 1e-14 for n in whole.split(",")[7:])
