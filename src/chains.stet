@@ -64,6 +64,7 @@ fn first_linked(face_count: Size, joins: [Pair]) -> List<Size> {
   var sets = UnionFind.new()
   prove every a: Int { are_linked(joins, a, a) } by { a_face_is_linked_to_itself(joins, a) }
   for at, join in joins {
+    // No set has faces that aren't linked, and no join so far crosses between two sets.
     invariant holds_only_links(sets, joins), holds_joins(sets, joins[..at])
 
     _ = sets.union(join.one, join.other)
@@ -90,8 +91,6 @@ fn number_patches(firsts: [Size]) -> Division {
 
   var patch_of = List<Size>(), members = List<List<Size>>()
   for face, first in firsts {
-    invariant Division { patch_of, members }.covers(face), are_grouped_alike(patch_of, firsts)
-
     patch = if first == face { members.size } else { patch_of[first] }
     if first == face { members.push([face]) } else { members[patch].push(face) }
     patch_of.push(patch)

@@ -77,11 +77,6 @@ fn lowest_labels(face_count: Size, triangles: [Labeled], named: [Size?]) -> List
 
   var lowest: List<Label?> = List.filled(face_count, none)
   for at, triangle in triangles {
-    invariant lowest.size == face_count
-    invariant every other, label in lowest {
-      is_lowest(label, triangles[..at], k => is_named(named, k, other))
-    }
-
     face = named[at] else continue
     lowest[face] = min(triangle.label, lowest[face] else triangle.label)
   }

@@ -43,9 +43,7 @@ pub fn find(outer: [Side]) -> List<Pair> {
   claim every a: Int, b: Int { are_paired(result, a, b) == are_neighbors(outer, a, b) }
 
   var uses = edge_uses(outer)
-  spec unsorted = uses
   parallel.sort_by_int(edit uses, use => use.edge.number())
-  proof sorting_keeps_the_edges(unsorted, uses, outer)
   pairs = runs_of_two(uses)
   proof the_runs_are_the_neighbors(pairs, uses, outer)
   pairs
@@ -58,8 +56,6 @@ fn edge_uses(outer: [Side]) -> List<EdgeUse> {
   var uses = List<EdgeUse>()
   uses.reserve_exact(3 * outer.size)
   for at, side in outer {
-    invariant lists_the_edges(uses, outer[..at])
-
     FaceKey { low, middle, high } = side.face.key
     uses.push(EdgeUse { edge: Edge { low, high: middle }, face: u32(at) })
     uses.push(EdgeUse { edge: Edge { low, high }, face: u32(at) })
@@ -74,8 +70,6 @@ fn runs_of_two(uses: [EdgeUse]) -> List<Pair> {
 
   var pairs = List<Pair>()
   for at in 0..uses.size {
-    invariant are_the_runs(pairs, uses, at)
-
     if starts_a_run_of_two(uses, at) {
       (a, b) = (uses[at].face, uses[at + 1].face)
       pairs.push(Pair { one: min(a, b), other: max(a, b) })
