@@ -51,21 +51,17 @@
   may leave these behind, and the next run into that folder removes them.
 
 ### With `--patches ANGLE`
-- ANGLE is a number of degrees from 0 to 180, written as a coordinate is. Anything else exits with 2.
+- ANGLE is written as a coordinate is, so `.5` and `1e1` are accepted.
 - Triangles is optional, and is checked as Tetrahedra is. It comes once, after Vertices, its keyword
   begins a line, its count is right, and its corners name vertices. Labels are signed 32-bit numbers.
-- An outer face takes the lowest label of the triangles that have its corners, in any order, or else 0.
-  It counts as labeled if any triangle names it, even with the label 0.
+- A triangle names the face that has its corners, in any order. That face counts as labeled, even if
+  the label is 0.
 - Each triangle that names no outer face counts as unused, even if it repeats a corner or a line.
 - An outer face with different labels is one `label-clash`. Those follow all other defects, in the order
   of their corners.
-- Two outer faces join if they share an edge that no other outer face has, they have the same label,
-  neither has its corners exactly in one line, and their normals differ by at most ANGLE plus 0.001
-  degrees. A face that can join nothing still counts as having its edges.
-- Normals that differ by exactly that limit join, as a cube's sides do at 89.999. So that rounding can't
-  part them, angles within 1e-11 degrees of the limit count as on it.
-- Patches are numbered from 1, in the order of their first rows in outer.csv.
-- A patch's center and normal are means that are weighted by area, and the normal isn't rescaled. A face
-  with its corners in one line has its corners' mean, and zeros for its area and normal.
+- A face with its corners in one line joins nothing, but still counts as having its edges. Its row of
+  patches.csv has its corners' mean, and zeros for its area and normal.
+- Normals that differ by exactly ANGLE plus 0.001 degrees join, as a cube's sides do at 89.999. So that
+  rounding can't part them, angles within 1e-11 degrees of that limit count as on it.
 - An area that's too large for a 64-bit float is `inf`, and one that's too small is 0. Neither affects
   the patch's center or normal.

@@ -30,10 +30,36 @@ A face's corners run counterclockwise when you look at it from outside its owner
 | `flat` | A tetrahedron's four corners are in one plane. Its faces' direction is a guess, so they may point into the solid. |
 | `crowded` | A face has more than two owners. It's in neither surface. |
 | `overlap` | A face's two owners are on the same side of it, or one is flat and that guess disagrees with the other. |
+| `label-clash` | With `--patches`, an outer face is given different labels. It takes the lowest. |
 
 The exit code is 0 for a sound mesh, 1 if there are defects (the results are still saved), 2 for bad
 input or arguments, and 3 if the results can't be saved. If they're saved but the summary can't be
 printed, it's 101, or 141 for a closed pipe.
+
+## Patches for loads
+
+`--patches ANGLE` splits the outer surface at its creases, and where your mesher's labels change. ANGLE
+is in degrees, from 0 to 180.
+
+    $ tmp/skin examples/bracket.mesh tmp/bracket --patches 22.5
+    18 tetrahedra, 28 outer faces, 2 boundary faces, 0 defects
+    8 patches, 0 labeled faces, 0 unused triangles
+    $ head -2 tmp/bracket/patches.csv
+    patch,label,faces,area,x,y,z,nx,ny,nz
+    1,0,4,2,1,0.5,0,0,0,-1
+
+Labels come from the mesh's Triangles section, whose lines are `a b c label`. It's only read and checked
+with this option. An outer face that no triangle names has the label 0, and a triangle that names no
+outer face is unused.
+
+Two outer faces join if they share an edge that no other has, they have the same label, neither has its
+corners exactly in one line, and their normals differ by at most ANGLE plus 0.001 degrees. Faces that a
+chain of joins links form a patch. Patches count from 1, in the order of their first rows in outer.csv.
+
+outer.csv gains a last column, `patch`, and outer.obj is grouped by patch. patches.csv has each patch's
+label, number of faces, area, center and mean outward normal. Both means are weighted by area, so the
+normal times the area and a pressure gives the total force. An area that's too large for a 64-bit float
+is `inf`. A run without the option removes an old patches.csv.
 
 ## How it works
 
@@ -48,6 +74,9 @@ printed, it's 101, or 141 for a closed pipe.
 5. A sieve takes out most of the faces that are inside one material (src/sieve.stet). The rest are
    sorted by key (src/matching.stet), and each is filed by its owners (src/surfaces.stet).
 6. The results go to the disk while the search goes on (src/report.stet, src/results.stet).
+7. With `--patches`, the outer faces wait until the search ends (src/patches.stet). They're labeled
+   (src/labels.stet), paired by their edges (src/neighbors.stet), merged (src/chains.stet) and measured
+   (src/figures.stet).
 
 These times are for whole runs on four cores of a Xeon with AVX-512, from a file in the system's cache
 to results that are synced to the disk. bench/make_mesh.stet makes the meshes, which each have about
@@ -58,6 +87,9 @@ to results that are synced to the disk. bench/make_mesh.stet makes the meshes, w
 | A solid part of three materials | random | 1.3 GB | 45 MB | 1.4 s | 680 MB |
 | A metal of 10,000 grains | random | 1.4 GB | 400 MB | 1.9 s | 770 MB |
 | A foam of struts | its grid's | 1.4 GB | 920 MB | 1.7 s | 600 MB |
+
+With `--patches`, the foam's 10 million outer faces take about 4 s and 1.1 GB as one patch, or 6 s and
+2.1 GB as 10 million.
 
 ## What's proved and what's tested
 
@@ -74,6 +106,8 @@ and `stet doc FILE --code` prints a file without its proofs.
 | A tetrahedron is listed as repeating a corner exactly when it does, once and in order, with its corners and its number in the whole mesh. | That the reader passes on all of a file's pieces, in order. |
 | If the signs of the volumes are found correctly, each face points away from its owner, in whatever order that lists its corners. A flat owner's faces follow the majority of the whole mesh. | Finding the signs that the grid is unsure of, including slivers and extreme scales. |
 | Reordering the tetrahedra changes nothing that's listed for a face but its owners' numbers. | That the files' rows keep their order too. |
+| Given the outer faces and the triangles that were read, each face has the lowest label of the triangles with its corners, or none if there are none. | Reading the triangles, reporting clashes, and the summary's counts. |
+| Each of those faces is in exactly one patch, and patches are in the order of their first faces. Two share a patch exactly when a chain of joins links them. Two join exactly when they have an edge to themselves, have the same label and pass the test on their normals. | That test, which covers the angle and corners in one line. A patch's figures, and writing the patches. That reordering the mesh changes none of this, and that asking for patches changes no face. |
 | The grid is never sure of a wrong sign, in a whole-number model of its floats and their rounding. | That the floats equal that model, and that each point is put as near its grid node as the proof supposes. |
 | Each line that the vector code finds ends at its only line feed. If it accepts a block of tetrahedra that begins a line, each row is exactly its line's five numbers, and the corners name vertices. The plain scanner's shortcut reads the same number as `to_int`. | That usual blocks are accepted, and the rest of reading, including all coordinates. The scanners are compared with plain versions. |
 | Nothing is saved unless the mesh was read, and the reader only finishes after End. Nothing is saved until the check that it won't replace the mesh has passed. No draft is renamed until writing and syncing the drafts and removing the old results have succeeded. A save fails if a rename does, and then exits with 3. | Which files are refused, and that check itself. That a crash, a power cut, a disk error or a second run can't mix two runs' results, or leave part of one. |
@@ -81,7 +115,10 @@ and `stet doc FILE --code` prints a file without its proofs.
 The proofs about volumes use whole-number coordinates of up to 64 bits. No proof says that a run ends,
 or that it can't panic. Indexes, arithmetic and `require` lines that the compiler can't prove safe are
 checked at run time. Those include that a freed bucket isn't read, and that each corner has a bucket.
+For patches, they include that the outer faces are in order, that there are at most 2^32 of them, and
+that there are under 2^31 patches. Those proofs start at `Patches.of` in src/patches.stet.
 
 Tests also compare the whole search with a plain version on generated meshes. test/defects.py does
 that for the built program, on defective meshes of up to 200,000 tetrahedra, and test/large.py checks
-the known shape of a hollow block of two million.
+the known shape of a hollow block of two million. test/patches.py compares patches and their figures
+with a plain version in exact and 28-digit arithmetic, in units from 5e-324 to 5e307.

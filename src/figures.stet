@@ -1,5 +1,5 @@
-// Measures a patch. Its terms are scaled by powers of two, so the mesh's units don't matter, and
-// added exactly, so neither does its number of faces.
+// Measures a patch. Its terms are scaled by powers of two, so that they're in range in any units,
+// and added exactly, so that rounding doesn't build up over millions of faces.
 import math { ExactSum }
 import vectors { Vec3 }
 import ./faces { Side }
