@@ -107,7 +107,7 @@ and `stet doc FILE --code` prints a file without its proofs.
 | If the signs of the volumes are found correctly, each face points away from its owner, in whatever order that lists its corners. A flat owner's faces follow the majority of the whole mesh. | Finding the signs that the grid is unsure of, including slivers and extreme scales. |
 | Reordering the tetrahedra changes nothing that's listed for a face but its owners' numbers. | That the files' rows keep their order too. |
 | Given the outer faces and the triangles that were read, each face has the lowest label of the triangles with its corners, or none if there are none. | Reading the triangles, reporting clashes, and the summary's counts. |
-| Each of those faces is in exactly one patch, and patches are in the order of their first faces. Two share a patch exactly when a chain of joins links them. Two join exactly when they have an edge to themselves, have the same label and pass the test on their normals. | That test, which covers the angle and corners in one line. A patch's figures, and writing the patches. That reordering the mesh changes none of this, and that asking for patches changes no face. |
+| Each of those faces is in exactly one patch, and patches are in the order of their first faces. Two share a patch exactly when a chain of joins links them. Two join exactly when they have an edge to themselves, have the same label and pass the test on their normals. | That test, which covers the angle and corners in one line. A patch's figures, and writing the patches. That reordering the tetrahedra or the triangles changes none of this, and that asking for patches changes no face. |
 | The grid is never sure of a wrong sign, in a whole-number model of its floats and their rounding. | That the floats equal that model, and that each point is put as near its grid node as the proof supposes. |
 | Each line that the vector code finds ends at its only line feed. If it accepts a block of tetrahedra that begins a line, each row is exactly its line's five numbers, and the corners name vertices. The plain scanner's shortcut reads the same number as `to_int`. | That usual blocks are accepted, and the rest of reading, including all coordinates. The scanners are compared with plain versions. |
 | Nothing is saved unless the mesh was read, and the reader only finishes after End. Nothing is saved until the check that it won't replace the mesh has passed. No draft is renamed until writing and syncing the drafts and removing the old results have succeeded. A save fails if a rename does, and then exits with 3. | Which files are refused, and that check itself. That a crash, a power cut, a disk error or a second run can't mix two runs' results, or leave part of one. |
