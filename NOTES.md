@@ -1,8 +1,9 @@
 # Notes
 
 ## Open questions about the spec
-- **Is it a clash when an inner face is given different labels?** Here it isn't. Those triangles name
-  no outer face, so they're unused, "which is no defect".
+- **Should a negative `--scale` keep each row's corners in the same order?** Here it doesn't. It mirrors
+  the solid, so the same order would point into it and break rule 2. Each row has the same face, with
+  its last two corners exchanged. The drawings' faces are turned too, and the normals change sign.
 
 ## Rules that must always hold
 1. A face is on the outside exactly when one tetrahedron owns it.
@@ -15,6 +16,8 @@
    links them.
 8. Reordering the tetrahedra or the triangles changes no face's patch, and no digit of patches.csv.
 9. Asking for patches never adds, drops or turns a face.
+10. Scaling never changes which faces, patches or defects are found.
+11. `--scale 1` gives the same bytes in every result as leaving it out.
 
 ## Other rules
 - The input is Medit's text format (.mesh). Surfaces are written as OBJ to draw, and as CSV for loads.
@@ -57,6 +60,7 @@
 - A triangle names the face that has its corners, in any order. That face counts as labeled, even if
   the label is 0.
 - Each triangle that names no outer face counts as unused, even if it repeats a corner or a line.
+- Different labels on an inner face are unused lines, and no clash.
 - An outer face with different labels is one `label-clash`. Those follow all other defects, in the order
   of their corners.
 - A face with its corners in one line joins nothing, but still counts as having its edges. Its row of
@@ -65,3 +69,13 @@
   rounding can't part them, angles within 1e-11 degrees of that limit count as on it.
 - An area that's too large for a 64-bit float is `inf`, and one that's too small is 0. Neither affects
   the patch's center or normal.
+
+### With `--scale FACTOR`
+- FACTOR is written and rounded as a coordinate is. So `1e-400` is 0, and is refused.
+- Each drawn coordinate is the one that was read times FACTOR, rounded once. One that's too small
+  becomes 0. One that's too large is bad input, even if no tetrahedron uses its vertex.
+- Flatness, joins and which way is out are judged on the coordinates as they were read. So rounding may
+  flatten or invert a sliver in the drawings, and that's no defect.
+- A patch's figures are those of the exactly scaled solid, and don't come from the drawn coordinates. An
+  area is `inf` or 0 only if it's out of range in the new units.
+- A negative FACTOR turns every face, including a flat tetrahedron's, and changes no line of defects.txt.
