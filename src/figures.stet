@@ -1,16 +1,25 @@
 // Measures a patch. Its terms are scaled by powers of two, so that they're in range in any units,
 // and added exactly, so that rounding doesn't build up over millions of faces.
+import arrays
 import math { ExactSum }
 import vectors { Vec3 }
 import ./faces { Side }
 import ./geometry { AreaVector, position }
 import ./mesh { Point }
+import ./units { Scale }
 
 // The center and the normal are means over the faces, weighted by area.
 pub data Figures { area: F64, center: Vec3<F64>, normal: Vec3<F64> }
 
-// `members` has the positions of the patch's faces, in `outer` and `areas`.
-pub fn Figures.of(members: [Size], outer: [Side], areas: [AreaVector], points: [Point]) -> Figures {
+// `members` has the positions of the patch's faces, in `outer` and `areas`. Those and `points` are
+// in the mesh's own units, and the figures are in `scale`'s.
+pub fn Figures.of(
+  members: [Size],
+  outer: [Side],
+  areas: [AreaVector],
+  points: [Point],
+  scale: Scale,
+) -> Figures {
   require members.size > 0
 
   start = position(points[outer[members[0]].face.key.low])
@@ -25,7 +34,7 @@ pub fn Figures.of(members: [Size], outer: [Side], areas: [AreaVector], points: [
   var center = Mean.within(low, high), normal = VectorSum {}, weights = ExactSum.new()
   if members is [only] and areas[only].is_zero() {
     for corner in outer[only].face.triangle() { center.add(1.0, position(points[corner])) }
-    return Figures { area: 0.0, center: center.value(3.0), normal: Vec3.zero() }
+    return Figures { area: 0.0, center: center.value(3.0, scale), normal: Vec3.zero() }
   }
 
   for face in members {
@@ -39,9 +48,9 @@ pub fn Figures.of(members: [Size], outer: [Side], areas: [AreaVector], points: [
 
   total = weights.value()
   Figures {
-    area: total.ldexp(top),
-    center: center.value(3.0 * total),
-    normal: normal.value().map(part => part / total),
+    area: scale.area(total, top),
+    center: center.value(3.0 * total, scale),
+    normal: normal.value().map(part => part / total * scale.factor.sign()),
   }
 }
 
@@ -70,6 +79,13 @@ fn Mean.add(edit self, weight: F64, place: Vec3<F64>) { @sum.add(weight, place.o
 
 // Only rounding can put a mean out of bounds. That would move a level patch's center off its plane,
 // or take the largest float to infinity.
-fn Mean.value(self, total_weight: F64) -> Vec3<F64> {
-  @sum.value().map(part => part / total_weight).times(@units).max(@low).min(@high)
+fn Mean.value(self, total_weight: F64, scale: Scale) -> Vec3<F64> {
+  sum = @sum.value()
+  [x, y, z] = arrays.map([0, 1, 2], axis => {
+    unit_exponent = @units.component(axis).frexp().1 - 1
+    scale.length(sum.component(axis) / total_weight, unit_exponent)
+  })
+
+  (one_end, other_end) = (@low.scale(scale.factor), @high.scale(scale.factor))
+  Vec3 { x, y, z }.max(one_end.min(other_end)).min(one_end.max(other_end))
 }

@@ -14,6 +14,7 @@ import ./patches { Degrees, Patches }
 import ./skin { Search }
 import ./surfaces { BadFace, Surfaces }
 import ./tetrahedra { Listed }
+import ./units { Scale }
 
 // They're saved in this order, so a folder that has the last one is complete.
 pub table Output | file_name: Str {
@@ -160,7 +161,7 @@ fn patch_lines(split: Patches, start: Size, end: Size, outer: [Side], points: [P
   for patch in start..end {
     members = split.division.members[patch]
     text.add("{patch + 1},{split.labeling.label(members[0])},{members.size}")
-    Figures { area, center, normal } = Figures.of(members, outer, split.areas, points)
+    Figures { area, center, normal } = Figures.of(members, outer, split.areas, points, Scale {})
     for figure in [area, center.x, center.y, center.z, normal.x, normal.y, normal.z] {
       if figure == F64.infinity() { text.add(",inf") } else { text.add(",{figure}") }
     }

@@ -27,3 +27,22 @@ fn is_finite(point: Point) -> Bool {
 pub inline fn Scale.triangle(self, face: Face) -> Triangle {
   Face { ..face, tag: face.tag ^ u32(@factor < 0.0) }.triangle()
 }
+
+// These two scale a figure that's `value` times 2^`exponent`. Only the answer has to be in range.
+
+pub fn Scale.length(self, value: F64, exponent: Int) -> F64 {
+  (digits, power) = @split()
+  (value * digits).ldexp(exponent + power)
+}
+
+pub fn Scale.area(self, value: F64, exponent: Int) -> F64 {
+  (digits, power) = @split()
+  (value * digits * digits).ldexp(exponent + 2 * power)
+}
+
+// The factor is `digits` times 2^`power`. Its digits are from 1 up to 2 in size, so that a factor
+// of 1 rounds nothing.
+fn Scale.split(self) -> (F64, Int) {
+  (fraction, exponent) = @factor.frexp()
+  (2.0 * fraction, exponent - 1)
+}
