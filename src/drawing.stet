@@ -3,6 +3,7 @@ import cores
 import io
 import ./mesh { Material, Point, Triangle }
 import ./numerals { Form }
+import ./units { Scale }
 
 // The materials on the two sides of a face. For an outer face, both are its owner's.
 pub data Group { lower: Material, higher: Material }
@@ -52,11 +53,12 @@ const usual_job_triangles = 1 << 14
 pub fn Drawing.write(
   take self,
   points: [Point],
+  scale: Scale,
   file: io.File,
   job_triangles: Size = usual_job_triangles,
 ) {
   names = @positions.keys()
-  write_groups(take @groups, group => names[group].name(), points, file, job_triangles)
+  write_groups(take @groups, group => names[group].name(), points, scale, file, job_triangles)
 }
 
 // Each group has three corners for each of its triangles.
@@ -64,6 +66,7 @@ pub fn write_groups(
   take groups: List<List<i32>>,
   name_of: pure fn(Size) -> Text,
   points: [Point],
+  scale: Scale,
   file: io.File,
   job_triangles: Size = usual_job_triangles,
 ) {
@@ -76,7 +79,7 @@ pub fn write_groups(
     (edit numbering) => numbering.next(jobs),
     :in_order,
     0,
-    fresh => vertex_lines(fresh, points),
+    fresh => vertex_lines(fresh, points, scale),
     (edit _, take text) => file.add(text),
   )
 
@@ -146,12 +149,12 @@ fn renumber(edit corners: [i32], edit numbers: [i32], count: Size, edit fresh: [
   found
 }
 
-fn vertex_lines(corners: [i32], points: [Point]) -> List<u8> {
+fn vertex_lines(corners: [i32], points: [Point], scale: Scale) -> List<u8> {
   var text = List<u8>()
   text.reserve(64 * corners.size)
   numerals.add_vertex_lines(edit text, List.filled_by(corners.size, at => {
     if corners.get(at + prefetch_distance) is some(later) { points.prefetch(later) }
-    points[corners[at]]
+    scale.point(points[corners[at]])
   }))
 
   text

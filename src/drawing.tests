@@ -1,7 +1,7 @@
 import system { FakeDisk }
 
 // The plain version, which writes one triangle at a time.
-fn plain_obj(points: [Point], triangles: [Marked]) -> Text {
+fn plain_obj(points: [Point], factor: F64, triangles: [Marked]) -> Text {
   var numbers = Map<u32, Int>(), vertex_lines = "", face_lines = ""
   for group, members in triangles.group_by(marked => marked.group) {
     face_lines.add("g {group.name()}\n")
@@ -10,7 +10,7 @@ fn plain_obj(points: [Point], triangles: [Marked]) -> Text {
         if numbers.has(corner) { continue }
         numbers[corner] = numbers.size + 1
         point = points[corner]
-        vertex_lines.add("v {point.x} {point.y} {point.z}\n")
+        vertex_lines.add("v {point.x * factor} {point.y * factor} {point.z * factor}\n")
       }
 
       face_lines.add(
@@ -36,8 +36,9 @@ test "writes what the plain version does, however the work is divided" (
     Marked { triangle: [a, b, c], group: Group { lower, higher } }
   })
 
+  factor = each(1.0, -25.4)
   var drawing = Drawing.new()
   for chunk in triangles.chunks(added_at_once) { drawing.add(chunk) }
-  drawing.write(points, io.open_to_write("obj"), job_triangles)
-  expect io.read_text("obj") == plain_obj(points, triangles)
+  drawing.write(points, Scale { factor }, io.open_to_write("obj"), job_triangles)
+  expect io.read_text("obj") == plain_obj(points, factor, triangles)
 }

@@ -9,6 +9,7 @@ import ./mesh { Mesh }
 import ./patches { Degrees }
 import ./report
 import ./results
+import ./units { Scale }
 
 // Finds the outer surface of a tetrahedral mesh, the boundaries between its materials, and its
 // defects. Exits with 1 if there are defects, 2 for bad input, and 3 if the results can't be saved.
@@ -59,7 +60,12 @@ fn main() -> u8 {
     results.save(
       folder,
       report.outputs(has_patches),
-      files => report.write(unwritten.take() else panic("it's called once"), files, options.angle),
+      files => report.write(
+        unwritten.take() else panic("it's called once"),
+        files,
+        options.angle,
+        Scale {},
+      ),
     )
   } catch e {
     return report_error(3, "the results weren't saved: {e}")

@@ -60,7 +60,7 @@ fn PatchCounts.summary(self) -> Text {
 }
 
 // `files` has an empty file for each of `outputs`. Patches are found if there's an angle.
-pub fn write(take solid: Mesh, files: [io.File], angle: Degrees? = none) -> Counts {
+pub fn write(take solid: Mesh, files: [io.File], angle: Degrees?, scale: Scale) -> Counts {
   Mesh { points, tetrahedra, triangles } = take solid
   (outer_csv, boundaries_csv) = (files[Int(Output.outer_csv)], files[Int(Output.boundaries_csv)])
   outer_csv.add("a,b,c,tetrahedron,material{if angle is none { "" } else { ",patch" }}\n")
@@ -78,7 +78,7 @@ pub fn write(take solid: Mesh, files: [io.File], angle: Degrees? = none) -> Coun
         bad_faces.extend(part.bad_faces)
         held_back.extend(part.held_back)
       },
-      () => search.next_shelf(found => render(found, holds_back_outer: angle is not none)),
+      () => search.next_shelf(found => render(found, scale, holds_back_outer: angle is not none)),
     )
 
     waiting = next else break
@@ -96,31 +96,41 @@ pub fn write(take solid: Mesh, files: [io.File], angle: Degrees? = none) -> Coun
   var clashes = List<Clash>()
   if angle is some(degrees) {
     split = Patches.of(points, held_back, triangles, degrees)
-    counts.patches = write_patches(split, held_back, points, files)
+    counts.patches = write_patches(split, held_back, points, scale, files)
     clashes = split.labeling.clashes
     counts.defects += clashes.size
   } else {
-    (take outer.drawing).write(points, files[Int(Output.outer_obj)])
+    (take outer.drawing).write(points, scale, files[Int(Output.outer_obj)])
   }
 
-  (take boundaries.drawing).write(points, files[Int(Output.boundaries_obj)])
+  (take boundaries.drawing).write(points, scale, files[Int(Output.boundaries_obj)])
   files[files.size - 1].add(defects(found.repeated, found.flat, bad_faces, clashes))
   counts
 }
 
 // Writes outer.csv's rows, outer.obj and patches.csv.
-fn write_patches(split: Patches, outer: [Side], points: [Point], files: [io.File]) -> PatchCounts {
+fn write_patches(
+  split: Patches,
+  outer: [Side],
+  points: [Point],
+  scale: Scale,
+  files: [io.File],
+) -> PatchCounts {
   (patch_of, members) = (split.division.patch_of[..], split.division.members[..])
   add_rows(files[Int(Output.outer_csv)], outer.size, (start, end) => {
-    outer_lines(outer[start..end], patch_of[start..end])
+    outer_lines(outer[start..end], patch_of[start..end], scale)
   })
 
-  groups = parallel.map(members, patch => corners_of(patch, outer))
-  drawing.write_groups(groups, patch => "patch_{patch + 1}", points, files[Int(Output.outer_obj)])
+  groups = parallel.map(members, patch => corners_of(patch, outer, scale))
+  outer_obj = files[Int(Output.outer_obj)]
+  drawing.write_groups(groups, patch => "patch_{patch + 1}", points, scale, outer_obj)
 
   patches_csv = files[Int(Output.patches_csv)]
   patches_csv.add("patch,label,faces,area,x,y,z,nx,ny,nz\n")
-  add_rows(patches_csv, members.size, (start, end) => patch_lines(split, start, end, outer, points))
+  add_rows(patches_csv, members.size, (start, end) => {
+    patch_lines(split, start, end, outer, points, scale)
+  })
+
   PatchCounts {
     patches: members.size,
     labeled: split.labeling.labeled_count(),
@@ -141,10 +151,10 @@ fn add_rows(file: io.File, count: Size, lines_between: pure fn(Size, Size) -> Li
   )
 }
 
-fn outer_lines(outer: [Side], patch_of: [Size]) -> List<u8> {
+fn outer_lines(outer: [Side], patch_of: [Size], scale: Scale) -> List<u8> {
   var numbers = List<i32>(), lines = List<u8>()
   for at, side in outer {
-    for corner in side.face.triangle() { numbers.push(number(corner)) }
+    for corner in scale.triangle(side.face) { numbers.push(number(corner)) }
     numbers.extend([number(side.face.owner()), side.material(), i32(patch_of[at] + 1)])
   }
 
@@ -152,16 +162,23 @@ fn outer_lines(outer: [Side], patch_of: [Size]) -> List<u8> {
   lines
 }
 
-fn corners_of(members: [Size], outer: [Side]) -> List<i32> {
-  List.filled_by(3 * members.size, at => i32(outer[members[at / 3]].face.triangle()[at % 3]))
+fn corners_of(members: [Size], outer: [Side], scale: Scale) -> List<i32> {
+  List.filled_by(3 * members.size, at => i32(scale.triangle(outer[members[at / 3]].face)[at % 3]))
 }
 
-fn patch_lines(split: Patches, start: Size, end: Size, outer: [Side], points: [Point]) -> List<u8> {
+fn patch_lines(
+  split: Patches,
+  start: Size,
+  end: Size,
+  outer: [Side],
+  points: [Point],
+  scale: Scale,
+) -> List<u8> {
   var text = ""
   for patch in start..end {
     members = split.division.members[patch]
     text.add("{patch + 1},{split.labeling.label(members[0])},{members.size}")
-    Figures { area, center, normal } = Figures.of(members, outer, split.areas, points, Scale {})
+    Figures { area, center, normal } = Figures.of(members, outer, split.areas, points, scale)
     for figure in [area, center.x, center.y, center.z, normal.x, normal.y, normal.z] {
       if figure == F64.infinity() { text.add(",inf") } else { text.add(",{figure}") }
     }
@@ -191,11 +208,11 @@ fn Surface.add(edit self, rows: Rows, csv: io.File) {
   @count += rows.triangles.size
 }
 
-fn render(take found: Surfaces, holds_back_outer: Bool) -> Rendered {
+fn render(take found: Surfaces, scale: Scale, holds_back_outer: Bool) -> Rendered {
   held_back = if holds_back_outer { found.outer.take() } else { [] }
   Rendered {
-    outer: rows_of(found.outer, side => [side]),
-    boundaries: rows_of(found.boundaries, boundary => [boundary.lower, boundary.higher]),
+    outer: rows_of(found.outer, scale, side => [side]),
+    boundaries: rows_of(found.boundaries, scale, boundary => [boundary.lower, boundary.higher]),
     bad_faces: take found.bad_faces,
     held_back,
   }
@@ -204,12 +221,12 @@ fn render(take found: Surfaces, holds_back_outer: Bool) -> Rendered {
 inline fn number(position: u32) -> i32 { i32(position + 1) }
 
 // Each face points the way that its first side does.
-fn rows_of<T: Plain, n>(faces: [T], sides_of: fn(T) -> [Side; n]) -> Rows {
+fn rows_of<T: Plain, n>(faces: [T], scale: Scale, sides_of: fn(T) -> [Side; n]) -> Rows {
   columns = 3 + 2 * n
   var numbers = List.filled(columns * faces.size, i32(0)), lines = List<u8>()
   triangles = List.filled_by(faces.size, at => {
     sides = sides_of(faces[at])
-    triangle = sides[0].face.triangle()
+    triangle = scale.triangle(sides[0].face)
     edit row = numbers.chunk(at, columns)
     for k in 0..3 { row[k] = number(triangle[k]) }
     for k in 0..n {

@@ -16,10 +16,15 @@ fn mesh_of(listed: [([u32; 4], mesh.Material)]) -> PlainMesh {
   }
 }
 
-fn written(solid: PlainMesh, shift: store.Shift? = none, angle: Degrees? = none) -> Counts {
+fn written(
+  solid: PlainMesh,
+  shift: store.Shift? = none,
+  angle: Degrees? = none,
+  factor: F64 = 1.0,
+) -> Counts {
   files = outputs(has_patches: angle is not none)
     .map(output => file_changes.create("./{output.file_name}"))
-  write(solid.filed(shift: shift), files, angle)
+  write(solid.filed(shift: shift), files, angle, Scale { factor })
 }
 
 fn rendered(output: Output, solid: PlainMesh) -> Text {
@@ -139,4 +144,39 @@ test "a mesh with no outer faces has no patches" {
   expect written(mesh_of([]), angle: 0.0).patches
     == PatchCounts { patches: 0, labeled: 0, unused: 0 }
   expect io.read_text("patches.csv") == "patch,label,faces,area,x,y,z,nx,ny,nz\n"
+}
+
+test "a positive factor changes only the drawings' coordinates" {
+  solid = mesh_of([([1, 2, 3, 4], 8), ([1, 2, 3, 5], 7)])
+  tables = [rendered(:outer_csv, solid), rendered(:boundaries_csv, solid)]
+  expect written(solid) == written(solid, factor: 25.4)
+  expect [io.read_text("outer.csv"), io.read_text("boundaries.csv")] == tables
+  expect io.read_text("outer.obj")
+    == "v 0 0 0\nv 25.4 0 0\nv 0 0 12.7\nv 0 25.4 0\nv 0 0 -25.4\n"
+      + "g material_8\nf 1 2 3\nf 1 3 4\nf 2 4 3\n"
+      + "g material_7\nf 1 5 2\nf 1 4 5\nf 2 5 4\n"
+  expect io.read_text("boundaries.obj")
+    == "v 0 0 0\nv 25.4 0 0\nv 0 25.4 0\ng between_7_8\nf 1 2 3\n"
+}
+
+test "a negative factor turns every face, in the rows and the drawings" {
+  _ = written(mesh_of([([1, 2, 3, 4], 8), ([1, 2, 3, 5], 7)]), factor: -2.0)
+  expect io.read_text("outer.csv").cut('\n').1
+    == "2,5,3,1,8\n2,3,6,2,7\n2,4,5,1,8\n2,6,4,2,7\n3,5,4,1,8\n3,4,6,2,7\n"
+  expect io.read_text("outer.obj")
+    == "v 0 0 0\nv 0 0 -1\nv -2 0 0\nv 0 -2 0\nv 0 0 2\n"
+      + "g material_8\nf 1 2 3\nf 1 4 2\nf 3 2 4\n"
+      + "g material_7\nf 1 3 5\nf 1 5 4\nf 3 4 5\n"
+  expect io.read_text("boundaries.csv").cut('\n').1 == "2,4,3,2,7,1,8\n"
+  expect io.read_text("boundaries.obj") == "v 0 0 0\nv 0 -2 0\nv -2 0 0\ng between_7_8\nf 1 2 3\n"
+}
+
+test "a negative factor turns the patches' faces and normals too" {
+  _ = written(mesh_of([([1, 2, 3, 5], 8)]), angle: 0.0, factor: -3.0)
+  expect io.read_text("outer.csv").cut('\n').1
+    == "2,4,3,1,8,1\n2,3,6,1,8,2\n2,6,4,1,8,3\n3,4,6,1,8,4\n"
+  expect io.read_text("outer.obj")
+    == "v 0 0 0\nv 0 -3 0\nv -3 0 0\nv 0 0 3\n"
+      + "g patch_1\nf 1 2 3\ng patch_2\nf 1 3 4\ng patch_3\nf 1 4 2\ng patch_4\nf 3 2 4\n"
+  expect io.read_text("patches.csv").lines()[1] == "1,0,1,4.5,-1,-1,0,0,0,-1"
 }
