@@ -1,4 +1,4 @@
-// skin MESH FOLDER [--patches ANGLE]
+// skin MESH FOLDER [--patches ANGLE] [--scale FACTOR]
 import cli
 import cores
 import io
@@ -9,7 +9,7 @@ import ./mesh { Mesh }
 import ./patches { Degrees }
 import ./report
 import ./results
-import ./units { Scale }
+import ./units { Factor, Scale }
 
 // Finds the outer surface of a tetrahedral mesh, the boundaries between its materials, and its
 // defects. Exits with 1 if there are defects, 2 for bad input, and 3 if the results can't be saved.
@@ -18,10 +18,11 @@ data Options {
   folder: cli.File,       // where to save the results
   // split the outer surface into patches, where it bends by more than ANGLE degrees
   angle: Degrees?,
+  factor: Factor = 1.0,  // multiply the results' coordinates by FACTOR
 }
 
 Options is cli.Cli {
-  input as "MESH", folder as "FOLDER", angle as "--patches ANGLE"
+  input as "MESH", folder as "FOLDER", angle as "--patches ANGLE", factor as "--scale FACTOR"
 }
 
 fn report_error(exit_code: u8, message: Str) -> u8 {
@@ -51,22 +52,21 @@ fn main() -> u8 {
     }
   }
 
+  scale = Scale { factor: options.factor }
+  if scale.find_overflow(solid.points) is some(at) {
+    return report_error(2, "--scale makes vertex {at + 1} too large for a 64-bit float")
+  }
+
   counts = {
     if results.would_replace(folder, mesh_file) {
       return report_error(2, "the results would replace the mesh")
     }
 
     var unwritten: Mesh? = solid
-    results.save(
-      folder,
-      report.outputs(has_patches),
-      files => report.write(
-        unwritten.take() else panic("it's called once"),
-        files,
-        options.angle,
-        Scale {},
-      ),
-    )
+    results.save(folder, report.outputs(has_patches), files => {
+      whole = unwritten.take() else panic("it's called once")
+      report.write(whole, files, options.angle, scale)
+    })
   } catch e {
     return report_error(3, "the results weren't saved: {e}")
   }
