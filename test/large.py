@@ -96,6 +96,15 @@ for name, faces in ("outer", outer), ("boundaries", seam):
         *corners, material = lines[int(row["tetrahedron"]) - 1].split()
         assert {row[k] for k in "abc"} < set(corners) and row["material"] == material
 
+# In a mirror, each face is turned, so that it still points out of the solid.
+subprocess.run([os.environ["PROGRAM"], "shuffled.mesh", "mirrored", "--scale", "-25.4"], check=True)
+for name, faces in ("outer", outer), ("boundaries", seam):
+    assert csv_triangles(f"mirrored/{name}.csv") == [(a, c, b) for a, b, c in faces]
+    assert obj_triangles(f"mirrored/{name}.obj") == [
+        tuple(tuple(x * -25.4 for x in point) for point in (a, c, b))
+        for a, b, c in obj_triangles(f"ordered/{name}.obj")
+    ]
+
 
 def patches(name, angle):
     command = [os.environ["PROGRAM"], f"{name}.mesh", name, "--patches", angle]
