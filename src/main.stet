@@ -32,6 +32,7 @@ fn report_error(exit_code: u8, message: Str) -> u8 {
 fn main() -> u8 {
   // Bad input leaves the output folder as it was.
   claim before results.save(_, _, _) { input.read_mesh returned _ }
+  claim before results.save(_, _, _) { Scale.find_overflow returned none }
   claim never uses files except [files.read, results.save, io.File.add]
   claim if results.save failed _ { result == 3 }
 
