@@ -61,6 +61,26 @@ label, number of faces, area, center and mean outward normal. Both means are wei
 normal times the area and a pressure gives the total force. An area that's too large for a 64-bit float
 is `inf`. A run without the option removes an old patches.csv.
 
+## Other units
+
+`--scale FACTOR` gives the results for the solid with every coordinate multiplied by FACTOR, which may
+be any finite number but 0. It works with or without `--patches`. This goes from millimeters to meters:
+
+    $ tmp/skin examples/bracket.mesh tmp/bracket --patches 22.5 --scale 0.001
+    18 tetrahedra, 28 outer faces, 2 boundary faces, 0 defects
+    8 patches, 0 labeled faces, 0 unused triangles
+    $ head -2 tmp/bracket/patches.csv
+    patch,label,faces,area,x,y,z,nx,ny,nz
+    1,0,4,0.000002,0.001,0.0005,0,0,0,-1
+
+The drawings' coordinates and the patches' centers are multiplied by FACTOR, and the areas by its
+square. Faces, patches and defects are still found from the coordinates as they were read, so they're
+the same in any units. If any vertex would get a coordinate that's too large for a 64-bit float, that's
+bad input.
+
+A negative FACTOR mirrors the solid. So that faces still point outward, each one's last two corners are
+exchanged, in the CSV files and the drawings, and the patches' normals change sign.
+
 ## How it works
 
 1. The file is read in pieces on all cores (src/input.stet). Vectors scan the usual lines, and plain
@@ -77,6 +97,7 @@ is `inf`. A run without the option removes an old patches.csv.
 7. With `--patches`, the outer faces wait until the search ends (src/patches.stet). They're labeled
    (src/labels.stet), paired by their edges (src/neighbors.stet), merged (src/chains.stet) and measured
    (src/figures.stet).
+8. `--scale` applies only to what's written (src/units.stet).
 
 These times are for whole runs on four cores of a Xeon with AVX-512, from a file in the system's cache
 to results that are synced to the disk. bench/make_mesh.stet makes the meshes, which each have about
@@ -108,6 +129,8 @@ and `stet doc FILE --code` prints a file without its proofs.
 | Reordering the tetrahedra changes nothing that's listed for a face but its owners' numbers. | That the files' rows keep their order too. |
 | Given the outer faces and the triangles that were read, each face has the lowest label of the triangles with its corners, or none if there are none. | Reading the triangles, reporting clashes, and the summary's counts. |
 | Each of those faces is in exactly one patch, and patches are in the order of their first faces. Two share a patch exactly when a chain of joins links them. Two join exactly when they have an edge to themselves, have the same label and pass the test on their normals. | That test, which covers the angle and corners in one line. A patch's figures, and writing the patches. That reordering the tetrahedra or the triangles changes none of this, and that asking for patches changes no face. |
+| A scaled face keeps its corners, and is turned exactly when FACTOR is negative. If it pointed away from its owner, it does in the exactly scaled solid. | That every file is written with those faces. The scaled coordinates and figures. That scaling changes nothing that's found, and that `--scale 1` changes no byte. |
+| Given finite coordinates, the check for overflow names a vertex exactly when one would be too large after scaling. Nothing is saved until that check has passed. | That it's given the whole mesh and the same FACTOR as the results, and which factors are refused. |
 | The grid is never sure of a wrong sign, in a whole-number model of its floats and their rounding. | That the floats equal that model, and that each point is put as near its grid node as the proof supposes. |
 | Each line that the vector code finds ends at its only line feed. If it accepts a block of tetrahedra that begins a line, each row is exactly its line's five numbers, and the corners name vertices. The plain scanner's shortcut reads the same number as `to_int`. | That usual blocks are accepted, and the rest of reading, including all coordinates. The scanners are compared with plain versions. |
 | Nothing is saved unless the mesh was read, and the reader only finishes after End. Nothing is saved until the check that it won't replace the mesh has passed. No draft is renamed until writing and syncing the drafts and removing the old results have succeeded. A save fails if a rename does, and then exits with 3. | Which files are refused, and that check itself. That a crash, a power cut, a disk error or a second run can't mix two runs' results, or leave part of one. |
@@ -121,4 +144,6 @@ that there are under 2^31 patches. Those proofs start at `Patches.of` in src/pat
 Tests also compare the whole search with a plain version on generated meshes. test/defects.py does
 that for the built program, on defective meshes of up to 200,000 tetrahedra, and test/large.py checks
 the known shape of a hollow block of two million. test/patches.py compares patches and their figures
-with a plain version in exact and 28-digit arithmetic, in units from 5e-324 to 5e307.
+with a plain version in exact and 28-digit arithmetic, in units from 5e-324 to 5e307. It checks scaled
+results against the exactly scaled solid, for factors of either sign and from the smallest float to the
+largest.
