@@ -1,6 +1,5 @@
 // Measures a patch. Its terms are scaled by powers of two, so that they're in range in any units,
 // and added exactly, so that rounding doesn't build up over millions of faces.
-import arrays
 import math { ExactSum }
 import vectors { Vec3 }
 import ./faces { Side }
@@ -80,12 +79,15 @@ fn Mean.add(edit self, weight: F64, place: Vec3<F64>) { @sum.add(weight, place.o
 // Only rounding can put a mean out of bounds. That would move a level patch's center off its plane,
 // or take the largest float to infinity.
 fn Mean.value(self, total_weight: F64, scale: Scale) -> Vec3<F64> {
-  sum = @sum.value()
-  [x, y, z] = arrays.map([0, 1, 2], axis => {
-    unit_exponent = @units.component(axis).frexp().1 - 1
-    scale.length(sum.component(axis) / total_weight, unit_exponent)
-  })
+  mean = @sum.value().map(part => part / total_weight)
+  scaled = Vec3 {
+    x: scale.length(mean.x, exponent_of(@units.x)),
+    y: scale.length(mean.y, exponent_of(@units.y)),
+    z: scale.length(mean.z, exponent_of(@units.z)),
+  }
 
   (one_end, other_end) = (@low.scale(scale.factor), @high.scale(scale.factor))
-  Vec3 { x, y, z }.max(one_end.min(other_end)).min(one_end.max(other_end))
+  scaled.max(one_end.min(other_end)).min(one_end.max(other_end))
 }
+
+fn exponent_of(power_of_two: F64) -> Int { power_of_two.frexp().1 - 1 }
