@@ -114,32 +114,46 @@ With `--patches`, the foam's 10 million outer faces take about 4 s and 1.1 GB as
 
 ## What's proved and what's tested
 
-The main proofs start at the list of tetrahedra that was scanned, and stop at the faces that each job
-of the search hands over to be written. They cover the packing, the store, the shuffles, the sieve and
-the sorts between those. A job has a range of lowest corners. Read src/rules.stet, `Entries.suit` in
-src/surfaces.stet and the claim on `Bench.match_job` in src/skin.stet. The steps are in src/proofs/,
-and `stet doc FILE --code` prints a file without its proofs.
+The proofs cover the middle of a run: from the tetrahedra that were read to the faces and defects that
+are found. Three things around that are only tested, for every rule below:
+
+- **Reading the file,** including all coordinates and triangles, and which files are refused.
+- **Putting the search together.** It's split into jobs, which each take a range of faces. Each job's
+  answer is proved right for the whole mesh, and the search can't stop early. That each range gets its
+  own job, and that the answers are joined in order, is tested.
+- **Writing** what was found into the result files and the summary.
 
 | Proved | Only tested |
 |-|-|
-| A job lists a face in its range as outer exactly when one tetrahedron of the whole mesh owns it, and as a boundary exactly when two of different materials do. It lists it once, and lists no face outside its range. The search stops only after the last bucket, and gives as many results as there are jobs. | That each result is its own job's, and that all of them are joined in order and written. |
-| A job reports a face in its range as crowded exactly when it has more than two owners, and as an overlap exactly when it has two whose faces point the same way. The report has all the owners. | That the right tetrahedra are reported as flat. |
-| A tetrahedron is listed as repeating a corner exactly when it does, once and in order, with its corners and its number in the whole mesh. | That the reader passes on all of a file's pieces, in order. |
-| If the signs of the volumes are found correctly, each face points away from its owner, in whatever order that lists its corners. A flat owner's faces follow the majority of the whole mesh. | Finding the signs that the grid is unsure of, including slivers and extreme scales. |
-| Reordering the tetrahedra changes nothing that's listed for a face but its owners' numbers. | That the files' rows keep their order too. |
-| Given the outer faces and the triangles that were read, each face has the lowest label of the triangles with its corners, or none if there are none. | Reading the triangles, reporting clashes, and the summary's counts. |
-| Each of those faces is in exactly one patch, and patches are in the order of their first faces. Two share a patch exactly when a chain of joins links them. Two join exactly when they have an edge to themselves, have the same label and pass the test on their normals. | That test, which covers the angle and corners in one line. A patch's figures, and writing the patches. That reordering the tetrahedra or the triangles changes none of this, and that asking for patches changes no face. |
-| A scaled face keeps its corners, and is turned exactly when FACTOR is negative. If it pointed away from its owner, it does in the exactly scaled solid. | That every file is written with those faces. The scaled coordinates and figures. That scaling changes nothing that's found, and that `--scale 1` changes no byte. |
-| Given finite coordinates, the check for overflow names a vertex exactly when one would be too large after scaling. Nothing is saved until that check has passed. | That it's given the whole mesh and the same FACTOR as the results, and which factors are refused. |
-| The grid is never sure of a wrong sign, in a whole-number model of its floats and their rounding. | That the floats equal that model, and that each point is put as near its grid node as the proof supposes. |
-| Each line that the vector code finds ends at its only line feed. If it accepts a block of tetrahedra that begins a line, each row is exactly its line's five numbers, and the corners name vertices. The plain scanner's shortcut reads the same number as `to_int`. | That usual blocks are accepted, and the rest of reading, including all coordinates. The scanners are compared with plain versions. |
-| Nothing is saved unless the mesh was read, and the reader only finishes after End. Nothing is saved until the check that it won't replace the mesh has passed. No draft is renamed until writing and syncing the drafts and removing the old results have succeeded. A save fails if a rename does, and then exits with 3. | Which files are refused, and that check itself. That a crash, a power cut, a disk error or a second run can't mix two runs' results, or leave part of one. |
+| A face is outer exactly when one tetrahedron owns it, and a boundary exactly when it has two owners, of different materials. It's listed once. | |
+| A face is crowded exactly when it has more than two owners, and an overlap exactly when it has two whose faces point the same way. All of its owners are listed. | |
+| A tetrahedron is listed as repeating a corner exactly when it does, once and in order, with its number and its corners. | That the right tetrahedra are listed as flat. |
+| Each face points away from its owner, in whatever order that lists its corners, if the sign of the owner's volume is found correctly. A flat owner is taken to list its corners the same way round as most of the mesh, which may be wrong. | Finding those signs, including for slivers and in extreme units. |
+| Reordering the tetrahedra changes nothing about a face but its owners' numbers. | That the rows keep their order too. |
+| Each outer face has the lowest label of the triangles with its corners, or none if there are none. | Finding label clashes, and counting unused triangles. |
+| Each outer face is in exactly one patch, and patches are in the order of their first faces. Two faces share a patch exactly when a chain of joins links them. They join exactly when they share an edge that no other has, have the same label and pass the angle check. | The angle check: finding the normals, comparing them with ANGLE, and noticing corners in one line. A patch's area, center and normal. That reordering the tetrahedra or the triangles changes no patch, and that asking for patches changes no face. |
+| A scaled face keeps its corners, and is turned exactly when FACTOR is negative. If it pointed outward, it still does in the exactly scaled solid. The drawings are rounded, which may flatten or invert a sliver. | The scaled coordinates, areas, centers and normals. That scaling changes nothing that's found, and that `--scale 1` changes no byte. |
+| The overflow check names a vertex exactly when one would be too large after scaling. Nothing is saved until it has passed. | That it's given the whole mesh, and the same FACTOR as the results. Which factors are refused. |
+| Nothing is saved until the mesh has been read, and the reader only finishes after End. | |
+| Nothing is saved until the check that no result would replace the mesh has passed. | That check itself. It can't protect a mesh that comes through a pipe. |
+| Results are written as drafts. None gets its real name until all are synced to the disk, or if removing an old result fails. If a rename fails, the run exits with 3. | That every old result is removed, every draft is renamed, and no failed write is ignored. That a crash, a power cut, a disk error or a second run can't mix two runs' results, or leave half a file. A crash can leave some files missing, so a folder is only complete if it has defects.txt. |
 
-The proofs about volumes use whole-number coordinates of up to 64 bits. No proof says that a run ends,
-or that it can't panic. Indexes, arithmetic and `require` lines that the compiler can't prove safe are
-checked at run time. Those include that a freed bucket isn't read, and that each corner has a bucket.
-For patches, they include that the outer faces are in order, that there are at most 2^32 of them, and
-that there are under 2^31 patches. Those proofs start at `Patches.of` in src/patches.stet.
+Some shortcuts for speed have proofs of their own:
+
+| Proved | Only tested |
+|-|-|
+| The rough copy of the points is never sure of a wrong sign for a volume, in a whole-number model of its arithmetic. | That the real floats match that model, and that the rough points are as near the true ones as the proof supposes. |
+| The vector code finds the ends of lines correctly. When it accepts whole lines of tetrahedra, each is read as exactly its five numbers, and its corners name vertices. The shortcut for short whole numbers reads the same value as the plain code. | That it accepts the usual lines, and so is fast. |
+
+The proofs about which way faces point use whole-number coordinates of up to 64 bits, both before and
+after scaling. No proof says that a run ends, or that it can't panic. Indexes, arithmetic and `require`
+lines that the compiler can't prove safe are checked at run time. Those include that the search never
+reads tetrahedra that it has freed, and that each corner is in range. For patches, they include that the
+outer faces are in order, that there are at most 2^32 of them, and that there are under 2^31 patches.
+
+To read the claims, start with src/rules.stet, `Entries.suit` in src/surfaces.stet, `Bench.match_job` in
+src/skin.stet and `Patches.of` in src/patches.stet. The steps are in src/proofs/, and
+`stet doc FILE --code` prints a file without its proofs.
 
 Tests also compare the whole search with a plain version on generated meshes. test/defects.py does
 that for the built program, on defective meshes of up to 200,000 tetrahedra, and test/large.py checks
