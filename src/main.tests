@@ -1,4 +1,5 @@
 // These tests run the real main on a simulated machine.
+import io
 import sim
 import tasks
 import server/scenarios { CommandResult, check_concurrent, read_file, run_command, write_file }
@@ -101,6 +102,26 @@ test "a crash or a disk error never leaves a mixed or a partial result" with sce
 
     if read_file("out/defects.txt") is not none { expect left == earlier or left == later }
     if exit_code == 0 { expect left == later }
+  })
+}
+
+test "a run doesn't save the drafts of another that has taken its folder's name" with scenarios {
+  with_tool(() => {
+    operation = each(1..=120)
+    _ = sim.pause_at_file_operation(
+      operation,
+      1m,
+      () => run_command("bracket out"),
+      _ => {
+        if read_file("out/.defects.txt.unfinished") is none { return }
+        io.rename("out", "moved")
+        for output in Output.all {
+          write_file("out/.{output.file_name}.unfinished", "unfinished")
+        }
+      },
+    )
+
+    expect not saved_in("out").has("unfinished")
   })
 }
 
