@@ -1,4 +1,5 @@
 // These tests run the real main on a simulated machine.
+import file_details
 import io
 import sim
 import tasks
@@ -122,6 +123,60 @@ test "a run doesn't save the drafts of another that has taken its folder's name"
     )
 
     expect not saved_in("out").has("unfinished")
+  })
+}
+
+type Replacement = moved | relinked | removed
+
+// Leaves the name "out" for another run. The folder that had it is then "first", unless it's gone.
+fn free_the_name(how: Replacement) {
+  match how {
+    :moved => io.rename("out", "first")
+    :removed => io.remove_tree("out")
+    :relinked => {
+      io.make_folders("second")
+      io.remove("out")
+      file_details.make_symlink("second", "out")
+    }
+  }
+}
+
+fn files_in(folder: Path) -> List<(Text, Text)> {
+  if not io.exists(folder) { return [] }
+  io.list_names(folder).map(name => (name, io.read_text("{folder}/{name}")))
+}
+
+test "a run keeps to the folder that it began with, whatever takes its name" with scenarios {
+  set_time_limit(120s)
+  (how, has_second_run) = (each(Replacement.all), each(false, true))
+  with_tool(() => {
+    _ = run_command("bracket whole")
+    _ = run_command("defective other")
+    io.make_folders(if how == :relinked { "first" } else { "out" })
+    if how == :relinked { file_details.make_symlink("first", "out") }
+
+    // Its first file operation is where a run begins.
+    operation = each(2..=120)
+    (ran, paused) = sim.pause_at_file_operation(
+      operation,
+      1m,
+      () => run_command("bracket out"),
+      _ => {
+        had_saved = saved_in("out") == saved_in("whole")
+        free_the_name(how)
+        if has_second_run { expect run_command("defective out").exit_code == 1 }
+        had_saved
+      },
+    )
+
+    if operation == 120 { expect paused is none }  // So no operation was left out.
+    was_saved = paused else return
+    expect files_in("out") == if has_second_run { files_in("other") } else { [] }
+    if how == :removed {
+      expect ran.exit_code == 3 or (was_saved and ran.exit_code == 0)
+    } else {
+      expect ran.exit_code == 0 and files_in("first") == files_in("whole")
+    }
   })
 }
 

@@ -39,3 +39,29 @@ for name in out/outer.obj out/patches.csv out/.patches.csv.unfinished out/.defec
   expect_exit 2 $name out --patches 30
   cmp sound.mesh $name
 done
+
+# A run keeps to the folder that it began with. The comments are more than a pipe holds, so it has
+# begun by the time that they're written.
+interrupted_by() {
+  yes '#' | head -n 100000
+  sh -c "$1"
+  expect_exit 0 sound.mesh kept --scale 2 >&2
+  mesh '1 1 3 4'
+}
+
+expect_exit 0 sound.mesh second --scale 2
+mesh '1 1 3 4' | expect_exit 1 - first
+mkdir kept
+interrupted_by 'mv kept moved' | expect_exit 1 - kept
+diff -r first moved
+diff -r second kept
+
+interrupted_by 'rm -r kept' | expect_exit 3 - kept
+diff -r second kept
+
+rm -r kept
+mkdir earlier later
+ln -s earlier kept
+interrupted_by 'ln -sfn later kept' | expect_exit 1 - kept
+diff -r first earlier
+diff -r second later
