@@ -18,6 +18,8 @@
 9. Asking for patches never adds, drops or turns a face.
 10. Scaling never changes which faces, patches or defects are found.
 11. `--scale 1` gives the same bytes in every result as leaving it out.
+12. A folder with defects.txt holds one run's whole results, and a run that exits with 0 or 1 has saved
+    its own.
 
 ## Other rules
 - The input is Medit's text format (.mesh). Surfaces are written as OBJ to draw, and as CSV for loads.
@@ -48,6 +50,8 @@
 - A run removes the folder's old results before it saves its own, and saves defects.txt last. So a
   folder without defects.txt is incomplete. Other files there are left alone. A run that fails before
   it can remove anything leaves the last run's whole results.
+- If there's no output folder when a run begins, it uses whichever has that name once the mesh has been
+  read, or else makes one.
 - An old patches.csv counts as a result even without `--patches`. So it's removed, and the run exits
   with 2 if that file is its mesh.
 - Until it's saved, each result is a hidden draft, such as `.outer.csv.unfinished`. A run that's killed

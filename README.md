@@ -36,6 +36,10 @@ The exit code is 0 for a sound mesh, 1 if there are defects (the results are sti
 input or arguments, and 3 if the results can't be saved. If they're saved but the summary can't be
 printed, it's 101, or 141 for a closed pipe.
 
+A run keeps to the output folder that it began with. If that's moved, or a link to it is repointed, the
+results still go there, and a new folder of the same name is left alone. If it's removed, the run exits
+with 3.
+
 ## Patches for loads
 
 `--patches ANGLE` splits the outer surface at its creases, and where your mesher's labels change. ANGLE
@@ -136,7 +140,7 @@ are found. Three things around that are only tested, for every rule below:
 | The overflow check names a vertex exactly when one would be too large after scaling. Nothing is saved until it has passed. | That it's given the whole mesh, and the same FACTOR as the results. Which factors are refused. |
 | Nothing is saved until the mesh has been read, and the reader only finishes after End. | |
 | Nothing is saved until the check that no result would replace the mesh has passed. | That check itself. It can't protect a mesh that comes through a pipe. |
-| Results are written as drafts. None gets its real name until all are synced to the disk, or if removing an old result fails. If a rename fails, the run exits with 3. | That every old result is removed, every draft is renamed, and no failed write is ignored. That a crash, a power cut, a disk error or a second run can't mix two runs' results, or leave half a file. A crash can leave some files missing, so a folder is only complete if it has defects.txt. |
+| Results are written as drafts. None gets its real name until all are synced to the disk, or if removing an old result fails. If a rename fails, the run exits with 3. | That every old result is removed, every draft is renamed, and no failed write is ignored. That a crash, a power cut, a disk error or a second run can't mix two runs' results, or leave half a file, even if the folder is moved, relinked or removed. A crash can leave some files missing, so a folder is only complete if it has defects.txt. |
 
 Some shortcuts for speed have proofs of their own:
 

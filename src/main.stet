@@ -8,7 +8,7 @@ import ./medit
 import ./mesh { Mesh }
 import ./patches { Degrees }
 import ./report
-import ./results
+import ./results { Destination }
 import ./units { Factor, Scale }
 
 // Finds the outer surface of a tetrahedral mesh, the boundaries between its materials, and its
@@ -33,7 +33,18 @@ fn main() -> u8 {
   // Bad input leaves the output folder as it was.
   claim before results.save(_, _, _) { input.read_mesh returned _ }
   claim before results.save(_, _, _) { Scale.find_overflow returned none }
-  claim never uses files except [files.read, results.save, io.File.add]
+  claim before io.Folder.open_or_create(_) {
+    input.read_mesh returned _ and Scale.find_overflow returned none
+  }
+
+  claim never uses files except [
+    files.read,
+    io.Folder.open_to_edit,
+    io.sync_parent,
+    io.Folder.open_or_create,
+    results.save,
+    io.File.add,
+  ]
   claim if results.save failed _ { result == 3 }
 
   // The mesh isn't saved over, however it was given.
@@ -41,7 +52,8 @@ fn main() -> u8 {
 
   cores.use_huge_pages()
   options = cli.read<Options>("skin") catch e { return cli.report(e) }
-  folder = options.folder.path()
+  folder_path = options.folder.path()
+  destination = Destination.at(folder_path)
   has_patches = options.angle is not none
   (mesh_file, solid) = {
     file = input.open(options.input.path())
@@ -59,7 +71,8 @@ fn main() -> u8 {
   }
 
   counts = {
-    if results.would_replace(folder, mesh_file) {
+    folder = destination.into_folder(folder_path)
+    if results.would_replace(folder, folder_path, mesh_file) {
       return report_error(2, "the results would replace the mesh")
     }
 

@@ -108,7 +108,7 @@ test "a crash or a disk error never leaves a mixed or a partial result" with sce
 
 test "a run doesn't save the drafts of another that has taken its folder's name" with scenarios {
   with_tool(() => {
-    operation = each(1..=120)
+    operation = each(1..=160)
     _ = sim.pause_at_file_operation(
       operation,
       1m,
@@ -156,7 +156,7 @@ test "a run keeps to the folder that it began with, whatever takes its name" wit
     if how == :relinked { file_details.make_symlink("first", "out") }
 
     // Its first file operation is where a run begins.
-    operation = each(2..=120)
+    operation = each(2..=160)
     (ran, paused) = sim.pause_at_file_operation(
       operation,
       1m,
@@ -169,7 +169,7 @@ test "a run keeps to the folder that it began with, whatever takes its name" wit
       },
     )
 
-    if operation == 120 { expect paused is none }  // So no operation was left out.
+    if operation == 160 { expect paused is none }  // So no operation was left out.
     was_saved = paused else return
     expect files_in("out") == if has_second_run { files_in("other") } else { [] }
     if how == :removed {

@@ -5,40 +5,66 @@ import io
 import tasks
 import ./report { Output }
 
-pub fn path_of(folder: Path, output: Output) -> Path { "{folder}/{output.file_name}" }
+// What had the output folder's name when the run began. A folder is held open, and is never looked
+// up again, since it may be moved and its name given to another run's.
+pub type Destination = open(io.Folder) | missing | unusable(io.Error)
 
-// The folder's lock keeps two runs from using a draft at once.
-fn draft_of(folder: Path, output: Output) -> Path { "{folder}/.{output.file_name}.unfinished" }
-
-pub fn would_replace(folder: Path, mesh_file: io.Stat?) -> Bool {
-  file = mesh_file else return false
-  Output.all.any(
-    output => leads_to(path_of(folder, output), file) or leads_to(draft_of(folder, output), file)
-  )
+// This changes nothing and doesn't fail, so that it can come before the mesh is read.
+pub fn Destination.at(path: Path) -> Destination {
+  {
+    folder = io.Folder.open_to_edit(path)
+    io.sync_parent(path)  // Whoever made it may not have.
+    Destination.open(folder)
+  } catch e {
+    if e.reason is :missing { :missing } else { :unusable(e) }
+  }
 }
 
-fn leads_to(path: Path, file: io.Stat) -> Bool {
-  io.stat(path) is some(found) and found.is_same_file(file)
+pub fn Destination.into_folder(take self, path: Path) -> io.Folder {
+  match take self {
+    :open(folder) => folder
+    :missing => io.Folder.open_or_create(path)
+    :unusable(e) => fail e
+  }
+}
+
+// The folder's lock keeps two runs from using a draft at once.
+fn draft_of(output: Output) -> Text { ".{output.file_name}.unfinished" }
+
+pub fn would_replace(folder: io.Folder, path: Path, mesh_file: io.Stat?) -> Bool {
+  file = mesh_file else return false
+  Output.all.any(output => {
+    leads_to(folder, path, output.file_name, file) or leads_to(folder, path, draft_of(output), file)
+  })
+}
+
+// An open folder doesn't follow links, so that takes its path.
+fn leads_to(folder: io.Folder, path: Path, name: Str, file: io.Stat) -> Bool {
+  entry = folder.stat(name) else return false
+  target = if entry.kind == :link { io.stat("{path}/{name}") } else { entry }
+  target is some(found) and found.is_same_file(file)
 }
 
 // Gives `write` an empty file for each of `outputs`, and then saves what it wrote. Every old result
 // is removed, even if it isn't one of those.
 pub fn save<R: Owned>(
-  folder: Path,
+  folder: io.Folder,
   outputs: [Output],
   write: fn([io.File]) -> R fails io.Error,
 ) -> R {
   // No draft becomes a result until all of them are written, and the old results are gone.
-  claim before io.rename(_, _, _) { write_drafts returned _ and remove_results returned _ }
-  claim if succeeds { io.rename never failed _ }
+  claim before io.Folder.rename(_, _, _, _, _) {
+    write_drafts returned _ and remove_results returned _
+  }
 
-  io.make_folders(folder)
-  _lock = io.lock("{folder}/")
+  claim if succeeds { io.Folder.rename never failed _ }
+
+  _lock = folder.lock()
   remove_drafts(folder)
   {
     (outcome, _) =
       tasks.all(() => write_drafts(folder, outputs, write), () => remove_results(folder))
-    for output in outputs { io.rename(draft_of(folder, output), path_of(folder, output)) }
+    for output in outputs { folder.rename(draft_of(output), output.file_name) }
     outcome
   } catch e {
     remove_drafts(folder) catch _ {}  // The first failure is the one to report.
@@ -49,23 +75,23 @@ pub fn save<R: Owned>(
 // Freeing a large file's space is slow, so another thread does it while the drafts are written.
 // It goes on even if that fails, since a failed run mustn't leave old results that look like its
 // own.
-fn remove_results(folder: Path) {
-  claim if succeeds { io.remove never failed _ }
+fn remove_results(folder: io.Folder) {
+  claim if succeeds { io.Folder.remove never failed _ }
 
   tasks.uncanceled(forever, () => cores.without_blocking(() => {
-    for output in reverse Output.all { io.remove(path_of(folder, output)) }
+    for output in reverse Output.all { folder.remove(output.file_name) }
   })) catch cores.Interrupted(_) {
-    fail io.error(folder, :canceled)
+    fail folder.error("", :canceled)
   }
 }
 
 // A draft that comes back after a power cut does no harm, so this needn't be durable.
-fn remove_drafts(folder: Path) {
-  for output in Output.all { io.remove(draft_of(folder, output), durable: false) }
+fn remove_drafts(folder: io.Folder) {
+  for output in Output.all { folder.remove(draft_of(output), durable: false) }
 }
 
 fn write_drafts<R: Owned>(
-  folder: Path,
+  folder: io.Folder,
   outputs: [Output],
   write: fn([io.File]) -> R fails io.Error,
 ) -> R {
@@ -73,7 +99,7 @@ fn write_drafts<R: Owned>(
     finish_draft.calls.size == outputs.size and finish_draft never failed _
   }
 
-  drafts = outputs.map(output => io.create_new(draft_of(folder, output), replacing: none))
+  drafts = outputs.map(output => folder.create_new(draft_of(output), replacing: none))
   outcome = tasks.cancel_when(
     () => write(drafts),
     () => tasks.each_index(drafts.size, at => keep_syncing(drafts[at])),

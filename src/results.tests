@@ -2,8 +2,12 @@ import system { FakeDisk }
 
 with Fs, Disk, FileInfo, FileControl = FakeDisk.new()
 
+fn out_folder() -> io.Folder { Destination.at("out").into_folder("out") }
+
+fn path_of(output: Output) -> Path { "out/{output.file_name}" }
+
 fn save_text(text: Str, outputs: [Output] = Output.all) {
-  _ = save("out", outputs, files => {
+  _ = save(out_folder(), outputs, files => {
     for file in files { file.add(text) }
     true
   })
@@ -23,8 +27,8 @@ test "a power cut leaves one run's files, and all of them if defects.txt is ther
   expect is_saved or changes < 79  // The cuts reach past the end of the save.
   Disk.restart(each(0..5))
 
-  left = Output.all.filter(output => io.exists(path_of("out", output)))
-  texts = left.map(output => io.read_text(path_of("out", output)))
+  left = Output.all.filter(output => io.exists(path_of(output)))
+  texts = left.map(output => io.read_text(path_of(output)))
   expect texts.all(text => text == "old") or texts.all(text => text == "new")
   if left.has(:defects) {
     expect left == if texts[0] == "old" { earlier } else { later }
@@ -39,7 +43,7 @@ test "a power cut leaves one run's files, and all of them if defects.txt is ther
 
 test "a run that fails as it writes leaves nothing behind" {
   save_text("old")
-  expect save<Bool>("out", Output.all, files => fail files[0].error(:full)) fails io.Error {
+  expect save<Bool>(out_folder(), Output.all, files => fail files[0].error(:full)) fails io.Error {
     reason: :full,
     ..,
   }
@@ -50,7 +54,7 @@ test "a run that fails as it writes leaves nothing behind" {
 test "a large draft is synced while it's being written, and the save fails if that sync does" {
   will_fail = each(false, true)
   var is_saved = true
-  _ = save("out", Output.all, files => {
+  _ = save(out_folder(), Output.all, files => {
     files[0].add(List.filled(min_sync_bytes, 'x'))
     Disk.failing_syncs = Int(will_fail)
     _ = tasks.sleep(1s)
@@ -68,11 +72,11 @@ test "a large draft is synced while it's being written, and the save fails if th
 test "an old result that can't be removed is never joined by new ones" {
   save_text("old")
   stuck = each(Output.all)
-  io.remove(path_of("out", stuck))
-  io.make_folders("{path_of("out", stuck)}/inner")
+  io.remove(path_of(stuck))
+  io.make_folders("{path_of(stuck)}/inner")
   expect save_text("new") fails io.Error { .. }
   for output in Output.all {
-    path = path_of("out", output)
+    path = path_of(output)
     if output != stuck and io.exists(path) { expect io.read_text(path) == "old" }
   }
 }

@@ -40,6 +40,11 @@ for name in out/outer.obj out/patches.csv out/.patches.csv.unfinished out/.defec
   cmp sound.mesh $name
 done
 
+mkdir linked
+cp sound.mesh linked/part.mesh
+ln -s part.mesh linked/outer.obj
+expect_exit 2 linked/outer.obj linked
+
 # A run keeps to the folder that it began with. The comments are more than a pipe holds, so it has
 # begun by the time that they're written.
 interrupted_by() {
