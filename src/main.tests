@@ -229,8 +229,10 @@ test "the bracket is split at its creases, or by its labels" with scenarios {
   })
 }
 
+const preamble = "MeshVersionFormatted 2\nDimension 3\n"
+
 fn run_on(sections: Str, option: Str) -> CommandResult {
-  run_command("- out{option}", input: "MeshVersionFormatted 2\nDimension 3\n{sections}End\n")
+  run_command("- out{option}", input: "{preamble}{sections}End\n")
 }
 
 const corner = "Vertices\n4\n0 0 0 0\n1 0 0 0\n0 1 0 0\n0 0 1 0\nTetrahedra\n1\n1 2 3 4 1\n"
@@ -380,6 +382,53 @@ test "a factor has to be a finite number other than 0" with scenarios {
     for factor in [".5", "+2.", "-1", "-.5E-3", "5e-324", "8e307"] {
       expect run_command("bracket out --scale {factor}")
         == CommandResult { stdout: bracket_summary }
+    }
+  })
+}
+
+// A tetrahedron, with the vertices for a prism below it, and then a section that's skipped.
+const above_prism =
+  "Vertices\n7\n0 0 0 0\n1 0 0 0\n0 1 0 0\n0 0 1 0\n0 0 -1 0\n1 0 -1 0\n0 1 -1 0\n"
+    + "Tetrahedra\n1\n1 2 3 4 1\nEdges 1\n1 2 0\n"
+
+// The mesh is given as a file, and then on standard input.
+fn expect_refused(text: Str, complaint: Str) {
+  write_file("part.mesh", text)
+  for command in ["part.mesh out", "part.mesh out --patches 30", "- out", "- out --patches 30"] {
+    expect run_command(command, input: text)
+      == CommandResult { exit_code: 2, stderr: "skin: {complaint}\n" }
+  }
+
+  expect not io.exists("out")
+}
+
+test "a misspelled heading is bad input" with scenarios {
+  with_tool(() => {
+    for keyword in ["Prism", "Wedges"] {
+      expect_refused(
+        "{preamble}{above_prism}{keyword} 1\n5 6 7 1 2 3 1\nEnd\n",
+        "line 17: unknown keyword {keyword}",
+      )
+    }
+
+    expect_refused(
+      "{preamble}{corner.replace("Tetrahedra", "Triangle\n1\n1 2 3 7\nTetrahedra")}End\n",
+      "line 9: unknown keyword Triangle",
+    )
+  })
+}
+
+test "the sections that meshers add are still skipped" with scenarios {
+  before = "Corners\n1\n1\nRequiredVertices\n1\n1\nEdges\n1\n1 2 0\nRIDGES\n1\n1\n"
+    + "Triangles\n1\n1 2 3 7\n"
+  after = "RequiredTetrahedra\n1\n1\nPrisms\n0\nNormals\n3\nnan nan nan\nInf 0 0\n0 0 -1\n"
+    + "NormalAtVertices\n1\n1 3\nSubDomainFromMesh\n1\n3 1 1 1\n"
+  sections = "Identifier\n\"a part\"\n{corner.replace("Tetrahedra", "{before}Tetrahedra")}{after}"
+  with_tool(() => {
+    write_file("part.mesh", "{preamble}{sections}End\n")
+    expect run_command("part.mesh out --patches 30") == CommandResult {
+      stdout: "1 tetrahedron, 4 outer faces, 0 boundary faces, 0 defects\n"
+        + "4 patches, 1 labeled face, 0 unused triangles\n",
     }
   })
 }
