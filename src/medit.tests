@@ -97,6 +97,80 @@ test "more solids get a file refused wherever they are, and other sections don't
     expect parse("{start}{gap}{keyword} 20{rest}") fails BadFile { .. }
     expect parse("{sample} {keyword} 1 1 2 3 4 5") fails BadFile { .. }
   }
+
+  // It follows a number, since a word in place of a heading's count would be that section's name.
+  expect parse("{start} 0{gap}Wedges 20{rest}") fails BadFile { .. }
+}
+
+// These are the ticket's words, apart from the reader's own list.
+const skippable = "Edge Triangles Quadrilaterals Polygons Corners Ridges Required Normal Tangent "
+  + "Parallel Periodic SolAt SubDomain VertexOn VerticesOn AngleOf BoundingBox Identifier Geometry "
+  + "Time Iterations"
+
+// It's often one that can be skipped, or nearly so.
+fn some_keyword(edit rng: random.Rng) -> Text {
+  base = pick(edit rng, skippable.words().list() + ["Wedges", "Prism", "Tetrahedron", "Vertex"])
+  word = base.first_bytes(pick_size(edit rng, base.size)) + pick(edit rng, ["", "", "s", "P2"])
+  pick(edit rng, [word, word.lower_ascii(), word.upper_ascii()])
+}
+
+fn pick_size(edit rng: random.Rng, whole: Size) -> Size {
+  [1, whole - 1, whole, whole][rng.below(4)]
+}
+
+test "a section is skipped exactly if its keyword is listed, wherever it is" (seed: u32) {
+  var rng = random.new(seed)
+  for _ in 0..20 {
+    keyword = some_keyword(edit rng)
+    if keyword.lower_ascii() == "prisms" { continue }
+    next = pick(edit rng, ["Vertices", "Triangles", "Hexahedra", "Tetrahedra", "End"])
+    (before, some(after)) = sample.cut_text(next) else panic("the sample has it")
+    start = before + pick(edit rng, ["", "{skipped_section(edit rng)}\n"])
+    records = "\n1 2 3 4 5".repeat(rng.below(2) * 20)
+    text = "{start}{keyword}{pick(edit rng, [" ", "\n"])}7{records}\n{next}{after}"
+    reads_triangles = rng.below(2) == 1 and keyword.lower_ascii() != "triangles"
+    if skippable.lower_ascii().words().any(kind => keyword.lower_ascii().starts_with(kind)) {
+      expect parse(text, reads_triangles) == parse(sample, reads_triangles)
+    } else {
+      expect parse(text, reads_triangles) fails BadFile { line, message }
+        and line == start.count("\n") + 1
+        and message == "unknown keyword {keyword}"
+    }
+  }
+}
+
+test "no change to one byte of their heading gets other solids skipped" {
+  usual = "\n1 2 0".repeat(each(0, 40))
+  (start, rest) = ("{sample.trim_suffix("End")}Edges 0{usual}", "\n5 6 7 1 2 3 1{usual}\nEnd")
+  heading = each("\nPrisms 1", "\nprisms\n1")
+  for at in 0..heading.size {
+    for byte in 0..256 {
+      // A comment or a quotation that begins there takes the whole heading.
+      if at <= 1 and u8(byte) is '#' | '"' { continue }
+      damaged = concat([start, heading.bytes[..at], [u8(byte)], heading.bytes[at + 1..], rest])
+      expect parse(damaged) fails BadFile { .. }
+    }
+  }
+}
+
+test "in a skipped section, names and numbers that aren't finite aren't keywords" {
+  for line in [
+    "nan 0 0",
+    "NaN nan NAN",
+    "inf 0 0",
+    "INF",
+    "Infinity -Infinity",
+    "-nan(ind) 1.#INF",
+    "1D-3 x",
+    "\"a part\"",
+    "Geometry parts/left bracket.geo",
+    "Edges many",
+  ] {
+    expect complaint("End", "Normals\n{line}\nEnd") == "none"
+  }
+
+  expect complaint("End", "nan 0 0\nEnd") == "17: unknown keyword nan"
+  expect complaint("End", "Normals\nnan Prisms 1\nEnd") == "18: a keyword has to begin its line"
 }
 
 test "a file with a record lost or written twice is refused" {
