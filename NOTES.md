@@ -1,6 +1,8 @@
 # Notes
 
 ## Open questions about the spec
+- **Is a word in the middle of a skipped line a keyword?** Here it is, so `1 2 0 Wedges 1` and `?risms 1`
+  are refused, since skipping them would drop a solid. But so is a stray word, as in `1 2 0 sharp`.
 - **Should a negative `--scale` keep each row's corners in the same order?** Here it doesn't. It mirrors
   the solid, so the same order would point into it and break rule 2. Each row has the same face, with
   its last two corners exchanged. The drawings' faces are turned too, and the normals change sign.
@@ -20,6 +22,7 @@
 11. `--scale 1` gives the same bytes in every result as leaving it out.
 12. A folder with defects.txt holds one run's whole results, and a run that exits with 0 or 1 has saved
     its own.
+13. A file with an unknown keyword never gives results.
 
 ## Other rules
 - The input is Medit's text format (.mesh). Surfaces are written as OBJ to draw, and as CSV for loads.
@@ -35,8 +38,11 @@
 - A mesh file whose size or time changes while it's being read is bad input too.
 - A mesh that also has hexahedra, prisms, pyramids, polyhedra or higher-order tetrahedra is refused,
   since its surface would be wrong. So is one with a solid's keyword in the middle of a line, unless
-  that's in quotes or a comment. Other sections, such as Edges and any with an unknown keyword, are
-  skipped, and their counts aren't checked. So is Triangles, without `--patches`.
+  that's in quotes or a comment.
+- In a skipped section, any line that begins with a letter is a heading, unless it begins with `nan` or
+  `inf`. Later in a line, a word with two letters in a row is a keyword too, and is refused if it's
+  unknown. That leaves out `nan`, `inf`, what's in quotes, and a name that's on a heading's line in place
+  of its count, as in `Geometry part.geo`.
 - Counts and materials are signed 32-bit numbers. Coordinates are rounded to 64-bit floats, and
   "flat" means exactly flat after that, with no tolerance.
 - Faces match by their corners' numbers. Two vertices at the same place aren't merged.

@@ -40,6 +40,17 @@ A run keeps to the output folder that it began with. If that's moved, or a link 
 results still go there, and a new folder of the same name is left alone. If it's removed, the run exits
 with 3.
 
+## Sections that are skipped
+
+A section is skipped if its keyword begins, in either case, with Edge, Triangles, Quadrilaterals,
+Polygons, Corners, Ridges, Required, Normal, Tangent, Parallel, Periodic, SolAt, SubDomain, VertexOn,
+VerticesOn, AngleOf, BoundingBox, Identifier, Geometry, Time or Iterations. With `--patches`, Triangles
+itself is read. A mesh with other solids, such as prisms, is refused. An unknown keyword is bad input
+too, since it may be a damaged heading, and the message gives it and its line.
+
+Skipped sections' counts aren't checked. So a heading that's wholly lost after a skipped section goes
+unnoticed, and its records are skipped too.
+
 ## Patches for loads
 
 `--patches ANGLE` splits the outer surface at its creases, and where your mesher's labels change. ANGLE

@@ -22,15 +22,24 @@ const other_solids: List<Text> = [
   "hexahedra", "hexaedra", "pentahedra", "polyhedra", "prisms", "pyramids", "tetrahedrap",
 ]
 
-fn section_named(keyword: [u8], reads_triangles: Bool) -> Section {
+// Only keywords that begin with these are skipped, since any other may be a damaged one.
+const skipped: List<Text> = [
+  "edge", "triangles", "quadrilaterals", "polygons", "corners", "ridges", "required", "normal",
+  "tangent", "parallel", "periodic", "solat", "subdomain", "vertexon", "verticeson", "angleof",
+  "boundingbox", "identifier", "geometry", "time", "iterations",
+]
+
+fn section_named(keyword: [u8], reads_triangles: Bool) -> Section? {
   match keyword.utf8_lossy().lower_ascii()[..] {
     "meshversionformatted" => :version
     "dimension" => :dimension
     "vertices" => :vertices
     "tetrahedra" => :tetrahedra
-    "triangles" => if reads_triangles { :triangles } else { :ignored }
+    "triangles" if reads_triangles => :triangles
     "end" => :end
-    name => if other_solids.any(kind => name.starts_with(kind)) { :other_solids } else { :ignored }
+    name if other_solids.any(kind => name.starts_with(kind)) => :other_solids
+    name if skipped.any(kind => name.starts_with(kind)) => :ignored
+    else => none
   }
 }
 
@@ -41,11 +50,48 @@ fn hides_section(line: [u8], reads_triangles: Bool) -> Bool {
     if byte == '"' { is_quoted = not is_quoted }
     if is_quoted or letters.has(byte) { continue }
     next_word = line[at + 1..line.skip(at + 1, letters)]
+    if not is_word(next_word) { continue }
     section = section_named(next_word, reads_triangles)
-    if section is :tetrahedra | :triangles | :other_solids { return true }
+    if section is some(:tetrahedra | :triangles | :other_solids) { return true }
   }
 
   false
+}
+
+// Finds a word outside quotes that's neither a number nor a known keyword. It may be a heading that
+// has lost its first letter, or the line feed before it.
+fn find_unknown(line: [u8]) -> [u8]? {
+  for at, part in line.split('"').list() {
+    if at % 2 == 1 { continue }
+    for word in part.words() {
+      name = from_letter_pair(word)
+      if is_word(name) and section_named(name, reads_triangles: false) is none { return word }
+    }
+  }
+
+  none
+}
+
+// Drops what comes before the first two letters in a row, which is all of a finite number.
+fn from_letter_pair(word: [u8]) -> [u8] {
+  for at in 1..word.size {
+    if word[at - 1].is_letter() and word[at].is_letter() { return word[at - 1..] }
+  }
+
+  []
+}
+
+// Whether text begins with a letter, and not as a number that isn't finite does.
+fn is_word(text: [u8]) -> Bool {
+  start = text.first_items(3)
+  text.first() is some(first)
+    and first.is_letter()
+    and not (start.equals_no_case_ascii("nan") or start.equals_no_case_ascii("inf"))
+}
+
+// Whether a heading has an unquoted name where a count would be, as in `Geometry part.geo`.
+fn has_name(heading: [u8]) -> Bool {
+  heading.words().get(1) is some(next) and next[0] is not '0'..='9' | '"'
 }
 
 const letters = ascii_set_where(byte => byte.is_letter())
@@ -99,6 +145,10 @@ pub fn Reader.finish(take self) -> Mesh {
 const not_medit = "expected MeshVersionFormatted, which begins a Medit text file"
 
 fn Reader.error(self, message: Str) -> BadFile { BadFile { line: max(@lines_read, 1), message } }
+
+fn Reader.unknown_keyword(self, keyword: [u8]) -> BadFile {
+  @error("unknown keyword {keyword.utf8_lossy()}")
+}
 
 // A kind of record, of which there can be very many in a row.
 pub type Run = points | tetrahedra(point_count: u32) | triangles(point_count: u32) | ignored
@@ -179,11 +229,18 @@ fn Reader.read_line(edit self, line: [u8]) {
   if line.is_empty() { return }
   if @section == :end { fail @error("there is more after End") }
   if @needs_count() { return @read_count(line) }
-  if @section != :ignored or line[0].is_letter() { @read_heading(line) }
+  is_heading = @section != :ignored or is_word(line)
+  if is_heading { @read_heading(line) }
 
   // In any other section, the whole line has been read.
   if @section is some(:ignored | :end) and hides_section(line, @reads_triangles) {
     fail @error("a keyword has to begin its line")
+  }
+
+  if @section == :ignored
+      and not (is_heading and has_name(line))
+      and find_unknown(line) is some(word) {
+    fail @unknown_keyword(word)
   }
 }
 
@@ -201,9 +258,10 @@ fn Reader.needs_count(self) -> Bool {
 }
 
 fn Reader.open_section(edit self, keyword: [u8]) {
-  section = section_named(keyword, @reads_triangles)
-  if @section is none and section != :version { fail @error(not_medit) }
+  named = section_named(keyword, @reads_triangles)
+  if @section is none and named != :version { fail @error(not_medit) }
   if not keyword[0].is_letter() { fail @error("expected a keyword") }
+  section = named else fail @unknown_keyword(keyword)
   if section is :vertices | :tetrahedra | :triangles and @seen.has(section) {
     fail @error("the {section.name} are listed twice")
   }

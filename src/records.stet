@@ -67,10 +67,14 @@ pub simd fn skip_records(text: [u8]) -> Progress {
   )
 }
 
-// A keyword has two letters in a row, and a finite number doesn't.
+// A finite number's only letter follows a digit or a point. This doesn't judge the first byte.
 inline fn may_hold_keyword(text: [u8]) -> Bool {
   var found: u8 = 0
-  for at in 1..text.size { found |= u8(text[at - 1].is_letter() & text[at].is_letter()) }
+  for at in 1..text.size {
+    is_in_number = text[at - 1].is_digit() | (text[at - 1] == '.')
+    found |= u8(text[at].is_letter() & (not is_in_number))
+  }
+
   found != 0
 }
 
@@ -78,7 +82,8 @@ fn plain_skip_records(text: [u8]) -> Progress {
   var progress = Progress {}
   while progress.bytes < text.size {
     end = line_end(text, progress.bytes)
-    if may_hold_keyword(content(text[progress.bytes..end])) { break }
+    line = content(text[progress.bytes..end])
+    if (line.first() is some(first) and first.is_letter()) or may_hold_keyword(line) { break }
     progress = Progress { bytes: end, lines: progress.lines + 1 }
   }
 
