@@ -418,6 +418,20 @@ test "a misspelled heading is bad input" with scenarios {
   })
 }
 
+test "a zero byte is bad input, even in a comment" with scenarios {
+  with_tool(() => {
+    expect_refused(
+      "{preamble}{above_prism}{"\0".repeat(8)}\n5 6 7 1 2 3 1\nEnd\n",
+      "line 17: there is a zero byte, so the file is damaged or isn't text",
+    )
+
+    expect_refused(
+      "{preamble}{corner}# Set of \0\0\0\0\nEnd\n",
+      "line 12: there is a zero byte, so the file is damaged or isn't text",
+    )
+  })
+}
+
 test "the sections that meshers add are still skipped" with scenarios {
   before = "Corners\n1\n1\nRequiredVertices\n1\n1\nEdges\n1\n1 2 0\nRIDGES\n1\n1\n"
     + "Triangles\n1\n1 2 3 7\n"
