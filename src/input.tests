@@ -65,3 +65,18 @@ test "a damaged file has the same complaint, however it's divided" (seed: u32, i
   expect outcome(() => read_mesh(io.open("mesh"), one, reads_triangles)) == whole
   expect outcome(() => read_stream(io.reader("mesh"), other, reads_triangles)) == whole
 }
+
+test "a zero byte anywhere is refused with its line, however the file is divided" (seed: u32) {
+  var rng = random.new(seed), text = some_file(edit rng).0.into_bytes()
+  text =
+    text.replace("5\nEnd", "5{"\n1 2 3 4 5".repeat(40)}\nEnd\n# done").replace(" 0\n", " 0 # a\n")
+  reads_triangles = each(false, true)
+  for sizes in [Sizes {}, some_sizes(edit rng), some_sizes(edit rng)] {
+    at = rng.below(text.size + 1)
+    io.save("mesh", concat([text[..at], "\0", text[at..]]))
+    line = 1 + text[..at].count(byte => byte == '\n')
+    expected = "{line}: there is a zero byte, so the file is damaged or isn't text"
+    expect outcome(() => read_mesh(io.open("mesh"), sizes, reads_triangles)) == expected
+    expect outcome(() => read_stream(io.reader("mesh"), sizes, reads_triangles)) == expected
+  }
+}

@@ -175,6 +175,19 @@ test "any byte, and a line of any length, reads as it does in the plain scanners
   }
 }
 
+test "no scanner goes past a zero byte" {
+  line = each("1 2 3 4 5\n", "1 2 3 4\n", "1.5 2e3 -3 4\n", "1 2 3 4 5 # a\n", "# a\n", " \n")
+  for at in 0..line.size {
+    usual = line.repeat(80)
+    text = "{usual}{line[..at]}\0{line[at..]}{usual}"
+    var points = List<Point>(), listing = Listing {}, triangles = List<Labeled>()
+    expect scan_points(text, edit points).bytes <= usual.size
+    expect scan_tetrahedra(text, 4, edit listing).bytes <= usual.size
+    expect scan_triangles(text, 4, edit triangles).bytes <= usual.size
+    expect skip_records(text).bytes <= usual.size
+  }
+}
+
 test "the quick scanner takes usual tetrahedra" (seed: u32) {
   var rng = random.new(seed), starts: LineStarts = [0; block_bytes + 8], listing = Listing {}
   text = concat([" ".repeat(margin), some_tetrahedra(edit rng), " ".repeat(block_bytes)])
