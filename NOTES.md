@@ -22,7 +22,7 @@
 11. `--scale 1` gives the same bytes in every result as leaving it out.
 12. A folder with defects.txt holds one run's whole results, and a run that exits with 0 or 1 has saved
     its own.
-13. A file with an unknown keyword never gives results.
+13. A file with an unknown keyword or a zero byte never gives results.
 
 ## Other rules
 - The input is Medit's text format (.mesh). Surfaces are written as OBJ to draw, and as CSV for loads.

@@ -46,7 +46,8 @@ A section is skipped if its keyword begins, in either case, with Edge, Triangles
 Polygons, Corners, Ridges, Required, Normal, Tangent, Parallel, Periodic, SolAt, SubDomain, VertexOn,
 VerticesOn, AngleOf, BoundingBox, Identifier, Geometry, Time or Iterations. With `--patches`, Triangles
 itself is read. A mesh with other solids, such as prisms, is refused. An unknown keyword is bad input
-too, since it may be a damaged heading, and the message gives it and its line.
+too, since it may be a damaged heading, and the message gives it and its line. So is a zero byte
+anywhere, even in a comment.
 
 Skipped sections' counts aren't checked. So a heading that's wholly lost after a skipped section goes
 unnoticed, and its records are skipped too.

@@ -125,6 +125,10 @@ pub fn Reader.feed(edit self, block: [u8]) -> ignorable Bool {
 
     end = records.line_end(block, at)
     @lines_read += 1
+    if block[at..end].has(0) {
+      fail @error("there is a zero byte, so the file is damaged or isn't text")
+    }
+
     @read_line(records.content(block[at..end]))
     at = end
   }

@@ -15,7 +15,8 @@ pub fn Progress.add(edit self, more: Progress) {
   @lines += more.lines
 }
 
-// Each of these four reads up to the first line that isn't a record, a comment or blank.
+// Each of these four reads up to the first line that isn't a record, a comment or blank, or that
+// has a zero byte.
 pub simd fn scan_points(text: [u8], edit points: List<Point>) -> Progress {
   tested claim same as plain_scan_points
 
@@ -62,7 +63,7 @@ pub simd fn skip_records(text: [u8]) -> Progress {
   scan_blocks(
     text,
     edit nothing,
-    (block, _, _, edit _) => not may_hold_keyword(block),
+    (block, _, _, edit _) => not may_hold_keyword(block) and not block.has(0),
     (lines, edit _) => plain_skip_records(lines),
   )
 }
@@ -82,6 +83,7 @@ fn plain_skip_records(text: [u8]) -> Progress {
   var progress = Progress {}
   while progress.bytes < text.size {
     end = line_end(text, progress.bytes)
+    if text[progress.bytes..end].has(0) { break }
     line = content(text[progress.bytes..end])
     if (line.first() is some(first) and first.is_letter()) or may_hold_keyword(line) { break }
     progress = Progress { bytes: end, lines: progress.lines + 1 }
@@ -158,13 +160,17 @@ inline fn skip_blanks(text: [u8], edit at: Size) {
   while at < text.size and text[at] is ' ' | '\t' | '\r' { at += 1 }
 }
 
-// Moves to the next line, or returns false if this one has another word.
+// Moves to the next line, or returns false if this one has another word or a zero byte.
 inline fn finish_line(text: [u8], edit at: Size) -> Bool {
   skip_blanks(text, edit at)
   match text.get(at) {
     none => {}
     some('\n') => at += 1
-    some('#') => at = line_end(text, at)
+    some('#') => {
+      end = line_end(text, at)
+      if text[at..end].has(0) { return false }
+      at = end
+    }
     else => return false
   }
 
