@@ -40,6 +40,10 @@ for name in out/outer.obj out/patches.csv out/.patches.csv.unfinished out/.defec
   cmp sound.mesh $name
 done
 
+cp sound.mesh out/outer.obj
+expect_exit 2 - out <> out/outer.obj
+cmp sound.mesh out/outer.obj
+
 mkdir linked
 cp sound.mesh linked/part.mesh
 ln -s part.mesh linked/outer.obj
