@@ -32,17 +32,29 @@ expect_exit 2 missing out
 expect_exit 3 sound.mesh outer.csv
 expect_exit 0 --help
 
-for name in out/outer.obj out/patches.csv out/.patches.csv.unfinished out/.defects.txt.unfinished; do
-  cp sound.mesh $name
-  expect_exit 2 $name out
-  expect_exit 2 - out < $name
-  expect_exit 2 $name out --patches 30
-  cmp sound.mesh $name
+# The mesh is kept under the name of any result or draft, however it's given, except by a pipe.
+for result in outer.obj outer.csv boundaries.obj boundaries.csv patches.csv defects.txt; do
+  for name in out/$result out/.$result.unfinished; do
+    cp sound.mesh $name
+    ln $name alias.mesh
+    for given in $name alias.mesh; do
+      expect_exit 2 $given out
+      expect_exit 2 $given out --patches 30
+      expect_exit 2 - out < $given
+      expect_exit 2 - out <> $given
+      expect_exit 2 /dev/stdin out <> $given
+      grep -q 'would replace the mesh' printed
+    done
+    cmp sound.mesh $name
+    rm $name alias.mesh
+  done
 done
 
+# Any other mesh is read, even while an old result is open for writing.
+expect_exit 0 - out <> sound.mesh
+expect_exit 0 - out <> sound.mesh 3>> out/outer.obj
 cp sound.mesh out/outer.obj
-expect_exit 2 - out <> out/outer.obj
-cmp sound.mesh out/outer.obj
+mesh '1 1 3 4' | expect_exit 1 - out
 
 mkdir linked
 cp sound.mesh linked/part.mesh
