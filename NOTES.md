@@ -48,8 +48,10 @@
 - Faces match by their corners' numbers. Two vertices at the same place aren't merged.
 - An overlap between two materials is both a defect and a boundary.
 - The CSV rows are in the order of their sorted corners, and each face starts at its lowest corner.
-- A run whose results would replace its own mesh file exits with 2. It can't tell through a pipe.
-  That check exits with 3 if an old result is a link that leads out of the folder.
+- A run whose results would replace its own mesh file exits with 2. That check exits with 3 if an old
+  result is a link that leads out of the folder.
+- If standard input is a pipe or comes from `<>`, a mesh that has a result's name is taken to be the
+  run's own while any program has it open for writing, or if the system can't say, as on a network disk.
 - A mesh that's a link inside the output folder is refused if it leads out of it, as it can in
   `skin linked.mesh .`. `skin - . < linked.mesh` works.
 - A result gets the permissions of any new file, so to keep results private, restrict their folder.

@@ -40,6 +40,10 @@ A run keeps to the output folder that it began with. If that's moved, or a link 
 results still go there, and a new folder of the same name is left alone. If it's removed, the run exits
 with 3.
 
+If the results would replace the mesh itself, the run exits with 2. That covers a mesh that's named, or
+given by `<` or `<>`. It can't protect one that comes through a pipe, or on standard input that another
+program has partly read.
+
 ## Sections that are skipped
 
 A section is skipped if its keyword begins, in either case, with Edge, Triangles, Quadrilaterals,
@@ -151,7 +155,7 @@ are found. Three things around that are only tested, for every rule below:
 | A scaled face keeps its corners, and is turned exactly when FACTOR is negative. If it pointed outward, it still does in the exactly scaled solid. The drawings are rounded, which may flatten or invert a sliver. | The scaled coordinates, areas, centers and normals. That scaling changes nothing that's found, and that `--scale 1` changes no byte. |
 | The overflow check names a vertex exactly when one would be too large after scaling. Nothing is saved until it has passed. | That it's given the whole mesh, and the same FACTOR as the results. Which factors are refused. |
 | Nothing is saved until the mesh has been read, and the reader only finishes after End. | |
-| Nothing is saved until the check that no result would replace the mesh has passed. | That check itself. It can't protect a mesh that comes through a pipe. |
+| Nothing is saved until the check that no result would replace the mesh has passed. | That check itself, which has the limits given above for pipes and partly read input. |
 | Results are written as drafts. None gets its real name until all are synced to the disk, or if removing an old result fails. If a rename fails, the run exits with 3. | That every old result is removed, every draft is renamed, and no failed write is ignored. That a crash, a power cut, a disk error or a second run can't mix two runs' results, or leave half a file, even if the folder is moved, relinked or removed. A crash can leave some files missing, so a folder is only complete if it has defects.txt. |
 
 Some shortcuts for speed have proofs of their own:

@@ -36,6 +36,19 @@ pub fn read_mesh(
   reader.finish()
 }
 
+// The blocks are small, so that little is read of any other file.
+pub fn holds_mesh(take file: io.File) -> Bool {
+  _ = read_stream(
+    file.into_reader(),
+    Sizes { block: 1 << 16 },
+    reads_triangles: false,
+  ) catch medit.BadFile(_) {
+    return false
+  }
+
+  true
+}
+
 // Holds only a block of the text at a time, or one line if that's longer.
 fn read_stream(take stream: io.Reader, sizes: Sizes, reads_triangles: Bool) -> Mesh {
   var reader = medit.Reader.new(reads_triangles: reads_triangles)

@@ -3,6 +3,7 @@
 import cores
 import io
 import tasks
+import ./input
 import ./report { Output }
 
 // What had the output folder's name when the run began. A folder is held open, and is never looked
@@ -31,11 +32,23 @@ pub fn Destination.into_folder(take self, path: Path) -> io.Folder {
 // The folder's lock keeps two runs from using a draft at once.
 fn draft_of(output: Output) -> Text { ".{output.file_name}.unfinished" }
 
+// `mesh_file` is none if the mesh came from standard input as a stream.
 pub fn would_replace(folder: io.Folder, path: Path, mesh_file: io.Stat?) -> Bool {
-  file = mesh_file else return false
-  Output.all.any(output => {
-    leads_to(folder, path, output.file_name, file) or leads_to(folder, path, draft_of(output), file)
-  })
+  names = Output.all.map(output => "{output.file_name}") + Output.all.map(draft_of)
+  file = mesh_file else return names.any(name => may_be_stdin(folder, name))
+  names.any(name => leads_to(folder, path, name, file))
+}
+
+// After `<> file`, the runtime won't say which file standard input is. But that one is open for
+// writing, and it holds a mesh, which no result does.
+fn may_be_stdin(folder: io.Folder, name: Str) -> Bool {
+  {
+    folder.stat(name)?.kind == :file
+      and folder.is_open_for_writing(name) != false
+      and input.holds_mesh(folder.open(name))
+  } catch io.Error { reason: :missing | :denied, .. } {
+    false  // Another run has just removed it, or this user couldn't have opened it.
+  }
 }
 
 // An open folder doesn't follow links, so that takes its path.
