@@ -86,3 +86,11 @@ ln -s earlier kept
 interrupted_by 'ln -sfn later kept' | expect_exit 1 - kept
 diff -r first earlier
 diff -r second later
+
+# The program's limits don't let it follow a link out of the output folder.
+mkdir elsewhere project
+cp sound.mesh elsewhere/part.mesh
+cd project
+ln -s ../elsewhere meshes
+expect_exit 2 meshes/part.mesh .
+tail -n 1 printed | grep -q 'standard input, or choose another output folder$'
