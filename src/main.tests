@@ -55,6 +55,14 @@ test "bad input exits with 2, and saves nothing" with scenarios {
   })
 }
 
+test "a mesh that this user may not read isn't blamed on a link" with scenarios {
+  with_tool(() => {
+    file_details.chmod("bracket", 0)
+    expect run_command("bracket .")
+      == CommandResult { exit_code: 2, stderr: "skin: \"bracket\": access is denied\n" }
+  })
+}
+
 test "the mesh is never replaced by a result" with scenarios {
   with_tool(() => {
     write_file("out/outer.obj", defective)

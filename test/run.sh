@@ -92,5 +92,20 @@ mkdir elsewhere project
 cp sound.mesh elsewhere/part.mesh
 cd project
 ln -s ../elsewhere meshes
-expect_exit 2 meshes/part.mesh .
-tail -n 1 printed | grep -q 'standard input, or choose another output folder$'
+ln -s ../elsewhere/part.mesh linked.mesh
+ln -s linked.mesh twice.mesh
+mkdir inner
+ln -s "$PWD/../elsewhere" inner/meshes
+for name in meshes/part.mesh linked.mesh twice.mesh inner/meshes/part.mesh "$PWD/linked.mesh"; do
+  expect_exit 2 "$name" .
+  if ! tail -n 1 printed | grep -q 'standard input, or choose another output folder$'; then
+    echo "$name: no advice in: $(tail -n 1 printed)"
+    exit 1
+  fi
+  [ ! -e defects.txt ]
+
+  # Both pieces of advice work.
+  expect_exit 0 "$name" out
+  expect_exit 0 - . < "$name"
+  rm defects.txt
+done
