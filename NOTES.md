@@ -52,8 +52,6 @@
   result is a link that leads out of the folder.
 - If standard input is a pipe or comes from `<>`, a mesh that has a result's name is taken to be the
   run's own while any program has it open for writing, or if the system can't say, as on a network disk.
-- A mesh that's a link inside the output folder is refused if it leads out of it, as it can in
-  `skin linked.mesh .`. `skin - . < linked.mesh` works.
 - A result gets the permissions of any new file, so to keep results private, restrict their folder.
 - A run removes the folder's old results before it saves its own, and saves defects.txt last. So a
   folder without defects.txt is incomplete. Other files there are left alone. A run that fails before

@@ -44,6 +44,11 @@ If the results would replace the mesh itself, the run exits with 2. That covers 
 given by `<` or `<>`. It can't protect one that comes through a pipe, or on standard input that another
 program has partly read.
 
+A mesh can't be read through a link that's inside the output folder and leads out of it, whether the link
+is the mesh itself or a folder on the way to it. So if `meshes` is a link to a folder elsewhere,
+`skin meshes/part.mesh .` exits with 2. Ignore its first line, about package.stet, and do as its last one
+says: give the mesh on standard input, as in `skin - . < meshes/part.mesh`, or choose another output folder.
+
 ## Sections that are skipped
 
 A section is skipped if its keyword begins, in either case, with Edge, Triangles, Quadrilaterals,

@@ -1,6 +1,7 @@
 // Feeds a file or a stream to the Medit reader, and reads its long runs of records on all cores.
 import cores
 import io
+import unix { FileInfo }
 import ./medit { Piece, Run }
 import ./mesh { Labeled, Mesh, Point }
 import ./records { Progress }
@@ -14,9 +15,21 @@ pub data Sizes {
   block: Size = 1 << 24,   // the bytes of a stream that are held at once
 } where window > 0 and piece > 0 and block > 0
 
+// The program's limits don't let it follow a link out of the folder that it may edit.
+pub data LinkLeadsOut { cause: io.Error }
+
 // Opens standard input if there's no path, and returns none if that can only be read in order.
 pub fn open(path: Path?) -> io.File? {
-  if path is some(named) { io.open(named) } else { io.open_stdin() }
+  named = path else return io.open_stdin()
+  FileInfo.forget_causes()
+  io.open(named) catch e {
+    // A denial that didn't come from the system came from the limits.
+    if e.reason == :denied and FileInfo.take_cause(:denied) is none {
+      fail LinkLeadsOut { cause: e }
+    }
+
+    fail e
+  }
 }
 
 // Reads standard input if there's no file.

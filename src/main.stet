@@ -25,6 +25,9 @@ Options is cli.Cli {
   input as "MESH", folder as "FOLDER", angle as "--patches ANGLE", factor as "--scale FACTOR"
 }
 
+const linked_mesh_advice = "a link on the way to it leads out of the output folder. "
+  + "Give the mesh on standard input, or choose another output folder"
+
 fn report_error(exit_code: u8, message: Str) -> u8 {
   io.report(exit_code, "skin: {system.unquoted_line(message)}")
 }
@@ -61,6 +64,7 @@ fn main() -> u8 {
   } catch e {
     return match e {
       medit.BadFile(bad) => report_error(2, "line {bad.line}: {bad.message}")
+      input.LinkLeadsOut(link) => report_error(2, "{link.cause}, since {linked_mesh_advice}")
       io.Error(reason) => report_error(2, "{reason}")
     }
   }
