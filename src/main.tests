@@ -454,3 +454,14 @@ test "the sections that meshers add are still skipped" with scenarios {
     }
   })
 }
+
+test "a byte order mark is ignored, from a file or a pipe" with scenarios {
+  ran = CommandResult { stdout: "1 tetrahedron, 4 outer faces, 0 boundary faces, 0 defects\n" }
+  text = "{preamble}{corner}End\n"
+  with_tool(() => {
+    write_file("part.mesh", "\u{feff}{text}")
+    expect run_command("part.mesh out") == ran
+    expect run_command("- out", input: "\u{feff}# saved by an editor\n{text}".replace("\n", "\r\n"))
+      == ran
+  })
+}
