@@ -80,3 +80,27 @@ test "a zero byte anywhere is refused with its line, however the file is divided
     expect outcome(() => read_stream(io.reader("mesh"), sizes, reads_triangles)) == expected
   }
 }
+
+test "one byte order mark at the very start changes nothing, and any other counts" (
+  seed: u32,
+  is_cut: Bool,
+) {
+  var rng = random.new(seed), text = some_file(edit rng).0.into_bytes()
+  if is_cut { text.truncate(rng.below(text.size)) }
+  sizes = some_sizes(edit rng)
+  outcomes = [
+    text,
+    concat(["\u{feff}", text]),
+    concat(["\u{feff}\u{feff}", text]),
+    concat(["\n\u{feff}", text]),
+  ].map(saved => {
+    io.save("mesh", saved)
+    from_file = outcome(() => read_mesh(io.open("mesh"), sizes))
+    expect outcome(() => read_stream(io.reader("mesh"), sizes, reads_triangles: false)) == from_file
+    from_file
+  })
+
+  expect outcomes[1] == outcomes[0]
+  expect outcomes[2].starts_with("1: expected MeshVersionFormatted")
+  expect outcomes[3].starts_with("2: expected MeshVersionFormatted")
+}
