@@ -13,7 +13,8 @@ defects.
 
 The input is a Medit text file (.mesh), or `-` for standard input. Each vertex is a line
 `x y z label`, and each tetrahedron is a line `a b c d material`, with its corners in any order.
-examples/bracket.mesh shows a whole file. The output folder gets these files:
+examples/bracket.mesh shows a whole file. One UTF-8 byte order mark at the very start is ignored. The
+output folder gets these files:
 
 | File | Contents |
 |-|-|

@@ -114,9 +114,12 @@ pub fn Reader.new(text_bytes: Size = 0, reads_triangles: Bool = false) -> Reader
   Reader { text_bytes, reads_triangles }
 }
 
+const byte_order_mark = "\u{feff}"
+
 // Every block but the last has to end with a line feed. Returns whether it was all in one run.
 pub fn Reader.feed(edit self, block: [u8]) -> ignorable Bool {
-  var at: Size = 0
+  has_mark = @lines_read == 0 and block.starts_with(byte_order_mark)
+  var at: Size = if has_mark { byte_order_mark.size } else { 0 }
   loop {
     progress = @read_records(block[at..])
     at += progress.bytes
