@@ -3,9 +3,6 @@
 ## Open questions about the spec
 - **Is a word in the middle of a skipped line a keyword?** Here it is, so `1 2 0 Wedges 1` and `?risms 1`
   are refused, since skipping them would drop a solid. But so is a stray word, as in `1 2 0 sharp`.
-- **Should a negative `--scale` keep each row's corners in the same order?** Here it doesn't. It mirrors
-  the solid, so the same order would point into it and break rule 2. Each row has the same face, with
-  its last two corners exchanged. The drawings' faces are turned too, and the normals change sign.
 
 ## Rules that must always hold
 1. A face is on the outside exactly when one tetrahedron owns it.
@@ -88,4 +85,5 @@
   flatten or invert a sliver in the drawings, and that's no defect.
 - A patch's figures are those of the exactly scaled solid, and don't come from the drawn coordinates. An
   area is `inf` or 0 only if it's out of range in the new units.
-- A negative FACTOR turns every face, including a flat tetrahedron's, and changes no line of defects.txt.
+- A negative FACTOR exchanges each face's last two corners, in the CSV files too, so that rule 2 still
+  holds. That includes a flat tetrahedron's faces. It changes no line of defects.txt.
