@@ -1,100 +1,12 @@
 // Reads Medit's text format, a block of lines at a time. A file is a series of sections, each with
 // a keyword, a number on the same line or the next, and then its records.
+import ./keywords { Section }
 import ./mesh { Labeled, Mesh, Point }
 import ./records { Progress }
 import ./store { Buckets }
 import ./tetrahedra { Listing, Part, Tetrahedra }
 
 pub data BadFile { line: Int, message: Text }
-
-type Section =
-  | version
-  | dimension
-  | vertices
-  | tetrahedra
-  | triangles
-  | other_solids
-  | ignored
-  | end
-
-// Skipping these would leave part of the solid out, and show inner faces as outer ones.
-const other_solids: List<Text> = [
-  "hexahedra", "hexaedra", "pentahedra", "polyhedra", "prisms", "pyramids", "tetrahedrap",
-]
-
-// Only keywords that begin with these are skipped, since any other may be a damaged one.
-const skipped: List<Text> = [
-  "edge", "triangles", "quadrilaterals", "polygons", "corners", "ridges", "required", "normal",
-  "tangent", "parallel", "periodic", "solat", "subdomain", "vertexon", "verticeson", "angleof",
-  "boundingbox", "identifier", "geometry", "time", "iterations",
-]
-
-fn section_named(keyword: [u8], reads_triangles: Bool) -> Section? {
-  match keyword.utf8_lossy().lower_ascii()[..] {
-    "meshversionformatted" => :version
-    "dimension" => :dimension
-    "vertices" => :vertices
-    "tetrahedra" => :tetrahedra
-    "triangles" if reads_triangles => :triangles
-    "end" => :end
-    name if other_solids.any(kind => name.starts_with(kind)) => :other_solids
-    name if skipped.any(kind => name.starts_with(kind)) => :ignored
-    else => none
-  }
-}
-
-// Whether a section that mustn't be skipped begins after the start of a line, and outside quotes.
-fn hides_section(line: [u8], reads_triangles: Bool) -> Bool {
-  var is_quoted = false
-  for at, byte in line {
-    if byte == '"' { is_quoted = not is_quoted }
-    if is_quoted or letters.has(byte) { continue }
-    next_word = line[at + 1..line.skip(at + 1, letters)]
-    if not is_word(next_word) { continue }
-    section = section_named(next_word, reads_triangles)
-    if section is some(:tetrahedra | :triangles | :other_solids) { return true }
-  }
-
-  false
-}
-
-// Finds a word outside quotes that's neither a number nor a known keyword. It may be a heading that
-// has lost its first letter, or the line feed before it.
-fn find_unknown(line: [u8]) -> [u8]? {
-  for at, part in line.split('"').list() {
-    if at % 2 == 1 { continue }
-    for word in part.words() {
-      name = from_letter_pair(word)
-      if is_word(name) and section_named(name, reads_triangles: false) is none { return word }
-    }
-  }
-
-  none
-}
-
-// Drops what comes before the first two letters in a row, which is all of a finite number.
-fn from_letter_pair(word: [u8]) -> [u8] {
-  for at in 1..word.size {
-    if word[at - 1].is_letter() and word[at].is_letter() { return word[at - 1..] }
-  }
-
-  []
-}
-
-// Whether text begins with a letter, and not as a number that isn't finite does.
-fn is_word(text: [u8]) -> Bool {
-  start = text.first_items(3)
-  text.first() is some(first)
-    and first.is_letter()
-    and not (start.equals_no_case_ascii("nan") or start.equals_no_case_ascii("inf"))
-}
-
-// Whether a heading has an unquoted name where a count would be, as in `Geometry part.geo`.
-fn has_name(heading: [u8]) -> Bool {
-  heading.words().get(1) is some(next) and next[0] is not '0'..='9' | '"'
-}
-
-const letters = ascii_set_where(byte => byte.is_letter())
 
 pub type Reader {
   points: List<Point> = [],
@@ -236,18 +148,15 @@ fn Reader.read_line(edit self, line: [u8]) {
   if line.is_empty() { return }
   if @section == :end { fail @error("there is more after End") }
   if @needs_count() { return @read_count(line) }
-  is_heading = @section != :ignored or is_word(line)
-  if is_heading { @read_heading(line) }
+  if @section != :ignored or keywords.is_heading(line) { @read_heading(line) }
 
   // In any other section, the whole line has been read.
-  if @section is some(:ignored | :end) and hides_section(line, @reads_triangles) {
-    fail @error("a keyword has to begin its line")
-  }
-
-  if @section == :ignored
-      and not (is_heading and has_name(line))
-      and find_unknown(line) is some(word) {
-    fail @unknown_keyword(word)
+  if @section is some(section) and section is :ignored | :end {
+    match keywords.find_stray(line, section, @reads_triangles) {
+      some(:needed) => fail @error("a keyword has to begin its line")
+      some(:unknown(word)) => fail @unknown_keyword(word)
+      none => {}
+    }
   }
 }
 
@@ -265,7 +174,7 @@ fn Reader.needs_count(self) -> Bool {
 }
 
 fn Reader.open_section(edit self, keyword: [u8]) {
-  named = section_named(keyword, @reads_triangles)
+  named = keywords.section_named(keyword, @reads_triangles)
   if @section is none and named != :version { fail @error(not_medit) }
   if not keyword[0].is_letter() { fail @error("expected a keyword") }
   section = named else fail @unknown_keyword(keyword)

@@ -2,6 +2,7 @@
 part proofs/records
 
 import ./digits { LineStarts, block_bytes, byte_of, margin }
+import ./keywords { may_hold_keyword }
 import ./mesh { Corner, Label, Labeled, Material, Point, Tetrahedron }
 import ./quick_points
 import ./quick_tetrahedra
@@ -55,7 +56,8 @@ pub fn scan_triangles(text: [u8], point_count: u32, edit triangles: List<Labeled
   )
 }
 
-// In a section that's ignored, a line is a record unless it may hold a keyword.
+// The reader never sees the lines that this skips. So it has to stop at every heading and stray
+// keyword, as keywords.stet defines them. Stopping at a record too only costs time.
 pub simd fn skip_records(text: [u8]) -> Progress {
   tested claim same as plain_skip_records
 
@@ -66,17 +68,6 @@ pub simd fn skip_records(text: [u8]) -> Progress {
     (block, _, _, edit _) => not may_hold_keyword(block) and not block.has(0),
     (lines, edit _) => plain_skip_records(lines),
   )
-}
-
-// A finite number's only letter follows a digit or a point. This doesn't judge the first byte.
-inline fn may_hold_keyword(text: [u8]) -> Bool {
-  var found: u8 = 0
-  for at in 1..text.size {
-    is_in_number = text[at - 1].is_digit() | (text[at - 1] == '.')
-    found |= u8(text[at].is_letter() & (not is_in_number))
-  }
-
-  found != 0
 }
 
 fn plain_skip_records(text: [u8]) -> Progress {
