@@ -6,6 +6,7 @@ import system
 import ./input
 import ./medit
 import ./mesh { Mesh }
+import ./outputs
 import ./patches { Degrees }
 import ./report
 import ./results { Destination }
@@ -81,7 +82,7 @@ fn main() -> u8 {
     }
 
     var unwritten: Mesh? = solid
-    results.save(folder, report.outputs(has_patches), files => {
+    results.save(folder, outputs.of_run(has_patches), files => {
       whole = unwritten.take() else panic("it's called once")
       report.write(whole, files, options.angle, scale)
     })

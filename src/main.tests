@@ -4,7 +4,7 @@ import io
 import sim
 import tasks
 import server/scenarios { CommandResult, check_concurrent, read_file, run_command, write_file }
-import ./report { Output }
+import ./outputs { Output }
 
 const bracket: [u8] = embed "../examples/bracket.mesh"
 
@@ -26,7 +26,7 @@ test "a sound mesh exits with 0, from a file or standard input" with scenarios {
     expect run_command("- piped", input: bracket) == CommandResult { stdout: summary }
     expect read_file("out/defects.txt") == ""
     expect read_file("out/patches.csv") is none
-    for output in report.outputs(has_patches: false) {
+    for output in outputs.of_run(has_patches: false) {
       expect read_file("out/{output.file_name}") is some(text)
         and read_file("piped/{output.file_name}") == text
     }

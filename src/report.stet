@@ -10,26 +10,12 @@ import ./figures { Figures }
 import ./labels { Clash }
 import ./mesh { Mesh, Point }
 import ./numerals { Form }
+import ./outputs { Files }
 import ./patches { Degrees, Patches }
 import ./skin { Search }
 import ./surfaces { BadFace, Surfaces }
 import ./tetrahedra { Listed }
 import ./units { Scale }
-
-// They're saved in this order, so a folder that has the last one is complete.
-pub table Output | file_name: Str {
-  outer_obj      | "outer.obj"
-  outer_csv      | "outer.csv"
-  boundaries_obj | "boundaries.obj"
-  boundaries_csv | "boundaries.csv"
-  patches_csv    | "patches.csv"
-  defects        | "defects.txt"
-}
-
-// Returns those that a run writes.
-pub fn outputs(has_patches: Bool) -> List<Output> {
-  Output.all.filter(output => has_patches or output != :patches_csv)
-}
 
 pub data Counts {
   tetrahedra: Size,
@@ -59,10 +45,10 @@ fn PatchCounts.summary(self) -> Text {
   ].join(", ")
 }
 
-// `files` has an empty file for each of `outputs`. Patches are found if there's an angle.
-pub fn write(take solid: Mesh, files: [io.File], angle: Degrees?, scale: Scale) -> Counts {
+// `files` has an empty file for each of `outputs.of_run`. Patches are found if there's an angle.
+pub fn write(take solid: Mesh, files: Files, angle: Degrees?, scale: Scale) -> Counts {
   Mesh { points, tetrahedra, triangles } = take solid
-  (outer_csv, boundaries_csv) = (files[Int(Output.outer_csv)], files[Int(Output.boundaries_csv)])
+  (outer_csv, boundaries_csv) = (files.get(:outer_csv), files.get(:boundaries_csv))
   outer_csv.add("a,b,c,tetrahedron,material{if angle is none { "" } else { ",patch" }}\n")
   boundaries_csv.add("a,b,c,tetrahedron,material,neighbor,neighbor_material\n")
 
@@ -100,11 +86,11 @@ pub fn write(take solid: Mesh, files: [io.File], angle: Degrees?, scale: Scale) 
     clashes = split.labeling.clashes
     counts.defects += clashes.size
   } else {
-    (take outer.drawing).write(points, scale, files[Int(Output.outer_obj)])
+    (take outer.drawing).write(points, scale, files.get(:outer_obj))
   }
 
-  (take boundaries.drawing).write(points, scale, files[Int(Output.boundaries_obj)])
-  files[files.size - 1].add(defects(found.repeated, found.flat, bad_faces, clashes))
+  (take boundaries.drawing).write(points, scale, files.get(:boundaries_obj))
+  files.get(:defects).add(defects(found.repeated, found.flat, bad_faces, clashes))
   counts
 }
 
@@ -114,18 +100,18 @@ fn write_patches(
   outer: [Side],
   points: [Point],
   scale: Scale,
-  files: [io.File],
+  files: Files,
 ) -> PatchCounts {
   (patch_of, members) = (split.division.patch_of[..], split.division.members[..])
-  add_rows(files[Int(Output.outer_csv)], outer.size, (start, end) => {
+  add_rows(files.get(:outer_csv), outer.size, (start, end) => {
     outer_lines(outer[start..end], patch_of[start..end], scale)
   })
 
   groups = parallel.map(members, patch => corners_of(patch, outer, scale))
-  outer_obj = files[Int(Output.outer_obj)]
+  outer_obj = files.get(:outer_obj)
   drawing.write_groups(groups, patch => "patch_{patch + 1}", points, scale, outer_obj)
 
-  patches_csv = files[Int(Output.patches_csv)]
+  patches_csv = files.get(:patches_csv)
   patches_csv.add("patch,label,faces,area,x,y,z,nx,ny,nz\n")
   add_rows(patches_csv, members.size, (start, end) => {
     patch_lines(split, start, end, outer, points, scale)

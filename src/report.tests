@@ -2,6 +2,7 @@ import file_changes
 import random
 import system { FakeDisk }
 import ./mesh { Labeled, Tetrahedron }
+import ./outputs { Output }
 import ./plain { PlainMesh }
 import ./store
 
@@ -22,9 +23,9 @@ fn written(
   angle: Degrees? = none,
   factor: F64 = 1.0,
 ) -> Counts {
-  files = outputs(has_patches: angle is not none)
-    .map(output => file_changes.create("./{output.file_name}"))
-  write(solid.filed(shift: shift), files, angle, Scale { factor })
+  wanted = outputs.of_run(has_patches: angle is not none)
+  opened = wanted.map(output => file_changes.create("./{output.file_name}"))
+  write(solid.filed(shift: shift), Files { wanted, opened }, angle, Scale { factor })
 }
 
 fn rendered(output: Output, solid: PlainMesh) -> Text {

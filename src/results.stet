@@ -4,7 +4,7 @@ import cores
 import io
 import tasks
 import ./input
-import ./report { Output }
+import ./outputs { Files, Output }
 
 // What had the output folder's name when the run began. A folder is held open, and is never looked
 // up again, since it may be moved and its name given to another run's.
@@ -58,12 +58,12 @@ fn leads_to(folder: io.Folder, path: Path, name: Str, file: io.Stat) -> Bool {
   target is some(found) and found.is_same_file(file)
 }
 
-// Gives `write` an empty file for each of `outputs`, and then saves what it wrote. Every old result
+// Gives `write` an empty file for each of `wanted`, and then saves what it wrote. Every old result
 // is removed, even if it isn't one of those.
 pub fn save<R: Owned>(
   folder: io.Folder,
-  outputs: [Output],
-  write: fn([io.File]) -> R fails io.Error,
+  wanted: [Output],
+  write: fn(Files) -> R fails io.Error,
 ) -> R {
   // No draft becomes a result until all of them are written, and the old results are gone.
   claim before io.Folder.rename(_, _, _, _, _) {
@@ -76,8 +76,8 @@ pub fn save<R: Owned>(
   remove_drafts(folder)
   {
     (outcome, _) =
-      tasks.all(() => write_drafts(folder, outputs, write), () => remove_results(folder))
-    for output in outputs { folder.rename(draft_of(output), output.file_name) }
+      tasks.all(() => write_drafts(folder, wanted, write), () => remove_results(folder))
+    for output in wanted { folder.rename(draft_of(output), output.file_name) }
     outcome
   } catch e {
     remove_drafts(folder) catch _ {}  // The first failure is the one to report.
@@ -105,16 +105,16 @@ fn remove_drafts(folder: io.Folder) {
 
 fn write_drafts<R: Owned>(
   folder: io.Folder,
-  outputs: [Output],
-  write: fn([io.File]) -> R fails io.Error,
+  wanted: [Output],
+  write: fn(Files) -> R fails io.Error,
 ) -> R {
   claim if succeeds {
-    finish_draft.calls.size == outputs.size and finish_draft never failed _
+    finish_draft.calls.size == wanted.size and finish_draft never failed _
   }
 
-  drafts = outputs.map(output => folder.create_new(draft_of(output), replacing: none))
+  drafts = wanted.map(output => folder.create_new(draft_of(output), replacing: none))
   outcome = tasks.cancel_when(
-    () => write(drafts),
+    () => write(Files { wanted, opened: drafts }),
     () => tasks.each_index(drafts.size, at => keep_syncing(drafts[at])),
   )
 

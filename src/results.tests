@@ -6,19 +6,19 @@ fn out_folder() -> io.Folder { Destination.at("out").into_folder("out") }
 
 fn path_of(output: Output) -> Path { "out/{output.file_name}" }
 
-fn save_text(text: Str, outputs: [Output] = Output.all) {
-  _ = save(out_folder(), outputs, files => {
-    for file in files { file.add(text) }
+fn save_text(text: Str, wanted: [Output] = Output.all) {
+  _ = save(out_folder(), wanted, files => {
+    for file in files.opened { file.add(text) }
     true
   })
 }
 
-fn expect_only_results(outputs: [Output] = Output.all) {
-  expect io.list_names("out") == outputs.map(output => "{output.file_name}").sorted()
+fn expect_only_results(wanted: [Output] = Output.all) {
+  expect io.list_names("out") == wanted.map(output => "{output.file_name}").sorted()
 }
 
 test "a power cut leaves one run's files, and all of them if defects.txt is there" {
-  (earlier, later) = (report.outputs(each(false, true)), report.outputs(each(false, true)))
+  (earlier, later) = (outputs.of_run(each(false, true)), outputs.of_run(each(false, true)))
   save_text("old", earlier)
   changes = each(0..80)
   Disk.power_loss_after = changes
@@ -43,10 +43,11 @@ test "a power cut leaves one run's files, and all of them if defects.txt is ther
 
 test "a run that fails as it writes leaves nothing behind" {
   save_text("old")
-  expect save<Bool>(out_folder(), Output.all, files => fail files[0].error(:full)) fails io.Error {
-    reason: :full,
-    ..,
-  }
+  expect save<Bool>(
+    out_folder(),
+    Output.all,
+    files => fail files.get(:outer_obj).error(:full),
+  ) fails io.Error { reason: :full, .. }
 
   expect io.list_names("out").is_empty()
 }
@@ -55,7 +56,7 @@ test "a large draft is synced while it's being written, and the save fails if th
   will_fail = each(false, true)
   var is_saved = true
   _ = save(out_folder(), Output.all, files => {
-    files[0].add(List.filled(min_sync_bytes, 'x'))
+    files.get(:outer_obj).add(List.filled(min_sync_bytes, 'x'))
     Disk.failing_syncs = Int(will_fail)
     _ = tasks.sleep(1s)
     expect Disk.failing_syncs == 0
