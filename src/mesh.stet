@@ -12,6 +12,9 @@ pub type Corner = u32
 // A position in a mesh's tetrahedra, which also counts from 0.
 pub type Owner = u32 where it <= max_count
 
+// The number that the files give a corner or an owner.
+pub inline fn number_of(position: u32) -> i32 { i32(position + 1) }
+
 pub type Material = i32
 
 pub data Tetrahedron { corners: [Corner; 4], material: Material }

@@ -1,19 +1,17 @@
-// Writes a mesh's results, while they're being found. They count corners and tetrahedra from 1, as
-// the input does.
+// Writes a mesh's results, while they're being found.
 import cores
 import io
 import parallel
 import tasks
 import ./drawing { Drawing, Group, Marked }
 import ./faces { FaceKey, Side }
-import ./figures { Figures }
 import ./labels { Clash }
-import ./mesh { Mesh, Point }
-import ./numerals { Form }
+import ./mesh { Mesh, Point, number_of }
 import ./outputs { Files }
 import ./patches { Degrees, Patches }
 import ./skin { Search }
-import ./surfaces { BadFace, Surfaces }
+import ./surfaces { BadFace, Boundary, Surfaces }
+import ./tables
 import ./tetrahedra { Listed }
 import ./units { Scale }
 
@@ -49,8 +47,8 @@ fn PatchCounts.summary(self) -> Text {
 pub fn write(take solid: Mesh, files: Files, angle: Degrees?, scale: Scale) -> Counts {
   Mesh { points, tetrahedra, triangles } = take solid
   (outer_csv, boundaries_csv) = (files.get(:outer_csv), files.get(:boundaries_csv))
-  outer_csv.add("a,b,c,tetrahedron,material{if angle is none { "" } else { ",patch" }}\n")
-  boundaries_csv.add("a,b,c,tetrahedron,material,neighbor,neighbor_material\n")
+  outer_csv.add(if angle is none { tables.outer_heading } else { tables.patched_outer_heading })
+  boundaries_csv.add(tables.boundaries_heading)
 
   var search = Search.new(points, tetrahedra), waiting = List<Rendered>()
   var outer = Surface {}, boundaries = Surface {}, bad_faces = List<BadFace>()
@@ -104,7 +102,7 @@ fn write_patches(
 ) -> PatchCounts {
   (patch_of, members) = (split.division.patch_of[..], split.division.members[..])
   add_rows(files.get(:outer_csv), outer.size, (start, end) => {
-    outer_lines(outer[start..end], patch_of[start..end], scale)
+    tables.patched_outer_lines(outer[start..end], patch_of[start..end], scale)
   })
 
   groups = parallel.map(members, patch => corners_of(patch, outer, scale))
@@ -112,9 +110,9 @@ fn write_patches(
   drawing.write_groups(groups, patch => "patch_{patch + 1}", points, scale, outer_obj)
 
   patches_csv = files.get(:patches_csv)
-  patches_csv.add("patch,label,faces,area,x,y,z,nx,ny,nz\n")
+  patches_csv.add(tables.patches_heading)
   add_rows(patches_csv, members.size, (start, end) => {
-    patch_lines(split, start, end, outer, points, scale)
+    tables.patch_lines(split, start, end, outer, points, scale)
   })
 
   PatchCounts {
@@ -137,42 +135,8 @@ fn add_rows(file: io.File, count: Size, lines_between: pure fn(Size, Size) -> Li
   )
 }
 
-fn outer_lines(outer: [Side], patch_of: [Size], scale: Scale) -> List<u8> {
-  var numbers = List<i32>(), lines = List<u8>()
-  for at, side in outer {
-    for corner in scale.triangle(side.face) { numbers.push(number(corner)) }
-    numbers.extend([number(side.face.owner()), side.material(), i32(patch_of[at] + 1)])
-  }
-
-  numerals.add_lines(edit lines, Form { prefix: "", columns: 6, separator: ',' }, numbers)
-  lines
-}
-
 fn corners_of(members: [Size], outer: [Side], scale: Scale) -> List<i32> {
   List.filled_by(3 * members.size, at => i32(scale.triangle(outer[members[at / 3]].face)[at % 3]))
-}
-
-fn patch_lines(
-  split: Patches,
-  start: Size,
-  end: Size,
-  outer: [Side],
-  points: [Point],
-  scale: Scale,
-) -> List<u8> {
-  var text = ""
-  for patch in start..end {
-    members = split.division.members[patch]
-    text.add("{patch + 1},{split.labeling.label(members[0])},{members.size}")
-    Figures { area, center, normal } = Figures.of(members, outer, split.areas, points, scale)
-    for figure in [area, center.x, center.y, center.z, normal.x, normal.y, normal.z] {
-      if figure == F64.infinity() { text.add(",inf") } else { text.add(",{figure}") }
-    }
-
-    text.push('\n')
-  }
-
-  text.into_bytes()
 }
 
 // Some faces of one surface, as lines of its CSV file and as triangles to draw.
@@ -197,37 +161,35 @@ fn Surface.add(edit self, rows: Rows, csv: io.File) {
 fn render(take found: Surfaces, scale: Scale, holds_back_outer: Bool) -> Rendered {
   held_back = if holds_back_outer { found.outer.take() } else { [] }
   Rendered {
-    outer: rows_of(found.outer, scale, side => [side]),
-    boundaries: rows_of(found.boundaries, scale, boundary => [boundary.lower, boundary.higher]),
+    outer: outer_rows(found.outer, scale),
+    boundaries: boundary_rows(found.boundaries, scale),
     bad_faces: take found.bad_faces,
     held_back,
   }
 }
 
-inline fn number(position: u32) -> i32 { i32(position + 1) }
+fn outer_rows(outer: [Side], scale: Scale) -> Rows {
+  Rows {
+    lines: tables.outer_lines(outer, scale),
+    triangles: List.filled_by(outer.size, at => marked(outer[at], outer[at], scale)),
+  }
+}
 
-// Each face points the way that its first side does.
-fn rows_of<T: Plain, n>(faces: [T], scale: Scale, sides_of: fn(T) -> [Side; n]) -> Rows {
-  columns = 3 + 2 * n
-  var numbers = List.filled(columns * faces.size, i32(0)), lines = List<u8>()
-  triangles = List.filled_by(faces.size, at => {
-    sides = sides_of(faces[at])
-    triangle = scale.triangle(sides[0].face)
-    edit row = numbers.chunk(at, columns)
-    for k in 0..3 { row[k] = number(triangle[k]) }
-    for k in 0..n {
-      (row[3 + 2 * k], row[4 + 2 * k]) = (number(sides[k].face.owner()), sides[k].material())
-    }
+fn boundary_rows(boundaries: [Boundary], scale: Scale) -> Rows {
+  Rows {
+    lines: tables.boundary_lines(boundaries, scale),
+    triangles: List.filled_by(boundaries.size, at => {
+      marked(boundaries[at].lower, boundaries[at].higher, scale)
+    }),
+  }
+}
 
-    Marked {
-      triangle,
-      group: Group { lower: sides[0].material(), higher: sides[n - 1].material() },
-    }
-  })
-
-  lines.reserve(8 * numbers.size)
-  numerals.add_lines(edit lines, Form { prefix: "", columns, separator: ',' }, numbers)
-  Rows { lines, triangles }
+// The triangle points the way that `lower` does.
+inline fn marked(lower: Side, higher: Side, scale: Scale) -> Marked {
+  Marked {
+    triangle: scale.triangle(lower.face),
+    group: Group { lower: lower.material(), higher: higher.material() },
+  }
 }
 
 fn defects(repeated: [Listed], flat: [Listed], bad_faces: [BadFace], clashes: [Clash]) -> Text {
@@ -247,9 +209,9 @@ fn defects(repeated: [Listed], flat: [Listed], bad_faces: [BadFace], clashes: [C
 }
 
 fn describe(listed: Listed) -> Text {
-  "tetrahedron {number(listed.owner)} has corners {number_list(listed.corners)}"
+  "tetrahedron {number_of(listed.owner)} has corners {number_list(listed.corners)}"
 }
 
 fn corner_list(key: FaceKey) -> Text { number_list([key.low, key.middle, key.high]) }
 
-fn number_list(positions: [u32]) -> Text { positions.map(at => "{number(at)}").join(" ") }
+fn number_list(positions: [u32]) -> Text { positions.map(at => "{number_of(at)}").join(" ") }
