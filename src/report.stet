@@ -6,13 +6,13 @@ import tasks
 import ./drawing { Drawing, Group, Marked }
 import ./faces { FaceKey, Side }
 import ./labels { Clash }
-import ./mesh { Mesh, Point, number_of }
+import ./mesh { Labeled, Mesh, Point, number_of }
 import ./outputs { Files }
 import ./patches { Degrees, Patches }
-import ./skin { Search }
-import ./surfaces { BadFace, Boundary, Surfaces }
+import ./skin { Search, Survey }
+import ./surfaces { BadFace, Boundary }
 import ./tables
-import ./tetrahedra { Listed }
+import ./tetrahedra { Listed, Tetrahedra }
 import ./units { Scale }
 
 pub data Counts {
@@ -46,80 +46,124 @@ fn PatchCounts.summary(self) -> Text {
 // `files` has an empty file for each of `outputs.of_run`. Patches are found if there's an angle.
 pub fn write(take solid: Mesh, files: Files, angle: Degrees?, scale: Scale) -> Counts {
   Mesh { points, tetrahedra, triangles } = take solid
-  (outer_csv, boundaries_csv) = (files.get(:outer_csv), files.get(:boundaries_csv))
-  outer_csv.add(if angle is none { tables.outer_heading } else { tables.patched_outer_heading })
-  boundaries_csv.add(tables.boundaries_heading)
-
-  var search = Search.new(points, tetrahedra), waiting = List<Rendered>()
-  var outer = Surface {}, boundaries = Surface {}, bad_faces = List<BadFace>()
-  var held_back = List<Side>()
-  loop {
-    // One shelf's results are written while the next one is searched.
-    (_, next) = parallel.both_complete(
-      () => for part in waiting {
-        outer.add(part.outer, outer_csv)
-        boundaries.add(part.boundaries, boundaries_csv)
-        bad_faces.extend(part.bad_faces)
-        held_back.extend(part.held_back)
-      },
-      () => search.next_shelf(found => render(found, scale, holds_back_outer: angle is not none)),
-    )
-
-    waiting = next else break
-    _ = tasks.sleep(0s)
+  writer = Writer { files, points, scale }
+  (outer, rest) = match angle {
+    none => writer.by_material(tetrahedra)
+    some(degrees) => writer.by_patch(tetrahedra, triangles, degrees)
   }
 
-  found = search.finish()
-  var counts = Counts {
-    tetrahedra: found.count,
-    outer: outer.count + held_back.size,
-    boundaries: boundaries.count,
-    defects: found.repeated.size + found.flat.size + bad_faces.size,
-  }
-
-  var clashes = List<Clash>()
-  if angle is some(degrees) {
-    split = Patches.of(points, held_back, triangles, degrees)
-    counts.patches = write_patches(split, held_back, points, scale, files)
-    clashes = split.labeling.clashes
-    counts.defects += clashes.size
-  } else {
-    (take outer.drawing).write(points, scale, files.get(:outer_obj))
-  }
-
-  (take boundaries.drawing).write(points, scale, files.get(:boundaries_obj))
-  files.get(:defects).add(defects(found.repeated, found.flat, bad_faces, clashes))
+  counts = Counts.of(outer, rest)
+  (take rest.boundaries.drawing).write(points, scale, files.get(:boundaries_obj))
+  files.get(:defects).add(defects(rest.survey, rest.bad_faces, outer.clashes))
   counts
 }
 
+type Writer { files: Files, points: [Point], scale: Scale }
+
+// What's left to report about the outer surface, once its own files are written.
+data Outer { count: Size, clashes: List<Clash> = [], patches: PatchCounts? = none }
+
+// All that a search finds apart from the outer faces.
+data Rest { survey: Survey, boundaries: Surface, bad_faces: List<BadFace> }
+
+fn Counts.of(outer: Outer, rest: Rest) -> Counts {
+  Survey { count, repeated, flat } = rest.survey
+  Counts {
+    tetrahedra: count,
+    outer: outer.count,
+    boundaries: rest.boundaries.count,
+    defects: repeated.size + flat.size + rest.bad_faces.size + outer.clashes.size,
+    patches: outer.patches,
+  }
+}
+
+// Without patches, the outer faces' rows are written as they're found.
+fn Writer.by_material(self, take tetrahedra: Tetrahedra) -> (Outer, Rest) {
+  (csv, scale) = (@files.get(:outer_csv), @scale)
+  csv.add(tables.outer_heading)
+  var outer = Surface {}
+  rest = @search(tetrahedra, (take sides) => outer_rows(sides, scale), rows => outer.add(rows, csv))
+  (take outer.drawing).write(@points, scale, @files.get(:outer_obj))
+  (Outer { count: outer.count }, rest)
+}
+
+// A face's patch isn't known until the search ends, so the outer faces are held back until then.
+fn Writer.by_patch(
+  self,
+  take tetrahedra: Tetrahedra,
+  triangles: [Labeled],
+  angle: Degrees,
+) -> (Outer, Rest) {
+  @files.get(:outer_csv).add(tables.patched_outer_heading)
+  var outer = List<Side>()
+  rest = @search(tetrahedra, (take sides) => sides, sides => outer.extend(sides))
+  split = Patches.of(@points, outer, triangles, angle)
+  @write_patches(split, outer)
+  patches = PatchCounts {
+    patches: split.division.members.size,
+    labeled: split.labeling.labeled_count(),
+    unused: split.labeling.unused,
+  }
+
+  (Outer { count: outer.size, clashes: split.labeling.clashes, patches }, rest)
+}
+
+// What one job of the search found, ready to be written.
+data Prepared<T> { outer: T, boundaries: Rows, bad_faces: List<BadFace> }
+
+// Runs the search, and writes boundaries.csv. Each job's outer faces go to `prepare` on that job's
+// core, and what it makes of them goes to `keep`, in order.
+fn Writer.search<T: Owned>(
+  self,
+  take tetrahedra: Tetrahedra,
+  prepare: pure fn(take List<Side>) -> T,
+  keep: nonblocking fn(T) fails io.Error,
+) -> Rest {
+  (csv, scale) = (@files.get(:boundaries_csv), @scale)
+  csv.add(tables.boundaries_heading)
+  var search = Search.new(@points, tetrahedra), waiting = List<Prepared<T>>()
+  var boundaries = Surface {}, bad_faces = List<BadFace>()
+  loop {
+    // One shelf's results are written while the next one is searched.
+    (_, next) = parallel.both_complete(
+      () => for job in waiting {
+        keep(job.outer)
+        boundaries.add(job.boundaries, csv)
+        bad_faces.extend(job.bad_faces)
+      },
+      () => search.next_shelf((take found) => Prepared {
+        outer: prepare(take found.outer),
+        boundaries: boundary_rows(found.boundaries, scale),
+        bad_faces: take found.bad_faces,
+      }),
+    )
+
+    waiting = next else break
+
+    // Nothing above waits, so without this the tasks that sync the files would get no turn, and the
+    // disk would be idle until the search ended. See `keep_syncing` in results.stet.
+    _ = tasks.sleep(0s)
+  }
+
+  Rest { survey: search.finish(), boundaries, bad_faces }
+}
+
 // Writes outer.csv's rows, outer.obj and patches.csv.
-fn write_patches(
-  split: Patches,
-  outer: [Side],
-  points: [Point],
-  scale: Scale,
-  files: Files,
-) -> PatchCounts {
+fn Writer.write_patches(self, split: Patches, outer: [Side]) {
+  (points, scale) = (@points, @scale)
   (patch_of, members) = (split.division.patch_of[..], split.division.members[..])
-  add_rows(files.get(:outer_csv), outer.size, (start, end) => {
+  add_rows(@files.get(:outer_csv), outer.size, (start, end) => {
     tables.patched_outer_lines(outer[start..end], patch_of[start..end], scale)
   })
 
   groups = parallel.map(members, patch => corners_of(patch, outer, scale))
-  outer_obj = files.get(:outer_obj)
-  drawing.write_groups(groups, patch => "patch_{patch + 1}", points, scale, outer_obj)
+  drawing.write_groups(groups, patch => "patch_{patch + 1}", points, scale, @files.get(:outer_obj))
 
-  patches_csv = files.get(:patches_csv)
+  patches_csv = @files.get(:patches_csv)
   patches_csv.add(tables.patches_heading)
   add_rows(patches_csv, members.size, (start, end) => {
     tables.patch_lines(split, start, end, outer, points, scale)
   })
-
-  PatchCounts {
-    patches: members.size,
-    labeled: split.labeling.labeled_count(),
-    unused: split.labeling.unused,
-  }
 }
 
 const job_rows = 1 << 13
@@ -142,13 +186,6 @@ fn corners_of(members: [Size], outer: [Side], scale: Scale) -> List<i32> {
 // Some faces of one surface, as lines of its CSV file and as triangles to draw.
 data Rows { lines: List<u8>, triangles: List<Marked> }
 
-data Rendered {
-  outer: Rows,
-  boundaries: Rows,
-  bad_faces: List<BadFace>,
-  held_back: List<Side>,  // outer faces that can't be written until their patches are known
-}
-
 data Surface { count: Size = 0, drawing: Drawing = Drawing.new() }
 
 fn Surface.add(edit self, rows: Rows, csv: io.File) {
@@ -156,16 +193,6 @@ fn Surface.add(edit self, rows: Rows, csv: io.File) {
   csv.add(rows.lines)
   @drawing.add(rows.triangles)
   @count += rows.triangles.size
-}
-
-fn render(take found: Surfaces, scale: Scale, holds_back_outer: Bool) -> Rendered {
-  held_back = if holds_back_outer { found.outer.take() } else { [] }
-  Rendered {
-    outer: outer_rows(found.outer, scale),
-    boundaries: boundary_rows(found.boundaries, scale),
-    bad_faces: take found.bad_faces,
-    held_back,
-  }
 }
 
 fn outer_rows(outer: [Side], scale: Scale) -> Rows {
@@ -192,10 +219,10 @@ inline fn marked(lower: Side, higher: Side, scale: Scale) -> Marked {
   }
 }
 
-fn defects(repeated: [Listed], flat: [Listed], bad_faces: [BadFace], clashes: [Clash]) -> Text {
+fn defects(survey: Survey, bad_faces: [BadFace], clashes: [Clash]) -> Text {
   var text = ""
-  for listed in repeated { text.add("repeated-corner: {describe(listed)}\n") }
-  for listed in flat { text.add("flat: {describe(listed)}\n") }
+  for listed in survey.repeated { text.add("repeated-corner: {describe(listed)}\n") }
+  for listed in survey.flat { text.add("flat: {describe(listed)}\n") }
   for bad in bad_faces {
     text.add("{bad.fault.name}: face {corner_list(bad.key)} has owners {number_list(bad.owners)}\n")
   }

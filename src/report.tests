@@ -1,7 +1,7 @@
 import file_changes
 import random
 import system { FakeDisk }
-import ./mesh { Labeled, Tetrahedron }
+import ./mesh { Tetrahedron }
 import ./outputs { Output }
 import ./plain { PlainMesh }
 import ./store
