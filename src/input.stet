@@ -18,11 +18,30 @@ pub data Sizes {
 // The program's limits don't let it follow a link out of the folder that it may edit.
 pub data LinkLeadsOut { cause: io.Error }
 
-// Opens standard input if there's no path, and returns none if that can only be read in order.
-pub fn open(path: Path?) -> io.File? {
-  named = path else return io.open_stdin()
+// A mesh that's ready to be read. Standard input is a stream if it can only be read in order, as
+// from a pipe, and otherwise it's a file like any other.
+pub type Opened = file(io.File) | stdin_stream
+
+// Where a mesh came from, which is still known once it's closed.
+pub type Origin = file(io.Stat) | stdin_stream
+
+pub fn Opened.origin(self) -> Origin {
+  match self {
+    :file(file) => :file(file.stat())
+    :stdin_stream => :stdin_stream
+  }
+}
+
+// Opens standard input if there's no path.
+pub fn open(path: Path?) -> Opened {
+  if path is some(named) { return :file(open_file(named)) }
+  file = io.open_stdin() else return :stdin_stream
+  :file(file)
+}
+
+fn open_file(path: Path) -> io.File {
   FileInfo.forget_causes()
-  io.open(named) catch e {
+  io.open(path) catch e {
     // A denial that didn't come from the system came from the limits.
     if e.reason == :denied and FileInfo.take_cause(:denied) is none {
       fail LinkLeadsOut { cause: e }
@@ -32,13 +51,18 @@ pub fn open(path: Path?) -> io.File? {
   }
 }
 
-// Reads standard input if there's no file.
 pub fn read_mesh(
-  take opened: io.File?,
+  take opened: Opened,
   sizes: Sizes = Sizes {},
   reads_triangles: Bool = false,
 ) -> Mesh {
-  file = take opened else return read_stream(io.stdin(), sizes, reads_triangles)
+  match take opened {
+    :file(file) => read_file(file, sizes, reads_triangles)
+    :stdin_stream => read_stream(io.stdin(), sizes, reads_triangles)
+  }
+}
+
+fn read_file(take file: io.File, sizes: Sizes, reads_triangles: Bool) -> Mesh {
   stat = file.stat()
   if stat.kind != :file {
     return read_stream(file.into_reader(), sizes, reads_triangles)

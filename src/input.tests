@@ -41,7 +41,7 @@ test "a file or a stream gives the same mesh, however it's divided" (seed: u32) 
   expected = if reads_triangles { whole } else { PlainMesh { ..whole, triangles: [] } }
   (one, other) = (some_sizes(edit rng), some_sizes(edit rng))
   io.save("mesh", text)
-  expect plain.unfiled(read_mesh(io.open("mesh"), one, reads_triangles)) == expected
+  expect plain.unfiled(read_mesh(:file(io.open("mesh")), one, reads_triangles)) == expected
   expect plain.unfiled(read_stream(io.reader("mesh"), other, reads_triangles)) == expected
 }
 
@@ -62,7 +62,7 @@ test "a damaged file has the same complaint, however it's divided" (seed: u32, i
   })
 
   (one, other) = (some_sizes(edit rng), some_sizes(edit rng))
-  expect outcome(() => read_mesh(io.open("mesh"), one, reads_triangles)) == whole
+  expect outcome(() => read_mesh(:file(io.open("mesh")), one, reads_triangles)) == whole
   expect outcome(() => read_stream(io.reader("mesh"), other, reads_triangles)) == whole
 }
 
@@ -76,7 +76,7 @@ test "a zero byte anywhere is refused with its line, however the file is divided
     io.save("mesh", concat([text[..at], "\0", text[at..]]))
     line = 1 + text[..at].count(byte => byte == '\n')
     expected = "{line}: there is a zero byte, so the file is damaged or isn't text"
-    expect outcome(() => read_mesh(io.open("mesh"), sizes, reads_triangles)) == expected
+    expect outcome(() => read_mesh(:file(io.open("mesh")), sizes, reads_triangles)) == expected
     expect outcome(() => read_stream(io.reader("mesh"), sizes, reads_triangles)) == expected
   }
 }
@@ -95,7 +95,7 @@ test "one byte order mark at the very start changes nothing, and any other count
     concat(["\n\u{feff}", text]),
   ].map(saved => {
     io.save("mesh", saved)
-    from_file = outcome(() => read_mesh(io.open("mesh"), sizes))
+    from_file = outcome(() => read_mesh(:file(io.open("mesh")), sizes))
     expect outcome(() => read_stream(io.reader("mesh"), sizes, reads_triangles: false)) == from_file
     from_file
   })

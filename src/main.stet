@@ -3,13 +3,13 @@ import cli
 import cores
 import io
 import system
-import ./input
+import ./input { Origin }
 import ./medit
 import ./mesh { Mesh }
 import ./outputs
 import ./patches { Degrees }
-import ./report
-import ./results { Destination }
+import ./report { Counts }
+import ./results { Destination, OutputFolder }
 import ./units { Factor, Scale }
 
 // Finds the outer surface of a tetrahedral mesh, the boundaries between its materials, and its
@@ -26,17 +26,14 @@ Options is cli.Cli {
   input as "MESH", folder as "FOLDER", angle as "--patches ANGLE", factor as "--scale FACTOR"
 }
 
-const linked_mesh_advice = "a link on the way to it leads out of the output folder. "
-  + "Give the mesh on standard input, or choose another output folder"
+fn Options.has_patches(self) -> Bool { @angle is not none }
 
-fn report_error(exit_code: u8, message: Str) -> u8 {
-  io.report(exit_code, "skin: {system.unquoted_line(message)}")
-}
+fn Options.scale(self) -> Scale { Scale { factor: @factor } }
 
 fn main() -> u8 {
   // Bad input leaves the output folder as it was.
-  claim before results.save(_, _, _) { input.read_mesh returned _ }
-  claim before results.save(_, _, _) { Scale.find_overflow returned none }
+  claim before OutputFolder.save(_, _, _) { input.read_mesh returned _ }
+  claim before OutputFolder.save(_, _, _) { Scale.find_overflow returned none }
   claim before io.Folder.open_or_create(_) {
     input.read_mesh returned _ and Scale.find_overflow returned none
   }
@@ -46,50 +43,78 @@ fn main() -> u8 {
     io.Folder.open_to_edit,
     io.sync_parent,
     io.Folder.open_or_create,
-    results.save,
+    OutputFolder.save,
     io.File.add,
   ]
-  claim if results.save failed _ { result == 3 }
+  claim if OutputFolder.save failed _ { result == 3 }
 
   // The mesh isn't saved over, however it was given.
-  claim before results.save(saved_in, _, _) { results.would_replace(saved_in) returned false }
+  claim before OutputFolder.save(saved_in, _, _) {
+    OutputFolder.would_replace(saved_in) returned false
+  }
 
   cores.use_huge_pages()
   options = cli.read<Options>("skin") catch e { return cli.report(e) }
-  folder_path = options.folder.path()
-  destination = Destination.at(folder_path)
-  has_patches = options.angle is not none
-  (mesh_file, solid) = {
-    file = input.open(options.input.path())
-    (file.map(opened => opened.stat()), input.read_mesh(file, reads_triangles: has_patches))
-  } catch e {
+  destination = Destination.at(options.folder.path())
+  (solid, origin) = read_input(options) catch bad { return report_error(2, bad.message) }
+  counts = save_results(solid, origin, destination, options) catch e {
     return match e {
-      medit.BadFile(bad) => report_error(2, "line {bad.line}: {bad.message}")
-      input.LinkLeadsOut(link) => report_error(2, "{link.cause}, since {linked_mesh_advice}")
-      io.Error(reason) => report_error(2, "{reason}")
+      BadInput(bad) => report_error(2, bad.message)
+      io.Error(cause) => report_error(3, "the results weren't saved: {cause}")
     }
-  }
-
-  scale = Scale { factor: options.factor }
-  if scale.find_overflow(solid.points) is some(at) {
-    return report_error(2, "--scale makes vertex {at + 1} too large for a 64-bit float")
-  }
-
-  counts = {
-    folder = destination.into_folder(folder_path)
-    if results.would_replace(folder, folder_path, mesh_file) {
-      return report_error(2, "the results would replace the mesh")
-    }
-
-    var unwritten: Mesh? = solid
-    results.save(folder, outputs.of_run(has_patches), files => {
-      whole = unwritten.take() else panic("it's called once")
-      report.write(whole, files, options.angle, scale)
-    })
-  } catch e {
-    return report_error(3, "the results weren't saved: {e}")
   }
 
   Console.print(counts.summary())
   if counts.defects > 0 { 1 } else { 0 }
+}
+
+fn report_error(exit_code: u8, message: Str) -> u8 {
+  io.report(exit_code, "skin: {system.unquoted_line(message)}")
+}
+
+data BadInput { message: Text }
+
+const linked_mesh_advice = "a link on the way to it leads out of the output folder. "
+  + "Give the mesh on standard input, or choose another output folder"
+
+// Reads the mesh, and checks that it can be scaled.
+fn read_input(options: Options) -> (Mesh, Origin) {
+  (origin, solid) = {
+    opened = input.open(options.input.path())
+    (opened.origin(), input.read_mesh(opened, reads_triangles: options.has_patches()))
+  } catch e {
+    message = match e {
+      medit.BadFile(bad) => "line {bad.line}: {bad.message}"
+      input.LinkLeadsOut(link) => "{link.cause}, since {linked_mesh_advice}"
+      io.Error(reason) => "{reason}"
+    }
+
+    fail BadInput { message }
+  }
+
+  if options.scale().find_overflow(solid.points) is some(at) {
+    fail BadInput { message: "--scale makes vertex {at + 1} too large for a 64-bit float" }
+  }
+
+  (solid, origin)
+}
+
+fn save_results(
+  take solid: Mesh,
+  origin: Origin,
+  take destination: Destination,
+  options: Options,
+) -> Counts {
+  folder = destination.into_folder()
+  if folder.would_replace(origin) {
+    fail BadInput { message: "the results would replace the mesh" }
+  }
+
+  // The search has to own the mesh, to free it as it goes. A closure can't give away what it
+  // captures, since it might be called again, but it can empty an optional.
+  var unwritten: Mesh? = solid
+  folder.save(outputs.of_run(options.has_patches()), files => {
+    whole = unwritten.take() else panic("`save` calls this once")
+    report.write(whole, files, options.angle, options.scale())
+  })
 }

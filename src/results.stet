@@ -3,65 +3,78 @@
 import cores
 import io
 import tasks
-import ./input
+import ./input { Origin }
 import ./outputs { Files, Output }
 
-// What had the output folder's name when the run began. A folder is held open, and is never looked
-// up again, since it may be moved and its name given to another run's.
-pub type Destination = open(io.Folder) | missing | unusable(io.Error)
+// The output folder's path, and what had that name when the run began.
+pub type Destination { path: Path, found: Found }
+
+type Found = open(io.Folder) | missing | unusable(io.Error)
 
 // This changes nothing and doesn't fail, so that it can come before the mesh is read.
 pub fn Destination.at(path: Path) -> Destination {
-  {
+  found = {
     folder = io.Folder.open_to_edit(path)
     io.sync_parent(path)  // Whoever made it may not have.
-    Destination.open(folder)
+    Found.open(folder)
   } catch e {
     if e.reason is :missing { :missing } else { :unusable(e) }
   }
+
+  Destination { path, found }
 }
 
-pub fn Destination.into_folder(take self, path: Path) -> io.Folder {
-  match take self {
+// Results are only saved through the handle, since the folder may be moved and its name given to
+// another run's. The path is just for following links, which the handle won't do.
+pub type OutputFolder { handle: io.Folder, path: Path }
+
+// Makes the folder if it was missing.
+pub fn Destination.into_folder(take self) -> OutputFolder {
+  handle = match take @found {
     :open(folder) => folder
-    :missing => io.Folder.open_or_create(path)
+    :missing => io.Folder.open_or_create(@path)
     :unusable(e) => fail e
+  }
+
+  OutputFolder { handle, path: @path }
+}
+
+// The hidden name that a result has until it's saved.
+fn draft_of(output: Output) -> Text { ".{output.file_name}.unfinished" }
+
+// Whether the mesh has the name of any result or draft.
+pub fn OutputFolder.would_replace(self, mesh: Origin) -> Bool {
+  names = Output.all.map(output => "{output.file_name}") + Output.all.map(draft_of)
+  match mesh {
+    :file(file) => names.any(name => @leads_to(name, file))
+    :stdin_stream => names.any(name => @may_be_stdin(name))
   }
 }
 
-// The folder's lock keeps two runs from using a draft at once.
-fn draft_of(output: Output) -> Text { ".{output.file_name}.unfinished" }
-
-// `mesh_file` is none if the mesh came from standard input as a stream.
-pub fn would_replace(folder: io.Folder, path: Path, mesh_file: io.Stat?) -> Bool {
-  names = Output.all.map(output => "{output.file_name}") + Output.all.map(draft_of)
-  file = mesh_file else return names.any(name => may_be_stdin(folder, name))
-  names.any(name => leads_to(folder, path, name, file))
+fn OutputFolder.leads_to(self, name: Str, file: io.Stat) -> Bool {
+  entry = @handle.stat(name) else return false
+  target = if entry.kind == :link { io.stat("{@path}/{name}") } else { entry }
+  target is some(found) and found.is_same_file(file)
 }
 
 // After `<> file`, the runtime won't say which file standard input is. But that one is open for
 // writing, and it holds a mesh, which no result does.
-fn may_be_stdin(folder: io.Folder, name: Str) -> Bool {
+fn OutputFolder.may_be_stdin(self, name: Str) -> Bool {
   {
-    folder.stat(name)?.kind == :file
-      and folder.is_open_for_writing(name) != false
-      and input.holds_mesh(folder.open(name))
+    if @handle.stat(name)?.kind != :file { return false }
+
+    // Where the system can't say, as on a network disk, it's safer to refuse than to lose a mesh.
+    may_have_writer = @handle.is_open_for_writing(name) else true
+    may_have_writer and input.holds_mesh(@handle.open(name))
   } catch io.Error { reason: :missing | :denied, .. } {
     false  // Another run has just removed it, or this user couldn't have opened it.
   }
 }
 
-// An open folder doesn't follow links, so that takes its path.
-fn leads_to(folder: io.Folder, path: Path, name: Str, file: io.Stat) -> Bool {
-  entry = folder.stat(name) else return false
-  target = if entry.kind == :link { io.stat("{path}/{name}") } else { entry }
-  target is some(found) and found.is_same_file(file)
-}
-
 // Gives `write` an empty file for each of `wanted`, and then saves what it wrote. Every old result
 // is removed, even if it isn't one of those.
-pub fn save<R: Owned>(
-  folder: io.Folder,
+pub fn OutputFolder.save<R: Owned>(
+  self,
   wanted: [Output],
   write: fn(Files) -> R fails io.Error,
 ) -> R {
@@ -72,6 +85,9 @@ pub fn save<R: Owned>(
 
   claim if succeeds { io.Folder.rename never failed _ }
 
+  folder = @handle
+
+  // Every run's drafts have the same names, so runs into one folder have to take turns.
   _lock = folder.lock()
   remove_drafts(folder)
   {

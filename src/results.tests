@@ -2,12 +2,12 @@ import system { FakeDisk }
 
 with Fs, Disk, FileInfo, FileControl = FakeDisk.new()
 
-fn out_folder() -> io.Folder { Destination.at("out").into_folder("out") }
+fn out_folder() -> OutputFolder { Destination.at("out").into_folder() }
 
 fn path_of(output: Output) -> Path { "out/{output.file_name}" }
 
 fn save_text(text: Str, wanted: [Output] = Output.all) {
-  _ = save(out_folder(), wanted, files => {
+  _ = out_folder().save(wanted, files => {
     for file in files.opened { file.add(text) }
     true
   })
@@ -43,8 +43,7 @@ test "a power cut leaves one run's files, and all of them if defects.txt is ther
 
 test "a run that fails as it writes leaves nothing behind" {
   save_text("old")
-  expect save<Bool>(
-    out_folder(),
+  expect out_folder().save<Bool>(
     Output.all,
     files => fail files.get(:outer_obj).error(:full),
   ) fails io.Error { reason: :full, .. }
@@ -55,7 +54,7 @@ test "a run that fails as it writes leaves nothing behind" {
 test "a large draft is synced while it's being written, and the save fails if that sync does" {
   will_fail = each(false, true)
   var is_saved = true
-  _ = save(out_folder(), Output.all, files => {
+  _ = out_folder().save(Output.all, files => {
     files.get(:outer_obj).add(List.filled(min_sync_bytes, 'x'))
     Disk.failing_syncs = Int(will_fail)
     _ = tasks.sleep(1s)
