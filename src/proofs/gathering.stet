@@ -179,6 +179,17 @@ proof fn sorting_keeps_an_item(items: [Item], shift: Shift, count: Int, item: It
   if count > 0 { sorting_keeps_an_item(items, shift, count - 1, item) }
 }
 
+pub proof fn each_item_comes_back_once(store: Store, bucket: Size) {
+  spec (items, shift) = (store.items_in(bucket), store.buckets.shift)
+  claim is_permutation(store.sorted_items(bucket), items)
+
+  prove every item: Item {
+    store.sorted_items(bucket).count_of(item) == items.count_of(item)
+  } by {
+    sorting_keeps_an_item(items, shift, 1 << shift, item)
+  }
+}
+
 proof fn corners_start_in_order(items: [Item], shift: Shift, count: Int, corner: Int) {
   require count >= 0, corner >= 0
 
