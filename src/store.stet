@@ -1,4 +1,5 @@
-// Keeps many millions of small items, packed and filed by their lowest corner.
+// Keeps many millions of small items, packed and filed by their lowest corner. An item is a
+// tetrahedron (tetrahedra.stet) or a far face (matching.stet).
 //
 // Each batch of items is dealt into buckets by itself, so any core can make one. A bucket's items
 // are later gathered from all the batches, and memory is freed a shelf of buckets at a time.
@@ -29,7 +30,12 @@ pub fn Buckets.last_corner(self) -> Int {
 
 pub const shelf_buckets = 8
 
-// A note is a small tag, and a turn from 0 to 3.
+// A note is a tag and a turn, which keep what filing a tetrahedron would otherwise lose:
+// - The tag says which tetrahedron it is. It counts from the start of its part of the file, so it's
+//   small, and a batch can be packed before that part's place is known. `Store.add` adds the rest.
+// - The turn, from 0 to 3, is where the file listed its lowest corner, which is now first. With it,
+//   a defect's corners can be reported in the file's order.
+// Far faces have no notes.
 pub const tag_bits = 17
 
 pub type Note = u32 where it < 4 << tag_bits

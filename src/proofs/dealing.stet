@@ -138,7 +138,7 @@ proof fn dealing_one_more(
 ) {
   require 0 <= at < bins.size, bins[at] >= 0, format.has_dealt_all(before, columns, bins, at)
   require layout.is_sound(format.shift), layout.has_format(format)
-  require layout.has_packed(lane, columns.values(at, format.shift), 5)
+  require layout.has_packed(lane, columns.values(at, format.shift), note_field)
 
   spec (shelf, record) = (bins[at] / shelf_buckets, next_record(bins, at, bins[at]))
   spec start = record * format.size

@@ -28,27 +28,27 @@ spec fn Field.fits(self, value: u32) -> Bool { (u64(value -% @least) >> @bits) =
 
 spec fn Layout.is_sound(self, shift: Shift) -> Bool {
   @fields[0] == Field { least: 0, first_bit: 0, bits: shift }
-    and (every k in 1..6 { @fields[k].first_bit == @fields[k - 1].end() })
-    and @fields[5].least == 0
-    and (@fields[5].bits == 0 or @fields[5].bits == tag_bits + 2)
-    and @fields[5].end() <= 8 * @item_bytes
+    and (every k in 1..field_count { @fields[k].first_bit == @fields[k - 1].end() })
+    and @fields[note_field].least == 0
+    and (@fields[note_field].bits == 0 or @fields[note_field].bits == tag_bits + 2)
+    and @fields[note_field].end() <= 8 * @item_bytes
 }
 
 // What goes in each of an item's fields.
-spec fn Columns.values(self, at: Int, shift: Shift) -> [u32; 6] {
+spec fn Columns.values(self, at: Int, shift: Shift) -> [u32; field_count] {
   item = @item(at)
   [a, b, c] = item.numbers
   [item.low & ((u32(1) << shift) - 1), a, b, c, item.material_bits, @notes.get(at) else 0]
 }
 
-spec fn Layout.fits(self, values: [u32; 6]) -> Bool {
-  every k in 0..6 { @fields[k].fits(values[k]) }
+spec fn Layout.fits(self, values: [u32; field_count]) -> Bool {
+  every k in 0..field_count { @fields[k].fits(values[k]) }
 }
 
 spec fn Layout.suits(self, columns: Columns, shift: Shift) -> Bool {
   columns.are_even()
     and @is_sound(shift)
-    and (if columns.notes.is_empty() { @fields[5].bits == 0 })
+    and (if columns.notes.is_empty() { @fields[note_field].bits == 0 })
     and every at in 0..columns.lows.size { @fits(columns.values(at, shift)) }
 }
 
@@ -118,10 +118,10 @@ spec fn Field.is_in(self, lane: Lane, value: u32) -> Bool {
 }
 
 // Whether a lane has the fields up to the `last`.
-spec fn Layout.has_packed(self, lane: Lane, values: [u32; 6], last: Int) -> Bool {
+spec fn Layout.has_packed(self, lane: Lane, values: [u32; field_count], last: Int) -> Bool {
   opaque
 
-  0 <= last < 6
+  0 <= last < field_count
     and is_clean(lane, @fields[last].end())
     and every k in 0..last + 1 { @fields[k].is_in(lane, values[k]) }
 }
@@ -146,8 +146,14 @@ proof fn packing_a_field(field: Field, lane: Lane, value: u32) {
   }
 }
 
-proof fn packing_the_next(layout: Layout, shift: Shift, lane: Lane, values: [u32; 6], k: Int) {
-  require 1 <= k < 6,
+proof fn packing_the_next(
+  layout: Layout,
+  shift: Shift,
+  lane: Lane,
+  values: [u32; field_count],
+  k: Int,
+) {
+  require 1 <= k < field_count,
     layout.is_sound(shift),
     layout.fits(values),
     layout.has_packed(lane, values, k - 1)
@@ -198,7 +204,7 @@ proof fn adding_to_a_chunk(
   count: Size,
   n: Int,
 ) {
-  require 1 <= n < 6, layout.suits(columns, shift), start + count <= columns.lows.size
+  require 1 <= n < field_count, layout.suits(columns, shift), start + count <= columns.lows.size
   require layout.has_chunk(before, columns, shift, start, count, n - 1)
 
   spec field = layout.fields[n]
@@ -278,11 +284,11 @@ spec fn mask_of(bits: Bits) -> u32 {
 }
 
 spec fn Layout.is_read_by(self, unpacker: Unpacker) -> Bool {
-  note = @fields[5]
-  (every k in 0..6 {
+  note = @fields[note_field]
+  (every k in 0..field_count {
     unpacker.first_bits[k] == @fields[k].first_bit and unpacker.bases[k] == @fields[k].least
   })
-    and (every k in 0..5 { unpacker.masks[k] == mask_of(@fields[k].bits) })
+    and (every k in 0..note_field { unpacker.masks[k] == mask_of(@fields[k].bits) })
     and unpacker.masks[tag_lane] == (mask_of(note.bits) & ((1 << tag_bits) - 1))
     and unpacker.masks[turn_lane] == mask_of(note.bits) >> tag_bits
     and unpacker.first_bits[turn_lane] == note.first_bit + tag_bits
@@ -313,7 +319,9 @@ proof fn packed_bytes_hold_the_item(
 ) {
   spec values = columns.values(at, shift)
 
-  require layout.is_sound(shift), layout.is_read_by(unpacker), layout.has_packed(lane, values, 5)
+  require layout.is_sound(shift),
+    layout.is_read_by(unpacker),
+    layout.has_packed(lane, values, note_field)
   require bytes.size == layout.item_bytes, has_bytes_of(bytes, lane)
 
   claim unpacker.holds(bytes, columns.item(at), shift)
@@ -324,7 +332,12 @@ proof fn packed_bytes_hold_the_item(
     a_field_is_picked(field, bytes, lane, values[k])
   }
 
-  a_note_splits(bytes, layout.fields[5].first_bit, mask_of(layout.fields[5].bits), values[5])
+  a_note_splits(
+    bytes,
+    layout.fields[note_field].first_bit,
+    mask_of(layout.fields[note_field].bits),
+    values[note_field],
+  )
 }
 
 spec fn are_words_of(words: [u32; 8], bytes: [u8]) -> Bool {

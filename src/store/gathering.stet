@@ -197,8 +197,6 @@ inline fn Store.place_run<T: Plain>(
     }
 
     for k in 0..count {
-      invariant counting.are_placed(sorted, made, bins, done + k)
-
       item = run.item(start + k, size, unpacker)
       proof counting.placing_one_more(sorted, made, bins, done + k)
       sorted[places[k]] = make(item)

@@ -8,7 +8,11 @@ type Bits = Int where 0 <= it <= 32
 
 // An item begins with its corner's place in the bucket. Then come its three numbers, its material
 // and its note, each in as few bits as its batch needs.
-data Layout { fields: [Field; 6], item_bytes: ItemBytes }
+data Layout { fields: [Field; field_count], item_bytes: ItemBytes }
+
+const material_field = 4
+const note_field = 5
+const field_count = 6
 
 type ItemBytes = Int where 8 <= it <= 24
 
@@ -36,16 +40,18 @@ inline fn Layout.new(columns: Columns, shift: Shift) -> Layout {
   proved require columns.are_even()
   claim result.suits(columns, shift)
 
-  var fields = [Field { least: 0, first_bit: 0, bits: shift }; 6]
+  var fields = [Field { least: 0, first_bit: 0, bits: shift }; field_count]
   for k in 0..3 {
     (least, most) = extremes(columns.numbers[k])
     fields[k + 1] = fields[k].next(least, most)
   }
 
   (least, most) = extremes(columns.materials)
-  fields[4] = fields[3].next(least, most)
-  fields[5] = fields[4].next(0, if columns.notes.is_empty() { 0 } else { (4 << tag_bits) - 1 })
-  Layout { fields, item_bytes: max((fields[5].first_bit + fields[5].bits).ceil_div(8), 8) }
+  fields[material_field] = fields[material_field - 1].next(least, most)
+  highest_note = if columns.notes.is_empty() { 0 } else { (4 << tag_bits) - 1 }
+  note = fields[material_field].next(0, highest_note)
+  fields[note_field] = note
+  Layout { fields, item_bytes: max((note.first_bit + note.bits).ceil_div(8), 8) }
 }
 
 const chunk_size = 128
@@ -90,7 +96,7 @@ inline fn Layout.pack(
 ) {
   require count <= chunk_size
   proved require @suits(columns, shift)
-  claim @has_chunk(words, columns, shift, start, count, 5)
+  claim @has_chunk(words, columns, shift, start, count, note_field)
 
   for k, low in columns.lows[start..][..count] { words[0][k] = low & ((u32(1) << shift) - 1) }
   proof starting_a_chunk(self, words, columns, shift, start, count)
@@ -101,14 +107,14 @@ inline fn Layout.pack(
   }
 
   spec with_numbers = words
-  @fields[4].pack(columns.materials[start..][..count], edit words, x => u32.wrap(x))
-  proof adding_to_a_chunk(self, with_numbers, words, columns, shift, start, count, 4)
+  @fields[material_field].pack(columns.materials[start..][..count], edit words, x => u32.wrap(x))
+  proof adding_to_a_chunk(self, with_numbers, words, columns, shift, start, count, material_field)
   spec with_materials = words
   if not columns.notes.is_empty() {
-    @fields[5].pack(columns.notes[start..][..count], edit words, x => x)
+    @fields[note_field].pack(columns.notes[start..][..count], edit words, x => x)
   }
 
-  proof adding_to_a_chunk(self, with_materials, words, columns, shift, start, count, 5)
+  proof adding_to_a_chunk(self, with_materials, words, columns, shift, start, count, note_field)
 }
 
 // An item's last 8 bytes are stored by themselves, so that no store reaches the next item.
@@ -155,9 +161,10 @@ const vector_bytes = 32
 // Where each of an Item's fields is among its bits, and what to add to it.
 data Unpacker { first_bits: [u32; 8] = [0; 8], masks: [u32; 8] = [0; 8], bases: [u32; 8] = [0; 8] }
 
+// Each field is unpacked in the lane of the same number, but a note's turn gets a lane of its own.
 const low_lane = 0
-const tag_lane = 5
-const turn_lane = 6
+const tag_lane = note_field
+const turn_lane = field_count
 
 fn Layout.unpacker(self) -> Unpacker {
   claim @is_read_by(result)
