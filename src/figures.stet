@@ -67,11 +67,21 @@ fn VectorSum.add(edit self, weight: F64, term: Vec3<F64>) {
 
 fn VectorSum.value(self) -> Vec3<F64> { Vec3 { x: @x.value(), y: @y.value(), z: @z.value() } }
 
-// A weighted mean of places from `low` to `high`. Each axis is summed in a unit that suits it.
-data Mean { low: Vec3<F64>, high: Vec3<F64>, units: Vec3<F64>, sum: VectorSum = VectorSum {} }
+// A weighted mean of places from `low` to `high`. Each axis is summed in a unit that suits it,
+// which is 2 to the power of that axis's exponent.
+data Mean {
+  low: Vec3<F64>,
+  high: Vec3<F64>,
+  exponents: [Int; 3],
+  units: Vec3<F64>,
+  sum: VectorSum = VectorSum {},
+}
 
 fn Mean.within(low: Vec3<F64>, high: Vec3<F64>) -> Mean {
-  Mean { low, high, units: low.abs().max(high.abs()).map(size => F64(0.5).ldexp(size.frexp().1)) }
+  size = low.abs().max(high.abs())
+  (x, y, z) = (size.x.frexp().1 - 1, size.y.frexp().1 - 1, size.z.frexp().1 - 1)
+  units = Vec3 { x: F64(1).ldexp(x), y: F64(1).ldexp(y), z: F64(1).ldexp(z) }
+  Mean { low, high, exponents: [x, y, z], units }
 }
 
 fn Mean.add(edit self, weight: F64, place: Vec3<F64>) { @sum.add(weight, place.over(@units)) }
@@ -81,13 +91,11 @@ fn Mean.add(edit self, weight: F64, place: Vec3<F64>) { @sum.add(weight, place.o
 fn Mean.value(self, total_weight: F64, scale: Scale) -> Vec3<F64> {
   mean = @sum.value().map(part => part / total_weight)
   scaled = Vec3 {
-    x: scale.length(mean.x, exponent_of(@units.x)),
-    y: scale.length(mean.y, exponent_of(@units.y)),
-    z: scale.length(mean.z, exponent_of(@units.z)),
+    x: scale.length(mean.x, @exponents[0]),
+    y: scale.length(mean.y, @exponents[1]),
+    z: scale.length(mean.z, @exponents[2]),
   }
 
   (one_end, other_end) = (@low.scale(scale.factor), @high.scale(scale.factor))
   scaled.max(one_end.min(other_end)).min(one_end.max(other_end))
 }
-
-fn exponent_of(power_of_two: F64) -> Int { power_of_two.frexp().1 - 1 }
