@@ -10,14 +10,15 @@ const max_lines = block_bytes / 8
 // A coordinate's digits are lined up at the right of a row, without their decimal point.
 const row_size = 32
 
-data Scale { exponent: i16 = 0, sign: i16 = 1 }
+// A number is its digits, read as a whole number, times `sign` and 10^`exponent`.
+data Multiplier { exponent: i16 = 0, sign: i16 = 1 }
 
 // Holds one axis of a block at a time. Each line's words depend on the one before, so the processor
 // can overlap more of its work by going down the lines than along them.
 pub type Scanner {
   positions: [u16; max_lines] = [0; max_lines],
   rows: [u8; max_lines * row_size] = [0; max_lines * row_size],
-  scales: [Scale; max_lines] = [Scale {}; max_lines],
+  multipliers: [Multiplier; max_lines] = [Multiplier {}; max_lines],
   eights: [u32; 4 * max_lines] = [0; 4 * max_lines],
   coordinates: [[F64; max_lines]; 3] = [[0.0; max_lines]; 3],
 }
@@ -61,7 +62,7 @@ simd fn Scanner.scan_axis(edit self, text: [u8], count: Size) -> Bool {
       text,
       @positions[line],
       edit @rows.chunk(line, row_size),
-      edit @scales[line],
+      edit @multipliers[line],
     ) else return false
     @positions[line] = u16(next)
   }
@@ -82,9 +83,9 @@ simd fn Scanner.convert_axis(edit self, axis: Int, count: Size) -> Bool {
     eights = @eights.chunk(line, 4)
     if eights[0] != 0 or eights[1] >= 900 { return false }
     whole = (Int(eights[1]) * 100_000_000 + Int(eights[2])) * 100_000_000 + Int(eights[3])
-    size = decimal.nearest_float(whole, @scales[line].exponent)
+    size = decimal.nearest_float(whole, @multipliers[line].exponent)
     if size > F64.max_value() { return false }
-    @coordinates[axis][line] = size * F64(@scales[line].sign)
+    @coordinates[axis][line] = size * F64(@multipliers[line].sign)
   }
 
   true
@@ -106,7 +107,12 @@ inline fn after_digits(text: [u8], start: Size) -> Size {
 }
 
 // Returns where the next word can start, or none if this one isn't a usual number and a blank.
-inline fn scan_coordinate(text: [u8], from: Size, edit row: [u8], edit scale: Scale) -> Size? {
+inline fn scan_coordinate(
+  text: [u8],
+  from: Size,
+  edit row: [u8],
+  edit multiplier: Multiplier,
+) -> Size? {
   require row.size == row_size
 
   sign_at = after_blanks(text, from)
@@ -142,7 +148,7 @@ inline fn scan_coordinate(text: [u8], from: Size, edit row: [u8], edit scale: Sc
     if not is_blank(text[end]) { return none }
   }
 
-  scale = Scale { exponent: i16(exponent - places), sign: 1 - 2 * i16(is_negative) }
+  multiplier = Multiplier { exponent: i16(exponent - places), sign: 1 - 2 * i16(is_negative) }
   end + 1
 }
 
