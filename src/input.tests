@@ -2,6 +2,7 @@ import random
 import system { FakeDisk }
 import ./mesh { Tetrahedron }
 import ./plain { PlainMesh }
+import ./reader_helpers { outcome, read_whole }
 
 with Fs, Disk, FileInfo, FileControl = FakeDisk.new()
 
@@ -45,22 +46,13 @@ test "a file or a stream gives the same mesh, however it's divided" (seed: u32) 
   expect plain.unfiled(read_stream(io.reader("mesh"), other, reads_triangles)) == expected
 }
 
-fn outcome(read: fn() -> Mesh fails medit.BadFile | io.Error) -> Text {
-  "{plain.unfiled(read() catch medit.BadFile(bad) { return "{bad.line}: {bad.message}" })}"
-}
-
 test "a damaged file has the same complaint, however it's divided" (seed: u32, is_cut: Bool) {
   var rng = random.new(seed), text = some_file(edit rng).0.into_bytes()
   at = rng.below(text.size)
   if is_cut { text.truncate(at) } else { text[at] = "x 0\n#"[rng.below(5)] }
   io.save("mesh", text)
   reads_triangles = each(false, true)
-  whole = outcome(() => {
-    var reader = medit.Reader.new(reads_triangles: reads_triangles)
-    reader.feed(text)
-    reader.finish()
-  })
-
+  whole = outcome(() => read_whole(text, reads_triangles))
   (one, other) = (some_sizes(edit rng), some_sizes(edit rng))
   expect outcome(() => read_mesh(:file(io.open("mesh")), one, reads_triangles)) == whole
   expect outcome(() => read_stream(io.reader("mesh"), other, reads_triangles)) == whole

@@ -1,6 +1,7 @@
 import random
 import ./mesh { Tetrahedron }
 import ./plain { PlainMesh }
+import ./reader_helpers { outcome, pick, read_whole }
 
 const sample = """
   # One tetrahedron.
@@ -23,9 +24,12 @@ const sample = """
   """
 
 fn parse(text: [u8], reads_triangles: Bool = false) -> PlainMesh {
-  var reader = Reader.new(reads_triangles: reads_triangles)
-  reader.feed(text)
-  plain.unfiled(reader.finish())
+  plain.unfiled(read_whole(text, reads_triangles))
+}
+
+// The outcome for the sample, once a part of it is replaced.
+fn outcome_with(part: Str, replacement: Str, reads_triangles: Bool = false) -> Text {
+  outcome(() => read_whole(sample.replace(part, replacement), reads_triangles))
 }
 
 test "a file reads the same with either line ending, wherever its blocks are cut" {
@@ -40,42 +44,38 @@ test "a file reads the same with either line ending, wherever its blocks are cut
   expect solid.tetrahedra == [Tetrahedron { corners: [0, 1, 2, 3], material: 17 }]
 }
 
-fn complaint(part: Str, replacement: Str) -> Text {
-  _ = parse(sample.replace(part, replacement)) catch e { return "{e.line}: {e.message}" }
-  "none"
-}
-
 test "each mistake is reported with its line" {
-  expect complaint(sample, "") == "1: {not_medit}"
-  expect complaint("MeshVersionFormatted 2", "$MeshFormat") == "2: {not_medit}"
-  expect complaint(" 3\nV", " 2\nV") == "4: the dimension has to be 3"
-  expect complaint("Vertices 4", "Vertices -4") == "5: expected a whole number from 0 to 2147483647"
-  expect complaint("Vertices 4", "Vertices 3") == "10: the section above has 4 records, but says 3"
-  expect complaint("Vertices 4", "Vertices 2147483647")
+  expect outcome_with(sample, "") == "1: {not_medit}"
+  expect outcome_with("MeshVersionFormatted 2", "$MeshFormat") == "2: {not_medit}"
+  expect outcome_with(" 3\nV", " 2\nV") == "4: the dimension has to be 3"
+  expect outcome_with("Vertices 4", "Vertices -4")
+    == "5: expected a whole number from 0 to 2147483647"
+  expect outcome_with("Vertices 4", "Vertices 3")
+    == "10: the section above has 4 records, but says 3"
+  expect outcome_with("Vertices 4", "Vertices 2147483647")
     == "10: expected a vertex: three finite coordinates and a label (number 5 of 2147483647)"
-  expect complaint("1 0 0 1", "NaN 0 0 1")
+  expect outcome_with("1 0 0 1", "NaN 0 0 1")
     == "7: expected a vertex: three finite coordinates and a label (number 2 of 4)"
-  expect complaint("Triangles", "Vertices") == "10: the vertices are listed twice"
-  expect complaint("Triangles", "7") == "10: expected a keyword"
-  expect complaint("Hexahedra 0", "Hexahedra 1")
+  expect outcome_with("Triangles", "Vertices") == "10: the vertices are listed twice"
+  expect outcome_with("Triangles", "7") == "10: expected a keyword"
+  expect outcome_with("Hexahedra 0", "Hexahedra 1")
     == "13: the mesh has solids other than four-cornered tetrahedra"
-  expect complaint("Vertices", "Normals") == "14: Vertices has to come before Tetrahedra"
-  expect complaint("4 17", "5 17")
+  expect outcome_with("Vertices", "Normals") == "14: Vertices has to come before Tetrahedra"
+  expect outcome_with("4 17", "5 17")
     == "16: expected a tetrahedron: four corners from 1 to 4 and a material (number 1 of 1)"
-  expect complaint("Tetrahedra", "Edges") == "17: there is no Tetrahedra section"
-  expect complaint("End", "End\nTetrahedra") == "18: there is more after End"
+  expect outcome_with("Tetrahedra", "Edges") == "17: there is no Tetrahedra section"
+  expect outcome_with("End", "End\nTetrahedra") == "18: there is more after End"
 }
 
 test "solids aren't skipped along with another section, or for how they're spelled" {
   brick = "1\n1 2 3 4 1 2 3 4 7"
-  expect complaint("9\nHexahedra 0", "9 Hexahedra {brick}") == "12: a keyword has to begin its line"
-  expect complaint("End", "Edges 0 Tetrahedra 1\n4 3 2 1 7\nEnd")
+  expect outcome_with("9\nHexahedra 0", "9 Hexahedra {brick}")
+    == "12: a keyword has to begin its line"
+  expect outcome_with("End", "Edges 0 Tetrahedra 1\n4 3 2 1 7\nEnd")
     == "17: a keyword has to begin its line"
-  expect complaint("Hexahedra 0", "Hexaedra {brick}")
+  expect outcome_with("Hexahedra 0", "Hexaedra {brick}")
     == "13: the mesh has solids other than four-cornered tetrahedra"
 }
-
-fn pick(edit rng: random.Rng, choices: [Str]) -> Text { choices[rng.below(choices.size)] }
 
 // It has no final line feed, and is often long enough for the vector code.
 fn skipped_section(edit rng: random.Rng) -> Text {
@@ -102,7 +102,8 @@ test "more solids get a file refused wherever they are, and other sections don't
   expect parse("{start} 0{gap}Wedges 20{rest}") fails BadFile { .. }
 }
 
-// These are the ticket's words, apart from the reader's own list.
+// This is README.md's list. It's kept apart from the reader's own, so that a slip in that one
+// shows.
 const skippable = "Edge Triangles Quadrilaterals Polygons Corners Ridges Required Normal Tangent "
   + "Parallel Periodic SolAt SubDomain VertexOn VerticesOn AngleOf BoundingBox Identifier Geometry "
   + "Time Iterations"
@@ -166,11 +167,11 @@ test "in a skipped section, names and numbers that aren't finite aren't keywords
     "Geometry parts/left bracket.geo",
     "Edges many",
   ] {
-    expect complaint("End", "Normals\n{line}\nEnd") == "none"
+    expect parse(sample.replace("End", "Normals\n{line}\nEnd")) == parse(sample)
   }
 
-  expect complaint("End", "nan 0 0\nEnd") == "17: unknown keyword nan"
-  expect complaint("End", "Normals\nnan Prisms 1\nEnd") == "18: a keyword has to begin its line"
+  expect outcome_with("End", "nan 0 0\nEnd") == "17: unknown keyword nan"
+  expect outcome_with("End", "Normals\nnan Prisms 1\nEnd") == "18: a keyword has to begin its line"
 }
 
 test "a file with a record lost or written twice is refused" {
@@ -214,30 +215,29 @@ test "triangles are read from either side of the tetrahedra, but only if they're
   expect parse(text) == parse(without, reads_triangles: true)
 }
 
-// The mistake has to go unnoticed while triangles are skipped.
-fn triangle_complaint(part: Str, replacement: Str) -> Text {
-  text = sample.replace(part, replacement)
-  expect parse(text) == parse(sample)
-  _ = parse(text, reads_triangles: true) catch e { return "{e.line}: {e.message}" }
-  "none"
-}
-
-test "triangles are checked as strictly as tetrahedra" {
+test "triangles are checked as strictly as tetrahedra, but only if they're asked for" {
   expected = "expected a triangle: three corners from 1 to 4 and a label"
-  for line in ["1 2 5 9", "0 2 3 9", "1 2 3", "1 2 3 9 9", "1 2 3 2147483648", "1 2 3 1.5"] {
-    expect triangle_complaint("1 2 3 9", line) == "12: {expected} (number 1 of 1)"
+  bad_lines = ["1 2 5 9", "0 2 3 9", "1 2 3", "1 2 3 9 9", "1 2 3 2147483648", "1 2 3 1.5"]
+  var mistakes: List<(Text, Text, Text)> = [
+    ("Triangles\n1", "Triangles\n2", "13: {expected} (number 2 of 2)"),
+    ("Triangles\n1", "Triangles\n0", "13: the section above has 1 records, but says 0"),
+    ("Triangles\n1", "Triangles", "11: expected a whole number from 0 to 2147483647"),
+    ("End", "Triangles 0\nEnd", "17: the triangles are listed twice"),
+    ("Vertices", "Triangles 0\nVertices", "5: Vertices has to come before Triangles"),
+    ("Triangles", "Edges 0 Triangles", "10: a keyword has to begin its line"),
+    ("End", "End Triangles 0", "17: a keyword has to begin its line"),
+  ]
+  for line in bad_lines {
+    mistakes.push(("1 2 3 9", line, "12: {expected} (number 1 of 1)"))
   }
 
-  expect triangle_complaint("Triangles\n1", "Triangles\n2") == "13: {expected} (number 2 of 2)"
-  expect triangle_complaint("Triangles\n1", "Triangles\n0")
-    == "13: the section above has 1 records, but says 0"
-  expect triangle_complaint("Triangles\n1", "Triangles")
-    == "11: expected a whole number from 0 to 2147483647"
-  expect triangle_complaint("End", "Triangles 0\nEnd") == "17: the triangles are listed twice"
-  expect triangle_complaint("Vertices", "Triangles 0\nVertices")
-    == "5: Vertices has to come before Triangles"
-  expect triangle_complaint("Triangles", "Edges 0 Triangles")
-    == "10: a keyword has to begin its line"
-  expect triangle_complaint("End", "End Triangles 0") == "17: a keyword has to begin its line"
-  expect triangle_complaint("End", "RequiredTriangles 1\n1\nEnd") == "none"
+  for (part, replacement, complaint) in mistakes {
+    expect outcome_with(part, replacement, reads_triangles: true) == complaint
+    expect parse(sample.replace(part, replacement)) == parse(sample)
+  }
+
+  required = sample.replace("End", "RequiredTriangles 1\n1\nEnd")
+  for reads_triangles in [false, true] {
+    expect parse(required, reads_triangles) == parse(sample, reads_triangles)
+  }
 }

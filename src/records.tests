@@ -1,4 +1,5 @@
 import random
+import ./reader_helpers { pick }
 
 fn rows_of(listing: Listing) -> List<Tetrahedron> {
   List.filled_by(listing.size(), at => {
@@ -58,8 +59,6 @@ test "a number of any length is read whole, and only if a word's end follows it"
 fn some_digits(edit rng: random.Rng, count: Int) -> Text {
   List.filled_by(count, _ => "{rng.below(10)}").join("")
 }
-
-fn pick(edit rng: random.Rng, choices: [Str]) -> Text { choices[rng.below(choices.size)] }
 
 fn some_coordinate(edit rng: random.Rng) -> Text {
   whole = some_digits(edit rng, 1 + rng.below(4))
