@@ -60,6 +60,23 @@ test "a misspelled heading is bad input" with scenarios {
   })
 }
 
+test "a missing End, an extra record or a stray word is bad input" with scenarios {
+  with_tool(() => {
+    expect_refused(
+      "{preamble}{corner}",
+      "line 11: the file stops before End, so it may be cut short",
+    )
+    expect_refused(
+      "{preamble}{corner}4 3 2 1 1\nEnd\n",
+      "line 13: the section above has 2 records, but says 1",
+    )
+    expect_refused(
+      "{preamble}{corner}Edges\n1\n1 2 0 sharp\nEnd\n",
+      "line 14: unknown keyword sharp",
+    )
+  })
+}
+
 test "a zero byte is bad input, even in a comment" with scenarios {
   with_tool(() => {
     expect_refused(

@@ -32,7 +32,8 @@ test "the mesh is never replaced by a result" with scenarios {
     write_file("out/outer.obj", defective)
     expect run_command("out/outer.obj out")
       == CommandResult { exit_code: 2, stderr: "skin: the results would replace the mesh\n" }
-    expect run_command("defective defective").exit_code == 3
+    ran = run_command("defective defective")
+    expect ran.exit_code == 3 and ran.stdout == "" and ran.stderr.contains("weren't saved")
     expect read_file("out/outer.obj") == defective and read_file("defective") == defective
   })
 }

@@ -1,7 +1,9 @@
 // The command with --scale.
 import server/scenarios { CommandResult, read_file, run_command }
 import ../main { with_tool }
-import ./common { bracket, bracket_summary, corner_summary, one_defect_summary, run_on, saved_in }
+import ./common {
+  bracket, bracket_summary, corner, corner_summary, one_defect_summary, run_on, saved_in,
+}
 
 // The bracket's sections, with `unit` written after each coordinate.
 fn bracket_sections(unit: Str, extra_vertices: [Str], triangles: Str = "") -> Text {
@@ -26,6 +28,16 @@ test "the results can be in other units" with scenarios {
     expect run_command("--scale 25.4 - out", input: bracket)
       == CommandResult { stdout: bracket_summary }
     expect read_file("out/outer.obj") is some(drawn) and drawn.lines()[1] == "v 25.4 25.4 0"
+  })
+}
+
+test "a negative factor turns the faces" with scenarios {
+  with_tool(() => {
+    expect run_on(corner, " --scale -2 --patches 90") == CommandResult {
+      stdout: "{corner_summary}2 patches, 0 labeled faces, 0 unused triangles\n",
+    }
+
+    expect read_file("out/outer.csv") is some(text) and text.lines()[1] == "1,2,3,1,1,1"
   })
 }
 
