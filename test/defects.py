@@ -8,22 +8,18 @@ import os
 import random
 import subprocess
 
+from meshes import joined, volume, write_mesh
+
 rng = random.Random(1)
 
 
-def volume(points, corners):
-    a, *others = [points[corner - 1] for corner in corners]
-    u, v, w = [[q[k] - a[k] for k in range(3)] for q in others]
-    return sum((u[k - 2] * v[k - 1] - u[k - 1] * v[k - 2]) * w[k] for k in range(3))
-
-
-def joined(numbers, separator=" "):
-    return separator.join(map(str, numbers))
+def volume_of(points, corners):
+    return volume(*[points[corner - 1] for corner in corners])
 
 
 def plain_results(points, tetrahedra):
     """Returns the lines of outer.csv, boundaries.csv and defects.txt, without their headings."""
-    volumes = [volume(points, corners) for corners, _ in tetrahedra]
+    volumes = [volume_of(points, corners) for corners, _ in tetrahedra]
     lean = sum((size > 0) - (size < 0) for size in volumes)
     repeated, flat, sides_of = [], [], collections.defaultdict(list)
     for owner, ((corners, material), size) in enumerate(zip(tetrahedra, volumes), 1):
@@ -58,12 +54,8 @@ def plain_results(points, tetrahedra):
 
 
 def compare(name, points, tetrahedra):
-    with open(f"{name}.mesh", "w") as mesh:
-        mesh.write(f"MeshVersionFormatted 2\nVertices {len(points)}\n")
-        mesh.writelines(f"{joined(point)} 0\n" for point in points)
-        mesh.write(f"Tetrahedra {len(tetrahedra)}\n")
-        mesh.writelines(f"{joined(corners)} {material}\n" for corners, material in tetrahedra)
-        mesh.write("End\n")
+    records = [corners + [material] for corners, material in tetrahedra]
+    write_mesh(f"{name}.mesh", points, [("Tetrahedra", records)])
     assert subprocess.run([os.environ["PROGRAM"], f"{name}.mesh", name]).returncode == 1
     outer, boundaries, defects = plain_results(points, tetrahedra)
     assert open(f"{name}/defects.txt").read().splitlines() == defects
@@ -79,7 +71,7 @@ def handed(points, choices, sign):
     """Returns a tetrahedron whose volume has this sign."""
     while True:
         corners = rng.sample(choices, 4)
-        if volume(points, corners) * sign > 0:
+        if volume_of(points, corners) * sign > 0:
             return corners, 1
 
 

@@ -13,6 +13,8 @@ import random
 import subprocess
 import sys
 
+from meshes import normal, obj_groups, write_mesh
+
 SIDE = int(sys.argv[1]) if len(sys.argv) > 1 else 72
 HOLLOW = range(SIDE // 3, 2 * SIDE // 3)
 SEAM = SIDE // 2  # Material 1 is below this height, and material 2 is above it.
@@ -31,16 +33,11 @@ def tetrahedra():
             continue
         a = 1 + x + ROW * y + ROW**2 * z
         for i, j, k in paths:
-            yield f"{a} {a + i} {a + i + j} {a + i + j + k} {1 + (z >= SEAM)}\n"
+            yield a, a + i, a + i + j, a + i + j + k, 1 + (z >= SEAM)
 
 
-def run(name, points, lines):
-    with open(f"{name}.mesh", "w") as mesh:
-        mesh.write(f"MeshVersionFormatted 2\nDimension 3\nVertices\n{len(points)}\n")
-        mesh.writelines(points)
-        mesh.write(f"Tetrahedra\n{len(lines)}\n")
-        mesh.writelines(lines)
-        mesh.write("End\n")
+def run(name, points, records):
+    write_mesh(f"{name}.mesh", points, [("Tetrahedra", records)], is_terse=False)
     subprocess.run([os.environ["PROGRAM"], f"{name}.mesh", name], check=True)
 
 
@@ -49,14 +46,7 @@ def csv_triangles(path):
 
 
 def obj_triangles(path):
-    rows = [line.split() for line in open(path)]
-    points = [tuple(map(float, row[1:])) for row in rows if row[0] == "v"]
-    return [tuple(points[int(n) - 1] for n in row[1:]) for row in rows if row[0] == "f"]
-
-
-def normal(a, b, c):
-    u, v = [[q[k] - a[k] for k in range(3)] for q in (b, c)]
-    return [u[k - 2] * v[k - 1] - u[k - 1] * v[k - 2] for k in range(3)]
+    return [tuple(map(tuple, face)) for _, faces in obj_groups(open(path)) for face in faces]
 
 
 def is_solid(point):
@@ -73,11 +63,11 @@ def scaled(point):
     return tuple(x / 7 for x in point)
 
 
-points = ["%r %r %r 0\n" % scaled(place(corner)) for corner in range(1, ROW**3 + 1)]
-lines = list(tetrahedra())
-run("ordered", points, lines)
-random.Random(1).shuffle(lines)
-run("shuffled", points, lines)
+points = [scaled(place(corner)) for corner in range(1, ROW**3 + 1)]
+records = list(tetrahedra())
+run("ordered", points, records)
+random.Random(1).shuffle(records)
+run("shuffled", points, records)
 
 outer = csv_triangles("ordered/outer.csv")
 assert len(outer) == len(set(outer)) == 12 * (SIDE**2 + len(HOLLOW) ** 2)
@@ -93,7 +83,7 @@ for name, faces in ("outer", outer), ("boundaries", seam):
     assert filecmp.cmp(f"ordered/{name}.obj", f"shuffled/{name}.obj", shallow=False)
     assert csv_triangles(f"shuffled/{name}.csv") == faces
     for row in csv.DictReader(open(f"shuffled/{name}.csv")):
-        *corners, material = lines[int(row["tetrahedron"]) - 1].split()
+        *corners, material = map(str, records[int(row["tetrahedron"]) - 1])
         assert {row[k] for k in "abc"} < set(corners) and row["material"] == material
 
 # In a mirror, each face is turned, so that it still points out of the solid.
@@ -126,8 +116,8 @@ for side in sides:
 # A helix of regular tetrahedra has a crease at every edge.
 LENGTH = 1_000_000
 TWIST = math.acos(-2 / 3)
-points = [f"{math.cos(n * TWIST)} {math.sin(n * TWIST)} {n * 0.61} 0\n" for n in range(LENGTH + 3)]
-run("helix", points, [f"{n + 1} {n + 2} {n + 3} {n + 4} 1\n" for n in range(LENGTH)])
+points = [(math.cos(n * TWIST), math.sin(n * TWIST), n * 0.61) for n in range(LENGTH + 3)]
+run("helix", points, [(n + 1, n + 2, n + 3, n + 4, 1) for n in range(LENGTH)])
 assert len(patches("helix", "0")) == 2 * LENGTH + 2
 
 # Even pressure on a closed surface gives no force.

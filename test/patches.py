@@ -14,25 +14,19 @@ import sys
 from decimal import Decimal
 from fractions import Fraction
 
+from meshes import cross, joined, normal, obj_groups, volume, write_mesh
+
 rng = random.Random(1)
-
-
-def joined(numbers):
-    return " ".join(map(str, numbers))
 
 
 def decimal(fraction):
     return Decimal(fraction.numerator) / fraction.denominator
 
 
-def cross(u, v):
-    return [u[k - 2] * v[k - 1] - u[k - 1] * v[k - 2] for k in range(3)]
-
-
 def measure(corners):
     """Returns a face's area, centroid and unit normal."""
     a, b, c = [[Fraction(x) for x in corner] for corner in corners]
-    product = cross(*[[q[k] - a[k] for k in range(3)] for q in (b, c)])
+    product = normal(a, b, c)
     length = decimal(sum(x * x for x in product)).sqrt()
     centroid = [decimal(sum(xs) / 3) for xs in zip(a, b, c)]
     return length / 2, centroid, [decimal(x) / (length or 1) for x in product]
@@ -71,7 +65,7 @@ def plain_patches(faces, labels, measures, angle):
 def check_figures(written, measures, corners):
     area = sum(face[0] for face in measures)
     shares = [face[0] / area for face in measures] if area else [1]
-    columns = zip(*[centroid + normal for _, centroid, normal in measures])
+    columns = zip(*[centroid + direction for _, centroid, direction in measures])
     means = [sum(share * x for share, x in zip(shares, column)) for column in columns]
     scales = [area] + [decimal(Fraction(max(map(abs, xs)))) for xs in zip(*corners)] + [1, 1, 1]
     for text, figure, scale in zip(written, [area] + means, scales, strict=True):
@@ -84,29 +78,11 @@ def check_figures(written, measures, corners):
 def run(points, tetrahedra, triangles, *options):
     """Returns the exit code, the printed lines, and each result's lines."""
     sections = [("Tetrahedra", tetrahedra), ("Triangles", triangles)]
-    with open("part.mesh", "w") as mesh:
-        mesh.write(f"MeshVersionFormatted 2\nVertices {len(points)}\n")
-        mesh.writelines(f"{joined(point)} 0\n" for point in points)
-        for name, records in rng.sample(sections, 2):
-            mesh.write(f"{name} {len(records)}\n")
-            mesh.writelines(f"{joined(record)}\n" for record in records)
-        mesh.write("End\n")
+    write_mesh("part.mesh", points, rng.sample(sections, 2))
     command = [os.environ["PROGRAM"], "part.mesh", "out", *options]
     ran = subprocess.run(command, stdout=subprocess.PIPE, text=True)
     saved = {name: open(f"out/{name}").read().splitlines() for name in os.listdir("out")}
     return ran.returncode, ran.stdout.splitlines(), saved
-
-
-def obj_groups(lines):
-    points, groups = [], []
-    for kind, *words in map(str.split, lines):
-        if kind == "v":
-            points.append(list(map(float, words)))
-        elif kind == "g":
-            groups.append((words[0], []))
-        else:
-            groups[-1][1].append([points[int(word) - 1] for word in words])
-    return groups
 
 
 def counted(count, noun, ending="s"):
@@ -155,12 +131,6 @@ def compare(points, tetrahedra, triangles, angle):
     _, _, again = run(points, *reordered, "--patches", str(angle))
     assert again["patches.csv"] == saved["patches.csv"] and again["outer.obj"] == saved["outer.obj"]
     assert [int(line.split(",")[5]) for line in again["outer.csv"][1:]] == [row[5] for row in rows]
-
-
-def volume(a, b, c, d):
-    """This is negative if the triangle a, b, c has its back to d."""
-    u, v, w = [[q[k] - a[k] for k in range(3)] for q in (b, c, d)]
-    return sum(x * y for x, y in zip(cross(u, v), w))
 
 
 def compare_scaled(points, tetrahedra, triangles, factor, *options):
