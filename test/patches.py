@@ -1,35 +1,16 @@
 #!/usr/bin/env python3
 """Compares $PROGRAM's patches with a plain version's, which has no limit on its numbers' range.
-Does the same for all of its results with --scale.
 
 It writes its meshes in the working folder. An argument sets how many small ones it tries.
 """
 import collections
 import itertools
 import math
-import os
-import random
-import subprocess
 import sys
-from decimal import Decimal
-from fractions import Fraction
 
-from meshes import cross, joined, normal, obj_groups, volume, write_mesh
-
-rng = random.Random(1)
-
-
-def decimal(fraction):
-    return Decimal(fraction.numerator) / fraction.denominator
-
-
-def measure(corners):
-    """Returns a face's area, centroid and unit normal."""
-    a, b, c = [[Fraction(x) for x in corner] for corner in corners]
-    product = normal(a, b, c)
-    length = decimal(sum(x * x for x in product)).sqrt()
-    centroid = [decimal(sum(xs) / 3) for xs in zip(a, b, c)]
-    return length / 2, centroid, [decimal(x) / (length or 1) for x in product]
+from blocks import ANGLES, SHAPES, block, rng, run, small_block
+from figures import check_figures, measure
+from meshes import cross, joined, obj_groups
 
 
 def degrees_between(u, v):
@@ -60,29 +41,6 @@ def plain_patches(faces, labels, measures, angle):
         if patch:
             patches.append(sorted(patch))
     return patches
-
-
-def check_figures(written, measures, corners):
-    area = sum(face[0] for face in measures)
-    shares = [face[0] / area for face in measures] if area else [1]
-    columns = zip(*[centroid + direction for _, centroid, direction in measures])
-    means = [sum(share * x for share, x in zip(shares, column)) for column in columns]
-    scales = [area] + [decimal(Fraction(max(map(abs, xs)))) for xs in zip(*corners)] + [1, 1, 1]
-    for text, figure, scale in zip(written, [area] + means, scales, strict=True):
-        if float(figure) == math.inf:
-            assert text == "inf"
-        else:
-            assert abs(Decimal(text) - figure) <= scale * Decimal(2e-14) + Decimal(5e-324), text
-
-
-def run(points, tetrahedra, triangles, *options):
-    """Returns the exit code, the printed lines, and each result's lines."""
-    sections = [("Tetrahedra", tetrahedra), ("Triangles", triangles)]
-    write_mesh("part.mesh", points, rng.sample(sections, 2))
-    command = [os.environ["PROGRAM"], "part.mesh", "out", *options]
-    ran = subprocess.run(command, stdout=subprocess.PIPE, text=True)
-    saved = {name: open(f"out/{name}").read().splitlines() for name in os.listdir("out")}
-    return ran.returncode, ran.stdout.splitlines(), saved
 
 
 def counted(count, noun, ending="s"):
@@ -133,81 +91,10 @@ def compare(points, tetrahedra, triangles, angle):
     assert [int(line.split(",")[5]) for line in again["outer.csv"][1:]] == [row[5] for row in rows]
 
 
-def compare_scaled(points, tetrahedra, triangles, factor, *options):
-    solid = points, tetrahedra, triangles
-    code, printed, without = run(*solid, *options)
-    scaled_code, scaled_printed, saved = run(*solid, *options, "--scale", repr(factor))
-    if any(math.isinf(x * factor) for point in points for x in point):
-        assert (scaled_code, scaled_printed, saved) == (2, [], without)
-        return
-    assert (scaled_code, scaled_printed, set(saved)) == (code, printed, set(without))
-    assert saved["defects.txt"] == without["defects.txt"] and (factor != 1 or saved == without)
-
-    exact = [[Fraction(x) * Fraction(factor) for x in point] for point in points]
-    order = [0, 1, 2] if factor > 0 else [0, 2, 1]
-    patches = collections.defaultdict(list)
-    for name in "outer", "boundaries":
-        assert saved[f"{name}.csv"][0] == without[f"{name}.csv"][0]
-        for lines in zip(saved[f"{name}.csv"][1:], without[f"{name}.csv"][1:], strict=True):
-            row, old = [list(map(int, line.split(","))) for line in lines]
-            assert row == [old[k] for k in order] + old[3:]
-            [apex] = set(tetrahedra[row[3] - 1][:4]) - set(row[:3])
-            assert volume(*[exact[corner - 1] for corner in row[:3] + [apex]]) <= 0
-            if options and name == "outer":
-                patches[row[5]].append([exact[corner - 1] for corner in row[:3]])
-        assert obj_groups(saved[f"{name}.obj"]) == [
-            (group, [[[x * factor for x in face[k]] for k in order] for face in faces])
-            for group, faces in obj_groups(without[f"{name}.obj"])
-        ]
-
-    if options:
-        lines = saved["patches.csv"][1:], without["patches.csv"][1:]
-        for faces, line, old in zip(patches.values(), *lines, strict=True):
-            assert line.split(",")[:3] == old.split(",")[:3]
-            check_figures(line.split(",")[3:], list(map(measure, faces)), sum(faces, []))
-
-
-def block(side, fullness, place):
-    """Returns a block of cubes that has lost some tetrahedra, with triangles on some faces."""
-    row = side + 1
-    points = [place(x, y, z) for z, y, x in itertools.product(range(row), repeat=3)]
-    tetrahedra, triangles = [], []
-    for z, y, x in itertools.product(range(side), repeat=3):
-        a = 1 + x + row * y + row**2 * z
-        for i, j, k in itertools.permutations([1, row, row**2]):
-            corners = [a, a + i, a + i + j, a + i + j + k]
-            if rng.random() < fullness:
-                tetrahedra.append(corners + [rng.randrange(2)])
-            for _ in range(rng.choice([0, 0, 0, 4])):
-                triangles.append(rng.sample(corners, 3) + [rng.choice([0, 7, 7, 7, 10, -(2**31)])])
-    return points, tetrahedra, triangles
-
-
-SHAPES = [
-    lambda x, y, z: [x, y, z],
-    lambda x, y, z: [at - 2 + rng.random() / 3 for at in (x, y, z)],
-    lambda x, y, z: [x + y * 1e-13, x + z * 1e-13, x * 0.7],  # slanted needles
-    lambda x, y, z: [rng.randrange(-1, 2) for _ in range(3)],  # a tangle, with faces of no area
-]
-UNITS = [1.0, 0.1, 5e-324, 1e-310, 1e-160, 1e-145, 1e154, 1e200, 5e307]
-ANGLES = [0, 22.5, 45, 60, 90, 135, 179.5, 180]
-FACTORS = UNITS + [0.001, 25.4, 1e-200, 1e160, sys.float_info.max]
 TRIES = int(sys.argv[1]) if len(sys.argv) > 1 else 150
-
-
-def small_block():
-    shape = rng.choice(SHAPES)
-    units = rng.choice([[1.0] * 3, [rng.choice(UNITS)] * 3, rng.choices(UNITS, k=3)])
-    place = lambda *at: [x * unit for x, unit in zip(shape(*at), units)]
-    return block(rng.randint(1, 3), rng.choice([0.3, 0.9, 1]), place)
-
 
 for _ in range(TRIES):
     compare(*small_block(), rng.choice(ANGLES))
 
 # This has enough faces and patches for several jobs.
 compare(*block(16, 0.6, SHAPES[1]), 30)
-
-for _ in range(2 * TRIES):
-    options = rng.choice([[], ["--patches", str(rng.choice(ANGLES))]])
-    compare_scaled(*small_block(), rng.choice(FACTORS) * rng.choice([1, -1]), *options)
