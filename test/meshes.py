@@ -1,5 +1,8 @@
 """What the scripts share: writing a mesh, reading a drawing, and some plain geometry."""
 
+# These are much quicker than `joined`, which matters for millions of records.
+LINES = {"Tetrahedra": "%d %d %d %d %d\n", "Triangles": "%d %d %d %d\n"}
+
 
 def joined(numbers, separator=" "):
     return separator.join(map(str, numbers))
@@ -13,10 +16,11 @@ def write_mesh(path, points, sections, is_terse=True):
     dimension, gap = ("", " ") if is_terse else ("Dimension 3\n", "\n")
     with open(path, "w") as mesh:
         mesh.write(f"MeshVersionFormatted 2\n{dimension}Vertices{gap}{len(points)}\n")
-        mesh.writelines(f"{joined(point)} 0\n" for point in points)
+        mesh.writelines("%s %s %s 0\n" % tuple(point) for point in points)
         for keyword, records in sections:
             mesh.write(f"{keyword}{gap}{len(records)}\n")
-            mesh.writelines(f"{joined(record)}\n" for record in records)
+            line = LINES[keyword]
+            mesh.writelines(line % tuple(record) for record in records)
         mesh.write("End\n")
 
 
