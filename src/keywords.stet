@@ -114,10 +114,10 @@ fn has_name(line: [u8]) -> Bool {
 
 // Whether text begins with a letter, and not as a number that isn't finite does.
 fn is_word(text: [u8]) -> Bool {
-  start = text.first_items(3)
-  text.first() is some(first)
-    and first.is_letter()
-    and not (start.equals_no_case_ascii("nan") or start.equals_no_case_ascii("inf"))
+  match text {
+    ['n' | 'N', 'a' | 'A', 'n' | 'N', ..] | ['i' | 'I', 'n' | 'N', 'f' | 'F', ..] | [] => false
+    [first, ..] => first.is_letter()
+  }
 }
 
 const letters = ascii_set_where(byte => byte.is_letter())

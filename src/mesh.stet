@@ -13,7 +13,7 @@ pub type Corner = u32
 pub type Owner = u32 where it <= max_count
 
 // The number that the files give a corner or an owner.
-pub inline fn number_of(position: u32) -> i32 { i32(position + 1) }
+pub inline fn number_of(position: u32) -> i32 { i32(Int(position) + 1) }
 
 pub type Material = i32
 
