@@ -44,7 +44,8 @@ test "a crowded face and an overlap are defects" with scenarios {
       }
 
     expect read_file("out/defects.txt")
-      == "repeated-corner: tetrahedron 4 has corners 1 1 2 4\ncrowded: face 1 2 3 has owners 1 2 3\n"
+      == "repeated-corner: tetrahedron 4 has corners 1 1 2 4\n"
+        + "crowded: face 1 2 3 has owners 1 2 3\n"
 
     expect run_on("{vertices}Tetrahedra\n2\n1 2 3 4 1\n2 1 3 6 2\n", "") == CommandResult {
       exit_code: 1,
