@@ -114,10 +114,13 @@ fn has_name(line: [u8]) -> Bool {
 
 // Whether text begins with a letter, and not as a number that isn't finite does.
 fn is_word(text: [u8]) -> Bool {
-  match text {
-    ['n' | 'N', 'a' | 'A', 'n' | 'N', ..] | ['i' | 'I', 'n' | 'N', 'f' | 'F', ..] | [] => false
-    [first, ..] => first.is_letter()
-  }
+  text.first() is some(first) and first.is_letter() and not begins_as_number(text)
+}
+
+fn begins_as_number(text: [u8]) -> Bool {
+  [a, b, c, ..] = text else return false
+  start = [a.lower_ascii(), b.lower_ascii(), c.lower_ascii()]
+  start[..] == "nan".bytes or start[..] == "inf".bytes
 }
 
 const letters = ascii_set_where(byte => byte.is_letter())
